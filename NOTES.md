@@ -1,0 +1,29 @@
+# Notes
+
+## Open questions
+The brief leaves these open. Each has the answer that the app gives today.
+
+- **How many is "several"?** Three misses start a detour and three successes finish it. A teacher can change both for a class.
+- **Which earlier skill, if there are several?** One that hasn't been checked yet for this trouble. Among those, the one that her mistakes point to, and otherwise her weakest.
+- **What if there's no earlier skill?** She stays where she is, and the teacher is told that she's stuck.
+- **Is "where she left off" the skill or the very problem?** The skill. She has been shown the answer to the problem that she missed, so she gets a fresh one.
+- **Where does trouble "begin"?** A skill is in trouble from a run of misses until a run of successes in that skill. Trouble begins at each such skill that has no other anywhere beneath it.
+- **Does an answer have to be in lowest terms?** No. 2/4, 1/2 and 0.5 are the same answer.
+- **Do pupils have email?** We assume not. They join with a class code and a username, and their teacher replaces a forgotten password. So a teacher could sign in as one of their own pupils.
+
+## Rules that must always hold
+Who may see and do what:
+- A visitor can only sign in, ask for a password link, or join with a class's code.
+- A pupil practices in the classes that she has joined. She sees only her own work, and nothing about her classmates.
+- A teacher sets up their own classes, and sees the work that's done in them. They see nothing of another teacher's classes.
+- An admin invites teachers, gives out roles, and can act as the teacher of any class.
+- Only a pupil herself can answer her problems.
+
+Practice:
+- An answer is right only if it's exactly the right number. Nothing is rounded, so 0.333 isn't 1/3.
+- A detour goes only to a prerequisite of the skill that she failed.
+- Finishing a detour returns her to the skill where she left off.
+- Each problem counts once, however often it's submitted. The first answer stands, and its mark never changes.
+- No skill comes before itself, either directly or through others.
+
+## Other rules
