@@ -1,0 +1,25 @@
+// A teacher's classes.
+import server/backend { Tx, User }
+import ./access
+import ./account
+import ./state { Class, State }
+
+pub type ClassName = state.ClassName
+
+pub data ClassCard { key id: Text, name: Text, teacher: Text }
+
+export query list(user: User, db: State) -> List<ClassCard> {
+  access.taught_classes(db, user).map(((id, class)) => ClassCard {
+    id,
+    name: class.name,
+    teacher: account.name_of(db, class.teacher_id),
+  })
+}
+
+// Returns the new class's id.
+export mutation create(user: User, edit db: State, edit tx: Tx, name: ClassName) -> Text {
+  access.check_is_teacher(user)
+  id = tx.new_id()
+  db.classes.insert(id, Class { teacher_id: user.id, name })
+  id
+}
