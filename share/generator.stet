@@ -1,0 +1,85 @@
+// Makes fresh problems. The page uses it too, to show a teacher what a range will give.
+import random { Rng }
+import ./fraction { Fraction, Positive, whole }
+import ./kind { Recipe }
+import ./problem { Operation, Problem }
+
+// A narrow range may not have the problem that we'd like, so drawing again has a limit.
+const max_draws = 30
+
+// Avoids `previous`, whose answer the pupil may just have been shown.
+pub fn fresh_problem(recipe: Recipe, previous: Problem?, edit rng: Rng) -> Problem {
+  for _ in 1..max_draws {
+    drawn = draw(recipe, edit rng)
+    if previous != drawn { return drawn }
+  }
+
+  draw(recipe, edit rng)
+}
+
+fn draw(recipe: Recipe, edit rng: Rng) -> Problem {
+  (a, b) = (rng.between(recipe.low, recipe.high), rng.between(recipe.low, recipe.high))
+  other = number_other_than(a, recipe, edit rng)
+  match recipe.kind {
+    :addition => :calculate(whole(a), :plus, whole(b))
+    :subtraction => difference(whole(a), whole(b))
+    :multiplication => :calculate(whole(a), :times, whole(b))
+    :division => :calculate(whole(a * b), :divided_by, whole(b))
+    :common_multiples => :least_common_multiple(a, other)
+    :common_factors => pair_with_factor(recipe, edit rng)
+    :equivalent_fractions => :missing_top(proper(a, edit rng), a * rng.between(2, 6))
+    :simplifying_fractions => :missing_top(scaled(proper(a, edit rng), rng.between(2, 6)), a)
+    :fraction_of_amount => :calculate(proper(a, edit rng), :part_of, whole(a * rng.between(2, 10)))
+    :adding_like_fractions => two_fractions(a, :plus, a, edit rng)
+    :adding_fractions => two_fractions(a, :plus, other, edit rng)
+    :subtracting_fractions => difference(proper(a, edit rng), proper(other, edit rng))
+    :multiplying_fractions => two_fractions(a, :times, b, edit rng)
+    :dividing_fractions => two_fractions(a, :divided_by, other, edit rng)
+  }
+}
+
+fn number_other_than(taken: Int, recipe: Recipe, edit rng: Rng) -> Int {
+  number = rng.between(recipe.low, recipe.high - 1)
+  if number < taken { number } else { number + 1 }
+}
+
+// Most pairs of numbers share no factor, and a pupil would soon learn to answer 1.
+fn pair_with_factor(recipe: Recipe, edit rng: Rng) -> Problem {
+  var draws = 1
+  loop {
+    first = rng.between(recipe.low, recipe.high)
+    second = number_other_than(first, recipe, edit rng)
+    if first.gcd(second) > 1 or draws == max_draws { return :greatest_common_factor(first, second) }
+    draws += 1
+  }
+}
+
+// A fraction between 0 and 1, in lowest terms.
+fn proper(bottom: Positive, edit rng: Rng) -> Fraction {
+  loop {
+    top = rng.between(1, bottom - 1)
+    if top.gcd(bottom) == 1 { return Fraction { top, bottom } }
+  }
+}
+
+fn scaled(value: Fraction, factor: Int) -> Fraction {
+  Fraction { top: value.top * factor, bottom: value.bottom * factor }
+}
+
+fn two_fractions(
+  left_bottom: Int,
+  operation: Operation,
+  right_bottom: Int,
+  edit rng: Rng,
+) -> Problem {
+  :calculate(proper(left_bottom, edit rng), operation, proper(right_bottom, edit rng))
+}
+
+// The larger goes first, so that the answer is never negative.
+fn difference(a: Fraction, b: Fraction) -> Problem {
+  if a.top * b.bottom >= b.top * a.bottom {
+    :calculate(a, :minus, b)
+  } else {
+    :calculate(b, :minus, a)
+  }
+}
