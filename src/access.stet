@@ -18,3 +18,9 @@ fn teaches(user: User, class: Class) -> Bool {
 pub fn taught_classes(db: State, user: User) -> List<(Text, Class)> {
   db.classes.all().to_list().filter(((_, class)) => teaches(user, class))
 }
+
+// Someone else's class gets the same answer as one that doesn't exist.
+pub fn taught_class(db: State, user: User, class_id: Str) -> Class {
+  if db.classes.get(class_id) is some(class) and teaches(user, class) { return class }
+  fail calls.not_found("That class isn't one of yours.")
+}

@@ -1,8 +1,10 @@
 // What the server saves, and the rules that it follows. Rows are held in memory, and each change is
 // synced to a log on disk before the reply is sent.
+import calls
 import server/members
 import server/saved_state
 import server/store
+import ../share/curriculum { Curriculum, Skill, SkillId }
 import ./roles { Role }
 
 // A form shows the message that follows each `where`.
@@ -12,7 +14,17 @@ pub type UserName = Text
 pub type ClassName = Text
   where not it.is_blank() and it.char_count() <= 40, "Enter a name of up to 40 characters."
 
-pub data Class { teacher_id: Text, name: ClassName }
+pub data Class {
+  teacher_id: Text,
+  name: ClassName,
+  curriculum: Curriculum = Curriculum {},
+  next_skill_id: SkillId = 1,  // A deleted skill's id isn't used again.
+  focus: SkillId? = none,      // the skill that the teacher would like everyone to practice
+}
+
+pub fn Class.skill(self, id: SkillId) -> Skill {
+  @curriculum.get(id) else fail calls.invalid("That skill has been deleted.")
+}
 
 pub type State {
   pub names: store.Table<Text, UserName> = store.Table(),  // by user id

@@ -1,0 +1,41 @@
+// Helpers that set a scene.
+import server/scenarios { TestClient }
+import ../share/curriculum { Skill, SkillId }
+import ../share/kind { Kind }
+import ./classes
+import ./people { invited }
+import ./skills { Details }
+
+pub data Room { teacher: TestClient, id: Text }
+
+// The skills of `fractions_room`. Adding fractions rests on the two before it, and they both rest
+// on multiplying.
+pub const multiplying = 1
+pub const multiples = 2
+pub const equivalents = 3
+pub const adding_fractions = 4
+
+pub fn empty_room(teacher_name: Str = "tess") -> Room {
+  (teacher, _) = invited(teacher_name, :teacher)
+  id = teacher.send(Server.classes.create("Room of {teacher_name}"))
+  Room { teacher, id }
+}
+
+pub fn fractions_room(teacher_name: Str = "tess") -> Room {
+  room = empty_room(teacher_name)
+  room.add(usual(:multiplication, []))
+  room.add(usual(:common_multiples, [multiplying]))
+  room.add(usual(:equivalent_fractions, [multiplying]))
+  room.add(usual(:adding_fractions, [multiples, equivalents]))
+  room
+}
+
+pub fn usual(kind: Kind, prerequisites: [SkillId]) -> Details {
+  Details { name: kind.label, kind, low: 2, high: 9, prerequisites }
+}
+
+pub fn Room.add(self, details: Details) { _ = @teacher.send(Server.skills.add(@id, details)) }
+
+pub fn Room.skill(self, id: SkillId) -> Skill {
+  @teacher.send(Server.skills.list(@id)).curriculum.get(id) else panic("no such skill")
+}

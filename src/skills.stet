@@ -1,0 +1,107 @@
+// Setting up a class's skills.
+import calls { Edit, Seen }
+import unicode
+import server/backend { User }
+import ../share/curriculum { Curriculum, Skill, SkillId, SkillName, max_skills }
+import ../share/kind { Kind, Recipe }
+import ./access
+import ./ready_made
+import ./state { Class, State }
+
+pub data Details { name: SkillName, kind: Kind, low: Int, high: Int, prerequisites: List<SkillId> }
+
+pub data SkillList { curriculum: Curriculum, focus: SkillId? }
+
+export query list(user: User, db: State, class_id: Text) -> SkillList {
+  class = access.taught_class(db, user, class_id)
+  SkillList { curriculum: class.curriculum, focus: class.focus }
+}
+
+export mutation add(user: User, edit db: State, class_id: Text, details: Details) -> SkillId {
+  var class = access.taught_class(db, user, class_id)
+  if class.curriculum.skills.size >= max_skills {
+    fail calls.invalid("A class can have up to {max_skills} skills.")
+  }
+
+  id = class.next_skill_id
+  class.curriculum = with_details(class.curriculum, id, details)
+  class.next_skill_id += 1
+  save(edit db, class_id, class)
+  id
+}
+
+export mutation change(
+  user: User,
+  edit db: State,
+  class_id: Text,
+  id: SkillId,
+  edited: Edit<Details>,
+) -> Details {
+  var class = access.taught_class(db, user, class_id)
+  saved = details_of(class.skill(id))
+  details = edited.over(saved)
+  if details.kind != saved.kind {
+    fail calls.invalid("A skill's kind of problem can't be changed. Add a new skill instead.")
+  }
+
+  class.curriculum = with_details(class.curriculum, id, details)
+  save(edit db, class_id, class)
+  details_of(class.skill(id))
+}
+
+export mutation remove(user: User, edit db: State, class_id: Text, seen: Seen<Skill>) {
+  var class = access.taught_class(db, user, class_id)
+  skill = class.curriculum.get(seen.value.id) else return
+  seen.check_unchanged(skill)
+  class.curriculum = class.curriculum.without(skill)
+  if class.focus == skill.id { class.focus = none }
+  save(edit db, class_id, class)
+}
+
+export mutation set_focus(user: User, edit db: State, class_id: Text, focus: SkillId?) {
+  var class = access.taught_class(db, user, class_id)
+  if focus is some(id) { _ = class.skill(id) }
+  class.focus = focus
+  db.classes.put(class_id, class)
+}
+
+export mutation add_ready_made(user: User, edit db: State, class_id: Text) {
+  var class = access.taught_class(db, user, class_id)
+  if not class.curriculum.skills.is_empty() {
+    fail calls.invalid("The ready-made set is only for a class that has no skills yet.")
+  }
+
+  class.curriculum = ready_made.fractions(first_id: class.next_skill_id)
+  class.next_skill_id += class.curriculum.skills.size
+  save(edit db, class_id, class)
+}
+
+fn save(edit db: State, class_id: Str, class: Class) { db.classes.put(class_id, class) }
+
+fn details_of(skill: Skill) -> Details {
+  Recipe { kind, low, high } = skill.recipe
+  Details { name: skill.name, kind, low, high, prerequisites: skill.prerequisites }
+}
+
+// Returns the curriculum with this skill in it, or else tells the teacher what's wrong with it.
+fn with_details(saved: Curriculum, id: SkillId, details: Details) -> Curriculum {
+  Details { name, kind, low, high, prerequisites } = details
+  name_key = unicode.name_key(name)
+  if saved.skills.any(other => other.id != id and unicode.name_key(other.name) == name_key) {
+    fail calls.invalid("Another skill has that name.", field: "name")
+  }
+
+  if not kind.allows(low, high) {
+    fail calls.invalid(
+      "Choose two different numbers from {kind.least} to {kind.most}, with the smaller first."
+    )
+  }
+
+  if not prerequisites.all(earlier => saved.has(earlier)) {
+    fail calls.invalid("One of the skills that come first has been deleted.")
+  }
+
+  each_once = saved.skills.map(other => other.id).filter(other => prerequisites.has(other))
+  saved.with_skill(Skill { id, name, recipe: Recipe { kind, low, high }, prerequisites: each_once })
+    else fail calls.invalid("That would go in a circle, with this skill coming before itself.")
+}
