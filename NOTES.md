@@ -27,3 +27,6 @@ Practice:
 - No skill comes before itself, either directly or through others.
 
 ## Other rules
+- A class has up to 30 skills, each with a different name. A range has at least two numbers, within limits that depend on the kind of problem.
+- A skill's kind of problem can't be changed.
+- When a skill is deleted, the skills that came after it take over its prerequisites.

@@ -1,5 +1,5 @@
 // A class's skills, and which of them come first.
-import ./kind { Recipe }
+import ./kind { Kind, Recipe }
 
 pub const max_skills = 30
 
@@ -9,6 +9,14 @@ pub type SkillName = Text
   where not it.is_blank() and it.char_count() <= 32, "Enter a name of up to 32 characters."
 
 pub data Skill { key id: SkillId, name: SkillName, recipe: Recipe, prerequisites: List<SkillId> }
+
+// A skill as a teacher types it, before its range and its prerequisites have been checked.
+pub data Details { name: SkillName, kind: Kind, low: Int, high: Int, prerequisites: List<SkillId> }
+
+pub fn Skill.details(self) -> Details {
+  Recipe { kind, low, high } = @recipe
+  Details { name: @name, kind, low, high, prerequisites: @prerequisites }
+}
 
 // Each skill is listed after all of its prerequisites. So none of those is missing, and no skill
 // can come before itself.

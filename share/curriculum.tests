@@ -1,5 +1,3 @@
-import ./kind { Kind }
-
 pub fn skill_of(id: SkillId, prerequisites: [SkillId], kind: Kind = :addition) -> Skill {
   Skill { id, name: "Skill {id}", recipe: Recipe { kind, low: 2, high: 9 }, prerequisites }
 }

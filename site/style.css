@@ -7,6 +7,25 @@
 
 .tiles { display: grid; gap: 1rem; grid-template-columns: repeat(auto-fill, minmax(min(16rem, 100%), 1fr)) }
 .short-form { max-width: 28rem }
+.pair { display: grid; grid-template-columns: 1fr 1fr; gap: 1rem; width: 100% }
+.back { display: inline-flex; align-items: center; font-size: 0.875rem; text-decoration: none }
+td.wraps { white-space: normal }
+
+.star[aria-pressed=true] svg { fill: gold }
+.skill-editor { width: 34rem }
+.samples {
+  display: grid;
+  grid-template-columns: repeat(3, 1fr);
+  place-items: center;
+  gap: 0.5rem;
+  min-height: 5rem;
+  margin: 0;
+  padding: 0.5rem;
+  border-radius: var(--radius);
+  background: var(--muted);
+  font-size: 1.125rem;
+  list-style: none;
+}
 
 .sign-in { width: 100%; max-width: 24rem; margin-inline: auto }
 .signed-out { visibility: hidden }

@@ -23,3 +23,10 @@ export mutation create(user: User, edit db: State, edit tx: Tx, name: ClassName)
   db.classes.insert(id, Class { teacher_id: user.id, name })
   id
 }
+
+pub data Heading { name: Text }
+
+export query heading(user: User, db: State, class_id: Text) -> Heading {
+  class = access.taught_class(db, user, class_id)
+  Heading { name: class.name }
+}

@@ -1,10 +1,10 @@
 // Helpers that set a scene.
 import server/scenarios { TestClient }
-import ../share/curriculum { Skill, SkillId }
+import ../share/curriculum { Details, Skill, SkillId }
 import ../share/kind { Kind }
 import ./classes
 import ./people { invited }
-import ./skills { Details }
+import ./skills
 
 pub data Room { teacher: TestClient, id: Text }
 

@@ -2,13 +2,11 @@
 import calls { Edit, Seen }
 import unicode
 import server/backend { User }
-import ../share/curriculum { Curriculum, Skill, SkillId, SkillName, max_skills }
-import ../share/kind { Kind, Recipe }
+import ../share/curriculum { Curriculum, Details, Skill, SkillId, max_skills }
+import ../share/kind { Recipe }
 import ./access
 import ./ready_made
 import ./state { Class, State }
-
-pub data Details { name: SkillName, kind: Kind, low: Int, high: Int, prerequisites: List<SkillId> }
 
 pub data SkillList { curriculum: Curriculum, focus: SkillId? }
 
@@ -38,7 +36,7 @@ export mutation change(
   edited: Edit<Details>,
 ) -> Details {
   var class = access.taught_class(db, user, class_id)
-  saved = details_of(class.skill(id))
+  saved = class.skill(id).details()
   details = edited.over(saved)
   if details.kind != saved.kind {
     fail calls.invalid("A skill's kind of problem can't be changed. Add a new skill instead.")
@@ -46,7 +44,7 @@ export mutation change(
 
   class.curriculum = with_details(class.curriculum, id, details)
   save(edit db, class_id, class)
-  details_of(class.skill(id))
+  class.skill(id).details()
 }
 
 export mutation remove(user: User, edit db: State, class_id: Text, seen: Seen<Skill>) {
@@ -77,11 +75,6 @@ export mutation add_ready_made(user: User, edit db: State, class_id: Text) {
 }
 
 fn save(edit db: State, class_id: Str, class: Class) { db.classes.put(class_id, class) }
-
-fn details_of(skill: Skill) -> Details {
-  Recipe { kind, low, high } = skill.recipe
-  Details { name: skill.name, kind, low, high, prerequisites: skill.prerequisites }
-}
 
 // Returns the curriculum with this skill in it, or else tells the teacher what's wrong with it.
 fn with_details(saved: Curriculum, id: SkillId, details: Details) -> Curriculum {

@@ -7,7 +7,7 @@ import ./school {
 
 // Returns why the server refuses to change a skill to this, or "" if it doesn't.
 fn refusal(room: Room, id: SkillId, details: Details) -> Text {
-  edited = Edit.of(details_of(room.skill(id)), details)
+  edited = Edit.of(room.skill(id).details(), details)
   _ = room.teacher.send(Server.skills.change(room.id, id, edited)) catch e { return e.message }
   ""
 }
@@ -33,8 +33,8 @@ test "a screen that's out of date can't overwrite or delete a skill" with scenar
   play(() => {
     room = fractions_room()
     seen = room.skill(multiplying)
-    expect refusal(room, multiplying, Details { ..details_of(seen), high: 12 }) == ""
-    stale = Edit.of(details_of(seen), Details { ..details_of(seen), high: 5 })
+    expect refusal(room, multiplying, Details { ..seen.details(), high: 12 }) == ""
+    stale = Edit.of(seen.details(), Details { ..seen.details(), high: 5 })
     expect room.teacher.send(Server.skills.change(room.id, multiplying, stale)) fails _
     expect room.teacher.send(Server.skills.remove(room.id, Seen.of(seen))) fails _
     expect room.skill(multiplying).recipe.high == 12

@@ -1,4 +1,5 @@
 // A teacher's first screen.
+import router
 import ../../src/classes { ClassCard }
 import ./layout { Field, Shell }
 
@@ -14,17 +15,17 @@ view ClassesScreen() at "/" in Shell {
 }
 
 view ClassTile(card: ClassCard) {
-  <div class="card stack class-card">
+  <a class="card stack class-card" href="/classes/{card.id}/skills">
     <hgroup><h2>{card.name}</h2><p>{card.teacher}</p></hgroup>
-  </div>
+  </a>
 }
 
 view NewClassForm() {
   <form
     class="card new-class"
     on.submit={
-      _ = await Server.classes.create(form)
-      form.reset()
+      id = await Server.classes.create(form)
+      router.push("/classes/{id}/skills")
     }
   >
     <Field

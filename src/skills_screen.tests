@@ -1,0 +1,56 @@
+import test_tabs { css }
+import server/scenarios
+import ./main { play }
+import ./school { adding_fractions, empty_room, equivalents, fractions_room, multiples }
+import ./skills
+
+test "a teacher starts from the ready-made set" with scenarios, test_tabs {
+  play(() => {
+    room = empty_room()
+    tab = room.teacher.open_tab("/classes/{room.id}/skills")
+    tab.click("Use the ready-made set")
+    expect tab.count(css("td strong")) == 10
+    expect tab.is_visible("Adding like fractions, Common multiples, Equivalent fractions")
+  })
+}
+
+test "a teacher adds a skill, after a mistake in its range" with scenarios, test_tabs {
+  play(() => {
+    room = fractions_room()
+    tab = room.teacher.open_tab("/classes/{room.id}/skills")
+    tab.click("New skill")
+    tab.type("Kind of problem", "Subtracting fractions")
+    expect tab.value("Name") == "Subtracting fractions" and tab.value("Largest") == "8"
+    expect tab.count(css(".samples li")) == 3
+    tab.type("Skills that come first", "adding")
+    tab.click(css("[role=option]", text: "Adding fractions"))
+    tab.type("Largest", "31")
+    tab.click("Add skill")
+    expect tab.has_text(css("dialog"), "Choose two different numbers from 2 to 30")
+    tab.type("Largest", "12")
+    tab.click("Add skill")
+    expect tab.is_visible("Denominators from 2 to 12")
+    expect room.skill(5).prerequisites == [adding_fractions]
+  })
+}
+
+test "a teacher edits, stars and deletes a skill" with scenarios, test_tabs {
+  play(() => {
+    room = fractions_room()
+    tab = room.teacher.open_tab("/classes/{room.id}/skills")
+    tab.click("Edit Common multiples")
+    tab.type("Name", "Multiples")
+    tab.type("Skills that come first", "fractions")
+    expect tab.texts(css("[role=option]")) == ["Equivalent fractions"]
+    tab.click(css("[role=option]"))
+    tab.click("Save")
+    expect tab.is_visible("Multiplying, Equivalent fractions")
+
+    tab.click("Ask the class to practice Multiples")
+    expect room.teacher.send(Server.skills.list(room.id)).focus == multiples
+    tab.click("Delete Multiplying")
+    tab.click("Delete")
+    expect tab.texts(css("td strong")) == ["Equivalent fractions", "Multiples", "Adding fractions"]
+    expect room.skill(multiples).prerequisites == [equivalents]
+  })
+}
