@@ -33,3 +33,4 @@ Practice:
 - A detour can lead to another, further down. She comes back up a step at a time, and only successes since a detour began count toward finishing it.
 - Five successes in a row master a skill, unless the teacher sets another number. A run of misses takes that away again.
 - If every prerequisite has been checked and she still misses, the detours go around again, and the teacher is told that she needs help.
+- A class has up to 100 pupils, and a pupil can be in several classes. Her work in each is separate.

@@ -13,22 +13,22 @@ pub data Pace {
 
 // These go from weakest to strongest, and a detour prefers the weakest. `stuck` is trouble that no
 // earlier skill explains.
-pub table Standing | label: Str | is_trouble: Bool {
-  stuck | "Needs help" | true
-  struggling | "Tricky" | true
-  practicing | "Practicing" | false
-  untried | "Not started" | false
-  mended | "Mended" | false
-  mastered | "Mastered" | false
+pub table Standing | label: Str    | is_trouble: Bool {
+  stuck            | "Needs help"  | true
+  struggling       | "Tricky"      | true
+  practicing       | "Practicing"  | false
+  untried          | "Not started" | false
+  mended           | "Mended"      | false
+  mastered         | "Mastered"    | false
 }
 
 pub data Record {
   standing: Standing = :untried,
   answered: Int = 0,
   right: Int = 0,
-  successes: Int = 0,  // in a row
-  misses: Int = 0,  // in a row
-  slips: List<Slip> = [],  // those that were recognized in this run of misses
+  successes: Int = 0,           // in a row
+  misses: Int = 0,              // in a row
+  slips: List<Slip> = [],       // those that were recognized in this run of misses
   checked: List<SkillId> = [],  // where this trouble has sent her, with the latest last
 }
 

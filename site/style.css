@@ -11,6 +11,9 @@
 .back { display: inline-flex; align-items: center; font-size: 0.875rem; text-decoration: none }
 td.wraps { white-space: normal }
 
+.class-code { display: grid; text-align: end }
+.class-code strong { font: 600 1.25rem ui-monospace, monospace; user-select: all }
+
 .star[aria-pressed=true] svg { fill: gold }
 .skill-editor { width: 34rem }
 .samples {

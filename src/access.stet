@@ -2,11 +2,16 @@
 // user themselves.
 import calls
 import server/backend { User }
+import ./class_code
 import ./roles { Role }
 import ./state { Class, State }
 
 pub fn check_is_teacher(user: User) {
   if user.role < Role.teacher.rank() { fail calls.forbidden("Only a teacher can do that.") }
+}
+
+pub fn check_is_pupil(user: User) {
+  if user.role != Role.pupil.rank() { fail calls.forbidden("Only a pupil can do that.") }
 }
 
 // An admin counts as the teacher of every class, so that none is stranded when its teacher leaves.
@@ -23,4 +28,11 @@ pub fn taught_classes(db: State, user: User) -> List<(Text, Class)> {
 pub fn taught_class(db: State, user: User, class_id: Str) -> Class {
   if db.classes.get(class_id) is some(class) and teaches(user, class) { return class }
   fail calls.not_found("That class isn't one of yours.")
+}
+
+// Whoever has a class's code may join it. Returns its id.
+pub fn class_with_code(db: State, code: Str) -> Text {
+  (class_id, _) = db.classes.find(it => it.code, class_code.tidy(code))
+    else fail calls.invalid("No class has that code. Check it with your teacher.", field: "code")
+  class_id
 }

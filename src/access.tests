@@ -1,25 +1,24 @@
 import server/access_test { Customer }
 import server/scenarios { anonymous }
 import server/two_worlds
-import ./account { joined, signed_in }
+import ./account { signed_in }
 import ./main { play }
 import ./people { invited }
+import ./school { fractions_room }
 
-// This fails if a user can see or change what's another's, or use what's only for staff. It finds
-// each export by itself, so keep it when you replace the example. If the app is meant to share
-// something, list that here.
+// This finds every export by itself, and fails if one lets someone into a class that isn't theirs,
+// or do what their role may not.
 test "each route keeps users apart" with scenarios {
   set_time_limit(5m)
-  access_test.run(play, set_up_users, [
-    :shared("/_calls/account/join"),
+  access_test.run(play, set_up_class, [
+    :shared_input("/_calls/enrollment/*", "code"),  // A code works for whoever has it.
     :shared("/_calls/reset/*"),
   ])
 }
 
-// The test above lets a `:shared` route send anything. This one plays a scene twice, changing only
-// a secret, and fails if any route then sends an outsider something different. Copy it for each
-// thing that your app hides, such as a private title or a bid.
-test "only staff can tell what a member's email address is" with scenarios {
+// This plays a scene twice, changing only a secret, and fails if any route then sends an outsider
+// something different.
+test "only an admin can tell what a member's email address is" with scenarios {
   set_time_limit(5m)
   two_worlds.run(play, worlds => {
     (admin, (bo, _)) = (signed_in("admin"), invited("bo"))
@@ -32,18 +31,21 @@ test "only staff can tell what a member's email address is" with scenarios {
   })
 }
 
-// This is called for each of two users, on one server. If the test can't make an export work, it
-// prints a line to add here, and a release waits for that.
-fn set_up_users(name: Str) -> Customer {
-  (user, signed_out, admin) = (joined(name), joined("old-{name}"), signed_in("admin"))
+// Whatever isn't listed here is refused, including a route that's added later.
+const not_for_pupils = """
+  /_calls/* except /_calls/account/* /_calls/enrollment/* /_calls/reset/* /_calls/classes/list
+  /_calls/session /_calls/sign_out
+  """
+
+// This is called for each of two classes, on one server.
+fn set_up_class(name: Str) -> Customer {
+  (room, admin) = (fractions_room(name), signed_in("admin"))
+  (pupil, signed_out) = (room.new_pupil("pupil-{name}"), room.new_pupil("old-{name}").client)
   expect signed_out.post("/_calls/sign_out", "").status() == 204
-  ((clerk, _), (leaver, leaver_id)) =
-    (invited("clerk-{name}", :teacher), invited("left-{name}", :teacher))
   Customer {
-    people: [user],
-    staff: [copy admin, copy clerk],  // They may see every user's data.
+    people: [room.teacher, pupil.client],
+    staff: [admin],
     staff_only: ["/_calls/people/*"],
-    refused: [(signed_out, "/_calls/account/me"), (clerk, "/_calls/people/*")],
-    leavers: [(leaver, admin.new_call(Server.people.set_disabled(leaver_id, true)))],
+    refused: [(signed_out, "/_calls/account/me"), (pupil.client, not_for_pupils)],
   }
 }

@@ -2,6 +2,7 @@
 import server/backend { Tx, User }
 import ./access
 import ./account
+import ./class_code
 import ./state { Class, State }
 
 pub type ClassName = state.ClassName
@@ -20,13 +21,13 @@ export query list(user: User, db: State) -> List<ClassCard> {
 export mutation create(user: User, edit db: State, edit tx: Tx, name: ClassName) -> Text {
   access.check_is_teacher(user)
   id = tx.new_id()
-  db.classes.insert(id, Class { teacher_id: user.id, name })
+  db.classes.insert(id, Class { teacher_id: user.id, name, code: class_code.generate() })
   id
 }
 
-pub data Heading { name: Text }
+pub data Heading { name: Text, code: Text }
 
 export query heading(user: User, db: State, class_id: Text) -> Heading {
   class = access.taught_class(db, user, class_id)
-  Heading { name: class.name }
+  Heading { name: class.name, code: class.code }
 }

@@ -1,6 +1,6 @@
 import test_tabs { css }
 import server/scenarios
-import ./account { joined, signed_in }
+import ./account { signed_in }
 import ./main { play }
 import ./people { invited }
 
@@ -20,7 +20,7 @@ test "a teacher sees their own classes, and an admin sees everyone's" with scena
 
 test "a pupil can't create a class" with scenarios {
   play(() => {
-    expect joined("ann").send(Server.classes.create("Mine")) fails e
+    expect invited("ann", :pupil).0.send(Server.classes.create("Mine")) fails e
       and e.message == "Only a teacher can do that."
   })
 }

@@ -4,7 +4,7 @@ import server/backend { After, Staff, Tx }
 import server/members
 import server/password_reset
 import ./account
-import ./account { UserName }
+import ./account { PersonName }
 import ./account_mail
 import ./roles
 import ./roles { Role }
@@ -50,7 +50,7 @@ export query list(staff: Staff) -> List<Person> {
 // and Invitation's `save` is the transaction.
 export mutation invite(
   staff: Staff,
-  name: UserName,
+  name: PersonName,
   email: Text,
   role: Role,
 ) -> After<Invitation, ()> {
@@ -59,7 +59,7 @@ export mutation invite(
   After(Invitation { name, email, role })
 }
 
-data Invitation { name: UserName, email: Text, role: Role }
+data Invitation { name: PersonName, email: Text, role: Role }
 
 Invitation is backend.Change {
   fn save(self, staff: Staff, edit db: State, edit tx: Tx) {

@@ -4,6 +4,7 @@ import server/http
 import ./account
 import ./account_mail
 import ./classes
+import ./enrollment
 import ./people
 import ./reset
 import ./skills
@@ -20,11 +21,11 @@ pub fn config() -> http.Config {
 pub fn add(edit router: backend.Router) {
   account.add_routes(edit router)
   classes.add_routes(edit router)
+  enrollment.add_routes(edit router)
   people.add_routes(edit router)
   reset.add_routes(edit router)
   skills.add_routes(edit router)
   backend.add_sign_out(edit router, database)
-  router.background(() => account_mail.send_codes(database))
   router.background(() => account_mail.send_links(database))
 }
 

@@ -1,8 +1,9 @@
 // Helpers that set a scene.
-import server/scenarios { TestClient }
+import server/scenarios { TestClient, anonymous, as_user }
 import ../share/curriculum { Details, Skill, SkillId }
 import ../share/kind { Kind }
 import ./classes
+import ./enrollment
 import ./people { invited }
 import ./skills
 
@@ -38,4 +39,14 @@ pub fn Room.add(self, details: Details) { _ = @teacher.send(Server.skills.add(@i
 
 pub fn Room.skill(self, id: SkillId) -> Skill {
   @teacher.send(Server.skills.list(@id)).curriculum.get(id) else panic("no such skill")
+}
+
+pub fn Room.code(self) -> Text { @teacher.send(Server.classes.heading(@id)).code }
+
+pub data Pupil { client: TestClient, class_id: Text }
+
+pub fn Room.new_pupil(self, name: Str) -> Pupil {
+  username = name.lower_ascii().replace(" ", "")
+  signing_up = Server.enrollment.sign_up(@code(), name, username, "a-password")
+  Pupil { client: as_user(username).with_login(anonymous().post_call(signing_up)), class_id: @id }
 }

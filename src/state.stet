@@ -2,14 +2,16 @@
 // synced to a log on disk before the reply is sent.
 import calls
 import server/members
+import server/private_rows { Private }
 import server/saved_state
 import server/store
 import ../share/curriculum { Curriculum, Skill, SkillId }
+import ./progress { Progress }
 import ./roles { Role }
 
 // A form shows the message that follows each `where`.
-pub type UserName = Text
-  where not it.is_blank() and it.char_count() <= 100, "Enter a name of up to 100 characters."
+pub type PersonName = Text
+  where not it.is_blank() and it.char_count() <= 40, "Enter a name of up to 40 characters."
 
 pub type ClassName = Text
   where not it.is_blank() and it.char_count() <= 40, "Enter a name of up to 40 characters."
@@ -17,6 +19,7 @@ pub type ClassName = Text
 pub data Class {
   teacher_id: Text,
   name: ClassName,
+  code: Text,
   curriculum: Curriculum = Curriculum {},
   next_skill_id: SkillId = 1,  // A deleted skill's id isn't used again.
   focus: SkillId? = none,      // the skill that the teacher would like everyone to practice
@@ -26,20 +29,37 @@ pub fn Class.skill(self, id: SkillId) -> Skill {
   @curriculum.get(id) else fail calls.invalid("That skill has been deleted.")
 }
 
+pub data ClassIndexes { code: store.Index<Text> }
+
+pub ClassIndexes is store.Indexes<Text, Class> {
+  fn add_keys(edit self, _id: Text, class: Class) { @code.add_unique(class.code) }
+}
+
+pub data ProgressIndexes { pupil: store.Index<Text> }
+
+pub ProgressIndexes is store.Indexes<(Text, Text), Private<Progress>> {
+  fn add_keys(edit self, _key: (Text, Text), row: Private<Progress>) { @pupil.add(row.owner) }
+}
+
 pub type State {
-  pub names: store.Table<Text, UserName> = store.Table(),  // by user id
-  pub classes: store.Table<Text, Class> = store.Table(),   // by id
+  pub names: store.Table<Text, PersonName> = store.Table(),  // by user id
+  pub classes: store.Table<Text, Class, store.InMemory, ClassIndexes> = store.Table(),  // by id
+
+  // By class and pupil. A pupil is in a class if she has a row here.
+  pub progress: store.Table<(Text, Text), Private<Progress>, store.InMemory, ProgressIndexes> =
+    store.Table(),
 }
 
 pub State is store.Tables
 
 pub const database = saved_state.Database<State>.new()
 
-// Users sign in with an email address that they've shown is theirs. Their session is in a cookie.
+// A pupil signs in with a username, and anyone who was invited with their email address. Their
+// session is in a cookie.
 pub const store_options: saved_state.Options = saved_state.Options {
   members: members.Options {
     token_transport: :cookie,
-    names: :confirmed_emails,
+    names: :custom,
     // So that an admin who leaves can be removed by another.
     top_role: Role.admin.rank(),
   },
@@ -53,7 +73,7 @@ pub State is saved_state.Stored {
   // This runs after every change, whichever mutation, job or sign-up made it. If a rule is broken,
   // nothing is saved.
   fn rules(before: State, after: State, edit tx: saved_state.Tx) {
-    State { names, classes } = after
+    State { names, classes, progress: _ } = after
 
     only_own_name = names.all_changes(before.names, (member_id, _, _) => member_id == tx.user_id)
     tx.guard_rule(

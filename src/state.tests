@@ -8,7 +8,9 @@ fn sample_state() -> State {
   sample
 }
 
-fn class_of(teacher_id: Str) -> Class { Class { teacher_id, name: "Room 5" } }
+fn class_of(teacher_id: Str) -> Class {
+  Class { teacher_id, name: "Room 5", code: "code of {teacher_id}" }
+}
 
 table role_of(user_id: Str) -> Role {
   "admin"         => :admin
@@ -33,7 +35,11 @@ test "only an admin can set someone else's name" {
 
 test "only its teacher can set up a class" {
   rule = "only its teacher can set up a class"
-  expect broken_rule(each("tess", "admin"), db => db.classes.put("room-6", class_of("tess"))) == ""
+  expect broken_rule(each("tess", "admin"), db => db.classes.put("room-5", Class {
+    ..class_of("tess"),
+    name: "Owls",
+  })) == ""
+
   expect broken_rule(each("tom", "ann"), db => db.classes.remove("room-5")).contains(rule)
   expect broken_rule("tom", db => db.classes.put("room-5", class_of("tom"))).contains(rule)
   expect broken_rule("ann", db => db.classes.put("room-6", class_of("ann"))).contains(rule)

@@ -17,10 +17,13 @@ pub view ClassLayout(class_id: Text, children: view()) at "/classes/{class_id}" 
 
   <title>{@heading.name}</title>
   <header>
-    <div>
-      <a class="back" href="/"><Icon name={icons.chevron_left}/>"All classes"</a>
+    <hgroup>
+      <p><a class="back" href="/"><Icon name={icons.chevron_left}/>"All classes"</a></p>
       <h1>{@heading.name}</h1>
-    </div>
+    </hgroup>
+    <p class="class-code">
+      <small class="muted">"Pupils join with"</small><strong>{@heading.code}</strong>
+    </p>
   </header>
   <tabs.Tabs
     id="class"

@@ -23,7 +23,7 @@ view PeopleScreen() at "/people" in Shell {
     <Field label="Their email" name="email" type="email" required autocomplete="off"/>
     <label>
       "Their role"
-      <select name="role">
+      <select name="role" value="teacher">
         for role in Role.all key role {
           <option value={role}>{role.name}</option>
         }

@@ -8,6 +8,7 @@ view ForgotPassword() at "/forgot-password" in VisitorLayout {
 
   <title>"Forgot your password?"</title>
   <h1>"Forgot your password?"</h1>
+  <p>"If you're a pupil, ask your teacher for a new one. Teachers can get a link by email."</p>
   <form
     class="card"
     on.submit={
