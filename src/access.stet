@@ -2,7 +2,9 @@
 // user themselves.
 import calls
 import server/backend { User }
+import server/private_rows { Private }
 import ./class_code
+import ./progress { Attempt, Progress }
 import ./roles { Role }
 import ./state { Class, State }
 
@@ -35,4 +37,36 @@ pub fn class_with_code(db: State, code: Str) -> Text {
   (class_id, _) = db.classes.find(it => it.code, class_code.tidy(code))
     else fail calls.invalid("No class has that code. Check it with your teacher.", field: "code")
   class_id
+}
+
+// ## Pupils' work
+
+// This is the only way for a query or a mutation to look inside a pupil's row.
+pub fn open<T: Copy>(user: User, class: Class, row: Private<T>) -> T {
+  claim succeeds
+    == (row.owner == user.id
+      or user.role >= Role.admin.rank()
+      or (user.role >= Role.teacher.rank() and class.teacher_id == user.id))
+
+  reader = private_rows.read_as(if teaches(user, class) { row.owner } else { user.id })
+  row.read(reader) else fail calls.not_found()
+}
+
+pub fn own_work(db: State, user: User, class_id: Str) -> (Class, Progress) {
+  (some(class), some(row)) = (db.classes.get(class_id), db.progress.get((class_id, user.id)))
+    else fail calls.not_found("You aren't in that class.")
+  (class, open(user, class, row))
+}
+
+pub fn own_attempt(db: State, user: User, class_id: Str, number: Int) -> Attempt? {
+  open(user, try db.classes.get(class_id), try db.attempts.get((class_id, user.id, number)))
+}
+
+// One pupil's progress, for her or her teacher.
+pub fn work_of(db: State, user: User, class_id: Str, pupil_id: Str) -> (Class, Progress) {
+  if pupil_id == user.id { return own_work(db, user, class_id) }
+  class = taught_class(db, user, class_id)
+  row = db.progress.get((class_id, pupil_id))
+    else fail calls.not_found("That pupil isn't in this class.")
+  (class, open(user, class, row))
 }

@@ -1,10 +1,13 @@
+import calls { Edit }
 import server/access_test { Customer }
 import server/scenarios { anonymous }
 import server/two_worlds
+import ../share/curriculum { Details }
 import ./account { signed_in }
 import ./main { play }
 import ./people { invited }
-import ./school { fractions_room }
+import ./school { adding_fractions, fractions_room }
+import ./skills
 
 // This finds every export by itself, and fails if one lets someone into a class that isn't theirs,
 // or do what their role may not.
@@ -34,7 +37,7 @@ test "only an admin can tell what a member's email address is" with scenarios {
 // Whatever isn't listed here is refused, including a route that's added later.
 const not_for_pupils = """
   /_calls/* except /_calls/account/* /_calls/enrollment/* /_calls/reset/* /_calls/classes/list
-  /_calls/session /_calls/sign_out
+  /_calls/practice/* /_calls/session /_calls/sign_out
   """
 
 // This is called for each of two classes, on one server.
@@ -42,6 +45,11 @@ fn set_up_class(name: Str) -> Customer {
   (room, admin) = (fractions_room(name), signed_in("admin"))
   (pupil, signed_out) = (room.new_pupil("pupil-{name}"), room.new_pupil("old-{name}").client)
   expect signed_out.post("/_calls/sign_out", "").status() == 204
+  details = room.skill(adding_fractions).details()
+  renamed = Edit.of(details, Details { ..details, name: "Sums of {name}" })
+  _ = room.teacher.send(Server.skills.change(room.id, adding_fractions, renamed))
+  room.teacher.send(Server.skills.set_focus(room.id, adding_fractions))
+  pupil.practice(adding_fractions, "xxx")
   Customer {
     people: [room.teacher, pupil.client],
     staff: [admin],

@@ -1,4 +1,68 @@
 // What's saved of one pupil's work in one class.
-import ../share/journey { Journey }
+import json { Json }
+import random
+import ../share/curriculum { Curriculum }
+import ../share/fraction { Fraction }
+import ../share/generator
+import ../share/journey { Journey, Turn }
+import ../share/problem { Problem }
+import ../share/record { Pace }
+import ../share/slip { Slip }
 
-pub data Progress { journey: Journey = Journey {} }
+// `problem` is the one that's waiting for her answer. Each new one gets a higher `number`.
+pub data Progress { journey: Journey = Journey {}, number: Int = 0, problem: Problem? = none }
+
+// A marked answer. It keeps the skills' names, so that it still makes sense if they're deleted.
+pub data Attempt {
+  skill: Text,
+  problem: Problem,
+  typed: Text,
+  given: Fraction,
+  is_right: Bool,
+  slip: Slip?,
+  turn: Turn,
+  next_skill: Text,
+  at: Moment,
+} where is_right == problem.is_solved_by(given)
+
+// Whoever may see an attempt may see all of it.
+pub Attempt is Json
+
+// Marks her answer to the waiting problem, and moves her on. `given` is the value of `typed`.
+pub fn Progress.mark(
+  edit self,
+  typed: Str,
+  given: Fraction,
+  curriculum: Curriculum,
+  pace: Pace,
+  at: Moment,
+) -> Attempt {
+  asked = @problem else panic("no problem is waiting")
+  skill = @skill_name(curriculum)
+  (is_right, mistake) = (asked.is_solved_by(given), slip.recognize(asked, given))
+  turn = if is_right { @journey.succeed(pace) } else { @journey.miss(mistake, curriculum, pace) }
+  @ask_next(curriculum)
+  next_skill = @skill_name(curriculum)
+  Attempt { skill, problem: asked, typed, given, is_right, slip: mistake, turn, next_skill, at }
+}
+
+fn Progress.skill_name(self, curriculum: Curriculum) -> Text {
+  curriculum.name_of(@journey.current() else panic("a problem always has a skill"))
+}
+
+// Replaces her problem with a fresh one, from the skill that she's now practicing.
+pub fn Progress.ask_next(edit self, curriculum: Curriculum) {
+  var rng = random.new(Random.bytes(8).load_le64(0))
+  @number += 1
+  @problem = if @journey.current() is some(id) and curriculum.get(id) is some(skill) {
+    generator.fresh_problem(skill.recipe, @problem, edit rng)
+  } else {
+    none
+  }
+}
+
+pub fn Progress.fit_to(edit self, curriculum: Curriculum) {
+  skill_before = @journey.current()
+  @journey.fit_to(curriculum)
+  if @journey.current() != skill_before { @ask_next(curriculum) }
+}

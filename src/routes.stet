@@ -6,6 +6,7 @@ import ./account_mail
 import ./classes
 import ./enrollment
 import ./people
+import ./practice
 import ./reset
 import ./skills
 import ./state { database }
@@ -23,6 +24,7 @@ pub fn add(edit router: backend.Router) {
   classes.add_routes(edit router)
   enrollment.add_routes(edit router)
   people.add_routes(edit router)
+  practice.add_routes(edit router)
   reset.add_routes(edit router)
   skills.add_routes(edit router)
   backend.add_sign_out(edit router, database)

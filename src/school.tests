@@ -5,6 +5,7 @@ import ../share/kind { Kind }
 import ./classes
 import ./enrollment
 import ./people { invited }
+import ./practice { Desk, Marked, Question }
 import ./skills
 
 pub data Room { teacher: TestClient, id: Text }
@@ -49,4 +50,30 @@ pub fn Room.new_pupil(self, name: Str) -> Pupil {
   username = name.lower_ascii().replace(" ", "")
   signing_up = Server.enrollment.sign_up(@code(), name, username, "a-password")
   Pupil { client: as_user(username).with_login(anonymous().post_call(signing_up)), class_id: @id }
+}
+
+pub const wrong_answer = "997"
+
+pub fn Pupil.desk(self) -> Desk {
+  @client.send(Server.practice.desk(@class_id)) else panic("she hasn't chosen a skill")
+}
+
+pub fn Pupil.submit(self, question: Question, typed: Str) -> Marked {
+  @client.send(Server.practice.answer(@class_id, question, typed))
+}
+
+// In `marks`, "x" is a miss and "v" is a success.
+pub fn Pupil.answer(self, marks: Str) {
+  for mark in marks.replace(" ", "").chars {
+    question = @desk().question
+    _ = @submit(
+      question,
+      if mark == 'v' { question.problem.answer().written() } else { wrong_answer },
+    )
+  }
+}
+
+pub fn Pupil.practice(self, skill: SkillId, marks: Str) {
+  @client.send(Server.practice.choose(@class_id, skill))
+  @answer(marks)
 }

@@ -2,6 +2,7 @@
 import calls { Edit, Seen }
 import unicode
 import server/backend { User }
+import server/private_rows { Private }
 import ../share/curriculum { Curriculum, Details, Skill, SkillId, max_skills }
 import ../share/kind { Recipe }
 import ./access
@@ -24,7 +25,7 @@ export mutation add(user: User, edit db: State, class_id: Text, details: Details
   id = class.next_skill_id
   class.curriculum = with_details(class.curriculum, id, details)
   class.next_skill_id += 1
-  save(edit db, class_id, class)
+  save(edit db, user, class_id, class)
   id
 }
 
@@ -43,7 +44,7 @@ export mutation change(
   }
 
   class.curriculum = with_details(class.curriculum, id, details)
-  save(edit db, class_id, class)
+  save(edit db, user, class_id, class)
   class.skill(id).details()
 }
 
@@ -53,7 +54,7 @@ export mutation remove(user: User, edit db: State, class_id: Text, seen: Seen<Sk
   seen.check_unchanged(skill)
   class.curriculum = class.curriculum.without(skill)
   if class.focus == skill.id { class.focus = none }
-  save(edit db, class_id, class)
+  save(edit db, user, class_id, class)
 }
 
 export mutation set_focus(user: User, edit db: State, class_id: Text, focus: SkillId?) {
@@ -71,10 +72,18 @@ export mutation add_ready_made(user: User, edit db: State, class_id: Text) {
 
   class.curriculum = ready_made.fractions(first_id: class.next_skill_id)
   class.next_skill_id += class.curriculum.skills.size
-  save(edit db, class_id, class)
+  save(edit db, user, class_id, class)
 }
 
-fn save(edit db: State, class_id: Str, class: Class) { db.classes.put(class_id, class) }
+// Pupils may be in the middle of the skills that have changed.
+fn save(edit db: State, user: User, class_id: Str, class: Class) {
+  db.classes.put(class_id, class)
+  for (_, pupil_id) in db.progress.keys_in(:under(class_id)) {
+    var (_, work) = access.work_of(db, user, class_id, pupil_id)
+    work.fit_to(class.curriculum)
+    db.progress.put((class_id, pupil_id), Private(pupil_id, work))
+  }
+}
 
 // Returns the curriculum with this skill in it, or else tells the teacher what's wrong with it.
 fn with_details(saved: Curriculum, id: SkillId, details: Details) -> Curriculum {

@@ -6,7 +6,8 @@ import server/private_rows { Private }
 import server/saved_state
 import server/store
 import ../share/curriculum { Curriculum, Skill, SkillId }
-import ./progress { Progress }
+import ../share/record { Pace }
+import ./progress { Attempt, Progress }
 import ./roles { Role }
 
 // A form shows the message that follows each `where`.
@@ -20,6 +21,7 @@ pub data Class {
   teacher_id: Text,
   name: ClassName,
   code: Text,
+  pace: Pace = Pace {},
   curriculum: Curriculum = Curriculum {},
   next_skill_id: SkillId = 1,  // A deleted skill's id isn't used again.
   focus: SkillId? = none,      // the skill that the teacher would like everyone to practice
@@ -48,6 +50,9 @@ pub type State {
   // By class and pupil. A pupil is in a class if she has a row here.
   pub progress: store.Table<(Text, Text), Private<Progress>, store.InMemory, ProgressIndexes> =
     store.Table(),
+
+  // By class, pupil and the problem's number.
+  pub attempts: store.Table<(Text, Text, Int), Private<Attempt>> = store.Table(),
 }
 
 pub State is store.Tables
@@ -73,7 +78,7 @@ pub State is saved_state.Stored {
   // This runs after every change, whichever mutation, job or sign-up made it. If a rule is broken,
   // nothing is saved.
   fn rules(before: State, after: State, edit tx: saved_state.Tx) {
-    State { names, classes, progress: _ } = after
+    State { names, classes, progress: _, attempts: _ } = after
 
     only_own_name = names.all_changes(before.names, (member_id, _, _) => member_id == tx.user_id)
     tx.guard_rule(

@@ -1,0 +1,82 @@
+// A pupil's practice: choosing a skill, and answering its problems one at a time.
+import calls
+import server/backend { Now, User }
+import server/private_rows { Private }
+import ../share/curriculum { SkillId }
+import ../share/fraction
+import ../share/problem { Problem }
+import ../share/record { Pace, Record }
+import ./access
+import ./progress { Attempt }
+import ./state { State }
+
+// Older answers are dropped, which bounds a class's memory. They stay in her totals.
+const kept_attempts = 200
+
+pub type TypedAnswer = Text where it.size <= 40, "That's too long to be the answer."
+
+pub data Question { number: Int, problem: Problem }
+
+// `trail` has the names of the skills from the one that she chose to the one that she's practicing.
+pub data Desk { trail: List<Text>, record: Record, pace: Pace, question: Question }
+
+// `is_repeat` says that the problem had been answered already, and `attempt` is that first answer.
+pub data Marked { attempt: Attempt, is_repeat: Bool }
+
+// Returns none if she has no skill chosen.
+export query desk(user: User, db: State, class_id: Text) -> Desk? {
+  (class, work) = access.own_work(db, user, class_id)
+  Desk {
+    trail: work.journey.trail.map(id => class.curriculum.name_of(id)),
+    record: work.journey.record(try work.journey.current()),
+    pace: class.pace,
+    question: Question { number: work.number, problem: try work.problem },
+  }
+}
+
+export mutation choose(user: User, edit db: State, class_id: Text, skill_id: SkillId) {
+  var (class, work) = access.own_work(db, user, class_id)
+  _ = class.skill(skill_id)
+  if work.journey.trail.has(skill_id) { return }
+  if work.journey.is_on_detour() {
+    fail calls.invalid("Finish your detour first. Then you can choose any skill.")
+  }
+
+  work.journey.trail = [skill_id]
+  work.ask_next(class.curriculum)
+  db.progress.put((class_id, user.id), Private(user.id, work))
+}
+
+// `shown` is the question on her screen, so that an answer is never marked against another.
+export mutation answer(
+  user: User,
+  now: Now,
+  edit db: State,
+  class_id: Text,
+  shown: Question,
+  typed: TypedAnswer,
+) -> Marked {
+  var (class, work) = access.own_work(db, user, class_id)
+  if access.own_attempt(db, user, class_id, shown.number) is some(first)
+      and first.problem == shown.problem {
+    return Marked { attempt: first, is_repeat: true }
+  }
+
+  if shown.number != work.number or work.problem != shown.problem {
+    fail calls.invalid("That problem was swapped for a new one, so it hasn't been counted.")
+  }
+
+  given = fraction.parse(typed)
+    else fail calls.invalid("Write a number, such as 12, 3/4 or 1 1/2.", field: "typed")
+  attempt = work.mark(typed, given, class.curriculum, class.pace, now)
+  db.progress.put((class_id, user.id), Private(user.id, work))
+  make_room_for_attempt(edit db, class_id, user.id)
+  db.attempts.insert((class_id, user.id, shown.number), Private(user.id, attempt))
+  Marked { attempt, is_repeat: false }
+}
+
+fn make_room_for_attempt(edit db: State, class_id: Str, pupil_id: Str) {
+  if db.attempts.count_under((class_id, pupil_id)) >= kept_attempts {
+    _ = db.attempts.remove_range(:under((class_id, pupil_id)), limit: 1)
+  }
+}

@@ -1,0 +1,131 @@
+import calls { Edit, Seen }
+import tasks
+import server/scenarios { anonymous, kill, start }
+import ./main { play }
+import ./school {
+  adding_fractions, equivalents, fractions_room, multiples, multiplying, usual, wrong_answer,
+}
+import ./skills
+
+test "misses take her down two skills, and successes bring her back, across a restart"
+    with scenarios {
+  play(() => {
+    ann = fractions_room().new_pupil("ann")
+    ann.practice(adding_fractions, "xxx")
+    expect ann.desk().question.problem is :least_common_multiple(_, _)
+    ann.answer("xxx v")
+    kill()
+    start([])
+    expect ann.desk().trail == ["Adding fractions", "Common multiples", "Multiplying"]
+    ann.answer("vv")
+    expect ann.desk().trail == ["Adding fractions", "Common multiples"]
+    ann.answer("vvv")
+    expect ann.desk().trail == ["Adding fractions"]
+    expect ann.desk().question.problem is :calculate(left, :plus, _) and left.bottom > 1
+  })
+}
+
+test "the first answer stands, even if the right one is sent afterward" with scenarios {
+  play(() => {
+    ann = fractions_room().new_pupil("ann")
+    ann.practice(multiplying, "")
+    question = ann.desk().question
+    expect not ann.submit(question, wrong_answer).is_repeat
+    again = ann.submit(question, question.problem.answer().written())
+    expect again.is_repeat and not again.attempt.is_right
+    expect ann.desk().record == Record { standing: :practicing, answered: 1, misses: 1 }
+  })
+}
+
+test "five answers to one problem race, and it counts once" with scenarios {
+  set_time_limit(2m)
+  play(() => {
+    ann = fractions_room().new_pupil("ann")
+    ann.practice(adding_fractions, "")
+    question = ann.desk().question
+    simulate(only: [], () => {
+      results = tasks.map_index(5, i => ann.submit(question, "{1000 + i}"))
+      expect results.count(marked => not marked.is_repeat) == 1
+      expect results.all(marked => marked.attempt == results[0].attempt)
+    })
+
+    expect ann.desk().record.answered == 1
+  })
+}
+
+test "an answer counts once, even if the server crashes or its disk fails" with scenarios {
+  set_time_limit(2m)
+  play(() => {
+    ann = fractions_room().new_pupil("ann")
+    ann.practice(adding_fractions, "")
+    answering = Server.practice.answer(ann.class_id, ann.desk().question, wrong_answer)
+    _ = simulate(() => ann.client.post_call(answering))
+    _ = ann.client.send(answering)
+    expect ann.desk().record.answered == 1
+  })
+}
+
+test "nothing counts for what isn't a number, or for a problem that she isn't being asked"
+    with scenarios {
+  play(() => {
+    ann = fractions_room().new_pupil("ann")
+    ann.practice(multiples, "")
+    put_aside = ann.desk().question
+    ann.practice(multiplying, "")
+    question = ann.desk().question
+    expect ann.submit(question, "1/0") fails e and e.message.starts_with("Write a number")
+    others = [
+      put_aside,
+      Question { ..question, problem: put_aside.problem },
+      Question { ..question, number: 9 },
+    ]
+    for other in others {
+      expect ann.submit(other, "12") fails e and e.message.contains("hasn't been counted")
+    }
+
+    expect ann.desk().question == question and ann.desk().record.answered == 0
+  })
+}
+
+test "she can't dodge a detour by changing skills" with scenarios {
+  play(() => {
+    ann = fractions_room().new_pupil("ann")
+    ann.practice(adding_fractions, "xx")
+    ann.practice(multiplying, "v")
+    ann.practice(adding_fractions, "x")
+    expect ann.practice(equivalents, "") fails e and e.message.starts_with("Finish your detour")
+    ann.practice(adding_fractions, "")
+    expect ann.desk().trail == ["Adding fractions", "Common multiples"]
+  })
+}
+
+test "a detour ends if the teacher unlinks its skill, and practice if hers is deleted"
+    with scenarios {
+  play(() => {
+    room = fractions_room()
+    (ann, bo) = (room.new_pupil("ann"), room.new_pupil("bo"))
+    ann.practice(adding_fractions, "xxx")
+    bo.practice(multiples, "")
+    untouched = bo.desk().question
+    unlinked =
+      Edit.of(room.skill(adding_fractions).details(), usual(:adding_fractions, [equivalents]))
+    _ = room.teacher.send(Server.skills.change(room.id, adding_fractions, unlinked))
+    expect ann.desk().trail == ["Adding fractions"]
+    expect ann.desk().question.problem is :calculate(_, :plus, _)
+    expect bo.desk().question == untouched
+
+    room.teacher.send(Server.skills.remove(room.id, Seen.of(room.skill(multiples))))
+    expect bo.client.send(Server.practice.desk(room.id)) is none
+    expect bo.submit(untouched, "12") fails e and e.message.contains("hasn't been counted")
+  })
+}
+
+test "only a pupil of the class can practice in it" with scenarios {
+  play(() => {
+    (room, outsider) = (fractions_room(), fractions_room("tom").new_pupil("mal"))
+    choosing = Server.practice.choose(room.id, multiplying)
+    expect outsider.client.send(choosing) fails e and e.message == "You aren't in that class."
+    expect room.teacher.send(choosing) fails e and e.kind is :not_found
+    expect anonymous().send(choosing) fails e and e.kind is :signed_out
+  })
+}
