@@ -18,7 +18,7 @@ import ./routes
 import ./state { database }
 
 // Only access.open can show a pupil's saved work to anyone. This doesn't cover a copy of it.
-claim never uses private_rows.read_as except [access.open]
+claim never uses private_rows.read_as except [access.open, state.State.rules]
 
 fn main() {
   system.private_file_modes()  // so that this machine's other users can't read what it saves

@@ -1,5 +1,7 @@
-// What the server saves, and the rules that it follows. Rows are held in memory, and each change is
-// synced to a log on disk before the reply is sent.
+// What the server saves. Rows are held in memory, and each change is synced to a log on disk before
+// the reply is sent.
+part rules
+
 import calls
 import server/members
 import server/private_rows { Private }
@@ -75,28 +77,23 @@ pub State is saved_state.Stored {
   keeps_jobs = true
   staff_role = Role.teacher.rank()  // The lowest rank for an export that takes `Staff`.
 
-  // This runs after every change, whichever mutation, job or sign-up made it. If a rule is broken,
-  // nothing is saved.
+  // Each of these is checked on every change. rules.stet spells them out.
   fn rules(before: State, after: State, edit tx: saved_state.Tx) {
-    State { names, classes, progress: _, attempts: _ } = after
-
-    only_own_name = names.all_changes(before.names, (member_id, _, _) => member_id == tx.user_id)
+    tx.guard_rule("only an admin can set someone else's name", only_own_name(before, after, tx))
+    tx.guard_rule("only its teacher can set up a class", only_own_classes(before, after, tx))
     tx.guard_rule(
-      "only an admin can set someone else's name",
-      only_own_name or tx.role >= Role.admin.rank(),
+      "only a pupil and her teacher can change her progress",
+      only_own_progress(before, after, tx),
     )
-
-    only_own_classes = classes.all_changes(before.classes, (_, old_class, new_class) => {
-      (old_class is none or is_by_teacher(tx, old_class))
-        and (new_class is none or is_by_teacher(tx, new_class))
-    })
-
-    tx.guard_rule("only its teacher can set up a class", only_own_classes)
+    tx.guard_rule(
+      "only a pupil herself can answer her problems",
+      only_own_answers(before, after, tx),
+    )
+    tx.guard_rule("a marked answer never changes", marks_stand(before, after))
+    tx.guard_rule("each problem counts once", problems_count_once(before, after))
+    tx.guard_rule(
+      "a detour goes only to a prerequisite, and keeps the way back",
+      trails_follow_skills(before, after),
+    )
   }
-}
-
-// This doesn't call access.stet, so that a mistake there isn't in the rules too.
-fn is_by_teacher(tx: saved_state.Tx, class: Class?) -> Bool {
-  tx.role >= Role.admin.rank()
-    or (tx.role >= Role.teacher.rank() and class?.teacher_id == tx.user_id)
 }
