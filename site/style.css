@@ -3,7 +3,15 @@
 /* The build works out the page's colors from this one. `stet doc PAGE-PARTS.look` has the other settings, and the classes. */
 @palette { color: #2f6f4f; gray: warm }
 
-:root { --radius: 0.75rem; --font-size: 1rem }
+:root {
+  --radius: 0.75rem;
+  --font-size: 1rem;
+  --paper-line: color-mix(in srgb, var(--primary) 9%, transparent);
+  --squared-paper:
+    linear-gradient(var(--paper-line) 1px, transparent 0) center / 1.25rem 1.25rem,
+    linear-gradient(90deg, var(--paper-line) 1px, transparent 0) center / 1.25rem 1.25rem,
+    color-mix(in srgb, var(--primary) 3%, var(--card));
+}
 
 .tiles { display: grid; gap: 1rem; grid-template-columns: repeat(auto-fill, minmax(min(16rem, 100%), 1fr)) }
 .short-form { max-width: 28rem }

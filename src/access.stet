@@ -52,6 +52,15 @@ pub fn open<T: Copy>(user: User, class: Class, row: Private<T>) -> T {
   row.read(reader) else fail calls.not_found()
 }
 
+// The newest class comes first.
+pub fn joined_class_ids(db: State, user: User) -> List<Text> {
+  db.progress
+    .all_with_key(it => it.pupil, user.id)
+    .reversed()
+    .keys()
+    .map(((class_id, _)) => class_id)
+}
+
 pub fn own_work(db: State, user: User, class_id: Str) -> (Class, Progress) {
   (some(class), some(row)) = (db.classes.get(class_id), db.progress.get((class_id, user.id)))
     else fail calls.not_found("You aren't in that class.")

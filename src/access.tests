@@ -37,7 +37,7 @@ test "only an admin can tell what a member's email address is" with scenarios {
 // Whatever isn't listed here is refused, including a route that's added later.
 const not_for_pupils = """
   /_calls/* except /_calls/account/* /_calls/enrollment/* /_calls/reset/* /_calls/classes/list
-  /_calls/practice/* /_calls/session /_calls/sign_out
+  /_calls/home/* /_calls/practice/* /_calls/session /_calls/sign_out
   """
 
 // This is called for each of two classes, on one server.

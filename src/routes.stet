@@ -5,6 +5,7 @@ import ./account
 import ./account_mail
 import ./classes
 import ./enrollment
+import ./home
 import ./people
 import ./practice
 import ./reset
@@ -23,6 +24,7 @@ pub fn add(edit router: backend.Router) {
   account.add_routes(edit router)
   classes.add_routes(edit router)
   enrollment.add_routes(edit router)
+  home.add_routes(edit router)
   people.add_routes(edit router)
   practice.add_routes(edit router)
   reset.add_routes(edit router)

@@ -1,15 +1,13 @@
 // A teacher's first screen.
 import router
 import ../../src/classes { ClassCard }
-import ./layout { Field, Shell }
+import ./layout { Field }
 
-view ClassesScreen() at "/" in Shell {
-  live cards = await Server.classes.list()
-
+pub view TeacherHome(cards: [ClassCard]) {
   <title>"Your classes"</title>
   <h1>"Your classes"</h1>
   <div class="tiles">
-    for card in @cards { <ClassTile card={card}/> }
+    for card in cards { <ClassTile card={card}/> }
     <NewClassForm/>
   </div>
 }

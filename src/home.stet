@@ -1,0 +1,27 @@
+// What a pupil sees when she signs in.
+import server/backend { User }
+import ../share/curriculum { Curriculum, SkillId }
+import ../share/journey { Journey }
+import ./access
+import ./state { State }
+
+pub data Course {
+  key class_id: Text,
+  name: Text,
+  curriculum: Curriculum,
+  focus: SkillId?,
+  journey: Journey,
+}
+
+export query courses(user: User, db: State) -> List<Course> {
+  access.joined_class_ids(db, user).map(class_id => {
+    (class, work) = access.own_work(db, user, class_id)
+    Course {
+      class_id,
+      name: class.name,
+      curriculum: class.curriculum,
+      focus: class.focus,
+      journey: work.journey,
+    }
+  })
+}
