@@ -17,6 +17,7 @@
 .short-form { max-width: 28rem }
 .pair { display: grid; grid-template-columns: 1fr 1fr; gap: 1rem; width: 100% }
 .back { display: inline-flex; align-items: center; font-size: 0.875rem; text-decoration: none }
+.large { width: 100%; min-height: 3rem; font-size: 1.125rem }
 td.wraps { white-space: normal }
 
 .class-code { display: grid; text-align: end }

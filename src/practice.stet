@@ -3,7 +3,7 @@ import calls
 import server/backend { Now, User }
 import server/private_rows { Private }
 import ../share/curriculum { SkillId }
-import ../share/fraction
+import ../share/fraction { Fraction }
 import ../share/problem { Problem }
 import ../share/record { Pace, Record }
 import ./access
@@ -66,13 +66,23 @@ export mutation answer(
     fail calls.invalid("That problem was swapped for a new one, so it hasn't been counted.")
   }
 
-  given = fraction.parse(typed)
-    else fail calls.invalid("Write a number, such as 12, 3/4 or 1 1/2.", field: "typed")
-  attempt = work.mark(typed, given, class.curriculum, class.pace, now)
+  given = read_answer(shown.problem, typed)
+  attempt = work.mark(typed.trim(), given, class.curriculum, class.pace, now)
   db.progress.put((class_id, user.id), Private(user.id, work))
   make_room_for_attempt(edit db, class_id, user.id)
   db.attempts.insert((class_id, user.id, shown.number), Private(user.id, attempt))
   Marked { attempt, is_repeat: false }
+}
+
+// Hands back an answer that can't fairly be marked.
+fn read_answer(asked: Problem, typed: Str) -> Fraction {
+  given = fraction.parse(typed)
+    else fail calls.invalid("Write a number, such as 12, 3/4 or 1 1/2.", field: "typed")
+  if asked is :missing_top(start, _) and given.has_value_of(start) {
+    fail calls.invalid("Write just the missing top number.", field: "typed")
+  }
+
+  given
 }
 
 fn make_room_for_attempt(edit db: State, class_id: Str, pupil_id: Str) {

@@ -87,6 +87,17 @@ test "nothing counts for what isn't a number, or for a problem that she isn't be
   })
 }
 
+test "writing the whole fraction for a missing top number isn't a miss" with scenarios {
+  play(() => {
+    ann = fractions_room().new_pupil("ann")
+    ann.practice(equivalents, "")
+    question = ann.desk().question
+    :missing_top(_, bottom) = question.problem else panic("that's another kind of problem")
+    expect ann.submit(question, "{question.problem.answer().top}/{bottom}") fails e
+      and e.message == "Write just the missing top number."
+  })
+}
+
 test "she can't dodge a detour by changing skills" with scenarios {
   play(() => {
     ann = fractions_room().new_pupil("ann")

@@ -6,6 +6,7 @@ import ./layout { VisitorLayout }
 import ./account_screen
 import ./home_screen
 import ./people_screen
+import ./practice_screen
 import ./reset_screens
 import ./sign_in { SignInForm }
 import ./skills_screen

@@ -1,0 +1,110 @@
+import test_tabs { BrowserTab, css }
+import server/scenarios { wait }
+import ./main { play }
+import ./school { Pupil, adding_fractions, fractions_room, multiples, multiplying, wrong_answer }
+
+fn open_practice(pupil: Pupil) -> BrowserTab { pupil.client.open_tab("/practice/{pupil.class_id}") }
+
+fn check(tab: BrowserTab, typed: Str) {
+  tab.type("Your answer", typed)
+  tab.click("Check")
+}
+
+// These tests work out their answers from the numbers that are drawn, as a pupil would.
+fn numbers_in(tab: BrowserTab, selector: Str) -> List<Int> {
+  tab.texts(css(selector)).filter_map(text => text.to_int())
+}
+
+fn product_shown(tab: BrowserTab) -> Int {
+  [a, b] = numbers_in(tab, ".problem > span") else panic("that isn't a product")
+  a * b
+}
+
+test "a pupil is told her mistake, takes a detour, and comes back" with scenarios, test_tabs {
+  play(() => {
+    ann = fractions_room().new_pupil("ann")
+    ann.practice(multiples, "xx")
+    tab = open_practice(ann)
+    check(tab, "2520")  // Every number up to 10 goes into this.
+    expect tab.is_visible("That is a multiple of both numbers, but there's a smaller one.")
+    expect tab.count(css(".verdict li")) == 3
+    expect tab.has_text(
+      css(".news"),
+      "practice at Multiplying should help, and then you'll come back to Common multiples.",
+    )
+
+    for successes in 0..3 {
+      tab.click("Next problem")
+      expect tab.texts(css(".trail li")) == ["Common multiples", "Multiplying"]
+      expect tab.texts(css(".run")) == ["{successes} of 3 in a row to go back up"]
+      check(tab, "{product_shown(tab)}")
+      expect tab.count(css(".earned")) == successes + 1
+    }
+
+    expect tab.has_text(css(".news"), "back up to Common multiples")
+    tab.click("Next problem")
+    expect tab.texts(css(".trail li, .run")) == ["Common multiples", "0 of 5 in a row to master it"]
+  })
+}
+
+test "a sum that isn't in lowest terms is right, and can be typed on the keypad"
+    with scenarios, test_tabs {
+  play(() => {
+    ann = fractions_room().new_pupil("ann")
+    ann.practice(adding_fractions, "vvvv")
+    tab = open_practice(ann)
+    [a, b, c, d] = numbers_in(tab, ".fraction > span") else panic("that isn't two fractions")
+    sum: Text = "{2 * (a * d + c * b)}/{2 * b * d}"
+    for symbol in "{sum}7".chars { tab.click(css(".keypad button", text: "{symbol}")) }
+    tab.click("Erase")
+    tab.click("Check")
+    expect tab.is_visible("Yes, it's {sum}!")
+      and tab.is_visible("You've mastered Adding fractions!")
+    tab.click("Next problem")
+    expect tab.value("Your answer") == "" and tab.is_focused("Your answer")
+  })
+}
+
+test "what isn't a number is handed back" with scenarios, test_tabs {
+  play(() => {
+    ann = fractions_room().new_pupil("ann")
+    ann.practice(multiplying, "")
+    tab = open_practice(ann)
+    check(tab, "3/")
+    expect tab.is_visible("Write a number, such as 12, 3/4 or 1 1/2.")
+      and tab.value("Your answer") == "3/"
+  })
+}
+
+test "an answer counts once, whatever the network does" with scenarios, test_tabs {
+  play(() => {
+    ann = fractions_room().new_pupil("ann")
+    ann.practice(multiplying, "")
+    tab = open_practice(ann)
+    product = product_shown(tab)
+    tab.set_network(each(:lost_request(1), :lost_reply(1), :repeat(5s)))
+    check(tab, "{product}")
+    wait(45s)
+    expect tab.is_visible("Yes, it's {product}!") and ann.desk().record.answered == 1
+  })
+}
+
+test "a second tab can't answer again, or answer a problem that's been swapped"
+    with scenarios, test_tabs {
+  play(() => {
+    ann = fractions_room().new_pupil("ann")
+    ann.practice(multiplying, "")
+    tab = open_practice(ann)
+    product = product_shown(tab)
+    ann.answer("x")
+    check(tab, "{product}")
+    expect tab.has_text(css(".alert"), "your first answer is the one that counts")
+    expect tab.is_visible("Not quite. You wrote {wrong_answer}, and it's {product}.")
+
+    tab.click("Next problem")
+    ann.practice(multiples, "")
+    check(tab, "12")
+    expect tab.has_text(css("body"), "That problem was swapped for a new one")
+    expect tab.texts(css("h1")) == ["Common multiples"]
+  })
+}
