@@ -53,6 +53,8 @@ pub fn Curriculum.has(self, id: SkillId) -> Bool { @skills.any(skill => skill.id
 
 pub fn Curriculum.name_of(self, id: SkillId) -> Text { @get(id)?.name else "A deleted skill" }
 
+pub fn Curriculum.names_of(self, ids: [SkillId]) -> List<Text> { ids.map(id => @name_of(id)) }
+
 pub fn Curriculum.is_prerequisite(self, earlier: SkillId, later: SkillId) -> Bool {
   @skills.any(skill => skill.id == later and skill.prerequisites.has(earlier))
 }

@@ -14,6 +14,10 @@
 }
 
 .tiles { display: grid; gap: 1rem; grid-template-columns: repeat(auto-fill, minmax(min(16rem, 100%), 1fr)) }
+.with-aside { display: grid; gap: 1.5rem; align-items: start; grid-template-columns: minmax(0, 1fr) }
+@media (width >= 60rem) { .with-aside { grid-template-columns: minmax(0, 1fr) 21rem } }
+.with-aside figure { margin: 0 }
+.with-aside figcaption { margin-top: 0.5rem; color: var(--muted-foreground); font-size: 0.875rem }
 .short-form { max-width: 28rem }
 .pair { display: grid; grid-template-columns: 1fr 1fr; gap: 1rem; width: 100% }
 .back { display: inline-flex; align-items: center; font-size: 0.875rem; text-decoration: none }

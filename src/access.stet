@@ -79,3 +79,22 @@ pub fn work_of(db: State, user: User, class_id: Str, pupil_id: Str) -> (Class, P
     else fail calls.not_found("That pupil isn't in this class.")
   (class, open(user, class, row))
 }
+
+// Her newest answers come first.
+pub fn latest_attempts(
+  db: State,
+  user: User,
+  class_id: Str,
+  pupil_id: Str,
+  limit: Int,
+) -> List<Attempt> {
+  (class, _) = work_of(db, user, class_id, pupil_id)
+  rows = db.attempts.all().under((class_id, pupil_id)).reversed().limit(limit).values()
+  rows.map(row => open(user, class, row))
+}
+
+// Only its teacher may know who is in a class.
+pub fn pupil_ids(db: State, user: User, class_id: Str) -> List<Text> {
+  _ = taught_class(db, user, class_id)
+  db.progress.keys_in(:under(class_id)).map(((_, pupil_id)) => pupil_id)
+}

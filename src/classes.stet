@@ -3,17 +3,31 @@ import server/backend { Tx, User }
 import ./access
 import ./account
 import ./class_code
+import ./reports
 import ./state { Class, State }
 
 pub type ClassName = state.ClassName
 
-pub data ClassCard { key id: Text, name: Text, teacher: Text }
+pub data ClassCard {
+  key id: Text,
+  name: Text,
+  teacher: Text,
+  skill_count: Int,
+  pupil_count: Int,
+  troubled_count: Int,
+}
 
 export query list(user: User, db: State) -> List<ClassCard> {
-  access.taught_classes(db, user).map(((id, class)) => ClassCard {
-    id,
-    name: class.name,
-    teacher: account.name_of(db, class.teacher_id),
+  access.taught_classes(db, user).map(((id, class)) => {
+    pupils = reports.summaries(db, user, id)
+    ClassCard {
+      id,
+      name: class.name,
+      teacher: account.name_of(db, class.teacher_id),
+      skill_count: class.curriculum.skills.size,
+      pupil_count: pupils.size,
+      troubled_count: pupils.count(pupil => not pupil.roots.is_empty()),
+    }
   })
 }
 

@@ -27,7 +27,7 @@ pub data Marked { attempt: Attempt, is_repeat: Bool }
 export query desk(user: User, db: State, class_id: Text) -> Desk? {
   (class, work) = access.own_work(db, user, class_id)
   Desk {
-    trail: work.journey.trail.map(id => class.curriculum.name_of(id)),
+    trail: class.curriculum.names_of(work.journey.trail),
     record: work.journey.record(try work.journey.current()),
     pace: class.pace,
     question: Question { number: work.number, problem: try work.problem },

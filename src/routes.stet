@@ -8,6 +8,7 @@ import ./enrollment
 import ./home
 import ./people
 import ./practice
+import ./reports
 import ./reset
 import ./skills
 import ./state { database }
@@ -27,6 +28,7 @@ pub fn add(edit router: backend.Router) {
   home.add_routes(edit router)
   people.add_routes(edit router)
   practice.add_routes(edit router)
+  reports.add_routes(edit router)
   reset.add_routes(edit router)
   skills.add_routes(edit router)
   backend.add_sign_out(edit router, database)

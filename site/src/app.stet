@@ -5,6 +5,7 @@ import site
 import ./layout { VisitorLayout }
 import ./account_screen
 import ./home_screen
+import ./overview_screen
 import ./people_screen
 import ./practice_screen
 import ./reset_screens

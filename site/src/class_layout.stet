@@ -5,13 +5,14 @@ import widgets/tabs
 import ../../src/classes
 import ./layout { Shell }
 
-table Tab | label: Str {
-  skills  | "Skills"
+table Tab  | label: Str {
+  overview | "Overview"
+  skills   | "Skills"
 }
 
 pub view ClassLayout(class_id: Text, children: view()) at "/classes/{class_id}" in Shell {
   live heading = await Server.classes.heading(class_id)
-  live selected = Tab.from_name(router.segments().get(2) else "") else Tab.skills
+  live selected = Tab.from_name(router.segments().get(2) else "") else Tab.overview
 
   task live { await Server.follow_changes() }
 

@@ -62,7 +62,7 @@ fn rows_of(curriculum: Curriculum) -> List<Row> {
     name: skill.name,
     kind: skill.recipe.kind.label,
     range: skill.recipe.range_text(),
-    prerequisites: skill.prerequisites.map(id => curriculum.name_of(id)).join(", "),
+    prerequisites: curriculum.names_of(skill.prerequisites).join(", "),
   })
 }
 

@@ -13,8 +13,16 @@ pub view TeacherHome(cards: [ClassCard]) {
 }
 
 view ClassTile(card: ClassCard) {
-  <a class="card stack class-card" href="/classes/{card.id}/skills">
+  <a class="card stack class-card" href="/classes/{card.id}/overview">
     <hgroup><h2>{card.name}</h2><p>{card.teacher}</p></hgroup>
+    <div class="row">
+      <p>
+        "{card.pupil_count.with_noun("pupil", "pupils")} · {card.skill_count.with_noun("skill", "skills")}"
+      </p>
+      if card.troubled_count > 0 {
+        <span class="badge warning">"{card.troubled_count} having trouble"</span>
+      }
+    </div>
   </a>
 }
 

@@ -1,0 +1,52 @@
+// How pupils are getting on.
+import text_search
+import server/backend { User }
+import ../share/curriculum { Curriculum, SkillId }
+import ./access
+import ./account
+import ./state { State }
+
+pub data Summary {
+  key id: Text,
+  name: Text,
+  trail: List<SkillId>,
+  roots: List<SkillId>,     // where her trouble begins
+  stuck_at: List<SkillId>,  // the roots that detours can't help with
+  mastered: List<SkillId>,
+  answered: Int,
+  right: Int,
+  last_answer: Moment?,
+}
+
+pub data Overview { curriculum: Curriculum, focus: SkillId?, pupils: List<Summary> }
+
+export query overview(user: User, db: State, class_id: Text) -> Overview {
+  class = access.taught_class(db, user, class_id)
+  Overview {
+    curriculum: class.curriculum,
+    focus: class.focus,
+    pupils: summaries(db, user, class_id),
+  }
+}
+
+pub fn summaries(db: State, user: User, class_id: Str) -> List<Summary> {
+  pupils = access.pupil_ids(db, user, class_id).map(id => summarize(db, user, class_id, id))
+  pupils.sorted_by(pupil => text_search.fold(pupil.name))
+}
+
+fn summarize(db: State, user: User, class_id: Str, pupil_id: Str) -> Summary {
+  (class, work) = access.work_of(db, user, class_id, pupil_id)
+  journey = work.journey
+  roots = journey.roots_of_trouble(class.curriculum)
+  Summary {
+    id: pupil_id,
+    name: account.name_of(db, pupil_id),
+    trail: journey.trail,
+    roots,
+    stuck_at: roots.filter(id => journey.record(id).standing is :stuck),
+    mastered: journey.records.keys().filter(id => journey.record(id).standing is :mastered),
+    answered: journey.records.values().sum(record => record.answered),
+    right: journey.records.values().sum(record => record.right),
+    last_answer: access.latest_attempts(db, user, class_id, pupil_id, 1).first()?.at,
+  }
+}
