@@ -8,6 +8,7 @@ import ./main { play }
 import ./people { invited }
 import ./school { adding_fractions, fractions_room }
 import ./skills
+import ./practice
 
 // This finds every export by itself, and fails if one lets someone into a class that isn't theirs,
 // or do what their role may not.
@@ -19,7 +20,7 @@ test "each route keeps users apart" with scenarios {
   ])
 }
 
-// This plays a scene twice, changing only a secret, and fails if any route then sends an outsider
+// These play a scene twice, changing only a secret, and fail if any route then sends an outsider
 // something different.
 test "only an admin can tell what a member's email address is" with scenarios {
   set_time_limit(5m)
@@ -34,10 +35,28 @@ test "only an admin can tell what a member's email address is" with scenarios {
   })
 }
 
+test "a classmate can't tell whether a pupil was right or wrong" with scenarios {
+  set_time_limit(5m)
+  two_worlds.run(play, worlds => {
+    room = fractions_room()
+    (ann, bo) = (room.new_pupil("ann"), room.new_pupil("bo"))
+    ann.practice(adding_fractions, "xx")
+    question = ann.desk().question
+    right_answer = question.problem.answer().written()
+    _ = worlds.secretly_either(
+      owner: ann.client,
+      outsiders: [bo.client, invited("tom", :teacher).0, anonymous()],
+      () => ann.client.post_call(Server.practice.answer(room.id, question, right_answer)),
+      () => ann.client.post_call(Server.practice.answer(room.id, question, school.wrong_answer)),
+    )
+    bo.practice(adding_fractions, "x")
+  })
+}
+
 // Whatever isn't listed here is refused, including a route that's added later.
 const not_for_pupils = """
   /_calls/* except /_calls/account/* /_calls/enrollment/* /_calls/reset/* /_calls/classes/list
-  /_calls/home/* /_calls/practice/* /_calls/session /_calls/sign_out
+  /_calls/home/* /_calls/practice/* /_calls/reports/work /_calls/session /_calls/sign_out
   """
 
 // This is called for each of two classes, on one server.

@@ -7,11 +7,8 @@ import ../share/fraction { Fraction }
 import ../share/problem { Problem }
 import ../share/record { Pace, Record }
 import ./access
-import ./progress { Attempt }
+import ./progress { Attempt, kept_attempts }
 import ./state { State }
-
-// Older answers are dropped, which bounds a class's memory. They stay in her totals.
-const kept_attempts = 200
 
 pub type TypedAnswer = Text where it.size <= 40, "That's too long to be the answer."
 

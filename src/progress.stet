@@ -9,6 +9,9 @@ import ../share/problem { Problem }
 import ../share/record { Pace }
 import ../share/slip { Slip }
 
+// Older answers are dropped, which bounds a class's memory. They stay in her totals.
+pub const kept_attempts = 200
+
 // `problem` is the one that's waiting for her answer. Each new one gets a higher `number`.
 pub data Progress { journey: Journey = Journey {}, number: Int = 0, problem: Problem? = none }
 

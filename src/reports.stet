@@ -2,8 +2,10 @@
 import text_search
 import server/backend { User }
 import ../share/curriculum { Curriculum, SkillId }
+import ../share/journey { Journey }
 import ./access
 import ./account
+import ./progress { Attempt, kept_attempts }
 import ./state { State }
 
 pub data Summary {
@@ -35,8 +37,8 @@ pub fn summaries(db: State, user: User, class_id: Str) -> List<Summary> {
 }
 
 fn summarize(db: State, user: User, class_id: Str, pupil_id: Str) -> Summary {
-  (class, work) = access.work_of(db, user, class_id, pupil_id)
-  journey = work.journey
+  (class, saved) = access.work_of(db, user, class_id, pupil_id)
+  journey = saved.journey
   roots = journey.roots_of_trouble(class.curriculum)
   Summary {
     id: pupil_id,
@@ -48,5 +50,20 @@ fn summarize(db: State, user: User, class_id: Str, pupil_id: Str) -> Summary {
     answered: journey.records.values().sum(record => record.answered),
     right: journey.records.values().sum(record => record.right),
     last_answer: access.latest_attempts(db, user, class_id, pupil_id, 1).first()?.at,
+  }
+}
+
+// `attempts` has her newest answers first.
+pub data Work { name: Text, curriculum: Curriculum, journey: Journey, attempts: List<Attempt> }
+
+// With no `pupil_id`, this is the caller's own work.
+export query work(user: User, db: State, class_id: Text, pupil_id: Text?) -> Work {
+  id = pupil_id else user.id
+  (class, saved) = access.work_of(db, user, class_id, id)
+  Work {
+    name: account.name_of(db, id),
+    curriculum: class.curriculum,
+    journey: saved.journey,
+    attempts: access.latest_attempts(db, user, class_id, id, kept_attempts),
   }
 }

@@ -1,5 +1,5 @@
 import test_tabs { BrowserTab, css }
-import server/scenarios { becomes_true }
+import server/scenarios { becomes_true, wait }
 import ./main { play }
 import ./school { Room, adding_fractions, empty_room, fractions_room, multiples, multiplying }
 
@@ -64,5 +64,75 @@ test "neither a pupil nor another teacher can see the overview" with scenarios {
     for outsider in [room.new_pupil("ann").client, empty_room("tom").teacher] {
       expect outsider.send(Server.reports.overview(room.id)) fails e and e.kind is :not_found
     }
+  })
+}
+
+fn column(tab: BrowserTab, number: Int) -> List<Text> {
+  tab.texts(css("tbody td:nth-child({number})"))
+}
+
+test "the table of pupils has each one's totals" with scenarios, test_tabs {
+  play(() => {
+    room = busy_room()
+    wait(3h)
+    tab = room.teacher.open_tab("/classes/{room.id}/overview")
+    tab.click("Pupils")
+    expect tab.texts(css(".row-link")) == ["Ann Lee", "Bo", "Cy", "Di"]
+    expect column(tab, 2) == ["Multiplying", "Multiplying", "Common multiples", ""]
+    expect column(tab, 3) == ["Common multiples", "Multiplying", "", ""]
+    expect column(tab, 4) == ["0", "0", "1", "0"]
+    expect column(tab, 5) == ["8", "4", "11", "0"]
+    expect column(tab, 6) == ["2", "1", "8", "0"]
+    expect column(tab, 7) == ["3 hours ago", "3 hours ago", "3 hours ago", ""]
+  })
+}
+
+test "a pupil and her teacher see the same report of her work" with scenarios, test_tabs {
+  play(() => {
+    room = fractions_room()
+    room.new_pupil("Bo").practice(multiplying, "vv")
+    ann = room.new_pupil("Ann")
+    ann.practice(multiples, "vx")
+    for _ in 0..2 { _ = ann.submit(ann.desk().question, "2520") }
+    ann.answer("v")
+
+    (hers, teachers) =
+      (ann.client.open_tab("/"), room.teacher.open_tab("/classes/{room.id}/overview"))
+    hers.click("My work")
+    teachers.click(css("aside a"))
+    for tab in [hers, teachers] {
+      expect tab.texts(css(".facts dd"))
+        == ["Common multiples", "Common multiples → Multiplying", "Not the least multiple (2)"]
+      expect in_node(tab, "Common multiples", "small") == ["Tricky · 1 of 4 right"]
+      expect in_node(tab, "Multiplying", "small") == ["Practicing · 1 of 1 right"]
+      expect tab.count(css("path.detour")) == 1
+      expect column(tab, 2).size == 5 and column(tab, 2)[1..4] == ["✗ 2520", "✗ 2520", "✗ 997"]
+      expect column(tab, 3)[1].ends_with("Not the least multiple. Detour to Multiplying.")
+      expect column(tab, 4)[..2] == ["Multiplying", "Common multiples"]
+    }
+  })
+}
+
+test "a pupil's work is refused to her classmates and to other teachers" with scenarios {
+  play(() => {
+    room = busy_room()
+    asking = Server.reports.work(room.id, room.id_of("Bo"))
+    for outsider in [room.new_pupil("Ed").client, empty_room("tom").teacher] {
+      expect outsider.send(asking) fails e and e.message == "That class isn't one of yours."
+    }
+  })
+}
+
+test "her oldest answers are dropped, but stay counted and can't count again" with scenarios {
+  set_time_limit(2m)
+  play(() => {
+    ann = fractions_room().new_pupil("Ann")
+    ann.practice(multiplying, "")
+    first = ann.desk().question
+    ann.answer("x" + "v".repeat(200))
+    expect ann.submit(first, first.problem.answer().written()) fails _
+    report = ann.client.send(Server.reports.work(ann.class_id, none))
+    expect report.attempts.size == 200 and report.attempts.all(attempt => attempt.is_right)
+    expect report.journey.record(multiplying).answered == 201
   })
 }

@@ -7,6 +7,7 @@ import ./enrollment
 import ./people { invited }
 import ./practice { Desk, Marked, Question }
 import ./skills
+import ./reports
 
 pub data Room { teacher: TestClient, id: Text }
 
@@ -43,6 +44,11 @@ pub fn Room.skill(self, id: SkillId) -> Skill {
 }
 
 pub fn Room.code(self) -> Text { @teacher.send(Server.classes.heading(@id)).code }
+
+pub fn Room.id_of(self, name: Str) -> Text {
+  pupils = @teacher.send(Server.reports.overview(@id)).pupils
+  pupils.first_where(pupil => pupil.name == name)?.id else panic("no such pupil")
+}
 
 pub data Pupil { client: TestClient, class_id: Text }
 

@@ -8,9 +8,11 @@ import ./home_screen
 import ./overview_screen
 import ./people_screen
 import ./practice_screen
+import ./pupils_screen
 import ./reset_screens
 import ./sign_in { SignInForm }
 import ./skills_screen
+import ./work_screens
 
 // The page's settings, which an ordinary app leaves as they are.
 const config = site.Config {}

@@ -7,6 +7,7 @@ import ./layout { Shell }
 
 table Tab  | label: Str {
   overview | "Overview"
+  pupils   | "Pupils"
   skills   | "Skills"
 }
 

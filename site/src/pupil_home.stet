@@ -39,7 +39,12 @@ fn start(class_id: Text, skill_id: SkillId) {
 
 view CourseSection(course: Course) {
   <section class="stack" aria-label={course.name}>
-    <div class="row"><h2>{course.name}</h2></div>
+    <div class="row">
+      <h2>{course.name}</h2>
+      <a class="button end" href="/work/{course.class_id}">
+        <Icon name={icons.notebook_pen}/>"My work"
+      </a>
+    </div>
     if course.curriculum.skills.is_empty() {
       <p class="empty">"Your teacher is still getting things ready."</p>
     } else if suggestion(course) is some((skill_id, reason)) {
