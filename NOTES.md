@@ -38,3 +38,5 @@ Practice:
 - A pupil may choose any skill, except while she's on a detour. Changing skills doesn't clear a run of misses, and reloading doesn't change her problem.
 - A new range applies from a pupil's next problem. If a teacher deletes or unlinks the skill of a detour, the pupil goes back to the skill that sent her there.
 - A pupil's latest 200 answers in each class are kept. Older ones stay in her totals.
+- A teacher can end a pupil's detours, which takes her back to the skill that she chose.
+- Removing a pupil deletes her work in that class, but not her account. She can join again until the class's code is changed.

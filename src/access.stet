@@ -71,13 +71,17 @@ pub fn own_attempt(db: State, user: User, class_id: Str, number: Int) -> Attempt
   open(user, try db.classes.get(class_id), try db.attempts.get((class_id, user.id, number)))
 }
 
-// One pupil's progress, for her or her teacher.
-pub fn work_of(db: State, user: User, class_id: Str, pupil_id: Str) -> (Class, Progress) {
-  if pupil_id == user.id { return own_work(db, user, class_id) }
+pub fn taught_work(db: State, user: User, class_id: Str, pupil_id: Str) -> (Class, Progress) {
   class = taught_class(db, user, class_id)
   row = db.progress.get((class_id, pupil_id))
     else fail calls.not_found("That pupil isn't in this class.")
   (class, open(user, class, row))
+}
+
+// One pupil's progress, for her or her teacher.
+pub fn work_of(db: State, user: User, class_id: Str, pupil_id: Str) -> (Class, Progress) {
+  if pupil_id == user.id { return own_work(db, user, class_id) }
+  taught_work(db, user, class_id, pupil_id)
 }
 
 // Her newest answers come first.

@@ -1,4 +1,4 @@
-import calls { Edit }
+import calls { Edit, Seen }
 import server/access_test { Customer }
 import server/scenarios { anonymous }
 import server/two_worlds
@@ -9,6 +9,7 @@ import ./people { invited }
 import ./school { adding_fractions, fractions_room }
 import ./skills
 import ./practice
+import ./pupils
 
 // This finds every export by itself, and fails if one lets someone into a class that isn't theirs,
 // or do what their role may not.
@@ -69,10 +70,16 @@ fn set_up_class(name: Str) -> Customer {
   _ = room.teacher.send(Server.skills.change(room.id, adding_fractions, renamed))
   room.teacher.send(Server.skills.set_focus(room.id, adding_fractions))
   pupil.practice(adding_fractions, "xxx")
+  trail: List<Int> = [adding_fractions, school.multiples]
+  room.teacher.send(Server.pupils.end_detours(room.id, room.id_of("pupil-{name}"), Seen.of(trail)))
+  pupil.answer("xxx")
+  leaver = room.new_pupil("left-{name}")
+  removing = Server.pupils.remove(room.id, room.id_of("left-{name}"))
   Customer {
     people: [room.teacher, pupil.client],
     staff: [admin],
     staff_only: ["/_calls/people/*"],
     refused: [(signed_out, "/_calls/account/me"), (pupil.client, not_for_pupils)],
+    leavers: [(leaver.client, room.teacher.new_call(removing))],
   }
 }

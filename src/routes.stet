@@ -8,6 +8,7 @@ import ./enrollment
 import ./home
 import ./people
 import ./practice
+import ./pupils
 import ./reports
 import ./reset
 import ./skills
@@ -28,6 +29,7 @@ pub fn add(edit router: backend.Router) {
   home.add_routes(edit router)
   people.add_routes(edit router)
   practice.add_routes(edit router)
+  pupils.add_routes(edit router)
   reports.add_routes(edit router)
   reset.add_routes(edit router)
   skills.add_routes(edit router)

@@ -79,7 +79,7 @@ export mutation add_ready_made(user: User, edit db: State, class_id: Text) {
 fn save(edit db: State, user: User, class_id: Str, class: Class) {
   db.classes.put(class_id, class)
   for (_, pupil_id) in db.progress.keys_in(:under(class_id)) {
-    var (_, work) = access.work_of(db, user, class_id, pupil_id)
+    var (_, work) = access.taught_work(db, user, class_id, pupil_id)
     work.fit_to(class.curriculum)
     db.progress.put((class_id, pupil_id), Private(pupil_id, work))
   }

@@ -3,6 +3,7 @@ import icons { Icon }
 import ../../src/reports
 import ./class_layout { ClassLayout }
 import ./layout { Shell }
+import ./pupil_actions { PupilActions }
 import ./work_report { WorkReport }
 
 view OwnWorkScreen(class_id: Text) at "/work/{class_id}" in Shell {
@@ -23,6 +24,8 @@ view PupilScreen(
   live work = await Server.reports.work(class_id, pupil_id)
 
   <title>{@work.name}</title>
-  <div class="row"><h2>{@work.name}</h2></div>
+  <div class="row">
+    <h2>{@work.name}</h2><PupilActions class_id={class_id} pupil_id={pupil_id} work={@work}/>
+  </div>
   <WorkReport work={@work}/>
 }
