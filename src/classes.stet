@@ -1,5 +1,7 @@
 // A teacher's classes.
+import calls { Edit }
 import server/backend { Tx, User }
+import ../share/record { Pace }
 import ./access
 import ./account
 import ./class_code
@@ -44,4 +46,35 @@ pub data Heading { name: Text, code: Text }
 export query heading(user: User, db: State, class_id: Text) -> Heading {
   class = access.taught_class(db, user, class_id)
   Heading { name: class.name, code: class.code }
+}
+
+pub data Settings { name: ClassName, pace: Pace }
+
+export query settings(user: User, db: State, class_id: Text) -> Settings {
+  class = access.taught_class(db, user, class_id)
+  Settings { name: class.name, pace: class.pace }
+}
+
+export mutation change_settings(
+  user: User,
+  edit db: State,
+  class_id: Text,
+  edited: Edit<Settings>,
+) -> Settings {
+  class = access.taught_class(db, user, class_id)
+  Settings { name, pace } = edited.over(Settings { name: class.name, pace: class.pace })
+  db.classes.put(class_id, Class { ..class, name, pace })
+  Settings { name, pace }
+}
+
+export mutation change_code(user: User, edit db: State, class_id: Text) {
+  class = access.taught_class(db, user, class_id)
+  db.classes.put(class_id, Class { ..class, code: class_code.generate() })
+}
+
+export mutation delete(user: User, edit db: State, class_id: Text) {
+  _ = access.taught_class(db, user, class_id)
+  db.classes.remove(class_id)
+  _ = db.progress.remove_range(:under(class_id))
+  _ = db.attempts.remove_range(:under(class_id))
 }

@@ -10,6 +10,7 @@ import ./people_screen
 import ./practice_screen
 import ./pupils_screen
 import ./reset_screens
+import ./settings_screen
 import ./sign_in { SignInForm }
 import ./skills_screen
 import ./work_screens

@@ -9,6 +9,7 @@ table Tab  | label: Str {
   overview | "Overview"
   pupils   | "Pupils"
   skills   | "Skills"
+  settings | "Settings"
 }
 
 pub view ClassLayout(class_id: Text, children: view()) at "/classes/{class_id}" in Shell {
