@@ -13,17 +13,21 @@
     color-mix(in srgb, var(--primary) 3%, var(--card));
 }
 
-.tiles { display: grid; gap: 1rem; grid-template-columns: repeat(auto-fill, minmax(min(16rem, 100%), 1fr)) }
+.tiles { display: grid; gap: 1rem; grid-template-columns: repeat(auto-fill, minmax(min(20rem, 100%), 1fr)) }
 .with-aside { display: grid; gap: 1.5rem; align-items: start; grid-template-columns: minmax(0, 1fr) }
 @media (width >= 60rem) { .with-aside { grid-template-columns: minmax(0, 1fr) 21rem } }
 .with-aside figure { margin: 0 }
 .with-aside figcaption { margin-top: 0.5rem; color: var(--muted-foreground); font-size: 0.875rem }
 .short-form { max-width: 28rem }
+.card input[type=number] { max-width: 6rem }
 .pair { display: grid; grid-template-columns: 1fr 1fr; gap: 1rem; width: 100% }
 .back { display: inline-flex; align-items: center; font-size: 0.875rem; text-decoration: none }
 .large { width: 100%; min-height: 3rem; font-size: 1.125rem }
 td.wraps { white-space: normal }
 
+.class-card { background: var(--squared-paper); color: inherit; text-decoration: none }
+.class-card:hover { border-color: var(--primary) }
+.class-card h2 { color: var(--primary-text); font-size: 1.5rem; overflow-wrap: anywhere }
 .class-code { display: grid; text-align: end }
 .class-code strong { font: 600 1.25rem ui-monospace, monospace; user-select: all }
 
@@ -44,6 +48,7 @@ td.wraps { white-space: normal }
 }
 
 .sign-in { width: 100%; max-width: 24rem; margin-inline: auto }
+.sign-in button { width: 100%; min-height: 2.5rem }
 .signed-out { visibility: hidden }
 .sign-in-again { width: 26rem; border: 0; background: none; box-shadow: none }
 .sign-in-again[open] { display: grid; gap: 1rem }

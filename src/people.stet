@@ -25,7 +25,7 @@ pub fn add_first_admin() {
 pub data Person {
   key id: Text,
   name: Text,
-  email: Text,
+  login: Text,  // a username or an email address
   role: Role,
   is_invited: Bool,
   is_disabled: Bool,
@@ -37,7 +37,7 @@ export query list(staff: Staff) -> List<Person> {
   database.members().list().items.map(member => Person {
     id: member.id,
     name: account.name_of(database.state(), member.id),
-    email: member.name,
+    login: member.name,
     role: roles.with_rank(member.role),
     is_invited: member.invited,
     is_disabled: member.disabled,
@@ -52,7 +52,7 @@ export mutation invite(
   staff: Staff,
   name: PersonName,
   email: Text,
-  role: Role,
+  role: Role = :teacher,
 ) -> After<Invitation, ()> {
   roles.check_at_least(staff.role, :admin)
   account_mail.check_can_send()

@@ -1,4 +1,4 @@
-import test_tabs { open_tab }
+import test_tabs { css, open_tab }
 import server/scenarios { TestClient, anonymous, checkpoint }
 import ./account { mailed_code, signed_in }
 import ./main { play }
@@ -17,24 +17,28 @@ pub fn invited(name: Str, role: Role = :pupil) -> (TestClient, Text) {
 
 fn id_of(staff: TestClient, name: Str) -> Text {
   everyone = staff.send(Server.people.list())
-  copy (everyone.first_where(it => it.email == "{name}@example.com") else panic("not listed")).id
+  copy (everyone.first_where(it => it.login == "{name}@example.com") else panic("not listed")).id
 }
 
 test "an admin invites a teacher, demotes them, and disables them" with scenarios, test_tabs {
   play(() => {
     (office, since) = (signed_in("admin").open_tab("/"), checkpoint())
     office.click("People")
+    office.click("Invite a teacher")
     office.type("Their name", "ann")
     office.type("Their email", "ann@example.com")
-    office.type("Their role", "teacher")
     office.click("Invite")
+    expect office.texts(css("tbody td:nth-child(4)")) == ["active", "invited"]
     anonymous().send(Server.reset.set_password(mailed_code("ann", since), "a-password"))
 
     ann = signed_in("ann")
     _ = ann.send(Server.classes.create("Room 5"))
-    office.click("Make ann@example.com pupil")
+    office.click("Manage ann@example.com")
+    office.click("Make pupil")
+    office.click("Change role")
     expect ann.send(Server.classes.list()).is_empty()
-    office.click("Disable ann@example.com")
+    office.click("Manage ann@example.com")
+    office.click("Disable")
     expect ann.send(Server.people.list()) fails e and e.kind is :signed_out
   })
 }

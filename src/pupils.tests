@@ -24,6 +24,8 @@ test "a teacher ends a pupil's detours, but not from a screen that's behind"
     tab.click("End the detour")
     expect ann.desk().trail == ["Adding fractions"] and not tab.is_visible("End the detour")
     expect ann.desk().question.problem is :calculate(_, :plus, _)
+    tab.click("All pupils")
+    expect tab.texts(css(".row-link")) == ["Ann"]
     again = Server.pupils.end_detours(room.id, room.id_of("Ann"), Seen.of([adding_fractions]))
     expect room.teacher.send(again) fails e and e.message == "That pupil isn't on a detour."
   })

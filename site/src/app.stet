@@ -1,8 +1,7 @@
-// The page. Each screen is a view with an address. To add one, write it in a file of its own and
-// import that file here.
+// The page. Each screen is a view with an address.
 import calls { CallError }
 import site
-import ./layout { VisitorLayout }
+import ./layout { Layout }
 import ./account_screen
 import ./home_screen
 import ./overview_screen
@@ -11,21 +10,22 @@ import ./practice_screen
 import ./pupils_screen
 import ./reset_screens
 import ./settings_screen
-import ./sign_in { SignInForm }
 import ./skills_screen
+import ./welcome { Welcome }
 import ./work_screens
 
-// The page's settings, which an ordinary app leaves as they are.
 const config = site.Config {}
 
 // This takes a screen's place if there's no such address, or if a query that the screen awaits is
 // refused.
-view ErrorPage(error: CallError) at else in VisitorLayout {
+view ErrorPage(error: CallError) at else in Layout {
   // If a session has just ended, the layout is already offering a sign-in.
   if error.kind is :signed_out and not Server.session_ended {
-    <SignInForm/>
+    <Welcome/>
   } else {
-    <h1>{error.message}</h1>
-    <a href="/">"Go to the first page"</a>
+    <main class="flow narrow">
+      <h1>{error.message}</h1>
+      <a href="/">"Go to the first page"</a>
+    </main>
   }
 }

@@ -1,72 +1,114 @@
 // An admin's list of accounts. For anyone else the query is refused, and they get the error page.
+import fields
+import icons { Icon }
+import extra/data_table
+import widgets/dialog { Dialog }
+import widgets/menus { Menu, MenuItem }
 import ../../src/people { Person }
 import ../../src/roles { Role }
 import ./layout { Field, Shell }
 
-view PeopleScreen() at "/people" in Shell {
-  live everyone = await Server.people.list()
+data Row { id: Text, name: Text, login: Text, role: Text, status: Text }
+Row is fields.Fields
 
-  <title>"People"</title>
-  <h1>"People"</h1>
-  <ul class="list">
-    for person in @everyone { <PersonRow person={person}/> }
-  </ul>
-  <h2>"Invite someone"</h2>
-  <form
-    class="card"
-    on.submit={
-      await Server.people.invite(form)
-      form.reset()
-    }
-  >
-    <Field label="Their name" name="name" required autocomplete="off"/>
-    <Field label="Their email" name="email" type="email" required autocomplete="off"/>
-    <label>
-      "Their role"
-      <select name="role" value="teacher">
-        for role in Role.all key role {
-          <option value={role}>{role.name}</option>
-        }
-      </select>
-    </label>
-    <p class="muted">"An admin can demote or disable any other admin, including you."</p>
-    <button class="primary">"Invite"</button>
-  </form>
+fn row_of(person: Person) -> Row {
+  status = if person.is_disabled {
+    "disabled"
+  } else if person.is_invited {
+    "invited"
+  } else {
+    "active"
+  }
+
+  Row { id: person.id, name: person.name, login: person.login, role: person.role.name, status }
 }
 
-view PersonRow(person: Person) {
-  <li tabindex="-1">
-    <div>
-      "{person.name} ({person.email})"
-      <small>
-        {person.role.name}
-        if person.is_invited { ", invited" }
-      </small>
-    </div>
-    if person.may_change {
-      for role in Role.all.filter(it => it != person.role) key role {
-        <button
-          aria-label="Make {person.email} {role.name}"
-          on.click={await Server.people.set_role(person.id, role)}
-        >
-          "Make {role.name}"
-        </button>
-      }
-      verb = if person.is_disabled { "Enable" } else { "Disable" }
-      <button
-        aria-label="{verb} {person.email}"
-        on.click={await Server.people.set_disabled(person.id, not person.is_disabled)}
-      >
-        {verb}
-      </button>
-      if person.is_invited {
-        <button
-          aria-label="Delete {person.email}"
-          on.click={await Server.people.withdraw(person.id)}
-        >
-          "Delete"
-        </button>
+view PeopleScreen() at "/people" in Shell {
+  live everyone = await Server.people.list()
+  live columns = [
+    data_table.column("name", "Name"),
+    data_table.column("login", "Username or email"),
+    data_table.column("role", "Role", filter: true, width: 120),
+    data_table.column("status", "Status", filter: true, width: 120),
+    data_table.actions_column("Actions"),
+  ]
+  live table = data_table.table(@everyone.map(row_of), row => row.id, @columns)
+  var is_inviting = false
+
+  <title>"People"</title>
+  <header>
+    <hgroup><h1>"People"</h1><p>"Pupils add themselves, with their class's code."</p></hgroup>
+    <button class="primary" on.click={@is_inviting = true}>"Invite a teacher"</button>
+  </header>
+  <data_table.DataTable table={@table} label="People">
+    view cell(row, field) {
+      match field {
+        "name" | "login" | "role" | "status" => "{@table.cell_text(row, field)}"
+        else => if @everyone.first_where(it => it.id == row.id) is some(person)
+            and person.may_change {
+          <PersonMenu person={person}/>
+        }
       }
     }
-  </li>
+  </data_table.DataTable>
+  if @is_inviting { <InviteDialog on.close={@is_inviting = false}/> }
+}
+
+view PersonMenu(person: Person) {
+  fn give(role: Role) {
+    detail = if role is :admin {
+      "An admin sees every class, and can demote or disable you."
+    } else {
+      ""
+    }
+
+    if await dialog.confirm(
+      "Change {person.name}'s role to {role.name}?",
+      detail,
+      accept: "Change role",
+    ) {
+      await Server.people.set_role(person.id, role)
+    }
+  }
+
+  <Menu aria-label="Manage {person.login}" class="ghost icon">
+    view label() { <Icon name={icons.ellipsis}/> }
+    for role in Role.all.filter(it => it != person.role) key role {
+      <MenuItem on.click={await give(role)}>"Make {role.name}"</MenuItem>
+    }
+    <MenuItem on.click={await Server.people.set_disabled(person.id, not person.is_disabled)}>
+      if person.is_disabled { "Enable" } else { "Disable" }
+    </MenuItem>
+    if person.is_invited {
+      <MenuItem on.click={await Server.people.withdraw(person.id)}>
+        "Withdraw the invitation"
+      </MenuItem>
+    }
+  </Menu>
+}
+
+view InviteDialog(on.close) {
+  <Dialog aria-label="Invite a teacher" on.close={on.close()}>
+    <form
+      on.submit={
+        await Server.people.invite(form)
+        on.close()
+      }
+    >
+      <h2>"Invite a teacher"</h2>
+      <Field label="Their name" name="name" required autocomplete="off"/>
+      <Field
+        label="Their email"
+        hint="They'll be sent a link for choosing a password."
+        name="email"
+        type="email"
+        required
+        autocomplete="off"
+      />
+      <footer>
+        <button type="button" on.click={on.close()}>"Cancel"</button>
+        <button class="primary">"Invite"</button>
+      </footer>
+    </form>
+  </Dialog>
 }

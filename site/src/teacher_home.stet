@@ -6,6 +6,9 @@ import ./layout { Field }
 pub view TeacherHome(cards: [ClassCard]) {
   <title>"Your classes"</title>
   <h1>"Your classes"</h1>
+  if cards.is_empty() {
+    <p class="muted">"Create a class, choose its skills, and then give your pupils its code."</p>
+  }
   <div class="tiles">
     for card in cards { <ClassTile card={card}/> }
     <NewClassForm/>
@@ -28,7 +31,7 @@ view ClassTile(card: ClassCard) {
 
 view NewClassForm() {
   <form
-    class="card new-class"
+    class="card"
     on.submit={
       id = await Server.classes.create(form)
       router.push("/classes/{id}/skills")

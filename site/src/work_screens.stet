@@ -25,7 +25,16 @@ view PupilScreen(
 
   <title>{@work.name}</title>
   <div class="row">
-    <h2>{@work.name}</h2><PupilActions class_id={class_id} pupil_id={pupil_id} work={@work}/>
+    <a
+      class="button ghost icon"
+      href="/classes/{class_id}/pupils"
+      aria-label="All pupils"
+      data-tip="All pupils"
+    >
+      <Icon name={icons.arrow_left}/>
+    </a>
+    <h2>{@work.name}</h2>
+    <PupilActions class_id={class_id} pupil_id={pupil_id} work={@work}/>
   </div>
   <WorkReport work={@work}/>
 }
