@@ -16,6 +16,8 @@ pub fn Fraction.has_value_of(self, other: Fraction) -> Bool {
 }
 
 pub fn Fraction.in_lowest_terms(self) -> Fraction {
+  claim result.has_value_of(self)
+
   factor = @top.gcd(@bottom)
   Fraction { top: @top / factor, bottom: @bottom / factor }
 }

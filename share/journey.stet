@@ -17,6 +17,13 @@ pub fn Journey.is_on_detour(self) -> Bool { @trail.size > 1 }
 
 pub fn Journey.record(self, id: SkillId) -> Record { @records.get(id) else Record {} }
 
+// The skill that she was practicing has gained one answer, and no other has gained any.
+pub spec fn has_one_more_answer(was: Journey, now: Journey) -> Bool {
+  every id, record in now.records {
+    record.answered == was.record(id).answered + (if was.trail.last() == id { 1 } else { 0 })
+  }
+}
+
 pub fn Journey.succeed(edit self, pace: Pace) -> Turn {
   require not @trail.is_empty()
   spec depth = old @trail.size
@@ -28,6 +35,8 @@ pub fn Journey.succeed(edit self, pace: Pace) -> Turn {
   } else {
     @trail == old @trail and result is not :back(_)
   }
+
+  claim has_one_more_answer(old self, self)
 
   id = @trail[@trail.size - 1]
   var record = @record(id)
@@ -63,6 +72,8 @@ pub fn Journey.miss(edit self, slip: Slip?, curriculum: Curriculum, pace: Pace) 
   } else {
     @trail == old @trail
   }
+
+  claim has_one_more_answer(old self, self)
 
   id = @trail[@trail.size - 1]
   var record = @record(id)
@@ -111,6 +122,9 @@ pub fn Journey.roots_of_trouble(self, curriculum: Curriculum) -> List<SkillId> {
 
 // After a teacher has changed the skills, she keeps as much of her trail as still follows them.
 pub fn Journey.fit_to(edit self, curriculum: Curriculum) {
+  claim @trail.size <= old @trail.size and @trail == (old @trail)[..@trail.size]
+  claim every id, record in @records { (old @records).get(id) == record }
+
   @records.retain((id, _) => curriculum.has(id))
   for depth in 0..@trail.size {
     follows = depth == 0 or curriculum.is_prerequisite(@trail[depth], @trail[depth - 1])

@@ -8,6 +8,7 @@ import ../share/journey { Journey, Turn }
 import ../share/problem { Problem }
 import ../share/record { Pace }
 import ../share/slip { Slip }
+import ./state { counts_once, is_fair_move }
 
 // Older answers are dropped, which bounds a class's memory. They stay in her totals.
 pub const kept_attempts = 200
@@ -40,6 +41,9 @@ pub fn Progress.mark(
   pace: Pace,
   at: Moment,
 ) -> Attempt {
+  claim counts_once(old self, self, is_answered: true)
+  claim is_fair_move(old @journey.trail, @journey.trail, curriculum)
+
   asked = @problem else panic("no problem is waiting")
   skill = @skill_name(curriculum)
   (is_right, mistake) = (asked.is_solved_by(given), slip.recognize(asked, given))
@@ -55,6 +59,8 @@ fn Progress.skill_name(self, curriculum: Curriculum) -> Text {
 
 // Replaces her problem with a fresh one, from the skill that she's now practicing.
 pub fn Progress.ask_next(edit self, curriculum: Curriculum) {
+  claim @number == old @number + 1 and identical(@journey, old @journey)
+
   var rng = random.new(Random.bytes(8).load_le64(0))
   @number += 1
   @problem = if @journey.current() is some(id) and curriculum.get(id) is some(skill) {
@@ -65,6 +71,9 @@ pub fn Progress.ask_next(edit self, curriculum: Curriculum) {
 }
 
 pub fn Progress.fit_to(edit self, curriculum: Curriculum) {
+  claim counts_once(old self, self, is_answered: false)
+  claim is_fair_move(old @journey.trail, @journey.trail, curriculum)
+
   skill_before = @journey.current()
   @journey.fit_to(curriculum)
   if @journey.current() != skill_before { @ask_next(curriculum) }

@@ -3,30 +3,67 @@
 // isn't here too.
 part of state
 
-fn only_own_name(before: State, after: State, tx: saved_state.Tx) -> Bool {
-  tx.role >= Role.admin.rank()
-    or after.names.all_changes(before.names, (id, _, _) => id == tx.user_id)
-}
+pub State is saved_state.Stored {
+  keeps_members = true
+  keeps_jobs = true
+  staff_role = Role.teacher.rank()  // The lowest rank for an export that takes `Staff`.
 
-fn only_own_classes(before: State, after: State, tx: saved_state.Tx) -> Bool {
-  after.classes.all_changes(before.classes, (_, old_class, new_class) => {
-    (old_class is none or is_by_teacher(tx, old_class))
-      and (new_class is none or is_by_teacher(tx, new_class))
-  })
-}
+  // Each rule is checked on every change. Those that say `proved` are proved for every mutation
+  // too.
+  fn rules(before: State, after: State, edit tx: saved_state.Tx) {
+    State { names, classes, progress, attempts } = after
 
-fn only_own_progress(before: State, after: State, tx: saved_state.Tx) -> Bool {
-  after.progress.all_changes(before.progress, ((class_id, pupil_id), _, row) => {
-    (row is none or row?.owner == pupil_id)
-      and (pupil_id == tx.user_id or is_by_teacher(tx, before.classes.get(class_id)))
-  })
-}
+    own_name = names.all_changes(
+      before.names,
+      (id, _, _) => id == tx.user_id or tx.role >= Role.admin.rank(),
+    )
+    kept_names = tx.keeps_rule("only an admin can set someone else's name", own_name)
+    proved require kept_names
 
-fn only_own_answers(before: State, after: State, tx: saved_state.Tx) -> Bool {
-  after.attempts.all_changes(before.attempts, ((class_id, pupil_id, _), _, row) => match row {
-    some(attempt) => pupil_id == tx.user_id and attempt.owner == pupil_id
-    none => pupil_id == tx.user_id or is_by_teacher(tx, before.classes.get(class_id))
-  })
+    own_classes = classes.all_changes(before.classes, (_, was, now) => {
+      (was is none or is_by_teacher(tx, was)) and (now is none or is_by_teacher(tx, now))
+    })
+
+    kept_classes = tx.keeps_rule("only its teacher can set up a class", own_classes)
+    proved require kept_classes
+
+    own_progress = progress.all_changes(before.progress, ((class_id, pupil_id), _, row) => {
+      (row is none or row?.owner == pupil_id)
+        and (pupil_id == tx.user_id or is_by_teacher(tx, before.classes.get(class_id)))
+    })
+
+    kept_progress =
+      tx.keeps_rule("only a pupil and her teacher can change her progress", own_progress)
+    proved require kept_progress
+
+    own_answers = attempts.all_changes(before.attempts, ((class_id, pupil_id, _), _, row) => {
+      if row is some(attempt) { return pupil_id == tx.user_id and attempt.owner == pupil_id }
+      pupil_id == tx.user_id or is_by_teacher(tx, before.classes.get(class_id))
+    })
+
+    tx.guard_rule("only a pupil herself can answer her problems", own_answers)
+
+    marks_stand = attempts.all_changes(before.attempts, (_, was, now) => was is none or now is none)
+    tx.guard_rule("a marked answer never changes", marks_stand)
+
+    counted_once = progress.all_changes(before.progress, ((class_id, pupil_id), was, now) => {
+      waiting = (class_id, pupil_id, contents(was).number)
+      is_answered = attempts.has(waiting) and not before.attempts.has(waiting)
+      now is none or counts_once(contents(was), contents(now), is_answered)
+    })
+
+    tx.guard_rule("each problem counts once", counted_once)
+
+    on_course = progress.all_changes(before.progress, ((class_id, _), was, now) => {
+      if now is none { return true }
+      class = classes.get(class_id) else return false
+      is_fair_move(contents(was).journey.trail, contents(now).journey.trail, class.curriculum)
+    })
+
+    kept_trails =
+      tx.keeps_rule("a detour goes only to a prerequisite, and keeps the way back", on_course)
+    proved require kept_trails
+  }
 }
 
 fn is_by_teacher(tx: saved_state.Tx, class: Class?) -> Bool {
@@ -34,35 +71,15 @@ fn is_by_teacher(tx: saved_state.Tx, class: Class?) -> Bool {
     or (tx.role >= Role.teacher.rank() and class?.teacher_id == tx.user_id)
 }
 
-fn marks_stand(before: State, after: State) -> Bool {
-  after.attempts.all_changes(before.attempts, (_, was, now) => was is none or now is none)
-}
-
-fn problems_count_once(before: State, after: State) -> Bool {
-  after.progress.all_changes(before.progress, ((class_id, pupil_id), old_row, new_row) => {
-    (was, now) = (contents(old_row), contents(new_row))
-    key = (class_id, pupil_id, was.number)
-    is_answered = after.attempts.has(key) and not before.attempts.has(key)
-    new_row is none or counts_once(was, now, is_answered)
-  })
-}
-
-fn trails_follow_skills(before: State, after: State) -> Bool {
-  after.progress.all_changes(before.progress, ((class_id, _), old_row, new_row) => {
-    if new_row is none { return true }
-    class = after.classes.get(class_id) else return false
-    is_fair_move(contents(old_row).journey.trail, contents(new_row).journey.trail, class.curriculum)
-  })
-}
-
-fn contents(row: Private<Progress>?) -> Progress {
+// This is public for proofs. The claim in main.stet keeps any other code from calling it.
+pub fn contents(row: Private<Progress>?) -> Progress {
   stored = row else return Progress {}
   stored.read(private_rows.read_as(stored.owner)) else panic("its owner can read it")
 }
 
 // A count goes up only as the waiting problem is answered, and then by one. That problem's number
 // never comes up again.
-fn counts_once(was: Progress, now: Progress, is_answered: Bool) -> Bool {
+pub fn counts_once(was: Progress, now: Progress, is_answered: Bool) -> Bool {
   moves_on = if is_answered { now.number > was.number } else { now.number >= was.number }
   moves_on and now.journey.records.all((id, record) => {
     added = if is_answered and was.journey.trail.last() == id { 1 } else { 0 }
@@ -71,7 +88,7 @@ fn counts_once(was: Progress, now: Progress, is_answered: Bool) -> Bool {
 }
 
 // She may go back along her trail, or one step further down. Off a detour, she may change skills.
-fn is_fair_move(was: [SkillId], now: [SkillId], curriculum: Curriculum) -> Bool {
+pub fn is_fair_move(was: [SkillId], now: [SkillId], curriculum: Curriculum) -> Bool {
   if was.size <= 1 and now.size <= 1 { return true }
   if now.size <= was.size { return now == was[..now.size] }
   failed = was.last() else return false

@@ -75,13 +75,25 @@ export mutation add_ready_made(user: User, edit db: State, class_id: Text) {
   save(edit db, user, class_id, class)
 }
 
-// Pupils may be in the middle of the skills that have changed.
+// Pupils may be in the middle of the skills that have changed. For the rule about detours, the
+// proof steps show that each row is edited once, and that the rule reads just what's edited here.
 fn save(edit db: State, user: User, class_id: Str, class: Class) {
   db.classes.put(class_id, class)
-  for (_, pupil_id) in db.progress.keys_in(:under(class_id)) {
-    var (_, work) = access.taught_work(db, user, class_id, pupil_id)
+  spec original = db.progress
+  keys = db.progress.keys_in(:under(class_id))
+  for done, key in keys {
+    invariant every i in done..keys.size {
+      identical(db.progress.row(keys[i]), original.row(keys[i]))
+    }
+
+    if key.0 != class_id { panic("that key is another class's") }
+    row = db.progress.get(key) else continue
+    var work = access.open(user, class, row)
+    prove identical(work, state.contents(row))
     work.fit_to(class.curriculum)
-    db.progress.put((class_id, pupil_id), Private(pupil_id, work))
+    spec fitted = work
+    db.progress.put(key, Private(key.1, work))
+    prove identical(fitted, state.contents(db.progress.row(key)))
   }
 }
 

@@ -71,29 +71,3 @@ pub const store_options: saved_state.Options = saved_state.Options {
     top_role: Role.admin.rank(),
   },
 }
-
-pub State is saved_state.Stored {
-  keeps_members = true
-  keeps_jobs = true
-  staff_role = Role.teacher.rank()  // The lowest rank for an export that takes `Staff`.
-
-  // Each of these is checked on every change. rules.stet spells them out.
-  fn rules(before: State, after: State, edit tx: saved_state.Tx) {
-    tx.guard_rule("only an admin can set someone else's name", only_own_name(before, after, tx))
-    tx.guard_rule("only its teacher can set up a class", only_own_classes(before, after, tx))
-    tx.guard_rule(
-      "only a pupil and her teacher can change her progress",
-      only_own_progress(before, after, tx),
-    )
-    tx.guard_rule(
-      "only a pupil herself can answer her problems",
-      only_own_answers(before, after, tx),
-    )
-    tx.guard_rule("a marked answer never changes", marks_stand(before, after))
-    tx.guard_rule("each problem counts once", problems_count_once(before, after))
-    tx.guard_rule(
-      "a detour goes only to a prerequisite, and keeps the way back",
-      trails_follow_skills(before, after),
-    )
-  }
-}
