@@ -1,12 +1,13 @@
 import calls { Edit, Seen }
 import server/access_test { Customer }
+import server/request_search
 import server/scenarios { anonymous }
 import server/two_worlds
 import ../share/curriculum { Details }
 import ./account { signed_in }
 import ./main { play }
 import ./people { invited }
-import ./school { adding_fractions, fractions_room }
+import ./school { Pupil, Room, adding_fractions, fractions_room }
 import ./skills
 import ./practice
 import ./pupils
@@ -19,6 +20,12 @@ test "each route keeps users apart" with scenarios {
     :shared_input("/_calls/enrollment/*", "code"),  // A code works for whoever has it.
     :shared("/_calls/reset/*"),
   ])
+}
+
+// This sends generated requests, and fails if one panics or has to be stopped by `State.rules`.
+test "no request breaks a rule" (seed: request_search.Seed) with scenarios {
+  set_time_limit(5m)
+  request_search.run(play, seed, set_up_class)
 }
 
 // These play a scene twice, changing only a secret, and fail if any route then sends an outsider
@@ -63,17 +70,10 @@ const not_for_pupils = """
 // This is called for each of two classes, on one server.
 fn set_up_class(name: Str) -> Customer {
   (room, admin) = (fractions_room(name), signed_in("admin"))
-  (pupil, signed_out) = (room.new_pupil("pupil-{name}"), room.new_pupil("old-{name}").client)
+  (pupil, leaver) = (room.new_pupil("pupil-{name}"), room.new_pupil("left-{name}"))
+  signed_out = room.new_pupil("old-{name}").client
   expect signed_out.post("/_calls/sign_out", "").status() == 204
-  details = room.skill(adding_fractions).details()
-  renamed = Edit.of(details, Details { ..details, name: "Sums of {name}" })
-  _ = room.teacher.send(Server.skills.change(room.id, adding_fractions, renamed))
-  room.teacher.send(Server.skills.set_focus(room.id, adding_fractions))
-  pupil.practice(adding_fractions, "xxx")
-  trail: List<Int> = [adding_fractions, school.multiples]
-  room.teacher.send(Server.pupils.end_detours(room.id, room.id_of("pupil-{name}"), Seen.of(trail)))
-  pupil.answer("xxx")
-  leaver = room.new_pupil("left-{name}")
+  give_lesson(room, pupil, name)
   removing = Server.pupils.remove(room.id, room.id_of("left-{name}"))
   Customer {
     people: [room.teacher, pupil.client],
@@ -82,4 +82,16 @@ fn set_up_class(name: Str) -> Customer {
     refused: [(signed_out, "/_calls/account/me"), (pupil.client, not_for_pupils)],
     leavers: [(leaver.client, room.teacher.new_call(removing))],
   }
+}
+
+// Sends the calls whose arguments the tests above couldn't guess.
+fn give_lesson(room: Room, pupil: Pupil, name: Str) {
+  details = room.skill(adding_fractions).details()
+  renamed = Edit.of(details, Details { ..details, name: "Sums of {name}" })
+  _ = room.teacher.send(Server.skills.change(room.id, adding_fractions, renamed))
+  room.teacher.send(Server.skills.set_focus(room.id, adding_fractions))
+  pupil.practice(adding_fractions, "xxx")
+  trail: List<Int> = [adding_fractions, school.multiples]
+  room.teacher.send(Server.pupils.end_detours(room.id, room.id_of("pupil-{name}"), Seen.of(trail)))
+  pupil.answer("xxx")
 }
