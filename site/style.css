@@ -28,9 +28,11 @@ td.wraps { white-space: normal }
 .class-card { background: var(--squared-paper); color: inherit; text-decoration: none }
 .class-card:hover { border-color: var(--primary) }
 .class-card h2 { color: var(--primary-text); font-size: 1.5rem; overflow-wrap: anywhere }
-.class-code { display: grid; text-align: end }
+.class-code { display: grid }
 .class-code strong { font: 600 1.25rem ui-monospace, monospace; user-select: all }
 
+.skill-buttons { display: inline-flex }
+.skill-buttons button { margin-inline: 0 }
 .star[aria-pressed=true] svg { fill: gold }
 .skill-editor { width: 34rem }
 .samples {

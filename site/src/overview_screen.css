@@ -15,3 +15,5 @@
   white-space: nowrap;
 }
 .names .stuck { background: var(--destructive); box-shadow: none; color: var(--background) }
+
+aside small { white-space: normal }

@@ -100,34 +100,36 @@ view SkillTable(class_id: Text, list: skills.SkillList, on.pick: SkillId) {
 view SkillButtons(class_id: Text, skill: Skill, is_focus: Bool, on.pick) {
   live decision = calls.deciding_on(skill)
 
-  <button
-    class="ghost icon star"
-    aria-label="Ask the class to practice {skill.name}"
-    data-tip="Ask the class to practice this"
-    aria-pressed={is_focus}
-    on.click={await Server.skills.set_focus(class_id, if is_focus { none } else { skill.id })}
-  >
-    <Icon name={icons.star}/>
-  </button>
-  <button class="ghost icon" aria-label="Edit {skill.name}" data-tip="Edit" on.click={on.pick()}>
-    <Icon name={icons.pencil}/>
-  </button>
-  <button
-    class="ghost icon"
-    aria-label="Delete {skill.name}"
-    data-tip="Delete"
-    on.click={
-      detail = "Pupils lose their progress in it. The skills that come after it take over its prerequisites."
-      if await dialog.confirm(
-        "Delete {skill.name}?",
-        detail,
-        accept: "Delete",
-        is_destructive: true,
-      ) {
-        await Server.skills.remove(class_id, @decision.seen)
+  <div class="skill-buttons">
+    <button
+      class="ghost icon star"
+      aria-label="Ask the class to practice {skill.name}"
+      data-tip="Ask the class to practice this"
+      aria-pressed={is_focus}
+      on.click={await Server.skills.set_focus(class_id, if is_focus { none } else { skill.id })}
+    >
+      <Icon name={icons.star}/>
+    </button>
+    <button class="ghost icon" aria-label="Edit {skill.name}" data-tip="Edit" on.click={on.pick()}>
+      <Icon name={icons.pencil}/>
+    </button>
+    <button
+      class="ghost icon"
+      aria-label="Delete {skill.name}"
+      data-tip="Delete"
+      on.click={
+        detail = "Pupils lose their progress in it. The skills that come after it take over its prerequisites."
+        if await dialog.confirm(
+          "Delete {skill.name}?",
+          detail,
+          accept: "Delete",
+          is_destructive: true,
+        ) {
+          await Server.skills.remove(class_id, @decision.seen)
+        }
       }
-    }
-  >
-    <Icon name={icons.trash_2}/>
-  </button>
+    >
+      <Icon name={icons.trash_2}/>
+    </button>
+  </div>
 }
