@@ -1,0 +1,91 @@
+#!/usr/bin/env python3
+"""Runs the largest class through the built server.
+
+It has 30 skills, each of which rests on all the earlier ones. Its 100 pupils miss more problems than
+are kept, several of them at a time. Then the teacher deletes a skill, and finally the class.
+"""
+import http.client
+import json
+import os
+import subprocess
+import tempfile
+import time
+import uuid
+from concurrent.futures import ThreadPoolExecutor
+
+SKILLS, PUPILS, ANSWERS = 30, 100, 201
+PORT = int(os.environ["PORT"])
+PASSWORD = "only for this test"
+
+
+class Person:
+    def __init__(self):
+        self.cookie = ""
+        self.connection = http.client.HTTPConnection("127.0.0.1", PORT, timeout=60)
+
+    def call(self, export, **arguments):
+        headers = {
+            "content-type": "application/json",
+            "origin": f"http://127.0.0.1:{PORT}",
+            "idempotency-key": str(uuid.uuid4()),
+            "cookie": self.cookie,
+        }
+        self.connection.request("POST", f"/_calls/{export}", json.dumps(arguments), headers)
+        reply = self.connection.getresponse()
+        body = reply.read()
+        assert reply.status == 200, (export, reply.status, body)
+        self.cookie = reply.getheader("set-cookie", self.cookie).split(";")[0]
+        return json.loads(body)
+
+
+def miss_everything(class_id, code, name):
+    pupil = Person()
+    pupil.call("enrollment/sign_up", code=code, name=name, username=name, password=PASSWORD)
+    pupil.call("practice/choose", class_id=class_id, skill_id=SKILLS)
+    for _ in range(ANSWERS):
+        question = pupil.call("practice/desk", class_id=class_id)["question"]
+        pupil.call("practice/answer", class_id=class_id, shown=question, typed="0")
+
+
+def teach():
+    teacher = Person()
+    teacher.call("account/sign_in", login="admin@example.com", password=PASSWORD)
+    class_id = teacher.call("classes/create", name="Full")
+    for number in range(1, SKILLS + 1):
+        earlier = list(range(1, number))
+        details = dict(name=f"Skill {number}", kind="addition", low=1, high=10_000, prerequisites=earlier)
+        teacher.call("skills/add", class_id=class_id, details=details)
+    code = teacher.call("classes/heading", class_id=class_id)["code"]
+
+    teacher.connection.close()  # The server would drop it while it's idle.
+    with ThreadPoolExecutor(20) as pool:
+        list(pool.map(lambda n: miss_everything(class_id, code, f"pupil{n}"), range(PUPILS)))
+
+    overview = teacher.call("reports/overview", class_id=class_id)
+    assert [(it["answered"], it["roots"]) for it in overview["pupils"]] == [(ANSWERS, [1])] * PUPILS
+
+    teacher.call("skills/remove", class_id=class_id, seen=overview["curriculum"]["skills"][0])
+    overview = teacher.call("reports/overview", class_id=class_id)
+    assert [it["trail"] for it in overview["pupils"]] == [[SKILLS]] * PUPILS
+
+    teacher.call("classes/delete", class_id=class_id)
+    assert teacher.call("classes/list") == []
+
+
+def wait_until_listening():
+    for _ in range(300):
+        try:
+            return Person().connection.connect()
+        except ConnectionRefusedError:
+            time.sleep(0.1)
+    raise SystemExit("The server didn't start.")
+
+
+with tempfile.TemporaryDirectory() as folder:
+    settings = dict(os.environ, DATA=f"{folder}/data", ADMIN_EMAIL="admin@example.com", ADMIN_PASSWORD=PASSWORD)
+    with subprocess.Popen([os.environ["PROGRAM"]], env=settings, stderr=subprocess.DEVNULL) as server:
+        try:
+            wait_until_listening()
+            teach()
+        finally:
+            server.terminate()
