@@ -108,3 +108,15 @@ test "a second tab can't answer again, or answer a problem that's been swapped"
     expect tab.texts(css("h1")) == ["Common multiples"]
   })
 }
+
+test "a pupil who is stuck is offered another skill, unless she's on a detour"
+    with scenarios, test_tabs {
+  play(() => {
+    (ann, is_on_detour) = (fractions_room().new_pupil("ann"), each(false, true))
+    if is_on_detour { ann.practice(multiples, "xxx xx") } else { ann.practice(multiplying, "xx") }
+    tab = open_practice(ann)
+    check(tab, wrong_answer)
+    expect tab.has_text(css(".news"), "you could use a hand")
+    expect tab.is_visible("Choose another skill") != is_on_detour
+  })
+}

@@ -3,7 +3,7 @@ import icons { Icon }
 import ../../share/working
 import ../../src/practice { Marked }
 
-pub view Feedback(marked: Marked, on.next) {
+pub view Feedback(marked: Marked, is_on_detour: Bool, on.next) {
   live attempt = marked.attempt
   live answer = @attempt.problem.answer().written()
 
@@ -32,7 +32,7 @@ pub view Feedback(marked: Marked, on.next) {
   <button class="primary large" aria-describedby="feedback" autofocus on.click={on.next()}>
     "Next problem"
   </button>
-  if @attempt.turn is :mastered | :stuck {
+  if @attempt.turn is :mastered | :stuck and not is_on_detour {
     <a class="button large" href="/">"Choose another skill"</a>
   }
 }

@@ -27,7 +27,7 @@ view PracticeScreen(class_id: Text) at "/practice/{class_id}" in Shell {
         successes={if marked.attempt.is_right { desk.record.successes + 1 } else { 0 }}
       />
       <div class="sheet"><ProblemView problem={desk.question.problem}/></div>
-      <Feedback marked={marked} on.next={@reviewing = none}/>
+      <Feedback marked={marked} is_on_detour={desk.trail.size > 1} on.next={@reviewing = none}/>
     } else if @latest is some(desk) {
       <Heading desk={desk} successes={desk.record.successes}/>
       <div class="sheet" id="question"><ProblemView problem={desk.question.problem}/></div>
