@@ -42,6 +42,11 @@ test "the prerequisites take turns, and she's stuck once none explains her troub
   expect after("xxx vvv xxx vvv xxx vvv xxx").trail == [4, 3]
 }
 
+test "trouble that comes back after it was mended is looked into afresh" {
+  journey = after("xxx vvv vvv xxx", start: 2)
+  expect journey.trail == [2, 1] and journey.record(2).standing is :struggling
+}
+
 test "with no earlier skill she stays where she is" {
   journey = after("xxx", start: 1)
   expect journey.trail == [1] and journey.record(1).standing is :stuck

@@ -15,6 +15,10 @@ test "a pupil is offered the next skill, her teacher's choice, or her detour"
     tab = ann.client.open_tab("/")
     expect tab.texts(css(".next-up p, .next-up h3")) == ["Try this next", "Common multiples"]
 
+    ann.practice(equivalents, "")
+    tab.reload()
+    expect tab.texts(css(".next-up p, .next-up h3")) == ["Carry on with", "Equivalent fractions"]
+
     room.teacher.send(Server.skills.set_focus(room.id, adding_fractions))
     expect becomes_true(15s, () => tab.is_visible("Your teacher would like you to practice"))
     tab.click("Let's go")

@@ -3,7 +3,8 @@ import tasks
 import server/scenarios { anonymous, kill, start }
 import ./main { play }
 import ./school {
-  adding_fractions, equivalents, fractions_room, multiples, multiplying, usual, wrong_answer,
+  adding_fractions, empty_room, equivalents, fractions_room, multiples, multiplying, usual,
+  wrong_answer,
 }
 import ./skills
 
@@ -22,6 +23,22 @@ test "misses take her down two skills, and successes bring her back, across a re
     ann.answer("vvv")
     expect ann.desk().trail == ["Adding fractions"]
     expect ann.desk().question.problem is :calculate(left, :plus, _) and left.bottom > 1
+  })
+}
+
+test "her mistakes decide which prerequisite she's sent to" with scenarios {
+  play(() => {
+    room = empty_room()
+    room.add(usual(:addition, []))
+    room.add(usual(:common_factors, []))
+    room.add(usual(:common_multiples, [1, 2]))
+
+    // 2520 is a common multiple of any two numbers up to 10, but never the least.
+    (typed, expected) = each(("2520", "Common factors"), (wrong_answer, "Adding"))
+    ann = room.new_pupil("ann")
+    ann.practice(3, "")
+    for _ in 0..3 { _ = ann.submit(ann.desk().question, typed) }
+    expect ann.desk().trail[1] == expected
   })
 }
 

@@ -1,7 +1,9 @@
 import test_tabs { BrowserTab, css }
 import server/scenarios { wait }
 import ./main { play }
-import ./school { Pupil, adding_fractions, fractions_room, multiples, multiplying, wrong_answer }
+import ./school {
+  Pupil, adding_fractions, empty_room, fractions_room, multiples, multiplying, usual, wrong_answer,
+}
 
 fn open_practice(pupil: Pupil) -> BrowserTab { pupil.client.open_tab("/practice/{pupil.class_id}") }
 
@@ -62,6 +64,24 @@ test "a sum that isn't in lowest terms is right, and can be typed on the keypad"
       and tab.is_visible("You've mastered Adding fractions!")
     tab.click("Next problem")
     expect tab.value("Your answer") == "" and tab.is_focused("Your answer")
+  })
+}
+
+test "the problem that's drawn is the one that's marked" with scenarios, test_tabs {
+  play(() => {
+    room = empty_room()
+    room.add(usual(each(:equivalent_fractions, :common_multiples, :common_factors), []))
+    ann = room.new_pupil("ann")
+    ann.practice(1, "")
+    expected: Text = match ann.desk().question.problem {
+      :missing_top(given, bottom) => "{given.top} {given.bottom} = ? {bottom}"
+      :least_common_multiple(a, b) => "Least common multiple of {a} and {b}"
+      :greatest_common_factor(a, b) => "Greatest common factor of {a} and {b}"
+      :calculate(_, _, _) => panic("the tests above solve these")
+    }
+
+    pieces = open_practice(ann).texts(css(".problem span:not(.fraction)"))
+    expect pieces.join(" ") == expected
   })
 }
 

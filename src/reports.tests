@@ -1,7 +1,10 @@
 import test_tabs { BrowserTab, css }
 import server/scenarios { becomes_true, wait }
 import ./main { play }
-import ./school { Room, adding_fractions, empty_room, fractions_room, multiples, multiplying }
+import ./school {
+  Room, adding_fractions, empty_room, equivalents, fractions_room, multiples, multiplying,
+}
+import ./skills
 
 // Ann's trouble begins at common multiples, and Bo is stuck at multiplying. Cy has mended her
 // trouble, and Di hasn't started.
@@ -29,6 +32,7 @@ test "the diagram shows where each pupil's trouble begins" with scenarios, test_
     expect in_node(tab, "Adding fractions", ".names span").is_empty()
     expect in_node(tab, "Common multiples", ".names span") == ["Ann L."]
     expect in_node(tab, "Multiplying", ".names span") == ["Bo"]
+    expect tones(tab) == ["warning", "warning", "neutral", "neutral"]
     expect tab.texts(css(".stuck")) == ["Bo"]
     expect in_node(tab, "Common multiples", "small") == ["Mastered by 1 of 4"]
     expect in_node(tab, "Multiplying", "small") == ["Mastered by 0 of 4"]
@@ -48,6 +52,28 @@ test "the diagram follows a pupil as she works" with scenarios, test_tabs {
     expect becomes_true(15s, () => in_node(tab, "Common multiples", ".names span") == ["Ann"])
     ann.answer("vvv vvv vvv")
     expect becomes_true(15s, () => tab.is_visible("Nobody is having trouble right now."))
+  })
+}
+
+fn tones(tab: BrowserTab) -> List<Text> {
+  skills = ["Multiplying", "Common multiples", "Equivalent fractions", "Adding fractions"]
+  skills.map(skill => tab.attribute(css(".node[aria-label=\"{skill}\"]"), "data-tone") else "")
+}
+
+test "both diagrams color each skill by how it's going" with scenarios, test_tabs {
+  play(() => {
+    room = fractions_room()
+    room.teacher.send(Server.skills.set_focus(room.id, adding_fractions))
+    ann = room.new_pupil("Ann")
+    ann.practice(equivalents, "vvvvv")
+    ann.practice(multiples, "xxx xxx")
+    tab = room.teacher.open_tab("/classes/{room.id}/overview")
+    expect tones(tab) == ["warning", "neutral", "success", "neutral"]
+    expect in_node(tab, "Adding fractions", ".focus").size == 1 and tab.count(css(".focus")) == 1
+    _ = room.new_pupil("Bo")
+    expect becomes_true(15s, () => tones(tab)[2] == "neutral")
+    tab.click(css("aside a"))
+    expect tones(tab) == ["danger", "warning", "success", "neutral"]
   })
 }
 
@@ -93,7 +119,9 @@ test "a pupil and her teacher see the same report of her work" with scenarios, t
     room.new_pupil("Bo").practice(multiplying, "vv")
     ann = room.new_pupil("Ann")
     ann.practice(multiples, "vx")
-    for _ in 0..2 { _ = ann.submit(ann.desk().question, "2520") }
+    _ = ann.submit(ann.desk().question, "2520")
+    :least_common_multiple(a, b) = ann.submit(ann.desk().question, "2520").attempt.problem
+      else panic("that's another kind of problem")
     ann.answer("v")
 
     (hers, teachers) =
@@ -107,7 +135,8 @@ test "a pupil and her teacher see the same report of her work" with scenarios, t
       expect in_node(tab, "Multiplying", "small") == ["Practicing · 1 of 1 right"]
       expect tab.count(css("path.detour")) == 1
       expect column(tab, 2).size == 5 and column(tab, 2)[1..4] == ["✗ 2520", "✗ 2520", "✗ 997"]
-      expect column(tab, 3)[1].ends_with("Not the least multiple. Detour to Multiplying.")
+      expect column(tab, 3)[1]
+        == "It's {a * b / a.gcd(b)}. Not the least multiple. Detour to Multiplying."
       expect column(tab, 4)[..2] == ["Multiplying", "Common multiples"]
     }
   })
