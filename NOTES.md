@@ -40,3 +40,4 @@ Practice:
 - A pupil's latest 200 answers in each class are kept. Older ones stay in her totals.
 - A teacher can end a pupil's detours, which takes her back to the skill that she chose.
 - Removing a pupil deletes her work in that class, but not her account. She can join again until the class's code is changed.
+- A pupil is offered her detour first, then the skill that her teacher has starred, then the one that she was on, and then the earliest. Those that she has mastered are passed over, unless it's for a detour.
