@@ -20,7 +20,7 @@ A teacher can replace their own pupils' passwords, so could sign in as one of th
 |-|-|-|
 | Answers are marked exactly | Two fractions count as the same just when they're exactly equal | Reading what was typed, making the problems, and working out their answers |
 | A detour goes only to a prerequisite | Whichever mutation starts a detour, it goes to a prerequisite of the skill that she was on, and keeps her way back | Which prerequisite is chosen |
-| Finishing it returns her to where she left off | A detour starts and ends just when her count of misses or successes reaches the class's number, and it ends at the skill that sent her | Keeping those counts, and asking her next problem from the right skill |
+| Finishing it returns her to where she left off | A miss starts a detour just when her count of misses reaches the class's number and there's an earlier skill. A success ends one just when her count of successes does, and leaves her at the skill that sent her | Keeping those counts, and asking her next problem from the right skill |
 | Each problem counts once | Marking adds at most one answer, to one skill, and moves on to a new problem | That a repeat isn't marked again, under races, lost replies and crashes. The store also checks that on every change |
 | Pupils see only their own work | Exports can read saved work through just one function, which opens it only for her, an admin, or the teacher of the class that it's given | That each export gives it the right class, and that no reply tells a classmate anything |
 | Who may change what | For every mutation, only its teacher or an admin can change a class, and only they or the pupil can change her progress | That only she can answer, and that a mark never changes. The store also checks both on every change |
