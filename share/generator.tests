@@ -1,4 +1,5 @@
 import ./kind { Kind }
+import ./problem { by_hand }
 
 // Turns any two numbers into a range that the kind allows.
 pub fn some_recipe(kind: Kind, start: u16, width: u16) -> Recipe {
@@ -36,6 +37,7 @@ test "a problem keeps to its range, and its answer can be typed" (
   expect ranged_numbers(kind, drawn).all(number => recipe.low <= number <= recipe.high)
   expect answer.top >= 0
   expect fraction.parse(answer.written()) is some(typed) and drawn.is_solved_by(typed)
+  expect fraction.parse(by_hand(drawn)) is some(hers) and drawn.is_solved_by(hers)
   if kind is :division | :fraction_of_amount | :equivalent_fractions | :simplifying_fractions {
     expect answer.bottom == 1
   }

@@ -4,6 +4,46 @@ pub fn calculation(left: Str, operation: Operation, right: Str) -> Problem {
   :calculate(number(left), operation, number(right))
 }
 
+// What a pupil would type, having read the problem. This uses none of the app's arithmetic, and
+// doesn't reduce a fraction.
+pub fn by_hand(problem: Problem) -> Text {
+  written = problem.written()
+  match written.split(' ').list() {
+    ["Least", "common", "multiple", "of", first, "and", second] => {
+      var count = 1
+      while count % digits(first) != 0 or count % digits(second) != 0 { count += 1 }
+      "{count}"
+    }
+    ["Greatest", "common", "factor", "of", first, "and", second] => {
+      var count = digits(first)
+      while digits(first) % count != 0 or digits(second) % count != 0 { count -= 1 }
+      "{count}"
+    }
+    [given, "=", wanted] => {
+      (top, bottom) = top_and_bottom(given)
+      "{top * digits(wanted.replace("?/", "")) / bottom}"
+    }
+    [left, sign, right] => {
+      ((a, b), (c, d)) = (top_and_bottom(left), top_and_bottom(right))
+      match sign {
+        "+" => "{a * d + c * b}/{b * d}"
+        "−" => "{a * d - c * b}/{b * d}"
+        "×" | "of" => "{a * c}/{b * d}"
+        "÷" => "{a * d}/{b * c}"
+        else => panic("she doesn't know that sign")
+      }
+    }
+    else => panic("she can't read that problem")
+  }
+}
+
+fn digits(text: Str) -> Int { text.to_int() else panic("not a whole number") }
+
+fn top_and_bottom(text: Str) -> (Int, Int) {
+  (top, bottom) = text.cut('/')
+  (digits(top), digits(bottom else "1"))
+}
+
 fn solved(problem: Problem) -> Text { "{problem.written()}: {problem.answer().written()}" }
 
 test "each kind of problem has the answer that was worked out by hand" {

@@ -4,6 +4,7 @@ import server/request_search
 import server/scenarios { anonymous }
 import server/two_worlds
 import ../share/curriculum { Details }
+import ../share/problem { by_hand }
 import ./account { signed_in }
 import ./main { play }
 import ./people { invited }
@@ -50,7 +51,7 @@ test "a classmate can't tell whether a pupil was right or wrong" with scenarios 
     (ann, bo) = (room.new_pupil("ann"), room.new_pupil("bo"))
     ann.practice(adding_fractions, "xx")
     question = ann.desk().question
-    right_answer = question.problem.answer().written()
+    right_answer = by_hand(question.problem)
     _ = worlds.secretly_either(
       owner: ann.client,
       outsiders: [bo.client, invited("tom", :teacher).0, anonymous()],

@@ -1,6 +1,7 @@
 import calls { Edit, Seen }
 import tasks
 import server/scenarios { anonymous, kill, start }
+import ../share/problem { by_hand }
 import ./main { play }
 import ./school {
   adding_fractions, empty_room, equivalents, fractions_room, multiples, multiplying, usual,
@@ -48,7 +49,7 @@ test "the first answer stands, even if the right one is sent afterward" with sce
     ann.practice(multiplying, "")
     question = ann.desk().question
     expect not ann.submit(question, wrong_answer).is_repeat
-    again = ann.submit(question, question.problem.answer().written())
+    again = ann.submit(question, by_hand(question.problem))
     expect again.is_repeat and not again.attempt.is_right
     expect ann.desk().record == Record { standing: :practicing, answered: 1, misses: 1 }
   })
@@ -110,7 +111,7 @@ test "writing the whole fraction for a missing top number isn't a miss" with sce
     ann.practice(equivalents, "")
     question = ann.desk().question
     :missing_top(_, bottom) = question.problem else panic("that's another kind of problem")
-    expect ann.submit(question, "{question.problem.answer().top}/{bottom}") fails e
+    expect ann.submit(question, "{by_hand(question.problem)}/{bottom}") fails e
       and e.message == "Write just the missing top number."
   })
 }

@@ -1,5 +1,6 @@
 import test_tabs { BrowserTab, css }
 import server/scenarios { becomes_true, wait }
+import ../share/problem { by_hand }
 import ./main { play }
 import ./school {
   Room, adding_fractions, empty_room, equivalents, fractions_room, multiples, multiplying,
@@ -159,7 +160,7 @@ test "her oldest answers are dropped, but stay counted and can't count again" wi
     ann.practice(multiplying, "")
     first = ann.desk().question
     ann.answer("x" + "v".repeat(200))
-    expect ann.submit(first, first.problem.answer().written()) fails _
+    expect ann.submit(first, by_hand(first.problem)) fails _
     report = ann.client.send(Server.reports.work(ann.class_id, none))
     expect report.attempts.size == 200 and report.attempts.all(attempt => attempt.is_right)
     expect report.journey.record(multiplying).answered == 201

@@ -2,6 +2,7 @@
 import server/scenarios { TestClient, anonymous, as_user }
 import ../share/curriculum { Details, Skill, SkillId }
 import ../share/kind { Kind }
+import ../share/problem { by_hand }
 import ./classes
 import ./enrollment
 import ./people { invited }
@@ -72,10 +73,7 @@ pub fn Pupil.submit(self, question: Question, typed: Str) -> Marked {
 pub fn Pupil.answer(self, marks: Str) {
   for mark in marks.replace(" ", "").chars {
     question = @desk().question
-    _ = @submit(
-      question,
-      if mark == 'v' { question.problem.answer().written() } else { wrong_answer },
-    )
+    _ = @submit(question, if mark == 'v' { by_hand(question.problem) } else { wrong_answer })
   }
 }
 
