@@ -1,4 +1,5 @@
 // Exact fractions, and reading one from what a pupil has typed. Nothing here rounds.
+part proofs/fraction
 
 pub type Positive = Int where it >= 1
 
