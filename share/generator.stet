@@ -1,14 +1,53 @@
 // Makes fresh problems. The page uses it too, to show a teacher what a range will give.
 import random { Rng }
 import ./fraction { Fraction, Positive, whole }
-import ./kind { Recipe }
+import ./kind { Kind, Recipe }
 import ./problem { Operation, Problem }
 
 // A narrow range may not have the problem that we'd like, so drawing again has a limit.
 const max_draws = 30
 
+// What a teacher is promised: the problem is of the skill's kind, and keeps to its range.
+pub fn is_from(problem: Problem, recipe: Recipe) -> Bool {
+  kind_and_numbers(problem) is some((kind, a, b))
+    and kind == recipe.kind
+    and recipe.low <= a <= recipe.high
+    and recipe.low <= b <= recipe.high
+}
+
+// What a teacher would call this problem, and the numbers in it that a range is for.
+fn kind_and_numbers(problem: Problem) -> (Kind, Int, Int)? {
+  match problem {
+    :least_common_multiple(a, b) => (:common_multiples, a, b)
+    :greatest_common_factor(a, b) => (:common_factors, a, b)
+    :missing_top(given, bottom) if given.bottom < bottom =>
+      (:equivalent_fractions, given.bottom, given.bottom)
+    :missing_top(given, bottom) if given.bottom > bottom => (:simplifying_fractions, bottom, bottom)
+    :missing_top(_, _) => none
+    :calculate(left, operation, right)
+      if left.bottom == 1 and right.bottom == 1 => match operation {
+        :plus => (:addition, left.top, right.top)
+        :minus => (:subtraction, left.top, right.top)
+        :times => (:multiplication, left.top, right.top)
+        :divided_by if right.top > 0 and left.top % right.top == 0 =>
+          (:division, right.top, left.top / right.top)
+        else => none
+      }
+    :calculate(left, operation, right) => match operation {
+      :plus if left.bottom == right.bottom => (:adding_like_fractions, left.bottom, right.bottom)
+      :plus => (:adding_fractions, left.bottom, right.bottom)
+      :minus => (:subtracting_fractions, left.bottom, right.bottom)
+      :times => (:multiplying_fractions, left.bottom, right.bottom)
+      :divided_by => (:dividing_fractions, left.bottom, right.bottom)
+      :part_of => (:fraction_of_amount, left.bottom, left.bottom)
+    }
+  }
+}
+
 // Avoids `previous`, whose answer the pupil may just have been shown.
 pub fn fresh_problem(recipe: Recipe, previous: Problem?, edit rng: Rng) -> Problem {
+  claim is_from(result, recipe)
+
   for _ in 1..max_draws {
     drawn = draw(recipe, edit rng)
     if previous != drawn { return drawn }
@@ -18,6 +57,8 @@ pub fn fresh_problem(recipe: Recipe, previous: Problem?, edit rng: Rng) -> Probl
 }
 
 fn draw(recipe: Recipe, edit rng: Rng) -> Problem {
+  claim is_from(result, recipe)
+
   (a, b) = (rng.between(recipe.low, recipe.high), rng.between(recipe.low, recipe.high))
   other = number_other_than(a, recipe, edit rng)
   match recipe.kind {

@@ -1,5 +1,5 @@
 import ./kind { Kind }
-import ./problem { by_hand }
+import ./problem { by_hand, calculation }
 
 // Turns any two numbers into a range that the kind allows.
 pub fn some_recipe(kind: Kind, start: u16, width: u16) -> Recipe {
@@ -71,6 +71,18 @@ table kind_of_calculation(operation: Operation, is_whole: Bool, is_alike: Bool) 
 test "a problem is of the kind that was asked for" (kind: Kind, width: u16, seed: u32) {
   var rng = random.new(seed)
   expect kind_of(fresh_problem(some_recipe(kind, 0, width), none, edit rng)) == kind
+}
+
+test "a problem isn't from a skill of another kind, or with another range" {
+  product = calculation("3", :times, "7")
+  expect is_from(product, Recipe { kind: :multiplication, low: 3, high: 7 })
+  expect not is_from(product, Recipe { kind: :multiplication, low: 4, high: 7 })
+  expect not is_from(product, Recipe { kind: :multiplication, low: 3, high: 6 })
+  expect not is_from(product, Recipe {
+    kind: each(:addition, :multiplying_fractions),
+    low: 3,
+    high: 7,
+  })
 }
 
 test "a problem isn't asked twice in a row, even in the narrowest range" {
