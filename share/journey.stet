@@ -17,17 +17,22 @@ pub fn Journey.is_on_detour(self) -> Bool { @trail.size > 1 }
 
 pub fn Journey.record(self, id: SkillId) -> Record { @records.get(id) else Record {} }
 
-// The skill that she was practicing has gained one answer, and no other has gained any.
-pub spec fn has_one_more_answer(was: Journey, now: Journey) -> Bool {
-  every id, record in now.records {
-    record.answered == was.record(id).answered + (if was.trail.last() == id { 1 } else { 0 })
-  }
-}
-
 pub fn Journey.succeed(edit self, pace: Pace) -> Turn {
   require not @trail.is_empty()
   spec depth = old @trail.size
-  spec successes = (old self).record((old @trail)[depth - 1]).successes + 1
+  spec practiced = (old @trail)[depth - 1]
+  spec was = (old self).record(practiced)
+  spec successes = was.successes + 1
+
+  // It counts once, as a success in the skill that she's on, and ends any run of misses there.
+  claim @records.get(practiced) is some(now)
+    and now.answered == was.answered + 1
+    and now.right == was.right + 1
+    and now.successes == successes
+    and now.misses == 0
+  claim every id: SkillId {
+    id == practiced or identical(@records.get(id), (old @records).get(id))
+  }
 
   // A detour ends just when she has enough successes, and leaves her where she was before it.
   claim if depth > 1 and successes >= pace.successes_to_return {
@@ -35,8 +40,6 @@ pub fn Journey.succeed(edit self, pace: Pace) -> Turn {
   } else {
     @trail == old @trail and result is not :back(_)
   }
-
-  claim has_one_more_answer(old self, self)
 
   id = @trail[@trail.size - 1]
   var record = @record(id)
@@ -59,7 +62,25 @@ pub fn Journey.miss(edit self, slip: Slip?, curriculum: Curriculum, pace: Pace) 
   require not @trail.is_empty()
   spec failed = (old @trail)[old @trail.size - 1]
   spec has_earlier = curriculum.skills.any(skill => curriculum.is_prerequisite(skill.id, failed))
-  spec misses = (old self).record(failed).misses + 1
+  spec was = (old self).record(failed)
+  spec misses = was.misses + 1
+
+  // It counts once, as a miss in the skill that she's on, and ends any run of successes there. A
+  // full run of misses starts again from 0.
+  claim @records.get(failed) is some(now)
+    and now.answered == was.answered + 1
+    and now.right == was.right
+    and now.successes == 0
+    and now.misses == (if misses < pace.misses_to_detour { misses } else { 0 })
+  claim every id: SkillId {
+    if id != failed {
+      if result == :detour(id) {
+        @records.get(id) == Record { ..(old self).record(id), successes: 0, misses: 0, slips: [] }
+      } else {
+        identical(@records.get(id), (old @records).get(id))
+      }
+    }
+  }
 
   // A detour starts just when she has enough misses, and there's an earlier skill.
   claim (result is :detour(_)) == (misses >= pace.misses_to_detour and has_earlier)
@@ -72,8 +93,6 @@ pub fn Journey.miss(edit self, slip: Slip?, curriculum: Curriculum, pace: Pace) 
   } else {
     @trail == old @trail
   }
-
-  claim has_one_more_answer(old self, self)
 
   id = @trail[@trail.size - 1]
   var record = @record(id)
@@ -123,11 +142,23 @@ pub fn Journey.roots_of_trouble(self, curriculum: Curriculum) -> List<SkillId> {
 // After a teacher has changed the skills, she keeps as much of her trail as still follows them.
 pub fn Journey.fit_to(edit self, curriculum: Curriculum) {
   claim @trail.size <= old @trail.size and @trail == (old @trail)[..@trail.size]
+  claim every depth in 0..@trail.size { step_follows(@trail, depth, curriculum) }
+  claim @trail.size == old @trail.size or not step_follows(old @trail, @trail.size, curriculum)
+
+  // She loses the records of deleted skills, and no others.
   claim every id, record in @records { (old @records).get(id) == record }
+  claim every id, _ in old @records { @records.has(id) == curriculum.has(id) }
 
   @records.retain((id, _) => curriculum.has(id))
   for depth in 0..@trail.size {
     follows = depth == 0 or curriculum.is_prerequisite(@trail[depth], @trail[depth - 1])
     if not follows or not curriculum.has(@trail[depth]) { return @trail.truncate(depth) }
   }
+}
+
+pub spec fn step_follows(trail: [SkillId], depth: Int, curriculum: Curriculum) -> Bool {
+  require 0 <= depth < trail.size
+
+  curriculum.has(trail[depth])
+    and (depth == 0 or curriculum.is_prerequisite(trail[depth], trail[depth - 1]))
 }
