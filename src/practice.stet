@@ -63,11 +63,16 @@ export mutation answer(
     fail calls.invalid("That problem was swapped for a new one, so it hasn't been counted.")
   }
 
+  prove identical(work, state.contents(db.progress.row((class_id, user.id))))
   given = read_answer(shown.problem, typed)
   attempt = work.mark(typed.trim(), given, class.curriculum, class.pace, now)
+  spec moved_on = work
   db.progress.put((class_id, user.id), Private(user.id, work))
-  make_room_for_attempt(edit db, class_id, user.id)
-  db.attempts.insert((class_id, user.id, shown.number), Private(user.id, attempt))
+  prove identical(moved_on, state.contents(db.progress.row((class_id, user.id))))
+  make_room_for_attempt(edit db, class_id, user.id, shown.number)
+  row = Private(user.id, attempt)
+  prove identical(state.answer_in(row), attempt)
+  db.attempts.insert((class_id, user.id, shown.number), row)
   Marked { attempt, is_repeat: false }
 }
 
@@ -82,8 +87,9 @@ fn read_answer(asked: Problem, typed: Str) -> Fraction {
   given
 }
 
-fn make_room_for_attempt(edit db: State, class_id: Str, pupil_id: Str) {
-  if db.attempts.count_under((class_id, pupil_id)) >= kept_attempts {
-    _ = db.attempts.remove_range(:under((class_id, pupil_id)), limit: 1)
-  }
+fn make_room_for_attempt(edit db: State, class_id: Str, pupil_id: Str, number: Int) {
+  if db.attempts.count_under((class_id, pupil_id)) < kept_attempts { return }
+  (_, _, oldest) = db.attempts.all().under((class_id, pupil_id)).limit(1).keys()[0]
+  if oldest >= number { panic("her answers are to earlier problems") }
+  db.attempts.remove((class_id, pupil_id, oldest))
 }

@@ -27,7 +27,7 @@ pub data Attempt {
   turn: Turn,
   next_skill: Text,
   at: Moment,
-} where is_right == problem.is_solved_by(given)
+}
 
 // Whoever may see an attempt may see all of it.
 pub Attempt is Json
@@ -41,6 +41,8 @@ pub fn Progress.mark(
   pace: Pace,
   at: Moment,
 ) -> Attempt {
+  claim result.problem == old @problem and result.given == given
+  claim result.is_right == result.problem.has_answer(given)
   claim counts_once(old self, self, is_answered: true)
   claim is_fair_move(old @journey.trail, @journey.trail, curriculum)
 

@@ -41,10 +41,21 @@ pub State is saved_state.Stored {
       pupil_id == tx.user_id or is_by_teacher(tx, before.classes.get(class_id))
     })
 
-    tx.guard_rule("only a pupil herself can answer her problems", own_answers)
+    kept_answers = tx.keeps_rule("only a pupil herself can answer her problems", own_answers)
+    proved require kept_answers
 
     marks_stand = attempts.all_changes(before.attempts, (_, was, now) => was is none or now is none)
-    tx.guard_rule("a marked answer never changes", marks_stand)
+    kept_marks = tx.keeps_rule("a marked answer never changes", marks_stand)
+    proved require kept_marks
+
+    // As a `where` on Attempt, this would stop every proof about a change that removes one.
+    marked_exactly = attempts.all_changes(before.attempts, (_, _, row) => {
+      attempt = answer_in(row else return true)
+      attempt.is_right == attempt.problem.is_solved_by(attempt.given)
+    })
+
+    kept_exact = tx.keeps_rule("an answer is marked right just when it is", marked_exactly)
+    proved require kept_exact
 
     counted_once = progress.all_changes(before.progress, ((class_id, pupil_id), was, now) => {
       waiting = (class_id, pupil_id, contents(was).number)
@@ -53,6 +64,19 @@ pub State is saved_state.Stored {
     })
 
     tx.guard_rule("each problem counts once", counted_once)
+
+    // Otherwise an answer could be dropped in one change, and saved with another mark in the next.
+    was_asked = attempts.all_changes(before.attempts, ((class_id, pupil_id, number), _, row) => {
+      attempt = row else return true
+      (was, now) = (
+        contents(before.progress.get((class_id, pupil_id))),
+        contents(progress.get((class_id, pupil_id))),
+      )
+      was.number == number and was.problem == answer_in(attempt).problem and now.number > number
+    })
+
+    kept_asked = tx.keeps_rule("an answer is to her waiting problem, and uses it up", was_asked)
+    proved require kept_asked
 
     on_course = progress.all_changes(before.progress, ((class_id, _), was, now) => {
       if now is none { return true }
@@ -63,7 +87,20 @@ pub State is saved_state.Stored {
     kept_trails =
       tx.keeps_rule("a detour goes only to a prerequisite, and keeps the way back", on_course)
     proved require kept_trails
+
+    tx.guard_rule(
+      "an answer is only dropped to make room, or when she leaves",
+      loses_no_answer(before, after),
+    )
   }
+}
+
+fn loses_no_answer(before: State, after: State) -> Bool {
+  after.attempts.all_changes(before.attempts, ((class_id, pupil_id, _), _, row) => {
+    row is not none
+      or not after.progress.has((class_id, pupil_id))
+      or after.attempts.count_under((class_id, pupil_id)) >= kept_attempts
+  })
 }
 
 fn is_by_teacher(tx: saved_state.Tx, class: Class?) -> Bool {
@@ -71,10 +108,14 @@ fn is_by_teacher(tx: saved_state.Tx, class: Class?) -> Bool {
     or (tx.role >= Role.teacher.rank() and class?.teacher_id == tx.user_id)
 }
 
-// This is public for proofs. The claim in main.stet keeps any other code from calling it.
+// These two are public for proofs. The claim in main.stet keeps any other code from calling them.
 pub fn contents(row: Private<Progress>?) -> Progress {
   stored = row else return Progress {}
   stored.read(private_rows.read_as(stored.owner)) else panic("its owner can read it")
+}
+
+pub fn answer_in(row: Private<Attempt>) -> Attempt {
+  row.read(private_rows.read_as(row.owner)) else panic("its owner can read it")
 }
 
 // A count goes up only as the waiting problem is answered, and then by one. That problem's number

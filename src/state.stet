@@ -9,7 +9,7 @@ import server/saved_state
 import server/store
 import ../share/curriculum { Curriculum, Skill, SkillId }
 import ../share/record { Pace }
-import ./progress { Attempt, Progress }
+import ./progress { Attempt, Progress, kept_attempts }
 import ./roles { Role }
 
 // A form shows the message that follows each `where`.

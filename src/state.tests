@@ -4,6 +4,7 @@
 import ../share/curriculum { diamond }
 import ../share/fraction { whole }
 import ../share/journey { Journey }
+import ../share/problem { Problem }
 import ../share/record { Record }
 
 // Tess teaches Room 5. Ann is on a detour there, from skill 4 to skill 2. She has answered problem
@@ -18,13 +19,22 @@ fn sample_state() -> State {
 
 fn put_progress(edit db: State, trail: List<SkillId> = [4, 2], number: Int = 7, answered: Int = 1) {
   journey = Journey { trail, records: Map.of([2], id => (id, Record { answered })) }
-  db.progress.put(("room-5", "ann"), Private("ann", Progress { journey, number }))
+  db.progress.put(("room-5", "ann"), Private("ann", Progress {
+    journey,
+    number,
+    problem: :least_common_multiple(4, 6),
+  }))
 }
 
-fn put_attempt(edit db: State, number: Int, given: Int = 24) {
+fn put_attempt(
+  edit db: State,
+  number: Int,
+  given: Int = 24,
+  problem: Problem = :least_common_multiple(4, 6),
+) {
   attempt = Attempt {
     skill: "Multiples",
-    problem: :least_common_multiple(4, 6),
+    problem,
     typed: "{given}",
     given: whole(given),
     is_right: given == 12,
@@ -93,6 +103,34 @@ test "only a pupil herself can answer her problems" {
 
 test "a marked answer never changes" {
   expect broken_rule("ann", db => put_attempt(edit db, 6, given: 12)).contains("never changes")
+}
+
+test "an answer is marked right just when it is" {
+  // put_attempt marks only 12 as right, and this problem's answer is 24.
+  expect broken_rule(
+    "ann",
+    db => put_attempt(edit db, 7, given: each(12, 24), problem: :least_common_multiple(3, 8)),
+  ).contains("marked right")
+}
+
+test "an answer is to her waiting problem, and uses it up" {
+  rule = "her waiting problem"
+  expect broken_rule("ann", db => put_attempt(edit db, each(5, 7, 8))).contains(rule)
+  expect broken_rule("ann", db => {
+    answer_waiting_problem(edit db)
+    put_attempt(edit db, 7, problem: :least_common_multiple(3, 4))
+  }).contains(rule)
+}
+
+test "an answer is only dropped to make room, or when she leaves" {
+  expect broken_rule(each("ann", "tess"), db => db.attempts.remove(("room-5", "ann", 6)))
+    .contains("only dropped")
+  expect broken_rule("tess", db => remove_ann(edit db)) == ""
+}
+
+fn remove_ann(edit db: State) {
+  db.progress.remove(("room-5", "ann"))
+  db.attempts.remove(("room-5", "ann", 6))
 }
 
 test "each problem counts once" {
