@@ -8,7 +8,8 @@ import ../share/journey { Journey, Turn }
 import ../share/problem { Problem }
 import ../share/record { Pace }
 import ../share/slip { Slip }
-import ./state { counts_once, is_fair_move }
+import ./practice_rules { counts_once, keeps_records }
+import ./state { is_fair_move }
 
 // Older answers are dropped, which bounds a class's memory. They stay in her totals.
 pub const kept_attempts = 200
@@ -43,7 +44,8 @@ pub fn Progress.mark(
 ) -> Attempt {
   claim result.problem == old @problem and result.given == given
   claim result.is_right == result.problem.has_answer(given)
-  claim counts_once(old self, self, is_answered: true)
+  claim @number > old @number
+  claim counts_once(old @journey, @journey, result.is_right, pace)
   claim is_fair_move(old @journey.trail, @journey.trail, curriculum)
 
   asked = @problem else panic("no problem is waiting")
@@ -73,7 +75,8 @@ pub fn Progress.ask_next(edit self, curriculum: Curriculum) {
 }
 
 pub fn Progress.fit_to(edit self, curriculum: Curriculum) {
-  claim counts_once(old self, self, is_answered: false)
+  claim @number >= old @number
+  claim keeps_records(old @journey, @journey, curriculum)
   claim is_fair_move(old @journey.trail, @journey.trail, curriculum)
 
   skill_before = @journey.current()

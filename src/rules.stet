@@ -57,26 +57,38 @@ pub State is saved_state.Stored {
     kept_exact = tx.keeps_rule("an answer is marked right just when it is", marked_exactly)
     proved require kept_exact
 
-    counted_once = progress.all_changes(before.progress, ((class_id, pupil_id), was, now) => {
-      waiting = (class_id, pupil_id, contents(was).number)
-      is_answered = attempts.has(waiting) and not before.attempts.has(waiting)
-      now is none or counts_once(contents(was), contents(now), is_answered)
-    })
-
-    tx.guard_rule("each problem counts once", counted_once)
-
     // Otherwise an answer could be dropped in one change, and saved with another mark in the next.
     was_asked = attempts.all_changes(before.attempts, ((class_id, pupil_id, number), _, row) => {
       attempt = row else return true
-      (was, now) = (
-        contents(before.progress.get((class_id, pupil_id))),
-        contents(progress.get((class_id, pupil_id))),
-      )
+      was = contents(before.progress.get((class_id, pupil_id)))
+      now = contents(progress.get((class_id, pupil_id)))
       was.number == number and was.problem == answer_in(attempt).problem and now.number > number
     })
 
     kept_asked = tx.keeps_rule("an answer is to her waiting problem, and uses it up", was_asked)
     proved require kept_asked
+
+    counted_once = attempts.all_changes(before.attempts, ((class_id, pupil_id, _), _, row) => {
+      attempt = answer_in(row else return true)
+      class = classes.get(class_id) else return false
+      was = contents(before.progress.get((class_id, pupil_id)))
+      now = contents(progress.get((class_id, pupil_id)))
+      counts_once(was.journey, now.journey, attempt.is_right, class.pace)
+    })
+
+    kept_counts = tx.keeps_rule("each problem counts once, as it was marked", counted_once)
+    proved require kept_counts
+
+    records_stand = progress.all_changes(before.progress, ((class_id, pupil_id), was, now) => {
+      waiting = (class_id, pupil_id, contents(was).number)
+      if now is none or (attempts.has(waiting) and not before.attempts.has(waiting)) { return true }
+      class = classes.get(class_id) else return false
+      contents(now).number >= contents(was).number
+        and keeps_records(contents(was).journey, contents(now).journey, class.curriculum)
+    })
+
+    kept_records = tx.keeps_rule("each problem counts once, and nothing else counts", records_stand)
+    proved require kept_records
 
     on_course = progress.all_changes(before.progress, ((class_id, _), was, now) => {
       if now is none { return true }
@@ -116,16 +128,6 @@ pub fn contents(row: Private<Progress>?) -> Progress {
 
 pub fn answer_in(row: Private<Attempt>) -> Attempt {
   row.read(private_rows.read_as(row.owner)) else panic("its owner can read it")
-}
-
-// A count goes up only as the waiting problem is answered, and then by one. That problem's number
-// never comes up again.
-pub fn counts_once(was: Progress, now: Progress, is_answered: Bool) -> Bool {
-  moves_on = if is_answered { now.number > was.number } else { now.number >= was.number }
-  moves_on and now.journey.records.all((id, record) => {
-    added = if is_answered and was.journey.trail.last() == id { 1 } else { 0 }
-    record.answered == (was.journey.records.get(id)?.answered else 0) + added
-  })
 }
 
 // She may go back along her trail, or one step further down. Off a detour, she may change skills.

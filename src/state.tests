@@ -12,18 +12,27 @@ import ../share/record { Record }
 fn sample_state() -> State {
   var sample = State {}
   sample.classes.insert("room-5", class_of("tess"))
-  put_progress(edit sample)
+  var journey = Journey { trail: [4, 2] }
+  journey.records[4] = Record { answered: 3 }
+  journey.records[2] = Record { answered: 1, right: 1, successes: 1 }
+  work = Progress { journey, number: 7, problem: :least_common_multiple(4, 6) }
+  sample.progress.insert(("room-5", "ann"), Private("ann", work))
   put_attempt(edit sample, 6)
   sample
 }
 
-fn put_progress(edit db: State, trail: List<SkillId> = [4, 2], number: Int = 7, answered: Int = 1) {
-  journey = Journey { trail, records: Map.of([2], id => (id, Record { answered })) }
-  db.progress.put(("room-5", "ann"), Private("ann", Progress {
-    journey,
-    number,
-    problem: :least_common_multiple(4, 6),
-  }))
+fn edit_work(edit db: State, make_edit: fn(edit Progress)) {
+  var work = contents(db.progress.get(("room-5", "ann")))
+  make_edit(edit work)
+  db.progress.put(("room-5", "ann"), Private("ann", work))
+}
+
+fn put_trail(edit db: State, trail: [SkillId]) {
+  edit_work(edit db, work => { work.journey.trail = trail })
+}
+
+fn put_record(edit db: State, id: SkillId, record: Record) {
+  edit_work(edit db, work => { work.journey.records[id] = record })
 }
 
 fn put_attempt(
@@ -47,9 +56,13 @@ fn put_attempt(
   db.attempts.put(("room-5", "ann", number), Private("ann", attempt))
 }
 
-fn answer_waiting_problem(edit db: State, number: Int = 8, answered: Int = 2) {
-  put_attempt(edit db, 7)
-  put_progress(edit db, number: number, answered: answered)
+const after_miss = Record { answered: 2, right: 1, misses: 1 }
+const after_success = Record { answered: 2, right: 2, successes: 2 }
+
+fn answer_waiting_problem(edit db: State, is_right: Bool = false, record: Record = after_miss) {
+  put_attempt(edit db, 7, given: if is_right { 12 } else { 24 })
+  put_record(edit db, 2, record)
+  edit_work(edit db, work => { work.number = 8 })
 }
 
 fn class_of(teacher_id: Str) -> Class {
@@ -90,8 +103,8 @@ test "only its teacher can set up a class" {
 }
 
 test "only a pupil and her teacher can change her progress" {
-  expect broken_rule(each("ann", "tess", "admin"), db => put_progress(edit db, [4])) == ""
-  expect broken_rule(each("bo", "tom"), db => put_progress(edit db, [4])).contains("her progress")
+  expect broken_rule(each("ann", "tess", "admin"), db => put_trail(edit db, [4])) == ""
+  expect broken_rule(each("bo", "tom"), db => put_trail(edit db, [4])).contains("her progress")
 }
 
 test "only a pupil herself can answer her problems" {
@@ -133,19 +146,58 @@ fn remove_ann(edit db: State) {
   db.attempts.remove(("room-5", "ann", 6))
 }
 
-test "each problem counts once" {
-  rule = "each problem counts once"
-  expect broken_rule("ann", db => answer_waiting_problem(edit db, answered: each(1, 3)))
-    .contains(rule)
-  expect broken_rule("ann", db => answer_waiting_problem(edit db, number: 7)).contains(rule)
-  expect broken_rule("ann", db => put_progress(edit db, number: 8, answered: 2)).contains(rule)
-  expect broken_rule("ann", db => put_progress(edit db, number: 6)).contains(rule)
+const counts_rule = "each problem counts once"
+
+test "a miss counts once, as a miss" {
+  miscounted = each(
+    Record { ..after_miss, answered: each(1, 3) },
+    Record { ..after_miss, right: each(0, 2) },
+    Record { ..after_miss, misses: each(0, 2) },
+    Record { ..after_miss, successes: 1 },
+  )
+  expect broken_rule("ann", db => answer_waiting_problem(edit db, record: miscounted))
+    .contains(counts_rule)
+}
+
+test "a success counts once, as a success" {
+  expect broken_rule("ann", db => answer_waiting_problem(edit db, true, after_success)) == ""
+  miscounted = each(
+    Record { ..after_success, answered: each(1, 3) },
+    Record { ..after_success, right: each(1, 3) },
+    Record { ..after_success, successes: each(1, 3) },
+    Record { ..after_success, misses: 1 },
+  )
+  expect broken_rule("ann", db => answer_waiting_problem(edit db, true, miscounted))
+    .contains(counts_rule)
+}
+
+test "no other count changes or is lost, whether or not she answers" {
+  (is_answered, record) = (
+    each(false, true),
+    each(none, some(Record { answered: 4 }), some(Record { answered: 3, misses: 1 })),
+  )
+  rule = broken_rule("ann", db => {
+    if is_answered { answer_waiting_problem(edit db) }
+    edit_work(edit db, work => { _ = work.journey.records.swap_remove(4) })
+    if record is some(changed) { put_record(edit db, 4, changed) }
+  })
+
+  expect rule.contains(counts_rule)
+}
+
+test "a problem's number never comes up again" {
+  expect broken_rule("ann", db => edit_work(edit db, work => { work.number = 6 }))
+    .contains(counts_rule)
+  expect broken_rule("ann", db => {
+    answer_waiting_problem(edit db)
+    edit_work(edit db, work => { work.number = 7 })
+  }).contains("uses it up")
 }
 
 test "a detour goes only to a prerequisite, and keeps the way back" {
-  expect broken_rule("ann", db => put_progress(edit db, [4, 2, 1])) == ""
+  expect broken_rule("ann", db => put_trail(edit db, [4, 2, 1])) == ""
   unfair: List<List<SkillId>> = [[4, 2, 3], [4, 2, 4], [4, 3], [3, 2, 1], [2, 1], [2], [3]]
   for trail in unfair {
-    expect broken_rule("ann", db => put_progress(edit db, trail)).contains("only to a prerequisite")
+    expect broken_rule("ann", db => put_trail(edit db, trail)).contains("only to a prerequisite")
   }
 }

@@ -1,0 +1,61 @@
+// How one change may move a pupil's progress. `State.rules` holds every mutation to these. They
+// don't decide as journey.stet and record.stet do, so that a mistake there isn't here too.
+import ../share/curriculum { Curriculum, SkillId }
+import ../share/journey { Journey }
+import ../share/record { Pace, Record, RunLength }
+
+// ## When she answers
+
+// The answer counts once, as it was marked, in the skill that she was on and in no other.
+pub fn counts_once(was: Journey, now: Journey, is_right: Bool, pace: Pace) -> Bool {
+  practiced = was.trail.last() else return false
+  now.records.has(practiced)
+    and was.records.all((id, _) => now.records.has(id))
+    and now.records.all((id, record) => {
+      if id == practiced {
+        return gains_answer(record_of(was, id), record, is_right, pace)
+      }
+
+      is_new_detour = now.trail.size > was.trail.size and now.trail.last() == id
+      gains_nothing(record_of(was, id), record, is_new_detour)
+    })
+}
+
+// An answer adds one to her run of its kind, and ends her run of the other. A full run of misses
+// starts again.
+fn gains_answer(was: Record, now: Record, is_right: Bool, pace: Pace) -> Bool {
+  if not is_next(was.answered, now.answered) { return false }
+  if is_right {
+    return is_next(was.right, now.right)
+      and is_next(was.successes, now.successes)
+      and now.misses == 0
+  }
+
+  now.right == was.right
+    and now.successes == 0
+    and if completes_run(was.misses, pace.misses_to_detour) {
+      now.misses == 0
+    } else {
+      is_next(was.misses, now.misses)
+    }
+}
+
+// Only what she does after a detour begins counts toward ending it, or toward another.
+fn gains_nothing(was: Record, now: Record, is_new_detour: Bool) -> Bool {
+  if not is_new_detour { return now == was }
+  now.answered == was.answered and now.right == was.right and now.successes == 0 and now.misses == 0
+}
+
+fn record_of(journey: Journey, id: SkillId) -> Record { journey.records.get(id) else Record {} }
+
+fn is_next(was: Int, now: Int) -> Bool { was.checked_add(1) == now }
+
+fn completes_run(so_far: Int, needed: RunLength) -> Bool { so_far >= needed - 1 }
+
+// ## When she doesn't
+
+// No record changes, and one is only lost with its skill.
+pub fn keeps_records(was: Journey, now: Journey, curriculum: Curriculum) -> Bool {
+  now.records.all((id, record) => was.records.get(id) == record)
+    and was.records.all((id, _) => now.records.has(id) or not curriculum.has(id))
+}
