@@ -46,6 +46,36 @@ fn gains_nothing(was: Record, now: Record, is_new_detour: Bool) -> Bool {
   now.answered == was.answered and now.right == was.right and now.successes == 0 and now.misses == 0
 }
 
+// A full run of successes takes her back exactly one step. A full run of misses takes her one step
+// down, to a prerequisite, if there is one. Any other answer leaves her where she is.
+pub fn is_fair_move(
+  was: Journey,
+  now: [SkillId],
+  is_right: Bool,
+  curriculum: Curriculum,
+  pace: Pace,
+) -> Bool {
+  practiced = was.trail.last() else return false
+  (record, depth) = (record_of(was, practiced), was.trail.size)
+  if is_right and depth > 1 and completes_run(record.successes, pace.successes_to_return) {
+    return now == was.trail[..depth - 1]
+  }
+
+  if not is_right
+      and completes_run(record.misses, pace.misses_to_detour)
+      and curriculum.skills.any(earlier => rests_on(practiced, earlier.id, curriculum)) {
+    return now.size == depth + 1
+      and now[..depth] == was.trail
+      and rests_on(practiced, now[depth], curriculum)
+  }
+
+  now == was.trail
+}
+
+fn rests_on(later: SkillId, earlier: SkillId, curriculum: Curriculum) -> Bool {
+  curriculum.skills.any(skill => skill.id == later and skill.prerequisites.has(earlier))
+}
+
 fn record_of(journey: Journey, id: SkillId) -> Record { journey.records.get(id) else Record {} }
 
 fn is_next(was: Int, now: Int) -> Bool { was.checked_add(1) == now }
@@ -58,4 +88,10 @@ fn completes_run(so_far: Int, needed: RunLength) -> Bool { so_far >= needed - 1 
 pub fn keeps_records(was: Journey, now: Journey, curriculum: Curriculum) -> Bool {
   now.records.all((id, record) => was.records.get(id) == record)
     and was.records.all((id, _) => now.records.has(id) or not curriculum.has(id))
+}
+
+// Off a detour, she may change skills. On one, only her teacher may move her, and only back.
+pub fn keeps_trail(was: [SkillId], now: [SkillId], is_by_teacher: Bool) -> Bool {
+  if was.size <= 1 { return now.size <= 1 }
+  if is_by_teacher { now.size <= was.size and now == was[..now.size] } else { now == was }
 }

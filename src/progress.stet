@@ -8,8 +8,7 @@ import ../share/journey { Journey, Turn }
 import ../share/problem { Problem }
 import ../share/record { Pace }
 import ../share/slip { Slip }
-import ./practice_rules { counts_once, keeps_records }
-import ./state { is_fair_move }
+import ./practice_rules { counts_once, is_fair_move, keeps_records, keeps_trail }
 
 // Older answers are dropped, which bounds a class's memory. They stay in her totals.
 pub const kept_attempts = 200
@@ -46,7 +45,7 @@ pub fn Progress.mark(
   claim result.is_right == result.problem.has_answer(given)
   claim @number > old @number
   claim counts_once(old @journey, @journey, result.is_right, pace)
-  claim is_fair_move(old @journey.trail, @journey.trail, curriculum)
+  claim is_fair_move(old @journey, @journey.trail, result.is_right, curriculum, pace)
 
   asked = @problem else panic("no problem is waiting")
   skill = @skill_name(curriculum)
@@ -77,7 +76,7 @@ pub fn Progress.ask_next(edit self, curriculum: Curriculum) {
 pub fn Progress.fit_to(edit self, curriculum: Curriculum) {
   claim @number >= old @number
   claim keeps_records(old @journey, @journey, curriculum)
-  claim is_fair_move(old @journey.trail, @journey.trail, curriculum)
+  claim keeps_trail(old @journey.trail, @journey.trail, is_by_teacher: true)
 
   skill_before = @journey.current()
   @journey.fit_to(curriculum)

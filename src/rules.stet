@@ -90,14 +90,32 @@ pub State is saved_state.Stored {
     kept_records = tx.keeps_rule("each problem counts once, and nothing else counts", records_stand)
     proved require kept_records
 
-    on_course = progress.all_changes(before.progress, ((class_id, _), was, now) => {
-      if now is none { return true }
+    moves_fairly = attempts.all_changes(before.attempts, ((class_id, pupil_id, _), _, row) => {
+      attempt = answer_in(row else return true)
       class = classes.get(class_id) else return false
-      is_fair_move(contents(was).journey.trail, contents(now).journey.trail, class.curriculum)
+      was = contents(before.progress.get((class_id, pupil_id)))
+      now = contents(progress.get((class_id, pupil_id)))
+      is_fair_move(was.journey, now.journey.trail, attempt.is_right, class.curriculum, class.pace)
     })
 
-    kept_trails =
-      tx.keeps_rule("a detour goes only to a prerequisite, and keeps the way back", on_course)
+    kept_moves = tx.keeps_rule(
+      "a detour goes only to a prerequisite, and back to where she left off",
+      moves_fairly,
+    )
+    proved require kept_moves
+
+    trails_stand = progress.all_changes(before.progress, ((class_id, pupil_id), was, now) => {
+      is_teacher = is_by_teacher(tx, before.classes.get(class_id))
+      if now is none { return is_teacher }  // Or she could leave the class, and join afresh.
+      waiting = (class_id, pupil_id, contents(was).number)
+      if attempts.has(waiting) and not before.attempts.has(waiting) { return true }
+      keeps_trail(contents(was).journey.trail, contents(now).journey.trail, is_teacher)
+    })
+
+    kept_trails = tx.keeps_rule(
+      "only her answers move her on a detour, unless her teacher ends it",
+      trails_stand,
+    )
     proved require kept_trails
 
     tx.guard_rule(
@@ -128,15 +146,4 @@ pub fn contents(row: Private<Progress>?) -> Progress {
 
 pub fn answer_in(row: Private<Attempt>) -> Attempt {
   row.read(private_rows.read_as(row.owner)) else panic("its owner can read it")
-}
-
-// She may go back along her trail, or one step further down. Off a detour, she may change skills.
-pub fn is_fair_move(was: [SkillId], now: [SkillId], curriculum: Curriculum) -> Bool {
-  if was.size <= 1 and now.size <= 1 { return true }
-  if now.size <= was.size { return now == was[..now.size] }
-  failed = was.last() else return false
-  now[..now.size - 1] == was
-    and curriculum.skills.any(
-      skill => skill.id == failed and skill.prerequisites.has(now[now.size - 1])
-    )
 }

@@ -9,7 +9,7 @@ import server/saved_state
 import server/store
 import ../share/curriculum { Curriculum, Skill, SkillId }
 import ../share/record { Pace }
-import ./practice_rules { counts_once, keeps_records }
+import ./practice_rules { counts_once, is_fair_move, keeps_records, keeps_trail }
 import ./progress { Attempt, Progress, kept_attempts }
 import ./roles { Role }
 

@@ -21,6 +21,12 @@ fn sample_state() -> State {
   sample
 }
 
+fn off_detour() -> State {
+  var sample = sample_state()
+  put_trail(edit sample, [4])
+  sample
+}
+
 fn edit_work(edit db: State, make_edit: fn(edit Progress)) {
   var work = contents(db.progress.get(("room-5", "ann")))
   make_edit(edit work)
@@ -76,8 +82,7 @@ table role_of(user_id: Str) -> Role {
 }
 
 // Returns the name of the rule that stops `user_id` from making this edit, or "" if none does.
-fn broken_rule(user_id: Str, make_edit: fn(edit State)) -> Text {
-  before = sample_state()
+fn broken_rule(user_id: Str, make_edit: fn(edit State), before: State = sample_state()) -> Text {
   var after = copy before
   var tx = saved_state.fake_tx(user_id, Moment.epoch(), role_of(user_id).rank())
   make_edit(edit after)
@@ -103,7 +108,8 @@ test "only its teacher can set up a class" {
 }
 
 test "only a pupil and her teacher can change her progress" {
-  expect broken_rule(each("ann", "tess", "admin"), db => put_trail(edit db, [4])) == ""
+  expect broken_rule(each("tess", "admin"), db => put_trail(edit db, [4])) == ""
+  expect broken_rule("ann", db => put_trail(edit db, [3]), before: off_detour()) == ""
   expect broken_rule(each("bo", "tom"), db => put_trail(edit db, [4])).contains("her progress")
 }
 
@@ -194,10 +200,82 @@ test "a problem's number never comes up again" {
   }).contains("uses it up")
 }
 
-test "a detour goes only to a prerequisite, and keeps the way back" {
-  expect broken_rule("ann", db => put_trail(edit db, [4, 2, 1])) == ""
-  unfair: List<List<SkillId>> = [[4, 2, 3], [4, 2, 4], [4, 3], [3, 2, 1], [2, 1], [2], [3]]
-  for trail in unfair {
-    expect broken_rule("ann", db => put_trail(edit db, trail)).contains("only to a prerequisite")
+const moves_rule = "only to a prerequisite"
+
+// She gives her third answer in a row of one kind, in skill 2, and her trail becomes `now`.
+fn rule_broken_by_full_run(is_right: Bool, was: [SkillId], now: [SkillId]) -> Text {
+  var before = sample_state()
+  put_trail(edit before, was)
+  put_record(
+    edit before,
+    2,
+    if is_right { after_success } else { Record { answered: 2, misses: 2 } },
+  )
+  record = if is_right {
+    Record { answered: 3, right: 3, successes: 3 }
+  } else {
+    Record { answered: 3 }
   }
+
+  broken_rule("ann", before: before, db => {
+    answer_waiting_problem(edit db, is_right, record)
+    put_trail(edit db, now)
+  })
+}
+
+test "a run of misses takes her to a prerequisite, and keeps the way back" {
+  expect rule_broken_by_full_run(false, [4, 2], [4, 2, 1]) == ""
+  unfair: List<List<SkillId>> = [
+    [4, 2],
+    [4, 2, 3],
+    [4, 2, 4],
+    [4, 3],
+    [3, 2, 1],
+    [2, 1],
+    [4],
+    [2],
+    [3],
+  ]
+  for trail in unfair {
+    expect rule_broken_by_full_run(false, [4, 2], trail).contains(moves_rule)
+  }
+}
+
+test "a run of successes takes her back one step, and no further" {
+  expect rule_broken_by_full_run(true, [4, 3, 2], [4, 3]) == ""
+  unfair: List<List<SkillId>> = [[4, 3, 2], [4], [3], [], [4, 3, 2, 1]]
+  for trail in unfair {
+    expect rule_broken_by_full_run(true, [4, 3, 2], trail).contains(moves_rule)
+  }
+}
+
+test "a shorter run doesn't move her" {
+  (is_right, record) = each((true, after_success), (false, after_miss))
+  expect broken_rule("ann", db => {
+    answer_waiting_problem(edit db, is_right, record)
+    put_trail(edit db, each([4][..], [4, 2, 1][..]))
+  }).contains(moves_rule)
+}
+
+test "she can't leave a detour unfinished, and nobody can put her on one" {
+  rule = "only her answers move her"
+  unfair: List<List<SkillId>> = [
+    [4, 2, 1],
+    [4, 2, 3],
+    [4, 2, 4],
+    [4, 3],
+    [3, 2, 1],
+    [2, 1],
+    [2],
+    [3],
+  ]
+  user_id = each("ann", "tess")
+  for trail in unfair {
+    expect broken_rule(user_id, db => put_trail(edit db, trail)).contains(rule)
+  }
+
+  expect broken_rule(user_id, db => put_trail(edit db, [4, 2]), before: off_detour()).contains(rule)
+  expect broken_rule("ann", db => put_trail(edit db, [4])).contains(rule)
+  expect broken_rule("ann", db => put_trail(edit db, [])).contains(rule)
+  expect broken_rule("ann", db => remove_ann(edit db)).contains(rule)
 }
