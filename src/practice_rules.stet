@@ -1,8 +1,10 @@
 // How one change may move a pupil's progress. `State.rules` holds every mutation to these. They
 // don't decide as journey.stet and record.stet do, so that a mistake there isn't here too.
 import ../share/curriculum { Curriculum, SkillId }
+import ../share/generator
 import ../share/journey { Journey }
 import ../share/record { Pace, Record, RunLength }
+import ./progress { Progress }
 
 // ## When she answers
 
@@ -94,4 +96,19 @@ pub fn keeps_records(was: Journey, now: Journey, curriculum: Curriculum) -> Bool
 pub fn keeps_trail(was: [SkillId], now: [SkillId], is_by_teacher: Bool) -> Bool {
   if was.size <= 1 { return now.size <= 1 }
   if is_by_teacher { now.size <= was.size and now == was[..now.size] } else { now == was }
+}
+
+// ## Either way
+
+// She keeps her problem only while she's on the same skill, and any other gets a new number.
+pub fn has_fitting_problem(was: Progress, now: Progress, curriculum: Curriculum) -> Bool {
+  if now.number != was.number { return is_asked_from_her_skill(now, curriculum) }
+  now.problem == was.problem and now.journey.trail.last() == was.journey.trail.last()
+}
+
+// She has a problem just when she's on a skill, and it's of that skill's kind and range.
+pub fn is_asked_from_her_skill(work: Progress, curriculum: Curriculum) -> Bool {
+  current = work.journey.trail.last()
+  problem = work.problem else return curriculum.skills.all(skill => current != skill.id)
+  curriculum.skills.any(skill => current == skill.id and generator.is_from(problem, skill.recipe))
 }

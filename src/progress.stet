@@ -8,7 +8,10 @@ import ../share/journey { Journey, Turn }
 import ../share/problem { Problem }
 import ../share/record { Pace }
 import ../share/slip { Slip }
-import ./practice_rules { counts_once, is_fair_move, keeps_records, keeps_trail }
+import ./practice_rules {
+  counts_once, has_fitting_problem, is_asked_from_her_skill, is_fair_move, keeps_records,
+  keeps_trail,
+}
 
 // Older answers are dropped, which bounds a class's memory. They stay in her totals.
 pub const kept_attempts = 200
@@ -46,6 +49,7 @@ pub fn Progress.mark(
   claim @number > old @number
   claim counts_once(old @journey, @journey, result.is_right, pace)
   claim is_fair_move(old @journey, @journey.trail, result.is_right, curriculum, pace)
+  claim is_asked_from_her_skill(self, curriculum)
 
   asked = @problem else panic("no problem is waiting")
   skill = @skill_name(curriculum)
@@ -63,6 +67,7 @@ fn Progress.skill_name(self, curriculum: Curriculum) -> Text {
 // Replaces her problem with a fresh one, from the skill that she's now practicing.
 pub fn Progress.ask_next(edit self, curriculum: Curriculum) {
   claim @number == old @number + 1 and identical(@journey, old @journey)
+  claim is_asked_from_her_skill(self, curriculum)
 
   var rng = random.new(Random.bytes(8).load_le64(0))
   @number += 1
@@ -77,6 +82,7 @@ pub fn Progress.fit_to(edit self, curriculum: Curriculum) {
   claim @number >= old @number
   claim keeps_records(old @journey, @journey, curriculum)
   claim keeps_trail(old @journey.trail, @journey.trail, is_by_teacher: true)
+  claim has_fitting_problem(old self, self, curriculum)
 
   skill_before = @journey.current()
   @journey.fit_to(curriculum)

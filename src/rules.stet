@@ -118,6 +118,15 @@ pub State is saved_state.Stored {
     )
     proved require kept_trails
 
+    asked_fairly = progress.all_changes(before.progress, ((class_id, _), was, now) => {
+      if now is none { return true }
+      class = classes.get(class_id) else return false
+      has_fitting_problem(contents(was), contents(now), class.curriculum)
+    })
+
+    kept_problems = tx.keeps_rule("her problem comes from the skill that she's on", asked_fairly)
+    proved require kept_problems
+
     tx.guard_rule(
       "an answer is only dropped to make room, or when she leaves",
       loses_no_answer(before, after),

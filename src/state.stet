@@ -9,7 +9,9 @@ import server/saved_state
 import server/store
 import ../share/curriculum { Curriculum, Skill, SkillId }
 import ../share/record { Pace }
-import ./practice_rules { counts_once, is_fair_move, keeps_records, keeps_trail }
+import ./practice_rules {
+  counts_once, has_fitting_problem, is_fair_move, keeps_records, keeps_trail,
+}
 import ./progress { Attempt, Progress, kept_attempts }
 import ./roles { Role }
 

@@ -33,8 +33,12 @@ fn edit_work(edit db: State, make_edit: fn(edit Progress)) {
   db.progress.put(("room-5", "ann"), Private("ann", work))
 }
 
+// Moves her, and asks her a new problem there.
 fn put_trail(edit db: State, trail: [SkillId]) {
-  edit_work(edit db, work => { work.journey.trail = trail })
+  edit_work(edit db, work => {
+    work.journey.trail = trail
+    work.ask_next(diamond())
+  })
 }
 
 fn put_record(edit db: State, id: SkillId, record: Record) {
@@ -205,7 +209,7 @@ const moves_rule = "only to a prerequisite"
 // She gives her third answer in a row of one kind, in skill 2, and her trail becomes `now`.
 fn rule_broken_by_full_run(is_right: Bool, was: [SkillId], now: [SkillId]) -> Text {
   var before = sample_state()
-  put_trail(edit before, was)
+  edit_work(edit before, work => { work.journey.trail = was })
   put_record(
     edit before,
     2,
@@ -278,4 +282,21 @@ test "she can't leave a detour unfinished, and nobody can put her on one" {
   expect broken_rule("ann", db => put_trail(edit db, [4])).contains(rule)
   expect broken_rule("ann", db => put_trail(edit db, [])).contains(rule)
   expect broken_rule("ann", db => remove_ann(edit db)).contains(rule)
+}
+
+test "her problem comes from the skill that she's on" {
+  rule = "the skill that she's on"
+  expect broken_rule("tess", db => edit_work(edit db, work => { work.journey.trail = [4] }))
+    .contains(rule)
+  expect broken_rule("ann", db => put_problem(edit db, 7, :least_common_multiple(2, 9)))
+    .contains(rule)
+  expect broken_rule("ann", db => put_problem(edit db, 8, :least_common_multiple(2, 9))) == ""
+  misfits: List<Problem?> = [none, :least_common_multiple(2, 10), :greatest_common_factor(2, 9)]
+  for problem in misfits {
+    expect broken_rule("ann", db => put_problem(edit db, 8, problem)).contains(rule)
+  }
+}
+
+fn put_problem(edit db: State, number: Int, problem: Problem?) {
+  edit_work(edit db, work => { (work.number, work.problem) = (number, problem) })
 }
