@@ -23,6 +23,8 @@ pub fn Skill.details(self) -> Details {
 pub data Curriculum { skills: List<Skill> = [] } where is_in_order(skills)
 
 fn is_in_order(skills: [Skill]) -> Bool {
+  claim result == every at, skill in skills { can_follow(skill, skills[..at]) }
+
   for position, skill in skills {
     if not can_follow(skill, skills[..position]) { return false }
   }
@@ -86,4 +88,30 @@ pub fn Curriculum.without(self, removed: Skill) -> Curriculum {
   }
 
   Curriculum { skills }
+}
+
+// No skill comes before itself, however long the chain of prerequisites.
+pub proof fn has_no_circle(curriculum: Curriculum, chain: [SkillId]) {
+  require chain.size >= 2
+  require every i in 1..chain.size { curriculum.is_prerequisite(chain[i], chain[i - 1]) }
+  claim chain[chain.size - 1] != chain[0]
+
+  prove every i in 1..chain.size {
+    position_of(curriculum, chain[i]) < position_of(curriculum, chain[i - 1])
+  } by {
+    is_listed_earlier(curriculum, chain[i], chain[i - 1])
+  }
+
+  prove every i in 1..chain.size {
+    position_of(curriculum, chain[i]) < position_of(curriculum, chain[0])
+  }
+}
+
+proof fn is_listed_earlier(curriculum: Curriculum, earlier: SkillId, later: SkillId) {
+  require curriculum.is_prerequisite(earlier, later)
+  claim position_of(curriculum, earlier) < position_of(curriculum, later)
+}
+
+spec fn position_of(curriculum: Curriculum, id: SkillId) -> Int {
+  curriculum.skills.find_where(skill => skill.id == id) else -1
 }

@@ -112,3 +112,14 @@ pub fn is_asked_from_her_skill(work: Progress, curriculum: Curriculum) -> Bool {
   problem = work.problem else return curriculum.skills.all(skill => current != skill.id)
   curriculum.skills.any(skill => current == skill.id and generator.is_from(problem, skill.recipe))
 }
+
+// Each skill on her trail exists, and is a prerequisite of the one before it.
+pub fn follows_skills(trail: [SkillId], curriculum: Curriculum) -> Bool {
+  for depth, id in trail {
+    if not curriculum.has(id) or (depth > 0 and not rests_on(trail[depth - 1], id, curriculum)) {
+      return false
+    }
+  }
+
+  true
+}

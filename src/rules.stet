@@ -131,6 +131,12 @@ pub State is saved_state.Stored {
       "an answer is only dropped to make room, or when she leaves",
       loses_no_answer(before, after),
     )
+    tx.guard_rule("her work goes when she or her class does", leaves_no_work(before, after))
+    tx.guard_rule("a skill's kind of problem never changes", keeps_kinds(before, after))
+    tx.guard_rule(
+      "a change to the skills leaves nobody on a lost step",
+      strands_nobody(before, after),
+    )
   }
 }
 
@@ -139,6 +145,38 @@ fn loses_no_answer(before: State, after: State) -> Bool {
     row is not none
       or not after.progress.has((class_id, pupil_id))
       or after.attempts.count_under((class_id, pupil_id)) >= kept_attempts
+  })
+}
+
+fn leaves_no_work(before: State, after: State) -> Bool {
+  after.classes.all_changes(
+    before.classes,
+    (id, _, now) => now is not none or after.progress.count_under(id) == 0,
+  )
+    and after.progress.all_changes(
+      before.progress,
+      (key, _, now) => now is not none or after.attempts.count_under(key) == 0,
+    )
+}
+
+fn keeps_kinds(before: State, after: State) -> Bool {
+  after.classes.all_changes(before.classes, (_, old_class, new_class) => {
+    (some(was), some(now)) = (old_class, new_class) else return true
+    was.curriculum.skills.all(
+      skill => now.curriculum.skills.all(
+        other => other.id != skill.id or other.recipe.kind == skill.recipe.kind
+      )
+    )
+  })
+}
+
+fn strands_nobody(before: State, after: State) -> Bool {
+  after.classes.all_changes(before.classes, (id, _, now) => {
+    class = now else return true
+    after.progress.all()
+      .under(id)
+      .values()
+      .all(row => follows_skills(contents(row).journey.trail, class.curriculum))
   })
 }
 

@@ -1,7 +1,7 @@
 // These tests break each rule in `State.rules` on purpose. The mutations never do, so nothing else
 // would notice if a rule were weakened or removed.
 
-import ../share/curriculum { diamond }
+import ../share/curriculum { diamond, skill_of }
 import ../share/fraction { whole }
 import ../share/journey { Journey }
 import ../share/problem { Problem }
@@ -299,4 +299,29 @@ test "her problem comes from the skill that she's on" {
 
 fn put_problem(edit db: State, number: Int, problem: Problem?) {
   edit_work(edit db, work => { (work.number, work.problem) = (number, problem) })
+}
+
+test "her work goes when she or her class does" {
+  expect broken_rule("tess", db => db.classes.remove("room-5")).contains("her work goes")
+  expect broken_rule("tess", db => db.progress.remove(("room-5", "ann"))).contains("her work goes")
+}
+
+fn put_skills(edit db: State, curriculum: Curriculum?) {
+  db.classes.put("room-5", Class {
+    ..class_of("tess"),
+    curriculum: curriculum else panic("that's a circle"),
+  })
+}
+
+test "a change to the skills can't spoil her problem or her way back" {
+  expect broken_rule(
+    "tess",
+    db => put_skills(edit db, diamond().with_skill(skill_of(2, [1], :division))),
+  ).contains("kind of problem")
+  unlinked = diamond().with_skill(skill_of(4, [3], :adding_fractions))
+  expect broken_rule("tess", db => put_skills(edit db, unlinked)).contains("lost step")
+  deleted = diamond().without(diamond().skills[3])
+  expect broken_rule("tess", db => put_skills(edit db, deleted), before: off_detour())
+    .contains("lost step")
+  expect broken_rule("tess", db => put_skills(edit db, unlinked), before: off_detour()) == ""
 }
