@@ -22,12 +22,21 @@ fn teaches(user: User, class: Class) -> Bool {
     or (user.role >= Role.teacher.rank() and class.teacher_id == user.id)
 }
 
+// The same rule for claims, about the class that's saved under this id.
+pub spec fn is_teacher_of(db: State, user: User, class_id: Str) -> Bool {
+  db.classes.row(class_id) is some(class)
+    and (user.role >= Role.admin.rank()
+      or (user.role >= Role.teacher.rank() and class.teacher_id == user.id))
+}
+
 pub fn taught_classes(db: State, user: User) -> List<(Text, Class)> {
   db.classes.all().to_list().filter(((_, class)) => teaches(user, class))
 }
 
 // Someone else's class gets the same answer as one that doesn't exist.
 pub fn taught_class(db: State, user: User, class_id: Str) -> Class {
+  claim succeeds == is_teacher_of(db, user, class_id)
+
   if db.classes.get(class_id) is some(class) and teaches(user, class) { return class }
   fail calls.not_found("That class isn't one of yours.")
 }
@@ -62,16 +71,30 @@ pub fn joined_class_ids(db: State, user: User) -> List<Text> {
 }
 
 pub fn own_work(db: State, user: User, class_id: Str) -> (Class, Progress) {
+  claim if succeeds {
+    identical(result.1, state.contents(db.progress.row((class_id, user.id))))
+  }
+
   (some(class), some(row)) = (db.classes.get(class_id), db.progress.get((class_id, user.id)))
     else fail calls.not_found("You aren't in that class.")
   (class, open(user, class, row))
 }
 
 pub fn own_attempt(db: State, user: User, class_id: Str, number: Int) -> Attempt? {
+  claim if succeeds and result is some(attempt) {
+    db.attempts.row((class_id, user.id, number)) is some(row)
+      and identical(attempt, state.answer_in(row))
+  }
+
   open(user, try db.classes.get(class_id), try db.attempts.get((class_id, user.id, number)))
 }
 
 pub fn taught_work(db: State, user: User, class_id: Str, pupil_id: Str) -> (Class, Progress) {
+  claim succeeds == (is_teacher_of(db, user, class_id) and db.progress.has((class_id, pupil_id)))
+  claim if succeeds {
+    identical(result.1, state.contents(db.progress.row((class_id, pupil_id))))
+  }
+
   class = taught_class(db, user, class_id)
   row = db.progress.get((class_id, pupil_id))
     else fail calls.not_found("That pupil isn't in this class.")
@@ -92,6 +115,18 @@ pub fn latest_attempts(
   pupil_id: Str,
   limit: Int,
 ) -> List<Attempt> {
+  claim if succeeds { pupil_id == user.id or is_teacher_of(db, user, class_id) }
+  claim if succeeds {
+    every attempt in result {
+      any key: (Text, Text, Int) {
+        key.0 == class_id
+          and key.1 == pupil_id
+          and db.attempts.row(key) is some(row)
+          and identical(attempt, state.answer_in(row))
+      }
+    }
+  }
+
   (class, _) = work_of(db, user, class_id, pupil_id)
   rows = db.attempts.all().under((class_id, pupil_id)).reversed().limit(limit).values()
   rows.map(row => open(user, class, row))

@@ -14,11 +14,23 @@ import server/private_rows
 import server/saved_state
 import ./access
 import ./people
+import ./privacy
 import ./routes
+import ./skills
 import ./state { database }
 
 // Only access.open can show a pupil's saved work to anyone. This doesn't cover a copy of it.
 claim never uses private_rows.read_as except [access.open, state.State.rules]
+
+// It believes the class that it's given, so only these may call it. Those in access.stet claim
+// whose work they return, and skills.save returns none.
+claim never uses access.open except [
+  access.own_work,
+  access.own_attempt,
+  access.taught_work,
+  access.latest_attempts,
+  skills.save,
+]
 
 fn main() {
   system.private_file_modes()  // so that this machine's other users can't read what it saves
