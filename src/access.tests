@@ -6,12 +6,14 @@ import server/two_worlds
 import ../share/curriculum { Details }
 import ../share/problem { by_hand }
 import ./account { signed_in }
+import ./home
 import ./main { play }
 import ./people { invited }
 import ./school { Pupil, Room, adding_fractions, fractions_room }
 import ./skills
 import ./practice
 import ./pupils
+import ./reports
 
 // This finds every export by itself, and fails if one lets someone into a class that isn't theirs,
 // or do what their role may not.
@@ -74,8 +76,8 @@ fn set_up_class(name: Str) -> Customer {
   (pupil, leaver) = (room.new_pupil("pupil-{name}"), room.new_pupil("left-{name}"))
   signed_out = room.new_pupil("old-{name}").client
   expect signed_out.post("/_calls/sign_out", "").status() == 204
-  give_lesson(room, pupil, name)
   removing = Server.pupils.remove(room.id, room.id_of("left-{name}"))
+  give_lesson(room, pupil, name)
   Customer {
     people: [room.teacher, pupil.client],
     staff: [admin],
@@ -85,14 +87,20 @@ fn set_up_class(name: Str) -> Customer {
   }
 }
 
-// Sends the calls whose arguments the tests above couldn't guess.
+// Sends the calls whose arguments or callers the tests above couldn't guess. Those that work only
+// once come last, so that the pupil is made to try them too.
 fn give_lesson(room: Room, pupil: Pupil, name: Str) {
-  details = room.skill(adding_fractions).details()
+  (details, pupil_id) = (room.skill(adding_fractions).details(), room.id_of("pupil-{name}"))
+  room.teacher.send(Server.skills.set_focus(room.id, adding_fractions))
+  pupil.practice(adding_fractions, "xxx xxx vvv vv")
+  _ = pupil.client.send(Server.home.courses())
+  _ = room.teacher.send(Server.reports.work(room.id, pupil_id))
+
+  // The teacher ends a classmate's detour, so that hers is left for the tests to find.
+  room.new_pupil("helped-{name}").practice(adding_fractions, "xxx")
+  trail: List<Int> = [adding_fractions, school.multiples]
+  ending = Server.pupils.end_detours(room.id, room.id_of("helped-{name}"), Seen.of(trail))
   renamed = Edit.of(details, Details { ..details, name: "Sums of {name}" })
   _ = room.teacher.send(Server.skills.change(room.id, adding_fractions, renamed))
-  room.teacher.send(Server.skills.set_focus(room.id, adding_fractions))
-  pupil.practice(adding_fractions, "xxx")
-  trail: List<Int> = [adding_fractions, school.multiples]
-  room.teacher.send(Server.pupils.end_detours(room.id, room.id_of("pupil-{name}"), Seen.of(trail)))
-  pupil.answer("xxx")
+  room.teacher.send(ending)
 }
