@@ -1,7 +1,7 @@
 import calls { Edit, Seen }
 import server/access_test { Customer }
 import server/request_search
-import server/scenarios { anonymous }
+import server/scenarios { Reply, anonymous }
 import server/two_worlds
 import ../share/curriculum { Details }
 import ../share/problem { by_hand }
@@ -14,6 +14,7 @@ import ./skills
 import ./practice
 import ./pupils
 import ./reports
+import ./enrollment
 
 // This finds every export by itself, and fails if one lets someone into a class that isn't theirs,
 // or do what their role may not.
@@ -62,6 +63,65 @@ test "a classmate can't tell whether a pupil was right or wrong" with scenarios 
     )
     bo.practice(adding_fractions, "x")
   })
+}
+
+test "a pupil's other teacher can't tell how she's doing, and nor can either class" with scenarios {
+  set_time_limit(5m)
+  two_worlds.run(play, worlds => {
+    (room, other) = (fractions_room(), fractions_room("tom"))
+    (ann, bo, cy) = (room.new_pupil("ann"), room.new_pupil("bo"), other.new_pupil("cy"))
+    ann_elsewhere = ann.also_in(other)
+    ann_elsewhere.practice(adding_fractions, "xx")
+    ann.practice(adding_fractions, "")
+
+    // She either masters the skill, or goes down two detours and gets stuck.
+    _ = worlds.secretly_either(
+      owner: room.teacher,
+      outsiders: [other.teacher, bo.client, cy.client],
+      () => desk_after(ann, "vvvvv"),
+      () => desk_after(ann, "xxx xxx xxx"),
+    )
+    ann_elsewhere.answer("x")
+    bo.practice(adding_fractions, "xxx")
+    ask_after_ann(other, room.id)
+  })
+}
+
+fn desk_after(pupil: Pupil, marks: Str) -> Reply {
+  pupil.answer(marks)
+  pupil.client.post_call(Server.practice.desk(pupil.class_id))
+}
+
+test "her teacher and classmates can't tell that she has joined another class" with scenarios {
+  set_time_limit(5m)
+  two_worlds.run(play, worlds => {
+    (room, other) = (fractions_room(), fractions_room("tom"))
+    (ann, bo, cy) = (room.new_pupil("ann"), room.new_pupil("bo"), other.new_pupil("cy"))
+    joining = Server.enrollment.join(other.code())
+    _ = worlds.secretly(
+      owner: other.teacher,
+      outsiders: [room.teacher, bo.client, cy.client],
+      () => ann.client.post_call(joining),
+    )
+    ann.practice(adding_fractions, "xxx")
+    ask_after_ann(room, other.id)
+  })
+}
+
+// Her teacher in `room` tries each call on her, there and in her other class, and then edits her
+// skill.
+fn ask_after_ann(room: Room, other_class_id: Str) {
+  id = room.id_of("ann")
+  trail: List<Int> = [adding_fractions, school.multiples]
+  for class_id in [room.id[..], other_class_id] {
+    _ = room.teacher.post_call(Server.reports.work(class_id, id))
+    _ = room.teacher.post_call(Server.pupils.username(class_id, id))
+    _ = room.teacher.post_call(Server.pupils.end_detours(class_id, id, Seen.of(trail)))
+  }
+
+  details = room.skill(adding_fractions).details()
+  unlinked = Edit.of(details, Details { ..details, prerequisites: [] })
+  _ = room.teacher.send(Server.skills.change(room.id, adding_fractions, unlinked))
 }
 
 // Whatever isn't listed here is refused, including a route that's added later.

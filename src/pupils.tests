@@ -74,13 +74,17 @@ test "a removed pupil loses the class and her work in it" with scenarios, test_t
   })
 }
 
-test "neither she, a classmate nor another teacher can do those things" with scenarios {
+test "neither she, a classmate, one who has left nor another teacher can do those things"
+    with scenarios {
   play(() => {
     (room, other) = (fractions_room(), empty_room("tom"))
     (ann, bo, id) = (room.new_pupil("Ann"), room.new_pupil("Bo"), room.id_of("Ann"))
     ann.practice(adding_fractions, "xxx")
     trail: List<SkillId> = [adding_fractions, multiples]
+    leaver = room.new_pupil("Cy")
+    room.teacher.send(Server.pupils.remove(room.id, room.id_of("Cy")))
     tries = [
+      (leaver.client, room.id),
       (ann.client, room.id),
       (bo.client, room.id),
       (other.teacher, room.id),

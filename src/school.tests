@@ -59,6 +59,11 @@ pub fn Room.new_pupil(self, name: Str) -> Pupil {
   Pupil { client: as_user(username).with_login(anonymous().post_call(signing_up)), class_id: @id }
 }
 
+pub fn Pupil.also_in(self, room: Room) -> Pupil {
+  @client.send(Server.enrollment.join(room.code()))
+  Pupil { client: @client, class_id: room.id }
+}
+
 pub const wrong_answer = "997"
 
 pub fn Pupil.desk(self) -> Desk {
