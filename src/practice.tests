@@ -8,6 +8,8 @@ import ./school {
   wrong_answer,
 }
 import ./skills
+import ./pupils
+import ./reports
 
 test "misses take her down two skills, and successes bring her back, across a restart"
     with scenarios {
@@ -68,6 +70,31 @@ test "five answers to one problem race, and it counts once" with scenarios {
     })
 
     expect ann.desk().record.answered == 1
+  })
+}
+
+test "her answer races her teacher's ending the detour, and counts only if it's first"
+    with scenarios {
+  set_time_limit(2m)
+  play(() => {
+    room = fractions_room()
+    ann = room.new_pupil("ann")
+    ann.practice(multiples, "xxx")
+    answering = Server.practice.answer(room.id, ann.desk().question, wrong_answer)
+    ending =
+      Server.pupils.end_detours(room.id, room.id_of("ann"), Seen.of([multiples, multiplying]))
+    simulate(only: [], () => {
+      statuses = tasks.map_index(2, i => if i == 0 {
+        ann.client.post_call(answering).status()
+      } else {
+        room.teacher.post_call(ending).status()
+      })
+
+      expect statuses[0] is 200 | 400 and statuses[1] == 200
+      journey = ann.client.send(Server.reports.work(room.id, none)).journey
+      expect journey.trail == [multiples] and journey.record(multiples).answered == 3
+      expect journey.record(multiplying).answered == if statuses[0] == 200 { 1 } else { 0 }
+    })
   })
 }
 
