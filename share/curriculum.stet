@@ -101,10 +101,6 @@ pub proof fn has_no_circle(curriculum: Curriculum, chain: [SkillId]) {
   } by {
     is_listed_earlier(curriculum, chain[i], chain[i - 1])
   }
-
-  prove every i in 1..chain.size {
-    position_of(curriculum, chain[i]) < position_of(curriculum, chain[0])
-  }
 }
 
 proof fn is_listed_earlier(curriculum: Curriculum, earlier: SkillId, later: SkillId) {

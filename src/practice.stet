@@ -63,6 +63,7 @@ export mutation answer(
     fail calls.invalid("That problem was swapped for a new one, so it hasn't been counted.")
   }
 
+  // The proof steps show that the store's rules read just the values that are used here.
   prove identical(work, state.contents(db.progress.row((class_id, user.id))))
   given = read_answer(shown.problem, typed)
   attempt = work.mark(typed.trim(), given, class.curriculum, class.pace, now)

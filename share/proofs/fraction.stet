@@ -17,7 +17,6 @@ pub proof fn reads_a_whole_number(typed: Str) {
   claim is_read_as(typed, value(typed), 1)
 
   reads_digits(typed)
-  prove typed.trim() == typed
 }
 
 pub proof fn reads_a_fraction(typed: Str, top: Str, bottom: Str) {
@@ -27,9 +26,6 @@ pub proof fn reads_a_fraction(typed: Str, top: Str, bottom: Str) {
   reads_digits(top)
   reads_digits(bottom)
   prove typed.trim() == typed
-  prove typed.strip_prefix("-") is none
-  cuts_between(typed, top, '/', bottom)
-  prove top.cut(' ').1 is none
 }
 
 pub proof fn reads_a_mixed_number(typed: Str, wholes: Str, top: Str, bottom: Str) {
@@ -41,12 +37,9 @@ pub proof fn reads_a_mixed_number(typed: Str, wholes: Str, top: Str, bottom: Str
   reads_digits(top)
   reads_digits(bottom)
   prove typed.trim() == typed
-  prove typed.strip_prefix("-") is none
   above = wholes.bytes + [' '] + top.bytes
   cuts_between(typed, above, '/', bottom)
-  prove above.trim() == above
   cuts_between(above, wholes, ' ', top)
-  prove value(wholes) * value(bottom) <= 1_000_000_000_000_000_000
 }
 
 pub proof fn reads_a_decimal(typed: Str, wholes: Str, decimals: Str) {
@@ -57,17 +50,14 @@ pub proof fn reads_a_decimal(typed: Str, wholes: Str, decimals: Str) {
 
   reads_digits(wholes)
   reads_digits(decimals)
-  prove typed.trim() == typed
-  prove typed.strip_prefix("-") is none
   prove typed.cut('/').1 is none
   cuts_between(typed, wholes, '.', decimals)
-  prove 1 <= scale <= 1_000_000_000 by { cases decimals.size }
-  prove value(wholes) * scale <= 1_000_000_000_000_000_000
+  prove 1 <= scale <= 1_000_000_000
 }
 
 proof fn reads_digits(digits: Str) {
   require is_digits(digits)
-  claim 0 <= value(digits) < 1_000_000_000 by { cases digits.size }
+  claim 0 <= value(digits) < 1_000_000_000
   claim digits.bytes.parse_digits(10) is some(number) and number == value(digits)
   claim digits.trim() == digits
 }

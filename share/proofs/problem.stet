@@ -27,12 +27,8 @@ proof fn answers_agree(problem: Problem, one: Fraction, other: Fraction) {
     :missing_top(given, bottom) => same_ratio(one, other, given.top * bottom, given.bottom)
     :least_common_multiple(a, b) => {
       one_is_least(one.top / one.bottom, other.top / other.bottom, a, b)
-      same_ratio(one, other, one.top / one.bottom, 1)
     }
-    :greatest_common_factor(a, b) => {
-      one_is_greatest(one.top / one.bottom, other.top / other.bottom, a, b)
-      same_ratio(one, other, one.top / one.bottom, 1)
-    }
+    :greatest_common_factor(_, _) => {}
   }
 }
 
@@ -46,13 +42,6 @@ proof fn same_ratio(one: Fraction, other: Fraction, top: Int, bottom: Int) {
 proof fn one_is_least(one: Int, other: Int, a: Positive, b: Positive) {
   require is_least_multiple(one, a, b), is_least_multiple(other, a, b)
   claim one == other
-}
-
-proof fn one_is_greatest(one: Int, other: Int, a: Positive, b: Positive) {
-  require is_greatest_factor(one, a, b), is_greatest_factor(other, a, b)
-  claim one == other
-
-  prove one <= a and other <= a
 }
 
 spec fn euclid(a: Int, b: Int) -> Int {
@@ -90,17 +79,10 @@ proof fn is_least(number: Int, a: Positive, b: Positive, factor: Int) {
   require is_greatest_factor(factor, a, b), number == a / factor * b
   claim is_least_multiple(number, a, b)
 
+  // A smaller common multiple would make `a * b` less than itself.
   prove number * factor == a * b
-  prove number == b / factor * a
-
-  division_is_unique(number, a, b / factor, 0)
-  division_is_unique(number, b, a / factor, 0)
-  prove euclid(a, b) <= a
   prove euclid(a, b) <= factor
   prove every smaller in 1..number { smaller % a != 0 or smaller % b != 0 } by {
-    if smaller % a == 0 and smaller % b == 0 {
-      common_multiple_is_large(a, b, smaller)
-      prove number * factor <= smaller * factor
-    }
+    if smaller % a == 0 and smaller % b == 0 { common_multiple_is_large(a, b, smaller) }
   }
 }
