@@ -10,6 +10,7 @@ The brief leaves these open. Each has the answer that the app gives today.
 - **Where does trouble "begin"?** A skill is in trouble from a run of misses until a run of successes in that skill. Trouble begins at each such skill that has no other anywhere beneath it.
 - **Does an answer have to be in lowest terms?** No. 2/4, 1/2 and 0.5 are the same answer.
 - **Do pupils have email?** We assume not. They join with a class code and a username, and their teacher replaces a forgotten password. So a teacher could sign in as one of their own pupils.
+- **May a teacher replace the password of a pupil who is also in another teacher's class?** Yes, since she could otherwise be locked out. By signing in as her, they could then see her work in that class, and answer for her. The rules below are about the account that's signed in, and don't stop that.
 
 ## Rules that must always hold
 Who may see and do what:
@@ -22,14 +23,15 @@ Who may see and do what:
 Practice:
 - An answer is right only if it's exactly the right number. Nothing is rounded, so 0.333 isn't 1/3.
 - A detour goes only to a prerequisite of the skill that she failed.
-- Finishing a detour returns her to the skill where she left off.
+- Finishing a detour returns her to the skill where she left off. Only her teacher can end one early.
+- Her waiting problem comes from the skill that she's on.
 - Each problem counts once, however often it's submitted. The first answer stands, and its mark never changes.
 - No skill comes before itself, either directly or through others.
 
 ## Other rules
 - A class has up to 30 skills, each with a different name. A range has at least two numbers, within limits that depend on the kind of problem.
 - A skill's kind of problem can't be changed.
-- When a skill is deleted, the skills that came after it take over its prerequisites.
+- When a skill is deleted, the skills that came after it take over its prerequisites. Its counts leave each pupil's totals, though her saved answers stay.
 - A detour can lead to another, further down. She comes back up a step at a time, and only successes since a detour began count toward finishing it.
 - Five successes in a row master a skill, unless the teacher sets another number. A run of misses takes that away again.
 - If every prerequisite has been checked and she still misses, the detours go around again, and the teacher is told that she needs help.

@@ -16,14 +16,22 @@ A teacher can replace their own pupils' passwords, so could sign in as one of th
 
 ## What's proved, and what's only tested
 
-| Rule | Proved | Only tested |
+The rules about saved work are proved for every mutation, including any that's added later, and the store checks them on every change too.
+
+| Rule | Proved | Where the proof stops |
 |-|-|-|
-| Answers are marked exactly | Two fractions count as the same just when they're exactly equal | Reading what was typed, making the problems, and working out their answers |
-| A detour goes only to a prerequisite | Whichever mutation starts a detour, it goes to a prerequisite of the skill that she was on, and keeps her way back | Which prerequisite is chosen |
-| Finishing it returns her to where she left off | A miss starts a detour just when her count of misses reaches the class's number and there's an earlier skill. A success ends one just when her count of successes does, and leaves her at the skill that sent her | Keeping those counts, and asking her next problem from the right skill |
-| Each problem counts once | Marking adds at most one answer, to one skill, and moves on to a new problem | That a repeat isn't marked again, under races, lost replies and crashes. The store also checks that on every change |
-| Pupils see only their own work | Exports can read saved work through just one function, which opens it only for her, an admin, or the teacher of the class that it's given | That each export gives it the right class, and that no reply tells a classmate anything |
-| Who may change what | For every mutation, only its teacher or an admin can change a class, and only they or the pupil can change her progress | That only she can answer, and that a mark never changes. The store also checks both on every change |
+| Answers are marked exactly | A saved answer is marked right just when its number is the problem's true answer, for every kind of problem. A whole number, a fraction, a mixed number or a decimal is read as just that number | The proof of reading covers plain forms such as 1 1/2 and 0.25, with up to nine digits in each part. Other forms and refusals are only tested. So is that the number saved is the one she typed, and the problem the one she saw |
+| Each problem counts once | An answer is only saved to her waiting problem, whose number never comes up again while she's in the class. It adds one to that skill's total, and one to its right answers if it's right. Nothing else changes a total, and one is only lost if its skill is deleted or she leaves | That a repeat is sent the first mark is only tested, under races, lost replies and crashes |
+| A mark never changes, and only she answers | No change edits a saved answer, and only her own account can add one | That an answer is only dropped to make room, or when she leaves, is checked on every change |
+| Runs are counted "in a row" | A right answer adds one to her successes and clears her misses, and a wrong one does the opposite. Both start again in a skill that she has just failed or been sent to | Mastery, and her other standings, are only tested |
+| A detour goes only to a prerequisite | A detour starts just when an answer completes a run of misses and there's an earlier skill. It goes to a prerequisite of the skill that she failed, and keeps her way back | Which prerequisite is chosen is only tested |
+| Finishing it returns her to where she left off | An answer ends a detour just when it completes a run of successes, and takes her back exactly one step. Otherwise only her teacher or an admin can move her on a detour, and only back | How far back a teacher takes her is only tested. That nobody is left on a deleted or unlinked skill is checked on every change |
+| Her problem comes from her skill | She gets a new problem whenever she answers or her skill changes. It's of that skill's kind, and within its range | That a skill's kind never changes is checked on every change. That a problem differs from the last is only tested |
+| No skill comes before itself | Skills that are listed after their prerequisites have no circle, however long | That order is checked whenever a list of skills is made |
+| Pupils see only their own work | An export can only open her work for her, an admin, or the teacher of the class that it was done in. Her progress, and whether she's in a class at all, make no difference to anyone else's desk or report of work, or to their refusals | That no other reply gives anything away, as by a count, is only tested. So is that her saved answers make no difference. The tests include a pupil of two teachers |
+| Who may change what | Only its teacher or an admin can change a class or remove a pupil, and only they or the pupil can change her progress | That no work outlives its pupil or class is checked on every change. Accounts and passwords are only tested |
+
+The proofs are about calls that return, and they trust Stet's store and its sign-in. They judge changes, and not rows that were saved earlier. They don't say that a valid request is accepted: scenes test that, and src/practice_model.tests compares whole lessons with a plain model.
 
 Where trouble begins, the diagram and the rest of the page are only tested. To check it all, run `stet prove --thorough` and then `stet test --thorough --scripts`, which also needs Chromium and Python 3.
 
@@ -32,7 +40,7 @@ Where trouble begins, the diagram and the rest of the page are only tested. To c
 NOTES.md has the rules in a user's words.
 
 - share/ has the arithmetic and the teaching, as pure functions. Start at journey.stet, which decides on detours.
-- src/ is the server. state.stet has the saved data, rules.stet what every change has to follow, and access.stet who may see what. After changing a saved type, run `stet accept`.
+- src/ is the server. state.stet has the saved data, rules.stet and practice_rules.stet what every change has to follow, and access.stet who may see what. After changing a saved type, run `stet accept`.
 - site/ is the page, which starts in site/src/app.stet.
 
 The page uses Stet's look, data_table, zoomable, tabs, dialog, menus, toasts, tooltips and MultiSelect. It leaves tree_view, since a skill can rest on several others, and sortable, since the order of skills comes from their prerequisites.
