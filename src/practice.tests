@@ -1,6 +1,7 @@
 import calls { Edit, Seen }
 import tasks
 import server/scenarios { anonymous, kill, start }
+import ../share/curriculum { Details }
 import ../share/problem { by_hand }
 import ./main { play }
 import ./school {
@@ -140,6 +141,22 @@ test "writing the whole fraction for a missing top number isn't a miss" with sce
     :missing_top(_, bottom) = question.problem else panic("that's another kind of problem")
     expect ann.submit(question, "{by_hand(question.problem)}/{bottom}") fails e
       and e.message == "Write just the missing top number."
+  })
+}
+
+test "a wrong whole fraction isn't taken for the missing top number" with scenarios {
+  play(() => {
+    room = empty_room()
+    room.add(Details { ..usual(:simplifying_fractions, []), high: 3 })
+    ann = room.new_pupil("ann")
+    ann.practice(1, "")
+    while ann.desk().question.problem.written() != "2/4 = ?/2" { ann.answer("v") }
+
+    // She has forgotten to divide the top. As a number 2/2 is 1, and so is the missing top.
+    desk = ann.desk()
+    expect ann.submit(desk.question, "2/2") fails e
+      and e.message == "Write just the missing top number."
+    expect ann.desk() == desk
   })
 }
 
