@@ -1,12 +1,20 @@
 // How one change may move a pupil's progress. `State.rules` holds every mutation to these. They
 // don't decide as journey.stet and record.stet do, so that a mistake there isn't here too.
 import ../share/curriculum { Curriculum, SkillId }
+import ../share/fraction
 import ../share/generator
 import ../share/journey { Journey }
 import ../share/record { Pace, Record, RunLength }
-import ./progress { Progress }
+import ./progress { Attempt, Progress }
 
 // ## When she answers
+
+// The number that's marked is the one that she meant. Where only a top number is missing, a
+// fraction may be meant for the whole right-hand side, so its value can't be taken for the top.
+pub fn is_read_as_meant(attempt: Attempt) -> Bool {
+  fraction.parse(attempt.typed) == attempt.given
+    and not (attempt.problem is :missing_top(_, _) and attempt.typed.has('/'))
+}
 
 // The answer counts once, as it was marked, in the skill that she was on and in no other.
 pub fn counts_once(was: Journey, now: Journey, is_right: Bool, pace: Pace) -> Bool {

@@ -57,6 +57,13 @@ pub State is saved_state.Stored {
     kept_exact = tx.keeps_rule("an answer is marked right just when it is", marked_exactly)
     proved require kept_exact
 
+    read_as_meant = attempts.all_changes(before.attempts, (_, _, row) => {
+      is_read_as_meant(answer_in(row else return true))
+    })
+
+    kept_meaning = tx.keeps_rule("the number that's marked is the one she meant", read_as_meant)
+    proved require kept_meaning
+
     // Otherwise an answer could be dropped in one change, and saved with another mark in the next.
     was_asked = attempts.all_changes(before.attempts, ((class_id, pupil_id, number), _, row) => {
       attempt = row else return true

@@ -136,6 +136,18 @@ test "an answer is marked right just when it is" {
   ).contains("marked right")
 }
 
+test "the number that's marked is the one she meant" {
+  (typed, problem) =
+    each(("21", Problem.least_common_multiple(4, 6)), ("24/2", Problem.missing_top(whole(6), 2)))
+  rule = broken_rule("ann", db => {
+    put_attempt(edit db, 7, given: 12, problem: problem)
+    saved = answer_in(db.attempts.get(("room-5", "ann", 7)) else panic("it was just put there"))
+    db.attempts.put(("room-5", "ann", 7), Private("ann", Attempt { ..saved, typed }))
+  })
+
+  expect rule.contains("the one she meant")
+}
+
 test "an answer is to her waiting problem, and uses it up" {
   rule = "her waiting problem"
   expect broken_rule("ann", db => put_attempt(edit db, each(5, 7, 8))).contains(rule)
