@@ -36,7 +36,7 @@ Practice:
 - Five successes in a row master a skill, unless the teacher sets another number. A run of misses takes that away again.
 - If every prerequisite has been checked and she still misses, the detours go around again, and the teacher is told that she needs help.
 - A class has up to 100 pupils, and a pupil can be in several classes. Her work in each is separate.
-- An answer can be a whole number, a fraction, a mixed number or a decimal. Anything else is handed back, and doesn't count. So is the whole fraction, where only its missing top number was asked for.
+- An answer can be a whole number, a fraction, a mixed number or a decimal. Anything else is handed back, and doesn't count. So is any fraction, right or wrong, where only a missing top number was asked for.
 - A pupil may choose any skill, except while she's on a detour. Changing skills doesn't clear a run of misses, and reloading doesn't change her problem.
 - A new range applies from a pupil's next problem. If a teacher deletes or unlinks the skill of a detour, the pupil goes back to the skill that sent her there.
 - A pupil's latest 200 answers in each class are kept. Older ones stay in her totals.

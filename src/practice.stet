@@ -65,8 +65,9 @@ export mutation answer(
 
   // The proof steps show that the store's rules read just the values that are used here.
   prove identical(work, state.contents(db.progress.row((class_id, user.id))))
-  given = read_answer(shown.problem, typed)
-  attempt = work.mark(typed.trim(), given, class.curriculum, class.pace, now)
+  written = typed.trim()
+  given = read_answer(shown.problem, written)
+  attempt = work.mark(written, given, class.curriculum, class.pace, now)
   spec moved_on = work
   db.progress.put((class_id, user.id), Private(user.id, work))
   prove identical(moved_on, state.contents(db.progress.row((class_id, user.id))))
@@ -81,7 +82,7 @@ export mutation answer(
 fn read_answer(asked: Problem, typed: Str) -> Fraction {
   given = fraction.parse(typed)
     else fail calls.invalid("Write a number, such as 12, 3/4 or 1 1/2.", field: "typed")
-  if asked is :missing_top(start, _) and given.has_value_of(start) {
+  if asked is :missing_top(start, _) and (typed.has('/') or given.has_value_of(start)) {
     fail calls.invalid("Write just the missing top number.", field: "typed")
   }
 

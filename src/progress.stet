@@ -44,7 +44,7 @@ pub fn Progress.mark(
   pace: Pace,
   at: Moment,
 ) -> Attempt {
-  claim result.problem == old @problem and result.given == given
+  claim result.problem == old @problem and result.typed == typed and result.given == given
   claim result.is_right == result.problem.has_answer(given)
   claim @number > old @number
   claim counts_once(old @journey, @journey, result.is_right, pace)
