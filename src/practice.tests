@@ -160,6 +160,19 @@ test "a wrong whole fraction isn't taken for the missing top number" with scenar
   })
 }
 
+test "a division that's copied out with a slash is handed back" with scenarios {
+  play(() => {
+    room = empty_room()
+    room.add(usual(:division, []))
+    ann = room.new_pupil("ann")
+    ann.practice(1, "")
+    desk = ann.desk()
+    expect ann.submit(desk.question, desk.question.problem.written().replace(" ÷ ", "/")) fails e
+      and e.message == "That's the question again. Work out what it comes to."
+    expect ann.desk() == desk
+  })
+}
+
 test "she can't dodge a detour by changing skills" with scenarios {
   play(() => {
     ann = fractions_room().new_pupil("ann")
