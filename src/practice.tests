@@ -1,7 +1,10 @@
 import calls { Edit, Seen }
+import random
 import tasks
 import server/scenarios { anonymous, kill, start }
 import ../share/curriculum { Details }
+import ../share/generator
+import ../share/kind { Kind, Recipe }
 import ../share/problem { by_hand }
 import ./main { play }
 import ./school {
@@ -171,6 +174,34 @@ test "a division that's copied out with a slash is handed back" with scenarios {
       and e.message == "That's the question again. Work out what it comes to."
     expect ann.desk() == desk
   })
+}
+
+fn earns_a_success(asked: Problem, typed: Str) -> Bool {
+  asked.is_solved_by(read_answer(asked, typed) catch _ { return false })
+}
+
+// What she can type with no arithmetic: one of the problem's numbers, or one over another.
+fn copies_from(asked: Problem) -> List<Text> {
+  written = asked.written().replace("/", " ")
+  numbers = written.split(' ').list().filter_map(word => word.to_int())
+  numbers.map(number => "{number}")
+    + numbers.flat_map(top => numbers.map(bottom => "{top}/{bottom}"))
+}
+
+test "working a problem out always succeeds, and no way of copying from it does" (
+  kind: Kind,
+  seed: u32,
+) {
+  var rng = random.new(seed), problems = List<Problem>()
+  recipe = Recipe { kind, low: kind.least, high: kind.usual_high }
+  for _ in 0..60 {
+    problems.push(generator.fresh_problem(recipe, problems.last(), edit rng))
+  }
+
+  expect problems.all(asked => earns_a_success(asked, asked.answer().written()))
+  for way in 0..copies_from(problems[0]).size {
+    expect not problems.all(asked => earns_a_success(asked, copies_from(asked)[way]))
+  }
 }
 
 test "she can't dodge a detour by changing skills" with scenarios {
