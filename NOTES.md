@@ -8,7 +8,7 @@ The brief leaves these open. Each has the answer that the app gives today.
 - **What if there's no earlier skill?** She stays where she is, and the teacher is told that she's stuck.
 - **Is "where she left off" the skill or the very problem?** The skill. She has been shown the answer to the problem that she missed, so she gets a fresh one.
 - **Where does trouble "begin"?** A skill is in trouble from a run of misses until a run of successes in that skill. Trouble begins at each such skill that has no other anywhere beneath it.
-- **Does an answer have to be in lowest terms?** No. 2/4, 1/2 and 0.5 are the same answer.
+- **Does an answer have to be in lowest terms?** No. 2/4, 1/2 and 0.5 are the same answer. But a division that's just copied out, as 56/8 for 56 ÷ 8, is handed back and doesn't count.
 - **Do pupils have email?** We assume not. They join with a class code and a username, and their teacher replaces a forgotten password. So a teacher could sign in as one of their own pupils.
 - **May a teacher replace the password of a pupil who is also in another teacher's class?** Yes, since she could otherwise be locked out. By signing in as her, they could then see her work in that class, and answer for her. The rules below are about the account that's signed in, and don't stop that.
 

@@ -29,6 +29,7 @@ pub fn by_hand(problem: Problem) -> Text {
         "+" => "{a * d + c * b}/{b * d}"
         "−" => "{a * d - c * b}/{b * d}"
         "×" | "of" => "{a * c}/{b * d}"
+        "÷" if b == 1 and d == 1 => "{a / c}"
         "÷" => "{a * d}/{b * c}"
         else => panic("she doesn't know that sign")
       }

@@ -3,7 +3,7 @@ import calls
 import server/backend { Now, User }
 import server/private_rows { Private }
 import ../share/curriculum { SkillId }
-import ../share/fraction { Fraction }
+import ../share/fraction { Fraction, whole }
 import ../share/problem { Problem }
 import ../share/record { Pace, Record }
 import ./access
@@ -84,6 +84,10 @@ fn read_answer(asked: Problem, typed: Str) -> Fraction {
     else fail calls.invalid("Write a number, such as 12, 3/4 or 1 1/2.", field: "typed")
   if asked is :missing_top(start, _) and (typed.has('/') or given.has_value_of(start)) {
     fail calls.invalid("Write just the missing top number.", field: "typed")
+  }
+
+  if typed.has('/') and asked == :calculate(whole(given.top), :divided_by, whole(given.bottom)) {
+    fail calls.invalid("That's the question again. Work out what it comes to.", field: "typed")
   }
 
   given

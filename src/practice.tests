@@ -5,7 +5,7 @@ import server/scenarios { anonymous, kill, start }
 import ../share/curriculum { Details }
 import ../share/generator
 import ../share/kind { Kind, Recipe }
-import ../share/problem { by_hand }
+import ../share/problem { by_hand, calculation }
 import ./main { play }
 import ./school {
   adding_fractions, empty_room, equivalents, fractions_room, multiples, multiplying, usual,
@@ -178,6 +178,12 @@ test "a division that's copied out with a slash is handed back" with scenarios {
 
 fn earns_a_success(asked: Problem, typed: Str) -> Bool {
   asked.is_solved_by(read_answer(asked, typed) catch _ { return false })
+}
+
+test "a quotient is right in any form but the question's own" {
+  expect earns_a_success(calculation("50", :divided_by, "10"), each("5", "5.0", "5/1", "10/2"))
+  expect earns_a_success(calculation("7", :divided_by, "1"), "7")
+  expect not earns_a_success(calculation("50", :divided_by, "10"), each("50/10", "050 / 10"))
 }
 
 // What she can type with no arithmetic: one of the problem's numbers, or one over another.
