@@ -3,7 +3,7 @@ import server/scenarios { becomes_true, wait }
 import ../share/problem { by_hand }
 import ./main { play }
 import ./school {
-  Room, adding_fractions, empty_room, equivalents, fractions_room, multiples, multiplying,
+  Room, adding_fractions, empty_room, equivalents, fractions_room, multiples, multiplying, usual,
 }
 import ./skills
 
@@ -53,6 +53,21 @@ test "the diagram follows a pupil as she works" with scenarios, test_tabs {
     expect becomes_true(15s, () => in_node(tab, "Common multiples", ".names span") == ["Ann"])
     ann.answer("vvv vvv vvv")
     expect becomes_true(15s, () => tab.is_visible("Nobody is having trouble right now."))
+  })
+}
+
+test "a pupil who is stuck needs help, even with older trouble further down"
+    with scenarios, test_tabs {
+  play(() => {
+    room = fractions_room()
+    room.add(usual(:subtracting_fractions, [adding_fractions]))
+    ann = room.new_pupil("Ann")
+    ann.practice(multiples, "xxx vvv")
+    ann.practice(5, "xxx vvv xxx vvv xxx")
+    tab = room.teacher.open_tab("/classes/{room.id}/overview")
+    expect tab.texts(css("aside a, aside small, aside .badge"))
+      == ["Ann", "Common multiples", "Needs help"]
+    expect in_node(tab, "Common multiples", ".stuck") == ["Ann"]
   })
 }
 
