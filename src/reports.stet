@@ -37,6 +37,12 @@ pub fn summaries(db: State, user: User, class_id: Str) -> List<Summary> {
 }
 
 fn summarize(db: State, user: User, class_id: Str, pupil_id: Str) -> Summary {
+  // Her teacher is told that she needs help just when she's stuck, in whichever skill.
+  spec records = state.contents(db.progress.row((class_id, pupil_id))).journey.records
+  claim if succeeds {
+    (not result.stuck_at.is_empty()) == any _, record in records { record.standing is :stuck }
+  }
+
   (class, saved) = access.work_of(db, user, class_id, pupil_id)
   journey = saved.journey
   roots = journey.roots_of_trouble(class.curriculum)
