@@ -34,7 +34,7 @@ Practice:
 - When a skill is deleted, the skills that came after it take over its prerequisites. Its counts leave each pupil's totals, though her saved answers stay.
 - A detour can lead to another, further down. She comes back up a step at a time, and only successes since a detour began count toward finishing it.
 - Five successes in a row master a skill, unless the teacher sets another number. A run of misses takes that away again.
-- If every prerequisite has been checked and she still misses, the detours go around again, and the teacher is told that she needs help.
+- If every prerequisite has been checked and she still misses, the detours go around again, and the teacher is told that she needs help until she mends that skill, wherever her trouble begins.
 - A class has up to 100 pupils, and a pupil can be in several classes. Her work in each is separate.
 - An answer can be a whole number, a fraction, a mixed number or a decimal. Anything else is handed back, and doesn't count. So is any fraction, right or wrong, where only a missing top number was asked for.
 - A pupil may choose any skill, except while she's on a detour. Changing skills doesn't clear a run of misses, and reloading doesn't change her problem.

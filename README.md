@@ -26,6 +26,7 @@ The rules about saved work are proved for every mutation, including any that's a
 | Runs are counted "in a row" | A right answer adds one to her successes and clears her misses, and a wrong one does the opposite. Both start again in a skill that she has just failed or been sent to | Mastery, and her other standings, are only tested |
 | A detour goes only to a prerequisite | A detour starts just when an answer completes a run of misses and there's an earlier skill. It goes to a prerequisite of the skill that she failed, and keeps her way back | Which prerequisite is chosen is only tested |
 | Finishing it returns her to where she left off | An answer ends a detour just when it completes a run of successes, and takes her back exactly one step. Otherwise only her teacher or an admin can move her on a detour, and only back | How far back a teacher takes her is only tested. That nobody is left on a deleted or unlinked skill is checked on every change |
+| Her teacher is told when she's stuck | The overview says that she needs help just when she's stuck at some skill | When she becomes stuck, and how the page shows it, are only tested |
 | Her problem comes from her skill | She gets a new problem whenever she answers or her skill changes. It's of that skill's kind, and within its range | That a skill's kind never changes is checked on every change. That a problem differs from the last is only tested |
 | No skill comes before itself | Skills that are listed after their prerequisites have no circle, however long | That order is checked whenever a list of skills is made |
 | Pupils see only their own work | An export can only open her work for her, an admin, or the teacher of the class that it was done in. Her progress, and whether she's in a class at all, make no difference to anyone else's desk or report of work, or to their refusals | That no other reply gives anything away, as by a count, is only tested. So is that her saved answers make no difference. The tests include a pupil of two teachers |

@@ -12,8 +12,8 @@ pub data Summary {
   key id: Text,
   name: Text,
   trail: List<SkillId>,
-  roots: List<SkillId>,     // where her trouble begins
-  stuck_at: List<SkillId>,  // the roots that detours can't help with
+  roots: List<SkillId>,  // where her trouble begins
+  needs_help: Bool,      // She has trouble that no detour has explained.
   mastered: List<SkillId>,
   answered: Int,
   right: Int,
@@ -40,18 +40,17 @@ fn summarize(db: State, user: User, class_id: Str, pupil_id: Str) -> Summary {
   // Her teacher is told that she needs help just when she's stuck, in whichever skill.
   spec records = state.contents(db.progress.row((class_id, pupil_id))).journey.records
   claim if succeeds {
-    (not result.stuck_at.is_empty()) == any _, record in records { record.standing is :stuck }
+    result.needs_help == any _, record in records { record.standing is :stuck }
   }
 
   (class, saved) = access.work_of(db, user, class_id, pupil_id)
   journey = saved.journey
-  roots = journey.roots_of_trouble(class.curriculum)
   Summary {
     id: pupil_id,
     name: account.name_of(db, pupil_id),
     trail: journey.trail,
-    roots,
-    stuck_at: roots.filter(id => journey.record(id).standing is :stuck),
+    roots: journey.roots_of_trouble(class.curriculum),
+    needs_help: journey.records.any((_, record) => record.standing is :stuck),
     mastered: journey.records.keys().filter(id => journey.record(id).standing is :mastered),
     answered: journey.records.values().sum(record => record.answered),
     right: journey.records.values().sum(record => record.right),

@@ -65,7 +65,7 @@ view SkillNode(skill: Skill, overview: Overview) {
     if not @troubled.is_empty() {
       <div class="names">
         for pupil in @troubled {
-          <span class.stuck={pupil.stuck_at.has(skill.id)} data-tip={pupil.name}>
+          <span class.stuck={pupil.needs_help} data-tip={pupil.name}>
             {short_name(pupil.name)}
           </span>
         }
@@ -83,7 +83,7 @@ fn short_name(name: Str) -> Text {
 view TroubleList(class_id: Text, overview: Overview) {
   live troubled = overview.pupils
     .filter(pupil => not pupil.roots.is_empty())
-    .sorted_by(pupil => pupil.stuck_at.is_empty())
+    .sorted_by(pupil => not pupil.needs_help)
 
   <aside class="stack">
     <h2>"Where trouble begins"</h2>
@@ -102,7 +102,7 @@ view TroubleList(class_id: Text, overview: Overview) {
             <a href="/classes/{class_id}/pupils/{pupil.id}">{pupil.name}</a>
             <small>{overview.curriculum.names_of(pupil.roots).join(", ")}</small>
           </div>
-          if not pupil.stuck_at.is_empty() {
+          if pupil.needs_help {
             <span class="badge danger">"Needs help"</span>
           } else if pupil.trail.size > 1 {
             <span class="badge warning">"On a detour"</span>
