@@ -1,3 +1,4 @@
+import calls { Seen }
 import test_tabs { css }
 import server/scenarios
 import ./main { play }
@@ -52,5 +53,22 @@ test "a teacher edits, stars and deletes a skill" with scenarios, test_tabs {
     tab.click("Delete")
     expect tab.texts(css("td strong")) == ["Equivalent fractions", "Multiples", "Adding fractions"]
     expect room.skill(multiples).prerequisites == [equivalents]
+  })
+}
+
+test "a prerequisite that's deleted elsewhere can be taken off a new skill"
+    with scenarios, test_tabs {
+  play(() => {
+    room = fractions_room()
+    tab = room.teacher.open_tab("/classes/{room.id}/skills")
+    tab.click("New skill")
+    tab.type("Skills that come first", "equivalent")
+    tab.click(css("[role=option]"))
+    room.teacher.send(Server.skills.remove(room.id, Seen.of(room.skill(equivalents))))
+    tab.click("Add skill")
+    expect tab.has_text(css("dialog"), "One of the skills that come first has been deleted.")
+    tab.click("Remove: A deleted skill")
+    tab.click("Add skill")
+    expect room.skill(5).prerequisites.is_empty()
   })
 }
