@@ -1,8 +1,9 @@
-import calls { Seen }
+import calls { Edit, Seen }
 import test_tabs { css }
 import server/scenarios
+import ../share/curriculum { Details }
 import ./main { play }
-import ./school { adding_fractions, empty_room, equivalents, fractions_room, multiples }
+import ./school { adding_fractions, empty_room, equivalents, fractions_room, multiples, usual }
 import ./skills
 
 test "a teacher starts from the ready-made set" with scenarios, test_tabs {
@@ -70,5 +71,35 @@ test "a prerequisite that's deleted elsewhere can be taken off a new skill"
     tab.click("Remove: A deleted skill")
     tab.click("Add skill")
     expect room.skill(5).prerequisites.is_empty()
+  })
+}
+
+type Change = renamed | moved_above | deleted
+
+fn change_equivalents(room: school.Room, change: Change) {
+  skill = room.skill(equivalents)
+  details = match change {
+    :renamed => Details { ..skill.details(), name: "Scaling" }
+    :moved_above => Details { ..skill.details(), prerequisites: [multiples] }
+    :deleted => return room.teacher.send(Server.skills.remove(room.id, Seen.of(skill)))
+  }
+
+  _ = room.teacher.send(Server.skills.change(room.id, skill.id, Edit.of(skill.details(), details)))
+}
+
+test "the editor sends just the prerequisites that it shows, whatever has become of them"
+    with scenarios, test_tabs {
+  play(() => {
+    room = fractions_room()
+    tab = room.teacher.open_tab("/classes/{room.id}/skills")
+    tab.click("Edit Common multiples")
+    tab.type("Skills that come first", "equivalent")
+    tab.click(css("[role=option]"))
+    change_equivalents(room, each(:renamed, :moved_above, :deleted))
+    scenarios.wait(15s)
+    tab.click("Remove: Multiplying")
+    tab.click(css("dialog [aria-label^=\"Remove\"]"))
+    tab.click("Save")
+    expect room.skill(multiples).prerequisites.is_empty()
   })
 }
