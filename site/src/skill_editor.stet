@@ -39,7 +39,7 @@ pub view NewSkillDialog(class_id: Text, curriculum: Curriculum, on.close) {
           for kind in Kind.all { <option value={kind.name}>{kind.label}</option> }
         </select>
       </label>
-      <SkillFields draft={edit @draft} candidates={curriculum.skills}/>
+      <SkillFields draft={edit @draft} curriculum={curriculum} candidates={curriculum.skills}/>
       <footer>
         <button type="button" on.click={on.close()}>"Cancel"</button>
         <button class="primary">"Add skill"</button>
@@ -70,7 +70,7 @@ pub view EditSkillDialog(class_id: Text, curriculum: Curriculum, skill: Skill, o
       }
     >
       <h2>"Edit skill"</h2>
-      <SkillFields draft={edit @draft} candidates={@candidates}/>
+      <SkillFields draft={edit @draft} curriculum={curriculum} candidates={@candidates}/>
       <footer>
         <button type="button" on.click={on.close()}>"Cancel"</button>
         <button class="primary">"Save"</button>
@@ -79,7 +79,7 @@ pub view EditSkillDialog(class_id: Text, curriculum: Curriculum, skill: Skill, o
   </Dialog>
 }
 
-view SkillFields(edit draft: Draft<Details>, candidates: [Skill]) {
+view SkillFields(edit draft: Draft<Details>, curriculum: Curriculum, candidates: [Skill]) {
   live kind = @draft.kind.value() else Kind.addition
 
   <Field label="Name" value={edit @draft.name} required autocomplete="off"/>
@@ -101,6 +101,7 @@ view SkillFields(edit draft: Draft<Details>, candidates: [Skill]) {
   }
   if not candidates.is_empty() {
     <PrerequisitePicker
+      curriculum={curriculum}
       candidates={candidates}
       chosen={@draft.prerequisites.value() else []}
       on.choose={@draft.prerequisites.set(value)}
@@ -118,7 +119,8 @@ fn samples(recipe: Recipe) -> List<Problem> {
   problems
 }
 
-view PrerequisitePicker(candidates: [Skill], chosen: [SkillId], on.choose: List<SkillId>) {
+// A chosen skill is shown even once it's no longer a candidate, so that it can be taken off.
+view PrerequisitePicker(curriculum: Curriculum, candidates: [Skill], chosen: [SkillId], on.choose: List<SkillId>) {
   var search = ""
 
   <div>
@@ -126,10 +128,10 @@ view PrerequisitePicker(candidates: [Skill], chosen: [SkillId], on.choose: List<
     <MultiSelect
       id="prerequisites"
       placeholder="Choose skills"
-      chosen={candidates.filter(skill => chosen.has(skill.id)).map(option_for)}
+      chosen={chosen.map(id => option_for(id, curriculum))}
       options={candidates
         .filter(skill => text_search.contains(skill.name, @search))
-        .map(option_for)}
+        .map(skill => option_for(skill.id, curriculum))}
       on.search={@search = value}
       on.change={on.choose(value.filter_map(option => option.value.to_int()))}
     />
@@ -137,4 +139,6 @@ view PrerequisitePicker(candidates: [Skill], chosen: [SkillId], on.choose: List<
   </div>
 }
 
-fn option_for(skill: Skill) -> Option { Option { value: "{skill.id}", label: skill.name } }
+fn option_for(id: SkillId, curriculum: Curriculum) -> Option {
+  Option { value: "{id}", label: curriculum.name_of(id) }
+}
