@@ -43,6 +43,16 @@ test "an admin invites a teacher, demotes them, and disables them" with scenario
   })
 }
 
+test "an invitation that can't be mailed is refused" with scenarios {
+  play(() => {
+    admin = signed_in("admin")
+    email = each("ann", "ann lee@example.com", "ann!@example.com")
+    expect admin.send(Server.people.invite("Ann", email, :teacher)) fails e
+      and e.message == "Mail can't be sent to that address."
+    expect admin.send(Server.people.list()).size == 1
+  })
+}
+
 test "a teacher can't list, invite or disable people" with scenarios {
   play(() => {
     ((ann, _), _) = (invited("ann", :teacher), invited("bo", :teacher))
