@@ -1,5 +1,7 @@
 // What admins do to other people's accounts. They can also demote or disable each other. Nobody can
 // change their own, so an admin is always left.
+import calls
+import smtp
 import server/backend { After, Staff, Tx }
 import server/members
 import server/password_reset
@@ -56,6 +58,10 @@ export mutation invite(
 ) -> After<Invitation, ()> {
   roles.check_at_least(staff.role, :admin)
   account_mail.check_can_send()
+  if smtp.Address.parse(email) is none {
+    fail calls.invalid("Mail can't be sent to that address.", field: "email")
+  }
+
   After(Invitation { name, email, role })
 }
 
