@@ -18,7 +18,7 @@ Who may see and do what:
 - A pupil practices in the classes that she has joined. She sees only her own work, and nothing about her classmates.
 - A teacher sets up their own classes, and sees the work that's done in them. They see nothing of another teacher's classes.
 - An admin invites teachers, gives out roles, and can act as the teacher of any class.
-- Only a pupil herself can answer her problems.
+- Only a pupil herself can join a class, or answer her problems.
 
 Practice:
 - An answer is right only if it's exactly the right number. Nothing is rounded, so 0.333 isn't 1/3.

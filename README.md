@@ -30,7 +30,7 @@ The rules about saved work are proved for every mutation, including any that's a
 | Her problem comes from her skill | She gets a new problem whenever she answers or her skill changes. It's of that skill's kind, and within its range | That a skill's kind never changes is checked on every change. That a problem differs from the last is only tested |
 | No skill comes before itself | Skills that are listed after their prerequisites have no circle, however long | That order is checked whenever a list of skills is made |
 | Pupils see only their own work | An export can only open her work for her, an admin, or the teacher of the class that it was done in. Her progress, and whether she's in a class at all, make no difference to anyone else's desk or report of work, or to their refusals | That no other reply gives anything away, as by a count, is only tested. So is that her saved answers make no difference. The tests include a pupil of two teachers |
-| Who may change what | Only its teacher or an admin can change a class or remove a pupil, and only they or the pupil can change her progress | That no work outlives its pupil or class is checked on every change. Accounts and passwords are only tested |
+| Who may change what | Only its teacher or an admin can change a class or remove a pupil, and only they or the pupil can change her progress. Only her own account can put her in a class | That no work outlives its pupil or class is checked on every change. Class codes, accounts and passwords are only tested |
 
 The proofs are about calls that return, and they trust Stet's store and its sign-in. They judge changes, and not rows that were saved earlier. They don't say that a valid request is accepted: scenes test that, and src/practice_model.tests compares whole lessons with a plain model.
 

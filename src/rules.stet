@@ -36,6 +36,14 @@ pub State is saved_state.Stored {
       tx.keeps_rule("only a pupil and her teacher can change her progress", own_progress)
     proved require kept_progress
 
+    // Otherwise a teacher could put any pupil in their class, and then replace her password.
+    joins_herself = progress.all_changes(before.progress, ((_, pupil_id), was, now) => {
+      was is not none or now is none or pupil_id == tx.user_id
+    })
+
+    kept_joining = tx.keeps_rule("only a pupil herself can join a class", joins_herself)
+    proved require kept_joining
+
     own_answers = attempts.all_changes(before.attempts, ((class_id, pupil_id, _), _, row) => {
       if row is some(attempt) { return pupil_id == tx.user_id and attempt.owner == pupil_id }
       pupil_id == tx.user_id or is_by_teacher(tx, before.classes.get(class_id))

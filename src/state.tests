@@ -117,6 +117,13 @@ test "only a pupil and her teacher can change her progress" {
   expect broken_rule(each("bo", "tom"), db => put_trail(edit db, [4])).contains("her progress")
 }
 
+test "only a pupil herself can join a class" {
+  user_id = each("bo", "tess", "admin")
+  rule =
+    broken_rule(user_id, db => db.progress.insert(("room-5", "bo"), Private("bo", Progress {})))
+  expect if user_id == "bo" { rule == "" } else { rule.contains("herself can join") }
+}
+
 test "only a pupil herself can answer her problems" {
   expect broken_rule("ann", db => answer_waiting_problem(edit db)) == ""
   expect broken_rule(each("tess", "admin"), db => answer_waiting_problem(edit db))
