@@ -22,7 +22,7 @@ The rules about saved work are proved for every mutation, including any that's a
 |-|-|-|
 | Answers are marked exactly | A saved answer's number is read from the text that's saved with it, and is marked right just when it's the problem's true answer, for every kind of problem. A fraction is never taken for a missing top number. A whole number, a fraction, a mixed number or a decimal is read as just that number | The proof of reading covers plain forms such as 1 1/2 and 0.25, with up to nine digits in each part. Other forms and refusals are only tested. So is that the text saved is what she typed, and the problem the one she saw |
 | Each problem counts once | An answer is only saved to her waiting problem, whose number never comes up again while she's in the class. It adds one to that skill's total, and one to its right answers if it's right. Nothing else changes a total, and one is only lost if its skill is deleted or she leaves | That a repeat is sent the first mark is only tested, under races, lost replies and crashes |
-| A mark never changes, and only she answers | No change edits a saved answer, and only her own account can add one | That an answer is only dropped to make room, or when she leaves, is checked on every change |
+| A mark never changes, and only she answers | No change edits a saved answer, and only her own account can add one. One is only dropped when she leaves, or if 200 others remain | That it's the oldest that goes is only tested |
 | Runs are counted "in a row" | A right answer adds one to her successes and clears her misses, and a wrong one does the opposite. Both start again in a skill that she has just failed or been sent to | Mastery, and her other standings, are only tested |
 | A detour goes only to a prerequisite | A detour starts just when an answer completes a run of misses and there's an earlier skill. It goes to a prerequisite of the skill that she failed, and keeps her way back | Which prerequisite is chosen is only tested |
 | Finishing it returns her to where she left off | An answer ends a detour just when it completes a run of successes, and takes her back exactly one step. Otherwise only her teacher or an admin can move her on a detour, and only back | How far back a teacher takes her is only tested. That nobody is left on a deleted or unlinked skill is checked on every change |

@@ -142,10 +142,12 @@ pub State is saved_state.Stored {
     kept_problems = tx.keeps_rule("her problem comes from the skill that she's on", asked_fairly)
     proved require kept_problems
 
-    tx.guard_rule(
+    kept_history = tx.keeps_rule(
       "an answer is only dropped to make room, or when she leaves",
       loses_no_answer(before, after),
     )
+    proved require kept_history
+
     tx.guard_rule("her work goes when she or her class does", leaves_no_work(before, after))
     tx.guard_rule("a skill's kind of problem never changes", keeps_kinds(before, after))
     tx.guard_rule(
