@@ -53,6 +53,18 @@ test "an invitation that can't be mailed is refused" with scenarios {
   })
 }
 
+test "a withdrawn invitation stops working, but an accepted one can't be withdrawn" with scenarios {
+  play(() => {
+    ((_, bo_id), admin, since) = (invited("bo", :teacher), signed_in("admin"), checkpoint())
+    admin.send(Server.people.invite("ann", "ann@example.com", :teacher))
+    code = mailed_code("ann", since)
+    admin.send(Server.people.withdraw(id_of(admin, "ann")))
+    expect anonymous().send(Server.reset.set_password(code, "a-password")) fails _
+    expect admin.send(Server.people.withdraw(bo_id)) fails e and e.code == "in_use"
+    expect admin.send(Server.people.list()).map(person => person.name) == ["Admin", "bo"]
+  })
+}
+
 test "a teacher can't list, invite or disable people" with scenarios {
   play(() => {
     ((ann, _), _) = (invited("ann", :teacher), invited("bo", :teacher))
