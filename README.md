@@ -20,7 +20,7 @@ The rules about saved work are proved for every mutation, including any that's a
 
 | Rule | Proved | Where the proof stops |
 |-|-|-|
-| Answers are marked exactly | A saved answer's number is read from the text that's saved with it, and is marked right just when it's the problem's true answer, for every kind of problem. A fraction is never taken for a missing top number. A whole number, a fraction, a mixed number or a decimal is read as just that number | The proof of reading covers plain forms such as 1 1/2 and 0.25, with up to nine digits in each part. Other forms and refusals are only tested. So is that the text saved is what she typed, and the problem the one she saw |
+| Answers are marked exactly | A saved answer's number is read from the text that's saved with it, and is marked right just when it's the problem's true answer, for every kind of problem. A fraction is never taken for a missing top number. A whole number, a fraction, a mixed number or a decimal is read as just that number | The proof of reading covers plain forms such as 1 1/2 and 0.25, with up to nine digits in each part. Other forms and refusals are only tested. So is that the text saved is what she typed, that the problem is the one she saw, and that a copied division is handed back |
 | Each problem counts once | An answer is only saved to her waiting problem, whose number never comes up again while she's in the class. It adds one to that skill's total, and one to its right answers if it's right. Nothing else changes a total, and one is only lost if its skill is deleted or she leaves | That a repeat is sent the first mark is only tested, under races, lost replies and crashes |
 | A mark never changes, and only she answers | No change edits a saved answer, and only her own account can add one. One is only dropped when she leaves, or if 200 others remain | That it's the oldest that goes is only tested |
 | Runs are counted "in a row" | A right answer adds one to her successes and clears her misses, and a wrong one does the opposite. Both start again in a skill that she has just failed or been sent to | Mastery, and her other standings, are only tested |
