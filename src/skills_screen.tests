@@ -3,7 +3,9 @@ import test_tabs { css }
 import server/scenarios
 import ../share/curriculum { Details }
 import ./main { play }
-import ./school { adding_fractions, empty_room, equivalents, fractions_room, multiples, usual }
+import ./school {
+  Room, adding_fractions, empty_room, equivalents, fractions_room, multiples, usual,
+}
 import ./skills
 
 test "a teacher starts from the ready-made set" with scenarios, test_tabs {
@@ -74,9 +76,26 @@ test "a prerequisite that's deleted elsewhere can be taken off a new skill"
   })
 }
 
+test "a deleted prerequisite can be taken off when there's no other to choose"
+    with scenarios, test_tabs {
+  play(() => {
+    room = empty_room()
+    room.add(usual(:multiplication, []))
+    tab = room.teacher.open_tab("/classes/{room.id}/skills")
+    tab.click("New skill")
+    tab.type("Skills that come first", "multiplying")
+    tab.click(css("[role=option]"))
+    room.teacher.send(Server.skills.remove(room.id, Seen.of(room.skill(1))))
+    scenarios.wait(15s)
+    tab.click("Remove: A deleted skill")
+    tab.click("Add skill")
+    expect room.skill(2).prerequisites.is_empty()
+  })
+}
+
 type Change = renamed | moved_above | deleted
 
-fn change_equivalents(room: school.Room, change: Change) {
+fn change_equivalents(room: Room, change: Change) {
   skill = room.skill(equivalents)
   details = match change {
     :renamed => Details { ..skill.details(), name: "Scaling" }
