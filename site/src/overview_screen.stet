@@ -65,9 +65,7 @@ view SkillNode(skill: Skill, overview: Overview) {
     if not @troubled.is_empty() {
       <div class="names">
         for pupil in @troubled {
-          <span class.stuck={pupil.needs_help} data-tip={pupil.name}>
-            {short_name(pupil.name)}
-          </span>
+          <span class.stuck={pupil.needs_help} data-tip={pupil.name}>{short_name(pupil.name)}</span>
         }
       </div>
     }

@@ -81,6 +81,7 @@ pub view EditSkillDialog(class_id: Text, curriculum: Curriculum, skill: Skill, o
 
 view SkillFields(edit draft: Draft<Details>, curriculum: Curriculum, candidates: [Skill]) {
   live kind = @draft.kind.value() else Kind.addition
+  live chosen = @draft.prerequisites.value() else []
 
   <Field label="Name" value={edit @draft.name} required autocomplete="off"/>
   <fieldset>
@@ -99,11 +100,11 @@ view SkillFields(edit draft: Draft<Details>, curriculum: Curriculum, candidates:
       }
     </ul>
   }
-  if not candidates.is_empty() {
+  if not candidates.is_empty() or not @chosen.is_empty() {
     <PrerequisitePicker
       curriculum={curriculum}
       candidates={candidates}
-      chosen={@draft.prerequisites.value() else []}
+      chosen={@chosen}
       on.choose={@draft.prerequisites.set(value)}
     />
   }
@@ -120,7 +121,12 @@ fn samples(recipe: Recipe) -> List<Problem> {
 }
 
 // A chosen skill is shown even once it's no longer a candidate, so that it can be taken off.
-view PrerequisitePicker(curriculum: Curriculum, candidates: [Skill], chosen: [SkillId], on.choose: List<SkillId>) {
+view PrerequisitePicker(
+  curriculum: Curriculum,
+  candidates: [Skill],
+  chosen: [SkillId],
+  on.choose: List<SkillId>,
+) {
   var search = ""
 
   <div>
