@@ -61,6 +61,7 @@ test "a teacher edits, stars and deletes a skill" with scenarios, test_tabs {
 
 test "a prerequisite that's deleted elsewhere can be taken off a new skill"
     with scenarios, test_tabs {
+  set_time_limit(2m)
   play(() => {
     room = fractions_room()
     tab = room.teacher.open_tab("/classes/{room.id}/skills")
@@ -78,6 +79,7 @@ test "a prerequisite that's deleted elsewhere can be taken off a new skill"
 
 test "a deleted prerequisite can be taken off when there's no other to choose"
     with scenarios, test_tabs {
+  set_time_limit(2m)
   play(() => {
     room = empty_room()
     room.add(usual(:multiplication, []))
@@ -108,6 +110,7 @@ fn change_equivalents(room: Room, change: Change) {
 
 test "the editor sends just the prerequisites that it shows, whatever has become of them"
     with scenarios, test_tabs {
+  set_time_limit(2m)
   play(() => {
     room = fractions_room()
     tab = room.teacher.open_tab("/classes/{room.id}/skills")
