@@ -1,7 +1,7 @@
 import calls { Edit, Seen }
 import server/access_test { Customer }
 import server/request_search
-import server/scenarios { Reply, anonymous }
+import server/scenarios { Reply, TestClient, anonymous }
 import server/two_worlds
 import ../share/curriculum { Details }
 import ../share/problem { by_hand }
@@ -130,6 +130,11 @@ const not_for_pupils = """
   /_calls/home/* /_calls/practice/* /_calls/reports/work /_calls/session /_calls/sign_out
   """
 
+const not_for_replaced_passwords = """
+  /_calls/* except /_calls/account/change_password /_calls/account/sign_in
+  /_calls/enrollment/sign_up /_calls/reset/* /_calls/session /_calls/sign_out
+  """
+
 // This is called for each of two classes, on one server.
 fn set_up_class(name: Str) -> Customer {
   (room, admin) = (fractions_room(name), signed_in("admin"))
@@ -137,14 +142,27 @@ fn set_up_class(name: Str) -> Customer {
   signed_out = room.new_pupil("old-{name}").client
   expect signed_out.post("/_calls/sign_out", "").status() == 204
   removing = Server.pupils.remove(room.id, room.id_of("left-{name}"))
+  (forgetful, promoted) =
+    (pupil_who_forgot(room, "forgot-{name}"), pupil_who_forgot(room, "rose-{name}"))
+  admin.send(Server.people.set_role(room.id_of("rose-{name}"), :admin))
   give_lesson(room, pupil, name)
   Customer {
     people: [room.teacher, pupil.client],
     staff: [admin],
     staff_only: ["/_calls/people/*"],
-    refused: [(signed_out, "/_calls/account/me"), (pupil.client, not_for_pupils)],
+    refused: [
+      (signed_out, "/_calls/account/me"),
+      (pupil.client, not_for_pupils),
+      (forgetful, not_for_replaced_passwords),
+      (promoted, not_for_replaced_passwords),
+    ],
     leavers: [(leaver.client, room.teacher.new_call(removing))],
   }
+}
+
+fn pupil_who_forgot(room: Room, username: Str) -> TestClient {
+  room.new_pupil(username).practice(adding_fractions, "x")
+  room.replace_password(username)
 }
 
 // Sends the calls whose arguments or callers the tests above couldn't guess. Those that work only

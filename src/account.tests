@@ -18,6 +18,10 @@ pub fn signed_in(name: Str) -> TestClient {
   as_user(name).with_login(anonymous().post_call(signing_in))
 }
 
+pub fn signed_in_with(login: Str, password: Str) -> TestClient {
+  as_user(login).with_login(anonymous().post_call(Server.account.sign_in(login, password)))
+}
+
 pub fn sign_in_by_form(tab: BrowserTab, login: Str, password: Str) {
   tab.type("Username or email", login)
   tab.type("Password", password)

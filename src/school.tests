@@ -3,10 +3,12 @@ import server/scenarios { TestClient, anonymous, as_user }
 import ../share/curriculum { Details, Skill, SkillId }
 import ../share/kind { Kind }
 import ../share/problem { by_hand }
+import ./account { signed_in_with }
 import ./classes
 import ./enrollment
 import ./people { invited }
 import ./practice { Desk, Marked, Question }
+import ./pupils
 import ./skills
 import ./reports
 
@@ -62,6 +64,14 @@ pub fn Room.new_pupil(self, name: Str) -> Pupil {
 pub fn Pupil.also_in(self, room: Room) -> Pupil {
   @client.send(Server.enrollment.join(room.code()))
   Pupil { client: @client, class_id: room.id }
+}
+
+pub const temporary = "red fox jumps"
+
+// The teacher replaces her password. Returns a client that has signed in with the new one.
+pub fn Room.replace_password(self, username: Str) -> TestClient {
+  @teacher.send(Server.pupils.set_password(@id, @id_of(username), temporary))
+  signed_in_with(username, temporary)
 }
 
 pub const wrong_answer = "997"
