@@ -10,7 +10,6 @@ The brief leaves these open. Each has the answer that the app gives today.
 - **Where does trouble "begin"?** A skill is in trouble from a run of misses until a run of successes in that skill. Trouble begins at each such skill that has no other anywhere beneath it.
 - **Does an answer have to be in lowest terms?** No. 2/4, 1/2 and 0.5 are the same answer. But a division that's just copied out, as 56/8 for 56 ÷ 8, is handed back and doesn't count.
 - **Do pupils have email?** We assume not. They join with a class code and a username, and their teacher replaces a forgotten password. So a teacher could sign in as one of their own pupils.
-- **May a teacher replace the password of a pupil who is also in another teacher's class?** Yes, since she could otherwise be locked out. By signing in as her, they could then see her work in that class, and answer for her. That lasts until her password is changed again, even if the teacher is disabled. The rules below are about the account that's signed in, and don't stop it. The alternative is to let only admins replace passwords. Refusing just for a shared pupil would give away that she's shared, and miss a class that she joins later.
 - **May a pupil skip a problem?** Yes, off a detour, by choosing another skill and coming back. So she can master a skill on its easiest problems. The alternative is to keep a problem waiting in each skill.
 - **Should a teacher approve each new pupil?** They don't, so anyone who has the code can fill a class with made-up pupils, whom the teacher has to remove one at a time.
 - **How many classes may a teacher have?** Any number. Everyone's first screen looks through all the classes, so many thousands would slow it.
@@ -22,6 +21,7 @@ Who may see and do what:
 - A teacher sets up their own classes, and sees the work that's done in them. They see nothing of another teacher's classes.
 - An admin invites teachers, gives out roles, and can act as the teacher of any class.
 - Only a pupil herself can join a class, or answer her problems.
+- A teacher may replace a pupil's password only if every class that she's in is theirs. Otherwise they're told to ask an admin, which does show that she has another class.
 
 Practice:
 - An answer is right only if it's exactly the right number. Nothing is rounded, so 0.333 isn't 1/3.

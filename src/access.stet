@@ -48,6 +48,25 @@ pub fn class_with_code(db: State, code: Str) -> Text {
   class_id
 }
 
+// ## Passwords
+
+// Whoever knows her password could get into all of her classes.
+pub fn check_may_replace_password(db: State, user: User, class_id: Str, pupil_id: Str) {
+  claim if succeeds { teaches_all_classes_of(db, user, pupil_id) }
+
+  _ = taught_work(db, user, class_id, pupil_id)
+  for (joined_id, _) in db.progress.all_with_key(it => it.pupil, pupil_id).keys() {
+    if db.classes.get(joined_id) is some(class) and teaches(user, class) { continue }
+    fail calls.forbidden("Ask an admin to replace this pupil's password.")
+  }
+}
+
+pub spec fn teaches_all_classes_of(db: State, user: User, pupil_id: Str) -> Bool {
+  every key: (Text, Text) {
+    if db.progress.row(key)?.owner == pupil_id { is_teacher_of(db, user, key.0) }
+  }
+}
+
 // ## Pupils' work
 
 // This is the only way for a query or a mutation to look inside a pupil's row.

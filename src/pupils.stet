@@ -43,7 +43,7 @@ export mutation set_password(
   pupil_id: Text,
   password: Password,
 ) -> After<NewPassword, ()> {
-  _ = access.taught_work(database.state(), User.of_staff(staff), class_id, pupil_id)
+  access.check_may_replace_password(database.state(), User.of_staff(staff), class_id, pupil_id)
   After(NewPassword { class_id, pupil_id, hash: backend.hash_password(password, database) })
 }
 
@@ -51,8 +51,8 @@ data NewPassword { class_id: Text, pupil_id: Text, hash: members.PasswordHash }
 
 NewPassword is backend.Change {
   fn save(self, staff: Staff, edit db: State, edit tx: Tx) {
-    // She may have left while the password was being hashed.
-    _ = access.taught_work(db, User.of_staff(staff), @class_id, @pupil_id)
+    // She may have left, or joined another class, while the password was being hashed.
+    access.check_may_replace_password(db, User.of_staff(staff), @class_id, @pupil_id)
     if tx.members.get(@pupil_id)?.role != Role.pupil.rank() {
       fail calls.forbidden("They're no longer a pupil, so only they can change their password.")
     }
