@@ -9,19 +9,21 @@ The brief leaves these open. Each has the answer that the app gives today.
 - **Is "where she left off" the skill or the very problem?** The skill. She has been shown the answer to the problem that she missed, so she gets a fresh one.
 - **Where does trouble "begin"?** A skill is in trouble from a run of misses until a run of successes in that skill. Trouble begins at each such skill that has no other anywhere beneath it.
 - **Does an answer have to be in lowest terms?** No. 2/4, 1/2 and 0.5 are the same answer. But a division that's just copied out, as 56/8 for 56 ÷ 8, is handed back and doesn't count.
-- **Do pupils have email?** We assume not. They join with a class code and a username, and their teacher replaces a forgotten password. So a teacher could sign in as one of their own pupils.
+- **Do pupils have email?** We assume not. They join with a class code and a username, and their teacher or an admin replaces a forgotten password.
 - **May a pupil skip a problem?** Yes, off a detour, by choosing another skill and coming back. So she can master a skill on its easiest problems. The alternative is to keep a problem waiting in each skill.
 - **Should a teacher approve each new pupil?** They don't, so anyone who has the code can fill a class with made-up pupils, whom the teacher has to remove one at a time.
 - **How many classes may a teacher have?** Any number. Everyone's first screen looks through all the classes, so many thousands would slow it.
 
 ## Rules that must always hold
-Who may see and do what:
+Who may see and do what. These hold of the person, and not just of the account, apart from the limit on temporary passwords that README.md gives:
 - A visitor can only sign in, ask for a password link, or join with a class's code.
 - A pupil practices in the classes that she has joined. She sees only her own work, and nothing about her classmates.
 - A teacher sets up their own classes, and sees the work that's done in them. They see nothing of another teacher's classes.
 - An admin invites teachers, gives out roles, and can act as the teacher of any class.
 - Only a pupil herself can join a class, or answer her problems.
 - A teacher may replace a pupil's password only if every class that she's in is theirs. Otherwise they're told to ask an admin, which does show that she has another class.
+- A password that someone else has replaced for a pupil opens none of her work. It's temporary, whoever set it, and with it she can only choose her own or sign out.
+- The password that she chooses must differ from the temporary one, which then stops working. Her other sessions end, and her work is as it was.
 
 Practice:
 - An answer is right only if it's exactly the right number. Nothing is rounded, so 0.333 isn't 1/3.

@@ -1,14 +1,28 @@
 // Who may do what. Queries and mutations get their rows from these functions, and don't test the
 // user themselves.
 import calls
-import server/backend { User }
+import server/backend { Staff, User }
 import server/private_rows { Private }
 import ./class_code
 import ./progress { Attempt, Progress }
 import ./roles { Role }
 import ./state { Class, State }
 
-pub fn check_is_teacher(user: User) {
+// Someone else knows a temporary password, so it's good for nothing but choosing another, whatever
+// role its account has been given since. The page knows this refusal by its code.
+pub fn check_has_own_password(db: State, user_id: Str) {
+  if db.temporary_passwords.has(user_id) {
+    fail calls.forbidden("Choose your own password first.").with_code("temporary_password")
+  }
+}
+
+pub fn check_is_admin(db: State, staff: Staff) {
+  check_has_own_password(db, staff.id)
+  roles.check_at_least(staff.role, :admin)
+}
+
+pub fn check_is_teacher(db: State, user: User) {
+  check_has_own_password(db, user.id)
   if user.role < Role.teacher.rank() { fail calls.forbidden("Only a teacher can do that.") }
 }
 
@@ -24,12 +38,14 @@ fn teaches(user: User, class: Class) -> Bool {
 
 // The same rule for claims, about the class that's saved under this id.
 pub spec fn is_teacher_of(db: State, user: User, class_id: Str) -> Bool {
-  db.classes.row(class_id) is some(class)
+  not db.temporary_passwords.has(user.id)
+    and db.classes.row(class_id) is some(class)
     and (user.role >= Role.admin.rank()
       or (user.role >= Role.teacher.rank() and class.teacher_id == user.id))
 }
 
 pub fn taught_classes(db: State, user: User) -> List<(Text, Class)> {
+  check_has_own_password(db, user.id)
   db.classes.all().to_list().filter(((_, class)) => teaches(user, class))
 }
 
@@ -37,6 +53,7 @@ pub fn taught_classes(db: State, user: User) -> List<(Text, Class)> {
 pub fn taught_class(db: State, user: User, class_id: Str) -> Class {
   claim succeeds == is_teacher_of(db, user, class_id)
 
+  check_has_own_password(db, user.id)
   if db.classes.get(class_id) is some(class) and teaches(user, class) { return class }
   fail calls.not_found("That class isn't one of yours.")
 }
@@ -70,18 +87,21 @@ pub spec fn teaches_all_classes_of(db: State, user: User, pupil_id: Str) -> Bool
 // ## Pupils' work
 
 // This is the only way for a query or a mutation to look inside a pupil's row.
-pub fn open<T: Copy>(user: User, class: Class, row: Private<T>) -> T {
+pub fn open<T: Copy>(db: State, user: User, class: Class, row: Private<T>) -> T {
   claim succeeds
-    == (row.owner == user.id
-      or user.role >= Role.admin.rank()
-      or (user.role >= Role.teacher.rank() and class.teacher_id == user.id))
+    == (not db.temporary_passwords.has(user.id)
+      and (row.owner == user.id
+        or user.role >= Role.admin.rank()
+        or (user.role >= Role.teacher.rank() and class.teacher_id == user.id)))
 
+  check_has_own_password(db, user.id)
   reader = private_rows.read_as(if teaches(user, class) { row.owner } else { user.id })
   row.read(reader) else fail calls.not_found()
 }
 
 // The newest class comes first.
 pub fn joined_class_ids(db: State, user: User) -> List<Text> {
+  check_has_own_password(db, user.id)
   db.progress
     .all_with_key(it => it.pupil, user.id)
     .reversed()
@@ -96,7 +116,7 @@ pub fn own_work(db: State, user: User, class_id: Str) -> (Class, Progress) {
 
   (some(class), some(row)) = (db.classes.get(class_id), db.progress.get((class_id, user.id)))
     else fail calls.not_found("You aren't in that class.")
-  (class, open(user, class, row))
+  (class, open(db, user, class, row))
 }
 
 pub fn own_attempt(db: State, user: User, class_id: Str, number: Int) -> Attempt? {
@@ -105,7 +125,7 @@ pub fn own_attempt(db: State, user: User, class_id: Str, number: Int) -> Attempt
       and identical(attempt, state.answer_in(row))
   }
 
-  open(user, try db.classes.get(class_id), try db.attempts.get((class_id, user.id, number)))
+  open(db, user, try db.classes.get(class_id), try db.attempts.get((class_id, user.id, number)))
 }
 
 pub fn taught_work(db: State, user: User, class_id: Str, pupil_id: Str) -> (Class, Progress) {
@@ -117,7 +137,7 @@ pub fn taught_work(db: State, user: User, class_id: Str, pupil_id: Str) -> (Clas
   class = taught_class(db, user, class_id)
   row = db.progress.get((class_id, pupil_id))
     else fail calls.not_found("That pupil isn't in this class.")
-  (class, open(user, class, row))
+  (class, open(db, user, class, row))
 }
 
 // One pupil's progress, for her or her teacher.
@@ -148,7 +168,7 @@ pub fn latest_attempts(
 
   (class, _) = work_of(db, user, class_id, pupil_id)
   rows = db.attempts.all().under((class_id, pupil_id)).reversed().limit(limit).values()
-  rows.map(row => open(user, class, row))
+  rows.map(row => open(db, user, class, row))
 }
 
 // Only its teacher may know who is in a class.

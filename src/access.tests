@@ -139,6 +139,8 @@ const not_for_replaced_passwords = """
 fn set_up_class(name: Str) -> Customer {
   (room, admin) = (fractions_room(name), signed_in("admin"))
   (pupil, leaver) = (room.new_pupil("pupil-{name}"), room.new_pupil("left-{name}"))
+  pupil_who_forgot(room, "back-{name}")
+    .send(Server.account.change_password(school.temporary, "a-password"))
   signed_out = room.new_pupil("old-{name}").client
   expect signed_out.post("/_calls/sign_out", "").status() == 204
   removing = Server.pupils.remove(room.id, room.id_of("left-{name}"))

@@ -35,7 +35,7 @@ export query list(user: User, db: State) -> List<ClassCard> {
 
 // Returns the new class's id.
 export mutation create(user: User, edit db: State, edit tx: Tx, name: ClassName) -> Text {
-  access.check_is_teacher(user)
+  access.check_is_teacher(db, user)
   id = tx.new_id()
   db.classes.insert(id, Class { teacher_id: user.id, name, code: class_code.generate() })
   id

@@ -45,6 +45,7 @@ export mutation join(user: User, edit db: State, code: Text) {
 }
 
 fn enroll(edit db: State, pupil_id: Str, code: Str) {
+  access.check_has_own_password(db, pupil_id)
   class_id = class_with_room(db, code)
   if db.progress.has((class_id, pupil_id)) {
     fail calls.invalid("You're already in that class.", field: "code")

@@ -10,11 +10,13 @@ import server/compression
 import server/config
 import server/earlier_pages
 import server/http
+import server/members
 import server/private_rows
 import server/saved_state
 import ./access
 import ./people
 import ./privacy
+import ./pupils
 import ./routes
 import ./skills
 import ./state { database }
@@ -31,6 +33,9 @@ claim never uses access.open except [
   access.latest_attempts,
   skills.save,
 ]
+
+// There's one way to replace someone else's password, and it makes the new one temporary.
+claim never uses members.set_password except [pupils.NewPassword.save]
 
 fn main() {
   system.private_file_modes()  // so that this machine's other users can't read what it saves

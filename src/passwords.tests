@@ -1,12 +1,19 @@
 // What a password that was replaced for a pupil can and can't do.
-import server/scenarios { anonymous }
+import server/scenarios { TestClient, anonymous, kill, start }
 import ./account { signed_in, signed_in_with }
 import ./enrollment
 import ./main { play }
+import ./home
+import ./practice
 import ./pupils
 import ./reports
 import ./school { Room, empty_room, fractions_room, multiples, temporary }
 import ./classes
+
+// Returns her client, which has a new session.
+fn choose_own(client: TestClient, given: Str = temporary) -> TestClient {
+  client.with_login(client.post_call(Server.account.change_password(given, "my own words")))
+}
 
 test "a teacher can't replace the password of a pupil who has another teacher" with scenarios {
   play(() => {
@@ -22,6 +29,11 @@ test "a teacher can't replace the password of a pupil who has another teacher" w
     }
 
     expect anonymous().send(Server.account.sign_in("ann", temporary)) fails _
+
+    signed_in("admin").send(replacing)
+    expect ann.desk() fails e and e.kind is :signed_out
+    expect signed_in_with("ann", temporary).send(Server.reports.work(one.id, none)) fails e
+      and e.code == "temporary_password"
   })
 }
 
@@ -54,5 +66,42 @@ test "a password is replaced just for an admin, or the teacher of all her classe
     expect status == if is_allowed { 200 } else { 403 }
     anonymous()
       .send(Server.account.sign_in("ann", if is_allowed { temporary } else { "a-password" }))
+  })
+}
+
+test "a temporary password opens nothing, and his own finds his work as it was" with scenarios {
+  play(() => {
+    (one, two) = (empty_room("one"), fractions_room("two"))
+    (bo, id) = (two.new_pupil("bo"), two.id_of("bo"))
+    _ = bo.also_in(Room { ..two, id: two.teacher.send(Server.classes.create("Owls")) })
+    bo.practice(multiples, "xx")
+    answered = bo.desk().question
+    bo.answer("x")
+    desk = bo.desk()
+    replacing = Server.pupils.set_password(two.id, id, temporary)
+    two.teacher.send(replacing)
+    kill()
+    start([])
+
+    (his, teachers) = (signed_in_with("bo", temporary), signed_in_with("bo", temporary))
+    replies = [
+      his.post_call(Server.home.courses()),
+      his.post_call(Server.practice.desk(two.id)),
+      his.post_call(Server.reports.work(two.id, none)),
+      his.post_call(Server.practice.choose(two.id, multiples)),
+      his.post_call(Server.practice.answer(two.id, desk.question, "12")),
+      his.post_call(Server.practice.answer(two.id, answered, "12")),
+      his.post_call(Server.enrollment.join(one.code())),
+    ]
+    expect replies.all(reply => reply.status() == 403 and reply.contains("temporary_password"))
+    expect his.send(Server.account.change_password(temporary, temporary)) fails e
+      and e.message == "Choose a password that isn't the temporary one."
+
+    own = choose_own(his)
+    expect own.send(Server.practice.desk(two.id)) == desk
+    own.send(Server.enrollment.join(one.code()))
+    expect teachers.send(Server.practice.desk(two.id)) fails e and e.kind is :signed_out
+    expect anonymous().send(Server.account.sign_in("bo", temporary)) fails _
+    expect two.teacher.send(replacing) fails e and e.message.starts_with("Ask an admin")
   })
 }

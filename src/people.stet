@@ -5,6 +5,7 @@ import smtp
 import server/backend { After, Staff, Tx }
 import server/members
 import server/password_reset
+import ./access
 import ./account
 import ./account { PersonName }
 import ./account_mail
@@ -35,7 +36,7 @@ pub data Person {
 }
 
 export query list(staff: Staff) -> List<Person> {
-  roles.check_at_least(staff.role, :admin)
+  access.check_is_admin(database.state(), staff)
   database.members().list().items.map(member => Person {
     id: member.id,
     name: account.name_of(database.state(), member.id),
@@ -56,7 +57,7 @@ export mutation invite(
   email: Text,
   role: Role = :teacher,
 ) -> After<Invitation, ()> {
-  roles.check_at_least(staff.role, :admin)
+  access.check_is_admin(database.state(), staff)
   account_mail.check_can_send()
   if smtp.Address.parse(email) is none {
     fail calls.invalid("Mail can't be sent to that address.", field: "email")
@@ -69,7 +70,7 @@ data Invitation { name: PersonName, email: Text, role: Role }
 
 Invitation is backend.Change {
   fn save(self, staff: Staff, edit db: State, edit tx: Tx) {
-    roles.check_at_least(staff.role, :admin)
+    access.check_is_admin(db, staff)
     member = password_reset.invite(edit tx, @email, members.as_staff(staff), database)
     members.set_role(edit tx, member.id, @role.rank(), members.as_staff(staff), database)
     db.names.put(member.id, @name)
@@ -78,25 +79,25 @@ Invitation is backend.Change {
 
 // Removes someone who hasn't accepted, which ends their link and frees their address.
 export mutation withdraw(staff: Staff, edit db: State, edit tx: Tx, id: Text) {
-  roles.check_at_least(staff.role, :admin)
+  access.check_is_admin(db, staff)
   members.withdraw_invitation(edit tx, id, members.as_staff(staff), database)
   db.names.remove(id)
 }
 
-export mutation set_role(staff: Staff, edit _db: State, edit tx: Tx, id: Text, role: Role) {
-  roles.check_at_least(staff.role, :admin)
+export mutation set_role(staff: Staff, edit db: State, edit tx: Tx, id: Text, role: Role) {
+  access.check_is_admin(db, staff)
   members.set_role(edit tx, id, role.rank(), members.as_staff(staff), database)
 }
 
 // For someone who has left. They're signed out and can't sign in, and their rows stay.
 export mutation set_disabled(
   staff: Staff,
-  edit _db: State,
+  edit db: State,
   edit tx: Tx,
   id: Text,
   is_disabled: Bool,
 ) {
-  roles.check_at_least(staff.role, :admin)
+  access.check_is_admin(db, staff)
   if is_disabled {
     members.disable(edit tx, id, members.as_staff(staff), database)
   } else {

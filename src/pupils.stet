@@ -51,6 +51,8 @@ data NewPassword { class_id: Text, pupil_id: Text, hash: members.PasswordHash }
 
 NewPassword is backend.Change {
   fn save(self, staff: Staff, edit db: State, edit tx: Tx) {
+    claim if succeeds { db.temporary_passwords.has(@pupil_id) }
+
     // She may have left, or joined another class, while the password was being hashed.
     access.check_may_replace_password(db, User.of_staff(staff), @class_id, @pupil_id)
     if tx.members.get(@pupil_id)?.role != Role.pupil.rank() {
@@ -58,5 +60,6 @@ NewPassword is backend.Change {
     }
 
     members.set_password(edit tx, @pupil_id, @hash, members.as_staff(staff), database)
+    db.temporary_passwords.put(@pupil_id, ())
   }
 }

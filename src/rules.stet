@@ -11,7 +11,23 @@ pub State is saved_state.Stored {
   // Each rule is checked on every change. Those that say `proved` are proved for every mutation
   // too.
   fn rules(before: State, after: State, edit tx: saved_state.Tx) {
-    State { names, classes, progress, attempts } = after
+    State { names, classes, progress, attempts, temporary_passwords } = after
+
+    waits_for_password = not before.temporary_passwords.has(tx.user_id)
+      or (classes.all_changes(before.classes, (_, _, _) => false)
+        and progress.all_changes(before.progress, (_, _, _) => false)
+        and attempts.all_changes(before.attempts, (_, _, _) => false))
+
+    kept_waiting =
+      tx.keeps_rule("a temporary password changes no class or work", waits_for_password)
+    proved require kept_waiting
+
+    own_password = temporary_passwords.all_changes(
+      before.temporary_passwords,
+      (id, _, now) => now is not none or id == tx.user_id,
+    )
+    kept_password = tx.keeps_rule("a password is temporary until she chooses her own", own_password)
+    proved require kept_password
 
     own_name = names.all_changes(
       before.names,

@@ -88,7 +88,7 @@ fn save(edit db: State, user: User, class_id: Str, class: Class) {
 
     if key.0 != class_id { panic("that key is another class's") }
     row = db.progress.get(key) else continue
-    var work = access.open(user, class, row)
+    var work = access.open(db, user, class, row)
     prove identical(work, state.contents(row))
     work.fit_to(class.curriculum)
     spec fitted = work

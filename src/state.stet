@@ -59,6 +59,9 @@ pub type State {
 
   // By class, pupil and the problem's number.
   pub attempts: store.Table<(Text, Text, Int), Private<Attempt>> = store.Table(),
+
+  // The ids of those whose password was replaced for them, until they choose their own.
+  pub temporary_passwords: store.Table<Text, ()> = store.Table(),
 }
 
 pub State is store.Tables

@@ -94,6 +94,33 @@ fn broken_rule(user_id: Str, make_edit: fn(edit State), before: State = sample_s
   if tx.broken_rule is some(rule) { "{rule.text()}" } else { "" }
 }
 
+fn with_temporary_password(user_id: Str) -> State {
+  var sample = sample_state()
+  sample.temporary_passwords.put(user_id, ())
+  sample
+}
+
+test "a temporary password changes no class or work" {
+  (ann, tess) = (with_temporary_password("ann"), with_temporary_password("tess"))
+  broken = [
+    broken_rule("ann", db => answer_waiting_problem(edit db), before: ann),
+    broken_rule(
+      "ann",
+      db => db.progress.insert(("room-6", "ann"), Private("ann", Progress {})),
+      before: ann,
+    ),
+    broken_rule("tess", db => put_skills(edit db, Curriculum {}), before: tess),
+  ]
+  expect broken.all(rule => rule.contains("a temporary password"))
+  expect broken_rule("tess", db => put_trail(edit db, [4]), before: ann) == ""
+}
+
+test "a password is temporary until she chooses her own" {
+  (user_id, before) = (each("ann", "tess", "admin", ""), with_temporary_password("ann"))
+  rule = broken_rule(user_id, db => db.temporary_passwords.remove("ann"), before: before)
+  expect if user_id == "ann" { rule == "" } else { rule.contains("until she chooses") }
+}
+
 test "only an admin can set someone else's name" {
   expect broken_rule(each("ann", "admin"), db => db.names.put("ann", "Ann")) == ""
   expect broken_rule(each("bo", "tess"), db => db.names.put("ann", "Ann")).contains("else's name")
