@@ -1,6 +1,7 @@
 // What a password that was replaced for a pupil can and can't do.
+import test_tabs { BrowserTab, css, open_tab }
 import server/scenarios { TestClient, anonymous, kill, start }
-import ./account { signed_in, signed_in_with }
+import ./account { sign_in_by_form, signed_in, signed_in_with }
 import ./enrollment
 import ./main { play }
 import ./home
@@ -103,5 +104,56 @@ test "a temporary password opens nothing, and his own finds his work as it was" 
     expect teachers.send(Server.practice.desk(two.id)) fails e and e.kind is :signed_out
     expect anonymous().send(Server.account.sign_in("bo", temporary)) fails _
     expect two.teacher.send(replacing) fails e and e.message.starts_with("Ask an admin")
+  })
+}
+
+fn choose_by_form(tab: BrowserTab, password: Str) {
+  tab.type("Current password", temporary)
+  tab.type("New password", password)
+  tab.click("Change password")
+}
+
+test "every screen asks her to choose her own password, and then she carries on"
+    with scenarios, test_tabs {
+  play(() => {
+    room = fractions_room()
+    room.new_pupil("ann").practice(multiples, "xxx")
+    _ = room.replace_password("ann")
+    tab = open_tab("/")
+    sign_in_by_form(tab, "ann", temporary)
+    addresses: List<Text> = [
+      "/",
+      "/account",
+      "/work/{room.id}",
+      "/practice/none",
+      "/practice/{room.id}",
+    ]
+    for address in addresses {
+      tab.visit(address)
+      expect tab.texts(css("h1, button, a"))
+        == ["Choose your own password", "Change password", "Sign out"]
+    }
+
+    choose_by_form(tab, temporary)
+    expect tab.is_visible("Choose a password that isn't the temporary one.")
+    choose_by_form(tab, "my own words")
+    expect tab.texts(css(".trail li")) == ["Common multiples", "Multiplying"]
+  })
+}
+
+test "a temporary password doesn't bring back a screen that she left open, and can sign out"
+    with scenarios, test_tabs {
+  play(() => {
+    room = fractions_room()
+    ann = room.new_pupil("ann")
+    ann.practice(multiples, "")
+    tab = ann.client.open_tab("/practice/{room.id}")
+    _ = room.replace_password("ann")
+    tab.type("Your answer", "12")
+    tab.click("Check")
+    sign_in_by_form(tab, "ann", temporary)
+    expect tab.texts(css("h1")) == ["Choose your own password"]
+    tab.click("Sign out")
+    expect tab.is_visible("Welcome back")
   })
 }

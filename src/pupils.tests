@@ -38,6 +38,7 @@ test "a teacher looks up a username, and replaces a forgotten password" with sce
     tab.click("More")
     tab.click("Help with signing in")
     expect tab.is_visible("Their username is annlee.")
+    expect tab.has_text(css("dialog"), "It's temporary")
     tab.type("New password", "red fox jumps")
     tab.click("Set password")
     expect tab.is_visible("Ann Lee can sign in with the new password.")

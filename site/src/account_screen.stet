@@ -3,10 +3,25 @@ import ../../src/account
 import ./layout { Field, Shell }
 
 view AccountScreen() at "/account" in Shell {
-  var is_changed = false
-
   <title>"Your account"</title>
   <h1>"Your account"</h1>
+  <ChangePasswordForm/>
+}
+
+// Takes the place of every screen for a pupil who has signed in with a temporary password.
+pub view ChooseOwnPassword() {
+  <title>"Choose your own password"</title>
+  <main class="flow narrow">
+    <h1>"Choose your own password"</h1>
+    <p>"Your current password is only temporary. Choose a new one that nobody else knows."</p>
+    <ChangePasswordForm/>
+    <button on.click={Server.sign_out("/")}>"Sign out"</button>
+  </main>
+}
+
+view ChangePasswordForm() {
+  var is_changed = false
+
   <form
     class="card short-form"
     on.submit={

@@ -2,7 +2,7 @@
 import calls { CallError }
 import site
 import ./layout { Layout }
-import ./account_screen
+import ./account_screen { ChooseOwnPassword }
 import ./home_screen
 import ./overview_screen
 import ./people_screen
@@ -22,6 +22,8 @@ view ErrorPage(error: CallError) at else in Layout {
   // If a session has just ended, the layout is already offering a sign-in.
   if error.kind is :signed_out and not Server.session_ended {
     <Welcome/>
+  } else if error.code == "temporary_password" {
+    <ChooseOwnPassword/>
   } else {
     <main class="flow narrow">
       <h1>{error.message}</h1>

@@ -59,7 +59,7 @@ view PasswordDialog(class_id: Text, pupil_id: Text, name: Text, on.close) {
       <p>"Their username is " <strong>{@username else "…"}</strong> "."</p>
       <Field
         label="New password"
-        hint="This signs them out everywhere."
+        hint="It's temporary: once they've signed in with it, they have to choose their own. This signs them out everywhere."
         name="password"
         required
         autocomplete="off"
