@@ -21,7 +21,7 @@ Who may see and do what. These hold of the person, and not just of the account, 
 - A teacher sets up their own classes, and sees the work that's done in them. They see nothing of another teacher's classes.
 - An admin invites teachers, gives out roles, and can act as the teacher of any class.
 - Only a pupil herself can join a class, or answer her problems.
-- A teacher may replace a pupil's password only if every class that she's in is theirs. Otherwise they're told to ask an admin, which does show that she has another class.
+- A teacher may replace a pupil's password only if every class that she's in is theirs. Otherwise they're told to ask an admin, which does show that she has another class. An admin may replace any pupil's.
 - A password that someone else has replaced for a pupil opens none of her work. It's temporary, whoever set it, and with it she can only choose her own or sign out.
 - The password that she chooses must differ from the temporary one, which then stops working. Her other sessions end, and her work is as it was.
 
@@ -48,3 +48,4 @@ Practice:
 - A teacher can end a pupil's detours, which takes her back to the skill that she chose.
 - Removing a pupil deletes her work in that class, but not her account. She can join again until the class's code is changed.
 - A pupil is offered her detour first, then the skill that her teacher has starred, then the one that she was on, and then the earliest. Those that she has mastered are passed over, unless it's for a detour.
+- An admin can also replace a pupil's password from People, which reaches a pupil who is in no class.

@@ -1,7 +1,7 @@
 // Who may do what. Queries and mutations get their rows from these functions, and don't test the
 // user themselves.
 import calls
-import server/backend { Staff, User }
+import server/backend { User }
 import server/private_rows { Private }
 import ./class_code
 import ./progress { Attempt, Progress }
@@ -16,9 +16,9 @@ pub fn check_has_own_password(db: State, user_id: Str) {
   }
 }
 
-pub fn check_is_admin(db: State, staff: Staff) {
-  check_has_own_password(db, staff.id)
-  roles.check_at_least(staff.role, :admin)
+pub fn check_is_admin(db: State, user: User) {
+  check_has_own_password(db, user.id)
+  roles.check_at_least(user.role, :admin)
 }
 
 pub fn check_is_teacher(db: State, user: User) {
@@ -67,21 +67,33 @@ pub fn class_with_code(db: State, code: Str) -> Text {
 
 // ## Passwords
 
-// Whoever knows her password could get into all of her classes.
-pub fn check_may_replace_password(db: State, user: User, class_id: Str, pupil_id: Str) {
-  claim if succeeds { teaches_all_classes_of(db, user, pupil_id) }
+// Whoever knows her password could get into all of her classes. An admin needn't name one, since
+// she may have left them all.
+pub fn check_may_replace_password(db: State, user: User, class_id: Text?, pupil_id: Str) {
+  claim if succeeds { may_replace_password(db, user, pupil_id) }
 
-  _ = taught_work(db, user, class_id, pupil_id)
+  if class_id is some(id) {
+    _ = taught_work(db, user, id, pupil_id)
+  } else {
+    check_is_admin(db, user)
+  }
+
   for (joined_id, _) in db.progress.all_with_key(it => it.pupil, pupil_id).keys() {
     if db.classes.get(joined_id) is some(class) and teaches(user, class) { continue }
     fail calls.forbidden("Ask an admin to replace this pupil's password.")
   }
 }
 
-pub spec fn teaches_all_classes_of(db: State, user: User, pupil_id: Str) -> Bool {
-  every key: (Text, Text) {
+pub spec fn may_replace_password(db: State, user: User, pupil_id: Str) -> Bool {
+  teaches_one = any id: Text {
+    is_teacher_of(db, user, id) and db.progress.has((id, pupil_id))
+  }
+
+  teaches_all = every key: (Text, Text) {
     if db.progress.row(key)?.owner == pupil_id { is_teacher_of(db, user, key.0) }
   }
+
+  teaches_all and (teaches_one or user.role >= Role.admin.rank())
 }
 
 // ## Pupils' work

@@ -2,7 +2,7 @@
 // change their own, so an admin is always left.
 import calls
 import smtp
-import server/backend { After, Staff, Tx }
+import server/backend { After, Staff, Tx, User }
 import server/members
 import server/password_reset
 import ./access
@@ -36,7 +36,7 @@ pub data Person {
 }
 
 export query list(staff: Staff) -> List<Person> {
-  access.check_is_admin(database.state(), staff)
+  access.check_is_admin(database.state(), User.of_staff(staff))
   database.members().list().items.map(member => Person {
     id: member.id,
     name: account.name_of(database.state(), member.id),
@@ -57,7 +57,7 @@ export mutation invite(
   email: Text,
   role: Role = :teacher,
 ) -> After<Invitation, ()> {
-  access.check_is_admin(database.state(), staff)
+  access.check_is_admin(database.state(), User.of_staff(staff))
   account_mail.check_can_send()
   if smtp.Address.parse(email) is none {
     fail calls.invalid("Mail can't be sent to that address.", field: "email")
@@ -70,7 +70,7 @@ data Invitation { name: PersonName, email: Text, role: Role }
 
 Invitation is backend.Change {
   fn save(self, staff: Staff, edit db: State, edit tx: Tx) {
-    access.check_is_admin(db, staff)
+    access.check_is_admin(db, User.of_staff(staff))
     member = password_reset.invite(edit tx, @email, members.as_staff(staff), database)
     members.set_role(edit tx, member.id, @role.rank(), members.as_staff(staff), database)
     db.names.put(member.id, @name)
@@ -79,13 +79,13 @@ Invitation is backend.Change {
 
 // Removes someone who hasn't accepted, which ends their link and frees their address.
 export mutation withdraw(staff: Staff, edit db: State, edit tx: Tx, id: Text) {
-  access.check_is_admin(db, staff)
+  access.check_is_admin(db, User.of_staff(staff))
   members.withdraw_invitation(edit tx, id, members.as_staff(staff), database)
   db.names.remove(id)
 }
 
 export mutation set_role(staff: Staff, edit db: State, edit tx: Tx, id: Text, role: Role) {
-  access.check_is_admin(db, staff)
+  access.check_is_admin(db, User.of_staff(staff))
   members.set_role(edit tx, id, role.rank(), members.as_staff(staff), database)
 }
 
@@ -97,7 +97,7 @@ export mutation set_disabled(
   id: Text,
   is_disabled: Bool,
 ) {
-  access.check_is_admin(db, staff)
+  access.check_is_admin(db, User.of_staff(staff))
   if is_disabled {
     members.disable(edit tx, id, members.as_staff(staff), database)
   } else {

@@ -39,7 +39,7 @@ export query username(user: User, class_id: Text, pupil_id: Text) -> Text {
 
 export mutation set_password(
   staff: Staff,
-  class_id: Text,
+  class_id: Text?,
   pupil_id: Text,
   password: Password,
 ) -> After<NewPassword, ()> {
@@ -47,10 +47,14 @@ export mutation set_password(
   After(NewPassword { class_id, pupil_id, hash: backend.hash_password(password, database) })
 }
 
-data NewPassword { class_id: Text, pupil_id: Text, hash: members.PasswordHash }
+data NewPassword { class_id: Text?, pupil_id: Text, hash: members.PasswordHash }
 
 NewPassword is backend.Change {
   fn save(self, staff: Staff, edit db: State, edit tx: Tx) {
+    claim if succeeds {
+      access.may_replace_password(old db, User.of_staff(staff), @pupil_id)
+    }
+
     claim if succeeds { db.temporary_passwords.has(@pupil_id) }
 
     // She may have left, or joined another class, while the password was being hashed.

@@ -1,6 +1,6 @@
 import test_tabs { BrowserTab, css }
 import server/scenarios { anonymous }
-import ./account { signed_in }
+import ./account { signed_in, signed_in_with }
 import ./main { play }
 import ./people
 import ./school { Room, adding_fractions, empty_room, fractions_room, multiples }
@@ -47,13 +47,52 @@ test "a teacher looks up a username, and replaces a forgotten password" with sce
   })
 }
 
+test "a teacher is told to ask an admin about a pupil whom they share" with scenarios, test_tabs {
+  set_time_limit(2m)
+  play(() => {
+    room = empty_room()
+    _ = room.new_pupil("Ann").also_in(empty_room("tom"))
+    tab = open_pupil(room, "Ann")
+    tab.click("More")
+    tab.click("Help with signing in")
+    tab.type("New password", "red fox jumps")
+    tab.click("Set password")
+    expect tab.has_text(css("dialog"), "Ask an admin to replace this pupil's password.")
+  })
+}
+
+test "only an admin can replace the password of a pupil who is in no class"
+    with scenarios, test_tabs {
+  set_time_limit(2m)
+  play(() => {
+    room = empty_room()
+    (_, id) = (room.new_pupil("Ann Lee"), room.id_of("Ann Lee"))
+    room.teacher.send(Server.pupils.remove(room.id, id))
+    expect room.teacher.send(Server.pupils.set_password(room.id, id, "red fox jumps")) fails e
+      and e.kind is :not_found
+    expect room.teacher.send(Server.pupils.set_password(none, id, "red fox jumps")) fails e
+      and e.kind is :forbidden
+
+    tab = signed_in("admin").open_tab("/people")
+    tab.click("Manage annlee")
+    tab.click("Help with signing in")
+    expect tab.is_visible("Their username is annlee.")
+    tab.type("New password", "red fox jumps")
+    tab.click("Set password")
+    expect tab.is_visible("Ann Lee can sign in with the new password.")
+    expect signed_in_with("annlee", "red fox jumps").send(Server.account.me()) fails e
+      and e.code == "temporary_password"
+  })
+}
+
 test "nobody can set the password of a pupil who has become a teacher" with scenarios {
   play(() => {
     (room, admin) = (empty_room(), signed_in("admin"))
     (_, id) = (room.new_pupil("Ann"), room.id_of("Ann"))
     admin.send(Server.people.set_role(id, :teacher))
-    expect admin.send(Server.pupils.set_password(room.id, id, "red fox jumps")) fails e
-      and e.kind is :forbidden
+    expect admin.send(
+      Server.pupils.set_password(each(some(room.id), none), id, "red fox jumps")
+    ) fails e and e.kind is :forbidden
   })
 }
 

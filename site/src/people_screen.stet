@@ -7,6 +7,7 @@ import widgets/menus { Menu, MenuItem }
 import ../../src/people { Person }
 import ../../src/roles { Role }
 import ./layout { Field, Shell }
+import ./password_dialog { PasswordDialog }
 
 data Row { id: Text, name: Text, login: Text, role: Text, status: Text }
 Row is fields.Fields
@@ -34,6 +35,7 @@ view PeopleScreen() at "/people" in Shell {
   ]
   live table = data_table.table(@everyone.map(row_of), row => row.id, @columns)
   var is_inviting = false
+  var helped: Person? = none
 
   <title>"People"</title>
   <header>
@@ -46,15 +48,20 @@ view PeopleScreen() at "/people" in Shell {
         "name" | "login" | "role" | "status" => "{@table.cell_text(row, field)}"
         else => if @everyone.first_where(it => it.id == row.id) is some(person)
             and person.may_change {
-          <PersonMenu person={person}/>
+          <PersonMenu person={person} on.help={@helped = person}/>
         }
       }
     }
   </data_table.DataTable>
   if @is_inviting { <InviteDialog on.close={@is_inviting = false}/> }
+  if @helped is some(pupil) {
+    <PasswordDialog class_id={none} pupil_id={pupil.id} name={pupil.name} on.close={@helped = none}>
+      {pupil.login}
+    </PasswordDialog>
+  }
 }
 
-view PersonMenu(person: Person) {
+view PersonMenu(person: Person, on.help) {
   fn give(role: Role) {
     detail = if role is :admin {
       "An admin sees every class, and can demote or disable you."
@@ -73,6 +80,9 @@ view PersonMenu(person: Person) {
 
   <Menu aria-label="Manage {person.login}" class="ghost icon">
     view label() { <Icon name={icons.ellipsis}/> }
+    if person.role is :pupil {
+      <MenuItem on.click={on.help()}>"Help with signing in"</MenuItem>
+    }
     for role in Role.all.filter(it => it != person.role) key role {
       <MenuItem on.click={await give(role)}>"Make {role.name}"</MenuItem>
     }

@@ -2,12 +2,11 @@
 import calls
 import icons { Icon }
 import router
-import widgets/dialog { Dialog }
+import widgets/dialog
 import widgets/menus { Menu, MenuItem }
-import widgets/toasts
 import ../../src/pupils
 import ../../src/reports { Work }
-import ./layout { Field }
+import ./password_dialog { PasswordDialog }
 
 pub view PupilActions(class_id: Text, pupil_id: Text, work: Work) {
   live decision = calls.deciding_on(work.journey.trail)
@@ -39,36 +38,14 @@ pub view PupilActions(class_id: Text, pupil_id: Text, work: Work) {
       pupil_id={pupil_id}
       name={work.name}
       on.close={@is_helping = false}
-    />
+    >
+      <Username class_id={class_id} pupil_id={pupil_id}/>
+    </PasswordDialog>
   }
 }
 
-view PasswordDialog(class_id: Text, pupil_id: Text, name: Text, on.close) {
+view Username(class_id: Text, pupil_id: Text) {
   live username = Server.pupils.username(class_id, pupil_id)
 
-  <Dialog aria-label="Help {name} sign in" on.close={on.close()}>
-    <form
-      data-never-store=""
-      on.submit={
-        await Server.pupils.set_password(class_id, pupil_id, form)
-        toasts.show("{name} can sign in with the new password.", kind: :success)
-        on.close()
-      }
-    >
-      <h2>"Help {name} sign in"</h2>
-      <p>"Their username is " <strong>{@username else "…"}</strong> "."</p>
-      <Field
-        label="New password"
-        hint="It's temporary: once they've signed in with it, they have to choose their own. This signs them out everywhere."
-        name="password"
-        required
-        autocomplete="off"
-        autocapitalize="none"
-      />
-      <footer>
-        <button type="button" on.click={on.close()}>"Close"</button>
-        <button class="primary">"Set password"</button>
-      </footer>
-    </form>
-  </Dialog>
+  {@username else "…"}
 }
