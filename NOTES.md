@@ -49,3 +49,4 @@ Practice:
 - Removing a pupil deletes her work in that class, but not her account. She can join again until the class's code is changed.
 - A pupil is offered her detour first, then the skill that her teacher has starred, then the one that she was on, and then the earliest. Those that she has mastered are passed over, unless it's for a detour.
 - An admin can also replace a pupil's password from People, which reaches a pupil who is in no class.
+- A mailed link doesn't end a temporary password's restrictions, since she could have entered the same one. A pupil who has an email address and uses one is still asked to choose her own.

@@ -1,19 +1,22 @@
 // What a password that was replaced for a pupil can and can't do.
+import tasks
 import test_tabs { BrowserTab, css, open_tab }
-import server/scenarios { TestClient, anonymous, kill, start }
-import ./account { sign_in_by_form, signed_in, signed_in_with }
+import server/scenarios { TestClient, anonymous, checkpoint, kill, start, wait }
+import ./account { mailed_code, sign_in_by_form, signed_in, signed_in_with }
 import ./enrollment
 import ./main { play }
 import ./home
+import ./people { invited }
 import ./practice
 import ./pupils
 import ./reports
+import ./reset
 import ./school { Room, empty_room, fractions_room, multiples, temporary }
 import ./classes
 
 // Returns her client, which has a new session.
-fn choose_own(client: TestClient, given: Str = temporary) -> TestClient {
-  client.with_login(client.post_call(Server.account.change_password(given, "my own words")))
+fn choose_own(client: TestClient) -> TestClient {
+  client.with_login(client.post_call(Server.account.change_password(temporary, "my own words")))
 }
 
 test "a teacher can't replace the password of a pupil who has another teacher" with scenarios {
@@ -155,5 +158,73 @@ test "a temporary password doesn't bring back a screen that she left open, and c
     expect tab.texts(css("h1")) == ["Choose your own password"]
     tab.click("Sign out")
     expect tab.is_visible("Welcome back")
+  })
+}
+
+test "she can't keep the temporary password by spelling it another way, or by trying often"
+    with scenarios {
+  play(() => {
+    (room, composed, decomposed) = (empty_room(), "caf\u{e9} au lait", "cafe\u{301} au lait")
+    _ = room.new_pupil("ann")
+    room.teacher.send(Server.pupils.set_password(room.id, room.id_of("ann"), composed))
+    ann = signed_in_with("ann", decomposed)
+    for _ in 0..each(0, 2, 3, 12) {
+      expect ann.send(Server.account.change_password("a wrong one", "my own words")) fails _
+    }
+
+    expect ann.send(Server.account.change_password(composed, decomposed)) fails e
+      and e.kind is :invalid
+    expect ann.send(Server.account.me()) fails e and e.code == "temporary_password"
+  })
+}
+
+test "a mailed link can't make the temporary password her own" with scenarios {
+  play(() => {
+    (room, (ann, id)) = (empty_room(), invited("ann"))
+    ann.send(Server.enrollment.join(room.code()))
+    room.teacher.send(Server.pupils.set_password(room.id, id, temporary))
+    since = checkpoint()
+    anonymous().send(Server.reset.send_link("ann@example.com"))
+    anonymous().send(Server.reset.set_password(mailed_code("ann", since), temporary))
+    again = signed_in_with("ann@example.com", temporary)
+    expect again.send(Server.home.courses()) fails e and e.code == "temporary_password"
+    expect choose_own(again).send(Server.home.courses()).size == 1
+  })
+}
+
+test "her joining another class races her teacher's replacing her password, and one wins"
+    with scenarios {
+  set_time_limit(2m)
+  play(() => {
+    (one, two) = (empty_room("one"), empty_room("two"))
+    bo = two.new_pupil("bo")
+    racing = [
+      bo.client.new_call(Server.enrollment.join(one.code())),
+      two.teacher.new_call(Server.pupils.set_password(two.id, two.id_of("bo"), temporary)),
+    ]
+    simulate(only: [], () => {
+      statuses = tasks.map_index(2, i => racing[i].send().status())
+      expect statuses is [200, 403] | [401 | 403, 200]
+    })
+  })
+}
+
+test "a request that's held open while she chooses her own password gets nothing" with scenarios {
+  play(() => {
+    (one, two) = (empty_room("one"), fractions_room("two"))
+    two.new_pupil("bo").practice(multiples, "x")
+    his = two.replace_password("bo")
+    teachers = signed_in_with("bo", temporary).with_slow_body(each(2s, 8s))
+    held = each(
+      teachers.new_call(Server.reports.work(two.id, none)),
+      teachers.new_call(Server.enrollment.join(one.code())),
+    )
+    statuses = tasks.map_index(2, i => {
+      if i == 0 { return held.send().status() }
+      wait(500ms)
+      his.post_call(Server.account.change_password(temporary, "my own words")).status()
+    })
+
+    expect statuses == [403, 200]
   })
 }
