@@ -8,17 +8,12 @@ import ./progress { Attempt, Progress }
 import ./roles { Role }
 import ./state { Class, State }
 
-// Someone else knows a temporary password, so it's good for nothing but choosing another, whatever
-// role its account has been given since. The page knows this refusal by its code.
+// Someone else knows a temporary password, so it opens nothing, whatever role its account has been
+// given since. routes.identify turns it away first, but the proofs can't see that.
 pub fn check_has_own_password(db: State, user_id: Str) {
   if db.temporary_passwords.has(user_id) {
     fail calls.forbidden("Choose your own password first.").with_code("temporary_password")
   }
-}
-
-pub fn check_is_admin(db: State, user: User) {
-  check_has_own_password(db, user.id)
-  roles.check_at_least(user.role, :admin)
 }
 
 pub fn check_is_teacher(db: State, user: User) {
@@ -45,7 +40,6 @@ pub spec fn is_teacher_of(db: State, user: User, class_id: Str) -> Bool {
 }
 
 pub fn taught_classes(db: State, user: User) -> List<(Text, Class)> {
-  check_has_own_password(db, user.id)
   db.classes.all().to_list().filter(((_, class)) => teaches(user, class))
 }
 
@@ -72,10 +66,11 @@ pub fn class_with_code(db: State, code: Str) -> Text {
 pub fn check_may_replace_password(db: State, user: User, class_id: Text?, pupil_id: Str) {
   claim if succeeds { may_replace_password(db, user, pupil_id) }
 
+  check_has_own_password(db, user.id)
   if class_id is some(id) {
     _ = taught_work(db, user, id, pupil_id)
   } else {
-    check_is_admin(db, user)
+    roles.check_at_least(user.role, :admin)
   }
 
   for (joined_id, _) in db.progress.all_with_key(it => it.pupil, pupil_id).keys() {
@@ -113,7 +108,6 @@ pub fn open<T: Copy>(db: State, user: User, class: Class, row: Private<T>) -> T 
 
 // The newest class comes first.
 pub fn joined_class_ids(db: State, user: User) -> List<Text> {
-  check_has_own_password(db, user.id)
   db.progress
     .all_with_key(it => it.pupil, user.id)
     .reversed()

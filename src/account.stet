@@ -1,7 +1,6 @@
 // Signing in, and a user's own account.
 import calls
 import server/backend { Password, Session, User }
-import ./access
 import ./roles { Role }
 import ./state { database, State }
 
@@ -12,7 +11,6 @@ pub fn name_of(db: State, user_id: Str) -> Text { db.names.get(user_id) else "" 
 pub data Me { name: Text, role: Role }
 
 export query me(user: User, db: State) -> Me {
-  access.check_has_own_password(db, user.id)
   Me { name: name_of(db, user.id), role: roles.with_rank(user.role) }
 }
 

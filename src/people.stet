@@ -2,10 +2,9 @@
 // change their own, so an admin is always left.
 import calls
 import smtp
-import server/backend { After, Staff, Tx, User }
+import server/backend { After, Staff, Tx }
 import server/members
 import server/password_reset
-import ./access
 import ./account
 import ./account { PersonName }
 import ./account_mail
@@ -36,7 +35,7 @@ pub data Person {
 }
 
 export query list(staff: Staff) -> List<Person> {
-  access.check_is_admin(database.state(), User.of_staff(staff))
+  roles.check_at_least(staff.role, :admin)
   database.members().list().items.map(member => Person {
     id: member.id,
     name: account.name_of(database.state(), member.id),
@@ -57,7 +56,7 @@ export mutation invite(
   email: Text,
   role: Role = :teacher,
 ) -> After<Invitation, ()> {
-  access.check_is_admin(database.state(), User.of_staff(staff))
+  roles.check_at_least(staff.role, :admin)
   account_mail.check_can_send()
   if smtp.Address.parse(email) is none {
     fail calls.invalid("Mail can't be sent to that address.", field: "email")
@@ -70,7 +69,7 @@ data Invitation { name: PersonName, email: Text, role: Role }
 
 Invitation is backend.Change {
   fn save(self, staff: Staff, edit db: State, edit tx: Tx) {
-    access.check_is_admin(db, User.of_staff(staff))
+    roles.check_at_least(staff.role, :admin)
     member = password_reset.invite(edit tx, @email, members.as_staff(staff), database)
     members.set_role(edit tx, member.id, @role.rank(), members.as_staff(staff), database)
     db.names.put(member.id, @name)
@@ -79,25 +78,25 @@ Invitation is backend.Change {
 
 // Removes someone who hasn't accepted, which ends their link and frees their address.
 export mutation withdraw(staff: Staff, edit db: State, edit tx: Tx, id: Text) {
-  access.check_is_admin(db, User.of_staff(staff))
+  roles.check_at_least(staff.role, :admin)
   members.withdraw_invitation(edit tx, id, members.as_staff(staff), database)
   db.names.remove(id)
 }
 
-export mutation set_role(staff: Staff, edit db: State, edit tx: Tx, id: Text, role: Role) {
-  access.check_is_admin(db, User.of_staff(staff))
+export mutation set_role(staff: Staff, edit _db: State, edit tx: Tx, id: Text, role: Role) {
+  roles.check_at_least(staff.role, :admin)
   members.set_role(edit tx, id, role.rank(), members.as_staff(staff), database)
 }
 
 // For someone who has left. They're signed out and can't sign in, and their rows stay.
 export mutation set_disabled(
   staff: Staff,
-  edit db: State,
+  edit _db: State,
   edit tx: Tx,
   id: Text,
   is_disabled: Bool,
 ) {
-  access.check_is_admin(db, User.of_staff(staff))
+  roles.check_at_least(staff.role, :admin)
   if is_disabled {
     members.disable(edit tx, id, members.as_staff(staff), database)
   } else {
