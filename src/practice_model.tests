@@ -2,7 +2,7 @@
 // NOTES.md. The store's rules judge what's saved. This also judges what's accepted and shown.
 import calls { Edit, Seen }
 import server/scenarios { kill, start }
-import ../share/problem { by_hand }
+import ../share/problem { Problem, by_hand }
 import ../share/record { Pace }
 import ./classes { Settings }
 import ./main { play }
@@ -27,11 +27,12 @@ type Action =
 type Actions = List<Action> where it.size <= 16
 
 // For each skill, `marks` has all of her answers, and `recent` those since she last failed it or
-// was sent to it.
+// was sent to it. `unanswered` has the problem that she's been shown there, until she answers it.
 data Model {
   trail: List<Int> = [3],
   marks: List<List<Bool>> = [[], [], [], []],
   recent: List<List<Bool>> = [[], [], [], []],
+  unanswered: List<Problem?> = [none, none, none, none],
   answered: List<(Question, Bool)> = [],
   pace: Pace = Pace {},
 }
@@ -43,6 +44,7 @@ fn Model.in_a_row(self, skill: Int, is_right: Bool) -> Int {
 fn Model.answer(edit self, question: Question, is_right: Bool) {
   skill = @trail[@trail.size - 1]
   @answered.push((question, is_right))
+  @unanswered[skill] = none
   @marks[skill].push(is_right)
   @recent[skill].push(is_right)
   if @trail.size > 1 and @in_a_row(skill, true) >= @pace.successes_to_return { _ = @trail.pop() }
@@ -96,7 +98,7 @@ fn typed(question: Question, is_right: Bool) -> Text {
   if is_right { by_hand(question.problem) } else { wrong_answer }
 }
 
-fn expect_same(ann: Pupil, model: Model) {
+fn expect_same(ann: Pupil, edit model: Model) {
   report = ann.client.send(Server.reports.work(ann.class_id, none))
   expect report.journey.trail == model.trail
   expect report.attempts.reversed().map(attempt => (attempt.problem, attempt.is_right))
@@ -109,7 +111,10 @@ fn expect_same(ann: Pupil, model: Model) {
     expect record.misses == model.in_a_row(skill, false)
   }
 
-  expect ann.desk().record == report.journey.record(model.trail[model.trail.size - 1])
+  (desk, current) = (ann.desk(), model.trail[model.trail.size - 1])
+  expect desk.record == report.journey.record(current)
+  if model.unanswered[current] is some(left) { expect desk.question.problem == left }
+  model.unanswered[current] = desk.question.problem
 }
 
 fn play_lesson(actions: [Action]) {
@@ -123,7 +128,7 @@ fn play_lesson(actions: [Action]) {
     var model = Model {}
     for action in actions {
       act(action, room, ann, edit model)
-      expect_same(ann, model)
+      expect_same(ann, edit model)
     }
   })
 }

@@ -1,4 +1,5 @@
 // Helpers that set a scene.
+import calls { Edit }
 import server/scenarios { TestClient, anonymous, as_user }
 import ../share/curriculum { Details, Skill, SkillId }
 import ../share/kind { Kind }
@@ -44,6 +45,11 @@ pub fn Room.add(self, details: Details) { _ = @teacher.send(Server.skills.add(@i
 
 pub fn Room.skill(self, id: SkillId) -> Skill {
   @teacher.send(Server.skills.list(@id)).curriculum.get(id) else panic("no such skill")
+}
+
+pub fn Room.set_range(self, id: SkillId, low: Int, high: Int) {
+  was = @skill(id).details()
+  _ = @teacher.send(Server.skills.change(@id, id, Edit.of(was, Details { ..was, low, high })))
 }
 
 pub fn Room.code(self) -> Text { @teacher.send(Server.classes.heading(@id)).code }

@@ -56,15 +56,6 @@ test "a detour begins with the problem that she left, and leaves one if it's end
   })
 }
 
-fn set_range(room: Room, low: Int, high: Int) {
-  was = room.skill(1).details()
-  _ = room.teacher.send(Server.skills.change(room.id, 1, Edit.of(was, Details {
-    ..was,
-    low,
-    high,
-  })))
-}
-
 test "it's replaced only if it doesn't fit the range when she comes back" with scenarios {
   play(() => {
     room = empty_room()
@@ -74,14 +65,14 @@ test "it's replaced only if it doesn't fit the range when she comes back" with s
     cy.practice(1, "")
     first = cy.desk().question.problem
     cy.practice(2, "")
-    if each(false, true) { set_range(room, 100, 200) }
-    set_range(room, 1, 20)
+    if each(false, true) { room.set_range(1, 100, 200) }
+    room.set_range(1, 1, 20)
     cy.practice(1, "")
     left = cy.desk().question
     expect left.problem == first
 
     cy.practice(2, "")
-    set_range(room, 100, 200)
+    room.set_range(1, 100, 200)
     cy.practice(1, "")
     expect cy.desk().question.problem is :calculate(a, :plus, b)
       and 100 <= a.top <= 200
