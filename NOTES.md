@@ -10,7 +10,6 @@ The brief leaves these open. Each has the answer that the app gives today.
 - **Where does trouble "begin"?** A skill is in trouble from a run of misses until a run of successes in that skill. Trouble begins at each such skill that has no other anywhere beneath it.
 - **Does an answer have to be in lowest terms?** No. 2/4, 1/2 and 0.5 are the same answer. But a division that's just copied out, as 56/8 for 56 ÷ 8, is handed back and doesn't count.
 - **Do pupils have email?** We assume not. They join with a class code and a username, and their teacher or an admin replaces a forgotten password.
-- **May a pupil skip a problem?** Yes, off a detour, by choosing another skill and coming back. So she can master a skill on its easiest problems. The alternative is to keep a problem waiting in each skill.
 - **Should a teacher approve each new pupil?** They don't, so anyone who has the code can fill a class with made-up pupils, whom the teacher has to remove one at a time.
 - **How many classes may a teacher have?** Any number. Everyone's first screen looks through all the classes, so many thousands would slow it.
 
@@ -29,7 +28,8 @@ Practice:
 - An answer is right only if it's exactly the right number. Nothing is rounded, so 0.333 isn't 1/3.
 - A detour goes only to a prerequisite of the skill that she failed.
 - Finishing a detour returns her to the skill where she left off. Only her teacher can end one early.
-- Her waiting problem comes from the skill that she's on.
+- The problem that she's asked comes from the skill that she's on. An answer to any other is refused, and counts for nothing.
+- She can't get rid of a problem except by answering it. Each skill keeps the one that she left there, however she left, and she meets it when she's next on that skill, by choice or on a detour. It's replaced then only if it no longer fits the skill's range. It goes when the skill is deleted, or she leaves the class.
 - Each problem counts once, however often it's submitted. The first answer stands, and its mark never changes.
 - No skill comes before itself, either directly or through others.
 
@@ -43,6 +43,7 @@ Practice:
 - A class has up to 100 pupils, and a pupil can be in several classes. Her work in each is separate.
 - An answer can be a whole number, a fraction, a mixed number or a decimal. Anything else is handed back, and doesn't count. So is any fraction, right or wrong, where only a missing top number was asked for.
 - A pupil may choose any skill, except while she's on a detour. Changing skills doesn't clear a run of misses, and reloading doesn't change her problem.
+- A screen that has been open since before she left a skill can't answer its problem, even once she's back. That answer doesn't count, and she's shown the problem again.
 - A new range applies from a pupil's next problem. If a teacher deletes or unlinks the skill of a detour, the pupil goes back to the skill that sent her there.
 - A pupil's latest 200 answers in each class are kept. Older ones stay in her totals.
 - A teacher can end a pupil's detours, which takes her back to the skill that she chose.

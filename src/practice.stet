@@ -27,7 +27,7 @@ export query desk(user: User, db: State, class_id: Text) -> Desk? {
     trail: class.curriculum.names_of(work.journey.trail),
     record: work.journey.record(try work.journey.current()),
     pace: class.pace,
-    question: Question { number: work.number, problem: try work.problem },
+    question: Question { number: work.number, problem: try work.problem() },
   }
 }
 
@@ -59,7 +59,7 @@ export mutation answer(
     return Marked { attempt: first, is_repeat: true }
   }
 
-  if shown.number != work.number or work.problem != shown.problem {
+  if shown.number != work.number or work.problem() != shown.problem {
     fail calls.invalid("That problem was swapped for a new one, so it hasn't been counted.")
   }
 

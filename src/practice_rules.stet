@@ -108,16 +108,16 @@ pub fn keeps_trail(was: [SkillId], now: [SkillId], is_by_teacher: Bool) -> Bool 
 
 // ## Either way
 
-// She keeps her problem only while she's on the same skill, and any other gets a new number.
+// A number stands for one problem in one skill, so a change of either gets a new one.
 pub fn has_fitting_problem(was: Progress, now: Progress, curriculum: Curriculum) -> Bool {
   if now.number != was.number { return is_asked_from_her_skill(now, curriculum) }
-  now.problem == was.problem and now.journey.trail.last() == was.journey.trail.last()
+  now.problem() == was.problem() and now.journey.trail.last() == was.journey.trail.last()
 }
 
 // She has a problem just when she's on a skill, and it's of that skill's kind and range.
 pub fn is_asked_from_her_skill(work: Progress, curriculum: Curriculum) -> Bool {
   current = work.journey.trail.last()
-  problem = work.problem else return curriculum.skills.all(skill => current != skill.id)
+  problem = work.problem() else return curriculum.skills.all(skill => current != skill.id)
   curriculum.skills.any(skill => current == skill.id and generator.is_from(problem, skill.recipe))
 }
 

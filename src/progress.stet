@@ -1,7 +1,8 @@
 // What's saved of one pupil's work in one class.
 import json { Json }
 import random
-import ../share/curriculum { Curriculum }
+import server/store
+import ../share/curriculum { Curriculum, SkillId }
 import ../share/fraction { Fraction }
 import ../share/generator
 import ../share/journey { Journey, Turn }
@@ -16,8 +17,29 @@ import ./practice_rules {
 // Older answers are dropped, which bounds a class's memory. They stay in her totals.
 pub const kept_attempts = 200
 
-// `problem` is the one that's waiting for her answer. Each new one gets a higher `number`.
-pub data Progress { journey: Journey = Journey {}, number: Int = 0, problem: Problem? = none }
+// A problem stays `waiting` in its skill until she answers it. She's being asked the one in the
+// skill that she's on. `number` goes up each time that one is asked, even if it's been asked
+// before, so her answers are numbered in the order that she gave them.
+pub data Progress {
+  journey: Journey = Journey {},
+  number: Int = 0,
+  waiting: Map<SkillId, Problem> = Map(),
+}
+
+pub Progress is store.Row {
+  version = 2
+
+  fn upgrade(take old: ProgressV1) -> Progress {
+    var waiting = Map<SkillId, Problem>()
+    if (old.journey.trail.last(), old.problem) is (some(id), some(asked)) { waiting[id] = asked }
+    Progress { journey: old.journey, number: old.number, waiting }
+  }
+}
+
+data ProgressV1 { journey: Journey = Journey {}, number: Int = 0, problem: Problem? = none }
+pub ProgressV1 is store.Row
+
+pub fn Progress.problem(self) -> Problem? { @waiting.get(try @journey.current()) }
 
 // A marked answer. It keeps the skills' names, so that it still makes sense if they're deleted.
 pub data Attempt {
@@ -44,18 +66,19 @@ pub fn Progress.mark(
   pace: Pace,
   at: Moment,
 ) -> Attempt {
-  claim result.problem == old @problem and result.typed == typed and result.given == given
+  claim result.problem == old @problem() and result.typed == typed and result.given == given
   claim result.is_right == result.problem.has_answer(given)
   claim @number > old @number
   claim counts_once(old @journey, @journey, result.is_right, pace)
   claim is_fair_move(old @journey, @journey.trail, result.is_right, curriculum, pace)
   claim is_asked_from_her_skill(self, curriculum)
 
-  asked = @problem else panic("no problem is waiting")
+  practiced = @journey.current() else panic("she hasn't chosen a skill")
+  asked = @waiting.swap_remove(practiced) else panic("no problem is waiting")
   skill = @skill_name(curriculum)
   (is_right, mistake) = (asked.is_solved_by(given), slip.recognize(asked, given))
   turn = if is_right { @journey.succeed(pace) } else { @journey.miss(mistake, curriculum, pace) }
-  @ask_next(curriculum)
+  @ask_next(curriculum, answered: asked)
   next_skill = @skill_name(curriculum)
   Attempt { skill, problem: asked, typed, given, is_right, slip: mistake, turn, next_skill, at }
 }
@@ -64,18 +87,18 @@ fn Progress.skill_name(self, curriculum: Curriculum) -> Text {
   curriculum.name_of(@journey.current() else panic("a problem always has a skill"))
 }
 
-// Replaces her problem with a fresh one, from the skill that she's now practicing.
-pub fn Progress.ask_next(edit self, curriculum: Curriculum) {
+// Asks her the problem that she left in the skill that she's now on, if it still fits the range.
+// Otherwise she gets a fresh one, which isn't the one that she has just `answered`.
+pub fn Progress.ask_next(edit self, curriculum: Curriculum, answered: Problem? = none) {
   claim @number == old @number + 1 and identical(@journey, old @journey)
   claim is_asked_from_her_skill(self, curriculum)
 
-  var rng = random.new(Random.bytes(8).load_le64(0))
   @number += 1
-  @problem = if @journey.current() is some(id) and curriculum.get(id) is some(skill) {
-    generator.fresh_problem(skill.recipe, @problem, edit rng)
-  } else {
-    none
-  }
+  id = @journey.current() else return
+  skill = curriculum.get(id) else panic("nobody is left on a deleted skill")
+  if @waiting.get(id) is some(left) and generator.is_from(left, skill.recipe) { return }
+  var rng = random.new(Random.bytes(8).load_le64(0))
+  @waiting[id] = generator.fresh_problem(skill.recipe, answered, edit rng)
 }
 
 pub fn Progress.fit_to(edit self, curriculum: Curriculum) {
@@ -86,5 +109,6 @@ pub fn Progress.fit_to(edit self, curriculum: Curriculum) {
 
   skill_before = @journey.current()
   @journey.fit_to(curriculum)
+  @waiting.retain((id, _) => curriculum.has(id))
   if @journey.current() != skill_before { @ask_next(curriculum) }
 }

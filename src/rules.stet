@@ -93,7 +93,7 @@ pub State is saved_state.Stored {
       attempt = row else return true
       was = contents(before.progress.get((class_id, pupil_id)))
       now = contents(progress.get((class_id, pupil_id)))
-      was.number == number and was.problem == answer_in(attempt).problem and now.number > number
+      was.number == number and was.problem() == answer_in(attempt).problem and now.number > number
     })
 
     kept_asked = tx.keeps_rule("an answer is to her waiting problem, and uses it up", was_asked)

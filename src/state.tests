@@ -15,7 +15,8 @@ fn sample_state() -> State {
   var journey = Journey { trail: [4, 2] }
   journey.records[4] = Record { answered: 3 }
   journey.records[2] = Record { answered: 1, right: 1, successes: 1 }
-  work = Progress { journey, number: 7, problem: :least_common_multiple(4, 6) }
+  var work = Progress { journey, number: 7 }
+  work.waiting[2] = :least_common_multiple(4, 6)
   sample.progress.insert(("room-5", "ann"), Private("ann", work))
   put_attempt(edit sample, 6)
   sample
@@ -33,7 +34,7 @@ fn edit_work(edit db: State, make_edit: fn(edit Progress)) {
   db.progress.put(("room-5", "ann"), Private("ann", work))
 }
 
-// Moves her, and asks her a new problem there.
+// Moves her, and asks her a problem there.
 fn put_trail(edit db: State, trail: [SkillId]) {
   edit_work(edit db, work => {
     work.journey.trail = trail
@@ -344,7 +345,11 @@ test "her problem comes from the skill that she's on" {
 }
 
 fn put_problem(edit db: State, number: Int, problem: Problem?) {
-  edit_work(edit db, work => { (work.number, work.problem) = (number, problem) })
+  edit_work(edit db, work => {
+    work.number = number
+    _ = work.waiting.swap_remove(2)
+    if problem is some(asked) { work.waiting[2] = asked }
+  })
 }
 
 test "her work goes when she or her class does" {
