@@ -4,6 +4,7 @@ import ../share/curriculum { Curriculum, SkillId }
 import ../share/fraction
 import ../share/generator
 import ../share/journey { Journey }
+import ../share/problem { Problem }
 import ../share/record { Pace, Record, RunLength }
 import ./progress { Attempt, Progress }
 
@@ -107,6 +108,27 @@ pub fn keeps_trail(was: [SkillId], now: [SkillId], is_by_teacher: Bool) -> Bool 
 }
 
 // ## Either way
+
+// A problem stays until she answers it, its skill is deleted, or it's out of range when she comes
+// back. One that she has answered isn't left behind, to be met again.
+pub fn keeps_problems(
+  was: Progress,
+  now: Progress,
+  curriculum: Curriculum,
+  is_answered: Bool,
+) -> Bool {
+  (was_on, now_on) = (was.journey.trail.last(), now.journey.trail.last())
+  was.waiting.all((id, problem) => {
+    if is_answered and was_on == id { return now_on == id or not now.waiting.has(id) }
+    if now.waiting.get(id) == problem or not curriculum.has(id) { return true }
+    has_come_back = now_on == id and now.journey.trail != was.journey.trail
+    has_come_back and is_out_of_range(problem, id, curriculum)
+  })
+}
+
+pub fn is_out_of_range(problem: Problem, id: SkillId, curriculum: Curriculum) -> Bool {
+  curriculum.skills.any(skill => skill.id == id and not generator.is_from(problem, skill.recipe))
+}
 
 // A number stands for one problem in one skill, so a change of either gets a new one.
 pub fn has_fitting_problem(was: Progress, now: Progress, curriculum: Curriculum) -> Bool {

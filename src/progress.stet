@@ -10,8 +10,8 @@ import ../share/problem { Problem }
 import ../share/record { Pace }
 import ../share/slip { Slip }
 import ./practice_rules {
-  counts_once, has_fitting_problem, is_asked_from_her_skill, is_fair_move, keeps_records,
-  keeps_trail,
+  counts_once, has_fitting_problem, is_asked_from_her_skill, is_fair_move, is_out_of_range,
+  keeps_problems, keeps_records, keeps_trail,
 }
 
 // Older answers are dropped, which bounds a class's memory. They stay in her totals.
@@ -71,6 +71,7 @@ pub fn Progress.mark(
   claim @number > old @number
   claim counts_once(old @journey, @journey, result.is_right, pace)
   claim is_fair_move(old @journey, @journey.trail, result.is_right, curriculum, pace)
+  claim keeps_problems(old self, self, curriculum, is_answered: true)
   claim is_asked_from_her_skill(self, curriculum)
 
   practiced = @journey.current() else panic("she hasn't chosen a skill")
@@ -91,6 +92,11 @@ fn Progress.skill_name(self, curriculum: Curriculum) -> Text {
 // Otherwise she gets a fresh one, which isn't the one that she has just `answered`.
 pub fn Progress.ask_next(edit self, curriculum: Curriculum, answered: Problem? = none) {
   claim @number == old @number + 1 and identical(@journey, old @journey)
+  claim every id, left in old @waiting {
+    @waiting.get(id) == left
+      or (@journey.trail.last() == id and is_out_of_range(left, id, curriculum))
+  }
+
   claim is_asked_from_her_skill(self, curriculum)
 
   @number += 1
@@ -106,6 +112,7 @@ pub fn Progress.fit_to(edit self, curriculum: Curriculum) {
   claim keeps_records(old @journey, @journey, curriculum)
   claim keeps_trail(old @journey.trail, @journey.trail, is_by_teacher: true)
   claim has_fitting_problem(old self, self, curriculum)
+  claim keeps_problems(old self, self, curriculum, is_answered: false)
 
   skill_before = @journey.current()
   @journey.fit_to(curriculum)

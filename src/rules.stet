@@ -18,9 +18,8 @@ pub State is saved_state.Stored {
         and progress.all_changes(before.progress, (_, _, _) => false)
         and attempts.all_changes(before.attempts, (_, _, _) => false))
 
-    kept_waiting =
-      tx.keeps_rule("a temporary password changes no class or work", waits_for_password)
-    proved require kept_waiting
+    kept_out = tx.keeps_rule("a temporary password changes no class or work", waits_for_password)
+    proved require kept_out
 
     own_password = temporary_passwords.all_changes(
       before.temporary_passwords,
@@ -158,6 +157,17 @@ pub State is saved_state.Stored {
     kept_problems = tx.keeps_rule("her problem comes from the skill that she's on", asked_fairly)
     proved require kept_problems
 
+    skips_nothing = progress.all_changes(before.progress, ((class_id, pupil_id), was, now) => {
+      if now is none { return true }
+      class = classes.get(class_id) else return false
+      waiting = (class_id, pupil_id, contents(was).number)
+      is_answered = attempts.has(waiting) and not before.attempts.has(waiting)
+      keeps_problems(contents(was), contents(now), class.curriculum, is_answered)
+    })
+
+    kept_unanswered = tx.keeps_rule("she only gets rid of a problem by answering it", skips_nothing)
+    proved require kept_unanswered
+
     kept_history = tx.keeps_rule(
       "an answer is only dropped to make room, or when she leaves",
       loses_no_answer(before, after),
@@ -206,10 +216,11 @@ fn keeps_kinds(before: State, after: State) -> Bool {
 fn strands_nobody(before: State, after: State) -> Bool {
   after.classes.all_changes(before.classes, (id, _, now) => {
     class = now else return true
-    after.progress.all()
-      .under(id)
-      .values()
-      .all(row => follows_skills(contents(row).journey.trail, class.curriculum))
+    after.progress.all().under(id).values().all(row => {
+      work = contents(row)
+      follows_skills(work.journey.trail, class.curriculum)
+        and work.waiting.all((skill_id, _) => class.curriculum.has(skill_id))
+    })
   })
 }
 

@@ -10,8 +10,8 @@ import server/store
 import ../share/curriculum { Curriculum, Skill, SkillId }
 import ../share/record { Pace }
 import ./practice_rules {
-  counts_once, follows_skills, has_fitting_problem, is_fair_move, is_read_as_meant, keeps_records,
-  keeps_trail,
+  counts_once, follows_skills, has_fitting_problem, is_fair_move, is_read_as_meant, keeps_problems,
+  keeps_records, keeps_trail,
 }
 import ./progress { Attempt, Progress, kept_attempts }
 import ./roles { Role }

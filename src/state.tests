@@ -270,6 +270,7 @@ fn rule_broken_by_full_run(is_right: Bool, was: [SkillId], now: [SkillId]) -> Te
 
   broken_rule("ann", before: before, db => {
     answer_waiting_problem(edit db, is_right, record)
+    put_problem(edit db, 8, none)
     put_trail(edit db, now)
   })
 }
@@ -337,7 +338,11 @@ test "her problem comes from the skill that she's on" {
     .contains(rule)
   expect broken_rule("ann", db => put_problem(edit db, 7, :least_common_multiple(2, 9)))
     .contains(rule)
-  expect broken_rule("ann", db => put_problem(edit db, 8, :least_common_multiple(2, 9))) == ""
+  expect broken_rule("ann", db => {
+    answer_waiting_problem(edit db)
+    put_problem(edit db, 8, :least_common_multiple(2, 9))
+  }) == ""
+
   misfits: List<Problem?> = [none, :least_common_multiple(2, 10), :greatest_common_factor(2, 9)]
   for problem in misfits {
     expect broken_rule("ann", db => put_problem(edit db, 8, problem)).contains(rule)
@@ -350,6 +355,55 @@ fn put_problem(edit db: State, number: Int, problem: Problem?) {
     _ = work.waiting.swap_remove(2)
     if problem is some(asked) { work.waiting[2] = asked }
   })
+}
+
+const skips_rule = "by answering it"
+
+test "she can't swap her problem, or drop one that she has left" {
+  expect broken_rule("ann", db => put_problem(edit db, 8, :least_common_multiple(2, 9)))
+    .contains(skips_rule)
+  other = each(none, some(Problem.least_common_multiple(2, 9)))
+  expect broken_rule(
+    each("ann", "tess"),
+    db => put_problem(edit db, 9, other),
+    before: off_detour(),
+  ).contains(skips_rule)
+}
+
+test "a problem that's out of range is replaced when she comes back, and no sooner" {
+  (was_on, now_on, largest) = (each(2, 4), each(2, 4), each(9, 10))
+  var before = off_detour()
+  put_trail(edit before, [was_on])
+  put_problem(edit before, 9, :least_common_multiple(4, largest))
+  rule = broken_rule("ann", before: before, db => {
+    put_trail(edit db, [now_on])
+    put_problem(edit db, 10, :least_common_multiple(2, 9))
+  })
+
+  expect if (was_on, now_on, largest) == (4, 2, 10) {
+    rule == ""
+  } else {
+    rule.contains(skips_rule)
+  }
+}
+
+test "a problem that she has answered isn't left waiting" {
+  var before = sample_state()
+  put_record(edit before, 2, after_success)
+  expect broken_rule("ann", before: before, db => {
+    answer_waiting_problem(edit db, true, Record { answered: 3, right: 3, successes: 3 })
+    put_trail(edit db, [4])
+  }).contains(skips_rule)
+}
+
+test "a deleted skill's problem goes with it" {
+  deleted = diamond().without(diamond().skills[1])
+  expect broken_rule("tess", db => put_skills(edit db, deleted), before: off_detour())
+    .contains("lost step")
+  expect broken_rule("tess", before: off_detour(), db => {
+    put_skills(edit db, deleted)
+    edit_work(edit db, work => work.fit_to(deleted))
+  }) == ""
 }
 
 test "her work goes when she or her class does" {
@@ -372,7 +426,9 @@ test "a change to the skills can't spoil her problem or her way back" {
   unlinked = diamond().with_skill(skill_of(4, [3], :adding_fractions))
   expect broken_rule("tess", db => put_skills(edit db, unlinked)).contains("lost step")
   deleted = diamond().without(diamond().skills[3])
-  expect broken_rule("tess", db => put_skills(edit db, deleted), before: off_detour())
+  var no_problem = off_detour()
+  edit_work(edit no_problem, work => { _ = work.waiting.swap_remove(4) })
+  expect broken_rule("tess", db => put_skills(edit db, deleted), before: no_problem)
     .contains("lost step")
   expect broken_rule("tess", db => put_skills(edit db, unlinked), before: off_detour()) == ""
 }
