@@ -131,6 +131,8 @@ pub fn own_attempt(db: State, user: User, class_id: Str, number: Int) -> Attempt
       and identical(attempt, state.answer_in(row))
   }
 
+  claim if succeeds and result is some(attempt) { attempt.has_true_mark() }
+
   open(db, user, try db.classes.get(class_id), try db.attempts.get((class_id, user.id, number)))
 }
 
@@ -161,6 +163,10 @@ pub fn latest_attempts(
   limit: Int,
 ) -> List<Attempt> {
   claim if succeeds { pupil_id == user.id or is_teacher_of(db, user, class_id) }
+  claim if succeeds {
+    every attempt in result { attempt.has_true_mark() }
+  }
+
   claim if succeeds {
     every attempt in result {
       any key: (Text, Text, Int) {

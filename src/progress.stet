@@ -57,6 +57,8 @@ pub data Attempt {
 // Whoever may see an attempt may see all of it.
 pub Attempt is Json
 
+pub spec fn Attempt.has_true_mark(self) -> Bool { @is_right == @problem.has_answer(@given) }
+
 // Marks her answer to the waiting problem, and moves her on. `given` is the value of `typed`.
 pub fn Progress.mark(
   edit self,
