@@ -26,6 +26,7 @@ Who may see and do what. These hold of the person, and not just of the account, 
 
 Practice:
 - An answer is right only if it's exactly the right number. Nothing is rounded, so 0.333 isn't 1/3.
+- No mark is ever shown that disagrees with its saved number and problem. A report or a repeat that reads one gives an error instead.
 - A detour goes only to a prerequisite of the skill that she failed.
 - Finishing a detour returns her to the skill where she left off. Only her teacher can end one early.
 - The problem that she's asked comes from the skill that she's on. An answer to any other is refused, and counts for nothing.
@@ -46,6 +47,7 @@ Practice:
 - A screen that has been open since before she left a skill can't answer its problem, even once she's back. That answer doesn't count, and she's shown the problem again.
 - A new range applies from a pupil's next problem. If a teacher deletes or unlinks the skill of a detour, the pupil goes back to the skill that sent her there.
 - A pupil's latest 200 answers in each class are kept. Older ones stay in her totals.
+- The overview and a teacher's list of classes read each pupil's latest answer, so a bad mark on that one makes them an error too.
 - A teacher can end a pupil's detours, which takes her back to the skill that she chose.
 - Removing a pupil deletes her work in that class, but not her account. She can join again until the class's code is changed.
 - A pupil is offered her detour first, then the skill that her teacher has starred, then the one that she was on, and then the earliest. Those that she has mastered are passed over, unless it's for a detour.

@@ -133,7 +133,10 @@ pub fn own_attempt(db: State, user: User, class_id: Str, number: Int) -> Attempt
 
   claim if succeeds and result is some(attempt) { attempt.has_true_mark() }
 
-  open(db, user, try db.classes.get(class_id), try db.attempts.get((class_id, user.id, number)))
+  class = try db.classes.get(class_id)
+  saved = open(db, user, class, try db.attempts.get((class_id, user.id, number)))
+  progress.check_marks([saved])
+  saved
 }
 
 pub fn taught_work(db: State, user: User, class_id: Str, pupil_id: Str) -> (Class, Progress) {
@@ -180,7 +183,9 @@ pub fn latest_attempts(
 
   (class, _) = work_of(db, user, class_id, pupil_id)
   rows = db.attempts.all().under((class_id, pupil_id)).reversed().limit(limit).values()
-  rows.map(row => open(db, user, class, row))
+  saved = rows.map(row => open(db, user, class, row))
+  progress.check_marks(saved)
+  saved
 }
 
 // Only its teacher may know who is in a class.

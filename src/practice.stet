@@ -53,8 +53,6 @@ export mutation answer(
   shown: Question,
   typed: TypedAnswer,
 ) -> Marked {
-  claim if succeeds { result.attempt.has_true_mark() }
-
   var (class, work) = access.own_work(db, user, class_id)
   if access.own_attempt(db, user, class_id, shown.number) is some(first)
       and first.problem == shown.problem {

@@ -1,4 +1,5 @@
 // What's saved of one pupil's work in one class.
+import calls { CallError }
 import json { Json }
 import random
 import server/store
@@ -58,6 +59,16 @@ pub data Attempt {
 pub Attempt is Json
 
 pub spec fn Attempt.has_true_mark(self) -> Bool { @is_right == @problem.has_answer(@given) }
+
+// The store's rules don't see a row that an upgrade has changed, so each is checked as it's read.
+// `typed` isn't read again, since an earlier version may have read it another way.
+pub fn check_marks(attempts: [Attempt]) {
+  claim succeeds == every attempt in attempts { attempt.has_true_mark() }
+
+  if attempts.any(it => it.is_right != it.problem.is_solved_by(it.given)) {
+    fail CallError { kind: :failed, message: "A saved mark disagrees with its answer. Tell an admin." }
+  }
+}
 
 // Marks her answer to the waiting problem, and moves her on. `given` is the value of `typed`.
 pub fn Progress.mark(

@@ -63,10 +63,6 @@ pub data Work { name: Text, curriculum: Curriculum, journey: Journey, attempts: 
 
 // With no `pupil_id`, this is the caller's own work.
 export query work(user: User, db: State, class_id: Text, pupil_id: Text?) -> Work {
-  claim if succeeds {
-    every attempt in result.attempts { attempt.has_true_mark() }
-  }
-
   id = pupil_id else user.id
   (class, saved) = access.work_of(db, user, class_id, id)
   Work {

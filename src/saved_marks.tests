@@ -1,5 +1,6 @@
 // No mutation can save a wrong mark, but an upgrade of the data could. So these tests make the rows
 // by hand, and call the exports on them.
+import calls { CallError }
 import server/backend { fake_user }
 import server/private_rows { Private }
 import ../share/fraction
@@ -43,8 +44,8 @@ fn mark_for_repeat(take db: State, problem: Problem) -> Bool {
 test "a saved mark that disagrees with its number is an error" {
   (typed, is_right) = each(("5", true), ("4", false))
   sum = calculation("2", :plus, "2")
-  expect mark_in_report(saved(sum, typed, is_right)) fails _
-  expect mark_for_repeat(saved(sum, typed, is_right), sum) fails _
+  expect mark_in_report(saved(sum, typed, is_right)) fails CallError(e) and e.kind is :failed
+  expect mark_for_repeat(saved(sum, typed, is_right), sum) fails CallError(e) and e.kind is :failed
 }
 
 test "one that agrees is shown, even if that answer would be handed back today" {
