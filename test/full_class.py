@@ -1,8 +1,9 @@
 #!/usr/bin/env python3
 """Runs the largest class through the built server.
 
-It has 30 skills, each of which rests on all the earlier ones. Its 100 pupils miss more problems than
-are kept, several of them at a time. Then the teacher deletes a skill, and finally the class.
+It has 30 skills, each of which rests on all the earlier ones. Its 100 pupils leave a problem in each,
+and miss more than are kept, several of them at a time. Then the teacher replaces a password, deletes
+a skill, and finally the class.
 """
 import http.client
 import json
@@ -23,7 +24,7 @@ class Person:
         self.cookie = ""
         self.connection = http.client.HTTPConnection("127.0.0.1", PORT, timeout=60)
 
-    def call(self, export, **arguments):
+    def call(self, export, status=200, **arguments):
         headers = {
             "content-type": "application/json",
             "origin": f"http://127.0.0.1:{PORT}",
@@ -33,18 +34,33 @@ class Person:
         self.connection.request("POST", f"/_calls/{export}", json.dumps(arguments), headers)
         reply = self.connection.getresponse()
         body = reply.read()
-        assert reply.status == 200, (export, reply.status, body)
+        assert reply.status == status, (export, reply.status, body)
         self.cookie = reply.getheader("set-cookie", self.cookie).split(";")[0]
         return json.loads(body)
+
+
+def problem_in(pupil, class_id, skill):
+    pupil.call("practice/choose", class_id=class_id, skill_id=skill)
+    return pupil.call("practice/desk", class_id=class_id)["question"]["problem"]
 
 
 def miss_everything(class_id, code, name):
     pupil = Person()
     pupil.call("enrollment/sign_up", code=code, name=name, username=name, password=PASSWORD)
-    pupil.call("practice/choose", class_id=class_id, skill_id=SKILLS)
+    left = [problem_in(pupil, class_id, skill) for skill in range(1, SKILLS + 1)]
+    assert [problem_in(pupil, class_id, skill) for skill in (1, SKILLS)] == [left[0], left[-1]]
     for _ in range(ANSWERS):
         question = pupil.call("practice/desk", class_id=class_id)["question"]
         pupil.call("practice/answer", class_id=class_id, shown=question, typed="0")
+
+
+def forget_password(teacher, class_id, summary):
+    temporary, pupil = "red fox jumps", Person()
+    teacher.call("pupils/set_password", class_id=class_id, pupil_id=summary["id"], password=temporary)
+    pupil.call("account/sign_in", login=summary["name"], password=temporary)
+    pupil.call("reports/work", status=403, class_id=class_id)
+    pupil.call("account/change_password", old_password=temporary, new_password=PASSWORD)
+    assert len(pupil.call("reports/work", class_id=class_id)["attempts"]) == ANSWERS - 1
 
 
 def teach():
@@ -64,6 +80,7 @@ def teach():
     overview = teacher.call("reports/overview", class_id=class_id)
     assert [(it["answered"], it["roots"]) for it in overview["pupils"]] == [(ANSWERS, [1])] * PUPILS
 
+    forget_password(teacher, class_id, overview["pupils"][0])
     teacher.call("skills/remove", class_id=class_id, seen=overview["curriculum"]["skills"][0])
     overview = teacher.call("reports/overview", class_id=class_id)
     assert [it["trail"] for it in overview["pupils"]] == [[SKILLS]] * PUPILS
