@@ -8,10 +8,8 @@ The brief leaves these open. Each has the answer that the app gives today.
 - **What if there's no earlier skill?** She stays where she is, and the teacher is told that she's stuck.
 - **Is "where she left off" the skill or the very problem?** The skill. She has been shown the answer to the problem that she missed, so she gets a fresh one.
 - **Where does trouble "begin"?** A skill is in trouble from a run of misses until a run of successes in that skill. Trouble begins at each such skill that has no other anywhere beneath it.
-- **Does an answer have to be in lowest terms?** No. 2/4, 1/2 and 0.5 are the same answer. But a division that's just copied out, as 56/8 for 56 ÷ 8, is handed back and doesn't count.
+- **Does an answer have to be in lowest terms?** No. 2/4, 1/2 and 0.5 are the same answer.
 - **Do pupils have email?** We assume not. They join with a class code and a username, and their teacher or an admin replaces a forgotten password.
-- **Should a teacher approve each new pupil?** They don't, so anyone who has the code can fill a class with made-up pupils, whom the teacher has to remove one at a time.
-- **How many classes may a teacher have?** Any number. Everyone's first screen looks through all the classes, so many thousands would slow it.
 
 ## Rules that must always hold
 Who may see and do what. These hold of the person, and not just of the account, apart from the limit on temporary passwords that README.md gives:
@@ -35,6 +33,12 @@ Practice:
 - No skill comes before itself, either directly or through others.
 
 ## Other rules
+The owner has settled these:
+- Teachers don't approve new pupils, so anyone who has a class's code can join it.
+- A teacher may have any number of classes.
+- A division that's just copied out, as 56/8 for 56 ÷ 8, is handed back and doesn't count. So is any fraction, right or wrong, where only a missing top number was asked for.
+
+The rest:
 - A class has up to 30 skills, each with a different name. A range has at least two numbers, within limits that depend on the kind of problem.
 - A skill's kind of problem can't be changed.
 - When a skill is deleted, the skills that came after it take over its prerequisites. Its counts leave each pupil's totals, though her saved answers stay.
@@ -42,7 +46,7 @@ Practice:
 - Five successes in a row master a skill, unless the teacher sets another number. A run of misses takes that away again.
 - If every prerequisite has been checked and she still misses, the detours go around again, and the teacher is told that she needs help until she mends that skill, wherever her trouble begins.
 - A class has up to 100 pupils, and a pupil can be in several classes. Her work in each is separate.
-- An answer can be a whole number, a fraction, a mixed number or a decimal. Anything else is handed back, and doesn't count. So is any fraction, right or wrong, where only a missing top number was asked for.
+- An answer can be a whole number, a fraction, a mixed number or a decimal. Anything else is handed back, and doesn't count.
 - A pupil may choose any skill, except while she's on a detour. Changing skills doesn't clear a run of misses, and reloading doesn't change her problem.
 - A screen that has been open since before she left a skill can't answer its problem, even once she's back. That answer doesn't count, and she's shown the problem again.
 - A new range applies from a pupil's next problem. If a teacher deletes or unlinks the skill of a detour, the pupil goes back to the skill that sent her there.
@@ -52,4 +56,4 @@ Practice:
 - Removing a pupil deletes her work in that class, but not her account. She can join again until the class's code is changed.
 - A pupil is offered her detour first, then the skill that her teacher has starred, then the one that she was on, and then the earliest. Those that she has mastered are passed over, unless it's for a detour.
 - An admin can also replace a pupil's password from People, which reaches a pupil who is in no class.
-- A mailed link doesn't end a temporary password's restrictions, since she could have entered the same one. A pupil who has an email address and uses one is still asked to choose her own.
+- To choose her own password she types the temporary one again. A pupil who has an email address, and uses a mailed link in place of a temporary password, is still asked to choose her own, since the link can't tell whether she entered the same one.

@@ -12,7 +12,7 @@ Arithmetic practice that traces a pupil's repeated mistakes to an earlier skill,
 
 That needs Node 22.15 or later. Sign in at http://127.0.0.1:8081, create a class, and use the ready-made set. Then join as a pupil in a private window, and get Adding fractions wrong three times. `stet run` prints any mail that it would send.
 
-A teacher can replace their own pupils' passwords, so could sign in as one of them, and see her other classes too. Admins can demote or disable each other.
+A teacher can replace a pupil's forgotten password if all of her classes are theirs, and an admin can replace any pupil's. The new one is temporary, and opens nothing until she has chosen her own. **A teacher could still take that step in her place, and so act as her, or hand her a password that they know.** They could then follow her into a class that she joins later. Admins can demote or disable each other.
 
 ## What's proved, and what's only tested
 
@@ -21,18 +21,21 @@ The rules about saved work are proved for every mutation, including any that's a
 | Rule | Proved | Where the proof stops |
 |-|-|-|
 | Answers are marked exactly | A saved answer's number is read from the text that's saved with it, and is marked right just when it's the problem's true answer, for every kind of problem. A fraction is never taken for a missing top number. A whole number, a fraction, a mixed number or a decimal is read as just that number | The proof of reading covers plain forms such as 1 1/2 and 0.25, with up to nine digits in each part. Other forms and refusals are only tested. So is that the text saved is what she typed, that the problem is the one she saw, and that a copied division is handed back |
-| Each problem counts once | An answer is only saved to her waiting problem, whose number never comes up again while she's in the class. It adds one to that skill's total, and one to its right answers if it's right. Nothing else changes a total, and one is only lost if its skill is deleted or she leaves | That a repeat is sent the first mark is only tested, under races, lost replies and crashes |
+| No wrong mark is shown | Whatever is in the saved data, an answer that's read for a report or a repeat has the mark that its number and problem call for | That's because it's checked on every read, which gives an error otherwise. That the replies and the page pass the mark on unchanged is only tested |
+| She can't skip a problem | A problem stays in its skill until she answers it, the skill is deleted, she leaves the class, or it's out of range when she comes back. If an answer takes her to another skill, its problem isn't left behind | That her desk shows that problem is only tested. That a deleted skill's problem goes is checked on every change |
+| Each problem counts once | An answer is only saved to the problem that she's being asked, whose number never comes up again while she's in the class. It adds one to that skill's total, and one to its right answers if it's right. Nothing else changes a total, and one is only lost if its skill is deleted or she leaves | That a repeat is sent the first mark is only tested, under races, lost replies and crashes |
 | A mark never changes, and only she answers | No change edits a saved answer, and only her own account can add one. One is only dropped when she leaves, or if 200 others remain | That it's the oldest that goes is only tested |
 | Runs are counted "in a row" | A right answer adds one to her successes and clears her misses, and a wrong one does the opposite. Both start again in a skill that she has just failed or been sent to | Mastery, and her other standings, are only tested |
 | A detour goes only to a prerequisite | A detour starts just when an answer completes a run of misses and there's an earlier skill. It goes to a prerequisite of the skill that she failed, and keeps her way back | Which prerequisite is chosen is only tested |
 | Finishing it returns her to where she left off | An answer ends a detour just when it completes a run of successes, and takes her back exactly one step. Otherwise only her teacher or an admin can move her on a detour, and only back | How far back a teacher takes her is only tested. That nobody is left on a deleted or unlinked skill is checked on every change |
 | Her teacher is told when she's stuck | The overview says that she needs help just when she's stuck at some skill | When she becomes stuck, and how the page shows it, are only tested |
-| Her problem comes from her skill | She gets a new problem whenever she answers or her skill changes. It's of that skill's kind, and within its range | That a skill's kind never changes is checked on every change. That a problem differs from the last is only tested |
+| Her problem comes from her skill | Whenever she answers or her skill changes, the problem that she's asked next is of that skill's kind, and within its range | That a skill's kind never changes is checked on every change. That a fresh problem differs from the one that she has just answered is only tested |
 | No skill comes before itself | Skills that are listed after their prerequisites have no circle, however long | That order is checked whenever a list of skills is made |
-| Pupils see only their own work | An export can only open her work for her, an admin, or the teacher of the class that it was done in. Her progress, and whether she's in a class at all, make no difference to anyone else's desk or report of work, or to their refusals | That no other reply gives anything away, as by a count, is only tested. So is that her saved answers make no difference. The tests include a pupil of two teachers |
-| Who may change what | Only its teacher or an admin can change a class or remove a pupil, and only they or the pupil can change her progress. Only her own account can put her in a class | That no work outlives its pupil or class is checked on every change. Class codes, accounts and passwords are only tested |
+| Pupils see only their own work | An export can only open her work for her, an admin, or the teacher of the class that it was done in. Her progress, and whether she's in a class at all, make no difference to anyone else's desk or report of work, or to their refusals | That no other reply gives anything away, as by a count, is only tested. So is that her saved answers make no difference. The tests include a pupil of two teachers. A refusal to replace her password does show that she has another class |
+| A replaced password opens none of her work | Only an admin, or the teacher of all her classes, can replace her password, and that makes it temporary. An account whose password is temporary can't open or change any work, or join or change a class. Only that account can end this | That it takes a different password to end it, and that her other sessions then end, are only tested. So is that every other call is refused, even one that's still arriving as she chooses |
+| Who may change what | Only its teacher or an admin can change a class or remove a pupil, and only they or the pupil can change her progress. Only her own account can put her in a class | That no work outlives its pupil or class is checked on every change. Class codes and accounts are only tested |
 
-The proofs are about calls that return, and they trust Stet's store and its sign-in. They judge changes, and not rows that were saved earlier. They don't say that a valid request is accepted: scenes test that, and src/practice_model.tests compares whole lessons with a plain model.
+The proofs are about calls that return, and they trust Stet's store and its sign-in. Apart from the check on marks, they don't judge rows that were saved earlier. Nor do they say that a valid request is accepted: scenes test that, and src/practice_model.tests compares whole lessons with a plain model.
 
 Where trouble begins, the diagram and the rest of the page are only tested. To check it all, run `stet prove --thorough` and then `stet test --thorough --scripts`, which also needs Chromium and Python 3.
 
@@ -41,7 +44,7 @@ Where trouble begins, the diagram and the rest of the page are only tested. To c
 NOTES.md has the rules in a user's words.
 
 - share/ has the arithmetic and the teaching, as pure functions. Start at journey.stet, which decides on detours.
-- src/ is the server. state.stet has the saved data, rules.stet and practice_rules.stet what every change has to follow, and access.stet who may see what. After changing a saved type, run `stet accept`.
+- src/ is the server. state.stet has the saved data, rules.stet and practice_rules.stet what every change has to follow, and access.stet who may see what. routes.stet turns away a temporary password. After changing a saved type, run `stet accept`.
 - site/ is the page, which starts in site/src/app.stet.
 
 The page uses Stet's look, data_table, zoomable, tabs, dialog, menus, toasts, tooltips and MultiSelect. It leaves tree_view, since a skill can rest on several others, and sortable, since the order of skills comes from their prerequisites.
