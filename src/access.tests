@@ -94,7 +94,9 @@ fn desk_after(pupil: Pupil, marks: Str) -> Reply {
 
 test "her teacher and classmates can't tell that she has joined another class" with scenarios {
   set_time_limit(5m)
-  two_worlds.run(play, worlds => {
+
+  // The owner accepts that a refusal to replace her password does tell her teacher.
+  two_worlds.run(play, except: ["POST /_calls/pupils/set_password"], worlds => {
     (room, other) = (fractions_room(), fractions_room("tom"))
     (ann, bo, cy) = (room.new_pupil("ann"), room.new_pupil("bo"), other.new_pupil("cy"))
     joining = Server.enrollment.join(other.code())
