@@ -66,7 +66,10 @@ pub fn check_marks(attempts: [Attempt]) {
   claim succeeds == every attempt in attempts { attempt.has_true_mark() }
 
   if attempts.any(it => it.is_right != it.problem.is_solved_by(it.given)) {
-    fail CallError { kind: :failed, message: "A saved mark disagrees with its answer. Tell an admin." }
+    fail CallError {
+      kind: :failed,
+      message: "A saved mark disagrees with its answer. Tell an admin.",
+    }
   }
 }
 
