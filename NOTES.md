@@ -10,6 +10,8 @@ The brief leaves these open. Each has the answer that the app gives today.
 - **Where does trouble "begin"?** A skill is in trouble from a run of misses until a run of successes in that skill. Trouble begins at each such skill that has no other anywhere beneath it.
 - **Does an answer have to be in lowest terms?** No. 2/4, 1/2 and 0.5 are the same answer.
 - **Do pupils have email?** We assume not. They join with a class code and a username, and their teacher or an admin replaces a forgotten password.
+- **Can a pupil be added to an assignment after its due time?** Yes, and she's "Overdue" at once. Only a due time that's set or changed has to be in the future.
+- **What if she's added to an assignment that she already has?** She keeps her counts. She only starts from 0 again if she's taken off first.
 
 ## Rules that must always hold
 Who may see and do what. These hold of the person, and not just of the account, apart from the limit on temporary passwords that README.md gives:
@@ -32,11 +34,30 @@ Practice:
 - Each problem counts once, however often it's submitted. The first answer stands, and its mark never changes.
 - No skill comes before itself, either directly or through others.
 
+Assignments:
+- An assignment's counts are exactly her answers in its skill from when she was given it until she finished, each counted once. Nothing else adds to them.
+- A pupil sees only her own assignments, and nothing of who else has one or how they're doing.
+- Only a class's teacher or an admin can set, change or delete an assignment, or see who has done it. Its skill and target never change.
+
 ## Other rules
 The owner has settled these:
 - Teachers don't approve new pupils, so anyone who has a class's code can join it.
 - A teacher may have any number of classes.
 - A division that's just copied out, as 56/8 for 56 ÷ 8, is handed back and doesn't count. So is any fraction, right or wrong, where only a missing top number was asked for.
+
+Assignments:
+- An assignment has one skill, a target of 1 to 50 right answers, a due time, and one or more of the class's pupils. A class can have 100. Anything else is refused with its reason.
+- "Everyone" and "Those whose trouble begins here" pick the pupils of that moment, and the teacher can adjust the choice.
+- A due time must be in the future when it's set or changed. It's entered and shown in the reader's local time, and the server's clock says when it has passed.
+- The teacher can change the due time, add pupils, take pupils off, or delete the assignment. Whoever is added, or added back, starts from 0. One that's left with no pupils stays.
+- An answer counts toward each of her unfinished assignments in its skill, whether she chose the skill or is on a detour. Right answers needn't be in a row.
+- She finishes with the answer that reaches the target, which tells her so. Her counts and finishing time then stay fixed, even when her older answers are dropped.
+- Unfinished, she's "Not started" until an answer counts and then "Started", but "Overdue" once the due time has passed. She can still finish. Finished, she's "Done" if that was at or before the due time as it now stands, and otherwise "Done late".
+- Getting, finishing or losing an assignment doesn't move her, or change her practice.
+- Her home lists each class's unfinished assignments, earliest due first, with a tie going to the one that was created first. Finished ones are folded away. While she practices, she sees her progress on the first unfinished one in that skill.
+- The teacher's tab lists them with the latest due first, and the newest first in a tie. A count such as "1 of 2 done" includes late ones. Opening one lists its unfinished pupils first, with where each pupil's trouble begins.
+- Deleting a skill deletes its assignments, and the confirmation says how many. If that number has changed since, nothing is deleted until the teacher confirms again.
+- Removing a pupil takes her off that class's assignments, and joining again doesn't restore them.
 
 The rest:
 - A class has up to 30 skills, each with a different name. A range has at least two numbers, within limits that depend on the kind of problem.
@@ -51,9 +72,9 @@ The rest:
 - A screen that has been open since before she left a skill can't answer its problem, even once she's back. That answer doesn't count, and she's shown the problem again.
 - A new range applies from a pupil's next problem. If a teacher deletes or unlinks the skill of a detour, the pupil goes back to the skill that sent her there.
 - A pupil's latest 200 answers in each class are kept. Older ones stay in her totals.
-- The overview and a teacher's list of classes read each pupil's latest answer, so a bad mark on that one makes them an error too.
+- The overview, the Assignments tab and a teacher's list of classes read each pupil's latest answer, so a bad mark on that one makes them an error too.
 - A teacher can end a pupil's detours, which takes her back to the skill that she chose.
 - Removing a pupil deletes her work in that class, but not her account. She can join again until the class's code is changed.
-- A pupil is offered her detour first, then the skill that her teacher has starred, then the one that she was on, and then the earliest. Those that she has mastered are passed over, unless it's for a detour.
+- A pupil is offered her detour first, then her first unfinished assignment, then the skill that her teacher has starred, then the one that she was on, and then the earliest. Those that she has mastered are passed over, unless it's for a detour or an assignment.
 - An admin can also replace a pupil's password from People, which reaches a pupil who is in no class.
 - To choose her own password she types the temporary one again. A pupil who has an email address, and uses a mailed link in place of a temporary password, is still asked to choose her own, since the link can't tell whether she entered the same one.
