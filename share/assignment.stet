@@ -1,10 +1,14 @@
 // What a teacher asks some pupils to do, and how far one of them has got.
+import json { Json }
 import ./curriculum { SkillId }
 
 pub type Target = Int where 1 <= it <= 50, "Choose a target from 1 to 50."
 
 // `target` is how many right answers it takes.
 pub data Assignment { skill: SkillId, target: Target, due: Moment }
+
+// Each of its pupils may see all of it, so it mustn't say anything about the others.
+pub Assignment is Json
 
 // One pupil's counts. They're kept apart from her answers, since the older of those are dropped.
 pub data Tally {
@@ -13,6 +17,8 @@ pub data Tally {
   last_number: Int? = none,  // of the latest problem that counted
   finished_at: Moment? = none,
 }
+
+pub Tally is Json
 
 pub table Status | label: Str    | is_finished: Bool {
   not_started    | "Not started" | false

@@ -3,6 +3,7 @@
 import calls
 import server/backend { User }
 import server/private_rows { Private }
+import ../share/assignment { Assignment, Tally }
 import ./class_code
 import ./progress { Attempt, Progress }
 import ./roles { Role }
@@ -192,4 +193,33 @@ pub fn latest_attempts(
 pub fn pupil_ids(db: State, user: User, class_id: Str) -> List<Text> {
   _ = taught_class(db, user, class_id)
   db.progress.keys_in(:under(class_id)).map(((_, pupil_id)) => pupil_id)
+}
+
+pub fn check_are_in_class(db: State, user: User, class_id: Str, pupil_ids: [Text]) {
+  _ = taught_class(db, user, class_id)
+  if not pupil_ids.all(id => db.progress.has((class_id, id))) {
+    fail calls.invalid("One of those pupils isn't in this class.", field: "pupil_ids")
+  }
+}
+
+// ## Assignments
+
+// The oldest comes first.
+pub fn taught_assignments(db: State, user: User, class_id: Str) -> List<(Text, Assignment)> {
+  _ = taught_class(db, user, class_id)
+  db.assignments.all().under(class_id).to_list().map((((_, id), saved)) => (id, saved))
+}
+
+pub fn taught_assignment(db: State, user: User, class_id: Str, id: Str) -> Assignment {
+  _ = taught_class(db, user, class_id)
+  db.assignments.get((class_id, id)) else fail calls.not_found("That assignment has been deleted.")
+}
+
+// The counts of everyone who has this assignment, by pupil.
+pub fn taught_tallies(db: State, user: User, class_id: Str, id: Str) -> Map<Text, Tally> {
+  claim if succeeds { is_teacher_of(db, user, class_id) }
+
+  class = taught_class(db, user, class_id)
+  rows = db.tallies.all().under((class_id, id)).values()
+  Map.of(rows, row => (row.owner, open(db, user, class, row)))
 }

@@ -174,6 +174,7 @@ fn pupil_who_forgot(room: Room, username: Str) -> TestClient {
 fn give_lesson(room: Room, pupil: Pupil, name: Str) {
   (details, pupil_id) = (room.skill(adding_fractions).details(), room.id_of("pupil-{name}"))
   room.teacher.send(Server.skills.set_focus(room.id, adding_fractions))
+  _ = room.report(room.assign(adding_fractions, 5, ["pupil-{name}"]))
   pupil.practice(adding_fractions, "xxx xxx vvv vv")
   _ = pupil.client.send(Server.home.courses())
   _ = room.teacher.send(Server.reports.work(room.id, pupil_id))

@@ -30,6 +30,7 @@ claim never uses access.open except [
   access.own_attempt,
   access.taught_work,
   access.latest_attempts,
+  access.taught_tallies,
   skills.save,
 ]
 

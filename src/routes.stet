@@ -5,6 +5,7 @@ import server/backend
 import server/http
 import ./account
 import ./account_mail
+import ./assignments
 import ./classes
 import ./enrollment
 import ./home
@@ -26,6 +27,7 @@ pub fn config() -> http.Config {
 // A file's add_routes serves its queries and mutations.
 pub fn add(edit router: backend.Router) {
   account.add_routes(edit router)
+  assignments.add_routes(edit router)
   classes.add_routes(edit router)
   enrollment.add_routes(edit router)
   home.add_routes(edit router)

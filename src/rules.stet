@@ -11,12 +11,14 @@ pub State is saved_state.Stored {
   // Each rule is checked on every change. Those that say `proved` are proved for every mutation
   // too.
   fn rules(before: State, after: State, edit tx: saved_state.Tx) {
-    State { names, classes, progress, attempts, temporary_passwords } = after
+    State { names, classes, progress, attempts, assignments, tallies, temporary_passwords } = after
 
     waits_for_password = not before.temporary_passwords.has(tx.user_id)
       or (classes.all_changes(before.classes, (_, _, _) => false)
         and progress.all_changes(before.progress, (_, _, _) => false)
-        and attempts.all_changes(before.attempts, (_, _, _) => false))
+        and attempts.all_changes(before.attempts, (_, _, _) => false)
+        and assignments.all_changes(before.assignments, (_, _, _) => false)
+        and tallies.all_changes(before.tallies, (_, _, _) => false))
 
     kept_out = tx.keeps_rule("a temporary password changes no class or work", waits_for_password)
     proved require kept_out

@@ -1,10 +1,13 @@
 // Helpers that set a scene.
 import calls { Edit }
 import server/scenarios { TestClient, anonymous, as_user }
+import time
+import ../share/assignment { Target }
 import ../share/curriculum { Details, Skill, SkillId }
 import ../share/kind { Kind }
 import ../share/problem { by_hand }
 import ./account { signed_in_with }
+import ./assignments { Plan, Report }
 import ./classes
 import ./enrollment
 import ./people { invited }
@@ -101,4 +104,40 @@ pub fn Pupil.answer(self, marks: Str) {
 pub fn Pupil.practice(self, skill: SkillId, marks: Str) {
   @client.send(Server.practice.choose(@class_id, skill))
   @answer(marks)
+}
+
+// The skills of `two_skill_room`, which are named A and B. B's only prerequisite is A.
+pub const skill_a = 1
+pub const skill_b = 2
+
+pub fn two_skill_room(teacher_name: Str = "tess") -> Room {
+  room = empty_room(teacher_name)
+  room.add(Details { ..usual(:multiplication, []), name: "A" })
+  room.add(Details { ..usual(:common_multiples, [skill_a]), name: "B" })
+  room
+}
+
+// A scene starts on this Monday, just after 09:00.
+const monday = time.parse("2027-03-01T00:00:00Z") else panic("that's a time")
+pub const tuesday = monday + 24h
+pub const wednesday = monday + 48h
+pub const thursday = monday + 72h
+pub const friday = monday + 96h
+
+pub fn Room.plan(self, skill: SkillId, target: Target, names: [Str], due: Moment = friday) -> Plan {
+  Plan { skill, target, due, pupil_ids: names.map(name => @id_of(name)) }
+}
+
+// Returns the assignment's id.
+pub fn Room.assign(self, skill: SkillId, target: Target, names: [Str], due: Moment = friday) -> Text {
+  @teacher.send(Server.assignments.set(@id, @plan(skill, target, names, due: due)))
+}
+
+pub fn Room.report(self, id: Str) -> Report { @teacher.send(Server.assignments.report(@id, id)) }
+
+// Gives a line for each pupil, such as "Ann: Started, 2 right of 3".
+pub fn Room.counts(self, id: Str) -> List<Text> {
+  @report(id).entries.map(
+    it => "{it.pupil.name}: {it.status.label}, {it.tally.right} right of {it.tally.answered}"
+  )
 }

@@ -7,6 +7,7 @@ import server/members
 import server/private_rows { Private }
 import server/saved_state
 import server/store
+import ../share/assignment { Assignment, Tally }
 import ../share/curriculum { Curriculum, Skill, SkillId }
 import ../share/record { Pace }
 import ./practice_rules {
@@ -59,6 +60,12 @@ pub type State {
 
   // By class, pupil and the problem's number.
   pub attempts: store.Table<(Text, Text, Int), Private<Attempt>> = store.Table(),
+
+  // By class and id. A later one has a greater id.
+  pub assignments: store.Table<(Text, Text), Assignment> = store.Table(),
+
+  // By class, assignment and pupil. She has an assignment if she has a row here.
+  pub tallies: store.Table<(Text, Text, Text), Private<Tally>> = store.Table(),
 
   // The ids of those whose password was replaced for them, until they choose their own.
   pub temporary_passwords: store.Table<Text, ()> = store.Table(),

@@ -1,0 +1,84 @@
+// A teacher's side of assignments: setting them, and seeing who has done them.
+import calls
+import server/backend { Now, Tx, User }
+import server/private_rows { Private }
+import ../share/assignment { Assignment, Status, Tally, Target }
+import ../share/curriculum { SkillId }
+import ./access
+import ./reports { Summary }
+import ./state { State }
+
+const max_assignments = 100
+
+pub data Plan { skill: SkillId, target: Target, due: Moment, pupil_ids: List<Text> }
+
+// Returns the new assignment's id.
+export mutation set(user: User, edit db: State, edit tx: Tx, class_id: Text, plan: Plan) -> Text {
+  Plan { skill, target, due, pupil_ids } = plan
+  class = access.taught_class(db, user, class_id)
+  if db.assignments.count_under(class_id) >= max_assignments {
+    fail calls.invalid("A class can have up to {max_assignments} assignments.")
+  }
+
+  _ = class.skill(skill)
+  check_is_ahead(due, tx.now)
+  id = tx.new_id()
+  db.assignments.insert((class_id, id), Assignment { skill, target, due })
+  give(edit db, user, class_id, id, pupil_ids)
+  id
+}
+
+fn check_is_ahead(due: Moment, now: Moment) {
+  if due <= now {
+    fail calls.invalid("Choose a due time that's in the future.", field: "due")
+  }
+}
+
+// A pupil who already has it keeps her counts.
+fn give(edit db: State, user: User, class_id: Str, id: Str, pupil_ids: [Text]) {
+  if pupil_ids.is_empty() {
+    fail calls.invalid("Choose at least one pupil.", field: "pupil_ids")
+  }
+
+  access.check_are_in_class(db, user, class_id, pupil_ids)
+  for pupil_id in pupil_ids {
+    if db.tallies.has((class_id, id, pupil_id)) { continue }
+    db.tallies.insert((class_id, id, pupil_id), Private(pupil_id, Tally {}))
+  }
+}
+
+// `done_count` includes those who were late.
+pub data Heading { key id: Text, assignment: Assignment, done_count: Int, pupil_count: Int }
+
+// The latest due comes first, and the newest in a tie.
+export query list(user: User, db: State, class_id: Text) -> List<Heading> {
+  headings = access.taught_assignments(db, user, class_id).map(((id, saved)) => {
+    heading(id, saved, access.taught_tallies(db, user, class_id, id))
+  })
+
+  headings.sorted_by(it => it.assignment.due).reversed()
+}
+
+fn heading(id: Str, saved: Assignment, tallies: Map<Text, Tally>) -> Heading {
+  done_count = tallies.count((_, tally) => tally.finished_at is not none)
+  Heading { id, assignment: saved, done_count, pupil_count: tallies.size }
+}
+
+pub data Entry { pupil: Summary, tally: Tally, status: Status }
+
+// `entries` has the unfinished pupils first, and is otherwise in the order of their names.
+pub data Report { heading: Heading, entries: List<Entry> }
+
+export query report(user: User, now: Now, db: State, class_id: Text, id: Text) -> Report {
+  saved = access.taught_assignment(db, user, class_id, id)
+  tallies = access.taught_tallies(db, user, class_id, id)
+  entries = reports.summaries(db, user, class_id).filter_map(pupil => {
+    tally = try tallies.get(pupil.id)
+    some(Entry { pupil, tally, status: tally.status(saved.due, now) })
+  })
+
+  Report {
+    heading: heading(id, saved, tallies),
+    entries: entries.sorted_by(entry => entry.status.is_finished),
+  }
+}

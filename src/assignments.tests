@@ -1,0 +1,101 @@
+import calls { Seen }
+import tasks
+import server/scenarios
+import ./account { signed_in }
+import ./main { play }
+import ./school { Room, friday, skill_a, skill_b, thursday, tuesday, two_skill_room }
+import ./skills
+
+fn listed(room: Room) -> List<Heading> { room.teacher.send(Server.assignments.list(room.id)) }
+
+test "just the pupils who are chosen get an assignment, once each" with scenarios {
+  play(() => {
+    room = two_skill_room()
+    for name in ["Bo", "Cy", "Ann"] { room.new_pupil(name).practice(skill_a, "vv") }
+    setting = Server.assignments.set(room.id, room.plan(skill_a, each(1, 50), ["Bo", "Ann", "Bo"]))
+    id = each(room.teacher, signed_in("admin")).send(setting)
+    expect room.counts(id) == ["Ann: Not started, 0 right of 0", "Bo: Not started, 0 right of 0"]
+    expect listed(room).map(it => (it.id, it.done_count, it.pupil_count)) == [(id, 0, 2)]
+  })
+}
+
+test "the latest due is listed first, and the newest in a tie" with scenarios {
+  play(() => {
+    room = two_skill_room()
+    _ = room.new_pupil("Ann")
+    ids = [thursday, friday, tuesday, thursday].map(
+      due => room.assign(skill_a, 1, ["Ann"], due: due)
+    )
+    expect listed(room).map(it => it.id) == [ids[1], ids[3], ids[0], ids[2]]
+  })
+}
+
+test "a plan that can't be carried out is refused with its reason" with scenarios {
+  play(() => {
+    (room, other) = (two_skill_room(), two_skill_room("tom"))
+    _ = (room.new_pupil("Ann"), other.new_pupil("Bo"))
+    room.teacher.send(Server.skills.remove(room.id, Seen.of(room.skill(skill_b))))
+    plan = room.plan(skill_a, 3, ["Ann"])
+    refusals = [
+      (Plan { ..plan, pupil_ids: [] }, "Choose at least one pupil."),
+      (
+        Plan { ..plan, pupil_ids: plan.pupil_ids + [other.id_of("Bo")] },
+        "One of those pupils isn't in this class.",
+      ),
+      (Plan { ..plan, skill: skill_b }, "That skill has been deleted."),
+      (Plan { ..plan, due: tuesday - 15h }, "Choose a due time that's in the future."),
+    ]
+
+    for (bad, reason) in refusals {
+      expect room.teacher.send(Server.assignments.set(room.id, bad)) fails e and e.message == reason
+    }
+
+    expect listed(room).is_empty()
+  })
+}
+
+test "the present moment isn't in the future" {
+  expect check_is_ahead(friday, now: friday) fails _
+  check_is_ahead(friday + 1ms, now: friday)
+}
+
+test "a target of 0 or 51 is refused with its reason" with scenarios {
+  play(() => {
+    room = two_skill_room()
+    _ = room.new_pupil("Ann")
+    call = room.teacher.new_call(Server.assignments.set(room.id, room.plan(skill_a, 7, ["Ann"])))
+    body = call.body.replace(`"target":7`, "\"target\":{each(0, 51)}")
+    reply = scenarios.Call { ..call, body }.send()
+    expect reply.status() == 400 and reply.body.contains("Choose a target from 1 to 50.")
+    expect listed(room).is_empty()
+  })
+}
+
+test "a class can have 100 assignments, even when several race for the last" with scenarios {
+  set_time_limit(2m)
+  play(() => {
+    (room, other) = (two_skill_room(), two_skill_room("tom"))
+    _ = room.new_pupil("Ann").also_in(other)
+    setting = Server.assignments.set(room.id, room.plan(skill_a, 1, ["Ann"]))
+    for _ in 0..99 { _ = room.teacher.send(setting) }
+    statuses = tasks.map_index(3, _ => room.teacher.post_call(setting).status())
+    expect statuses.sorted() == [200, 400, 400]
+    expect room.teacher.send(setting) fails e
+      and e.message == "A class can have up to 100 assignments."
+    expect listed(room).size == 100
+    _ = other.assign(skill_a, 1, ["Ann"])
+  })
+}
+
+test "setting one that's sent again makes just one, even after a crash" with scenarios {
+  set_time_limit(2m)
+  play(() => {
+    room = two_skill_room()
+    _ = room.new_pupil("Ann")
+    setting = Server.assignments.set(room.id, room.plan(skill_a, 1, ["Ann"]))
+    teacher = room.teacher.with_header("idempotency-key", "the-same-press-of-the-button")
+    _ = simulate(() => teacher.post_call(setting))
+    id = teacher.send(setting)
+    expect listed(room).map(it => (it.id, it.pupil_count)) == [(id, 1)]
+  })
+}
