@@ -223,3 +223,17 @@ pub fn taught_tallies(db: State, user: User, class_id: Str, id: Str) -> Map<Text
   rows = db.tallies.all().under((class_id, id)).values()
   Map.of(rows, row => (row.owner, open(db, user, class, row)))
 }
+
+pub data Given { id: Text, assignment: Assignment, tally: Tally }
+
+// Her own assignments, oldest first.
+pub fn own_assignments(db: State, user: User, class_id: Str) -> List<Given> {
+  class = db.classes.get(class_id) else return []
+  var found = List<Given>()
+  for ((_, id), saved) in db.assignments.all().under(class_id).to_list() {
+    row = db.tallies.get((class_id, id, user.id)) else continue
+    found.push(Given { id, assignment: saved, tally: open(db, user, class, row) })
+  }
+
+  found
+}

@@ -31,6 +31,7 @@ claim never uses access.open except [
   access.taught_work,
   access.latest_attempts,
   access.taught_tallies,
+  access.own_assignments,
   skills.save,
 ]
 

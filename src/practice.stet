@@ -7,6 +7,7 @@ import ../share/fraction { Fraction, whole }
 import ../share/problem { Problem }
 import ../share/record { Pace, Record }
 import ./access
+import ./homework
 import ./progress { Attempt, kept_attempts }
 import ./state { State }
 
@@ -67,6 +68,7 @@ export mutation answer(
   prove identical(work, state.contents(db.progress.row((class_id, user.id))))
   written = typed.trim()
   given = read_answer(shown.problem, written)
+  practiced = work.journey.current() else panic("a problem always has a skill")
   attempt = work.mark(written, given, class.curriculum, class.pace, now)
   spec moved_on = work
   db.progress.put((class_id, user.id), Private(user.id, work))
@@ -75,6 +77,7 @@ export mutation answer(
   row = Private(user.id, attempt)
   prove identical(state.answer_in(row), attempt)
   db.attempts.insert((class_id, user.id, shown.number), row)
+  homework.count(edit db, user, class_id, practiced, shown.number, attempt)
   Marked { attempt, is_repeat: false }
 }
 
