@@ -15,6 +15,7 @@ import ./practice
 import ./pupils
 import ./reports
 import ./enrollment
+import ./assignments
 
 // This finds every export by itself, and fails if one lets someone into a class that isn't theirs,
 // or do what their role may not.
@@ -174,16 +175,23 @@ fn pupil_who_forgot(room: Room, username: Str) -> TestClient {
 fn give_lesson(room: Room, pupil: Pupil, name: Str) {
   (details, pupil_id) = (room.skill(adding_fractions).details(), room.id_of("pupil-{name}"))
   room.teacher.send(Server.skills.set_focus(room.id, adding_fractions))
-  _ = room.report(room.assign(adding_fractions, 5, ["pupil-{name}"]))
+  assigned = room.assign(adding_fractions, 5, ["pupil-{name}"])
+  room.change_due(assigned, school.thursday)
   pupil.practice(adding_fractions, "xxx xxx vvv vv")
   _ = pupil.client.send(Server.home.courses())
   _ = room.teacher.send(Server.reports.work(room.id, pupil_id))
 
   // The teacher ends a classmate's detour, so that hers is left for the tests to find.
   room.new_pupil("helped-{name}").practice(adding_fractions, "xxx")
+  room.add_pupils(assigned, ["helped-{name}"])
   trail: List<Int> = [adding_fractions, school.multiples]
   ending = Server.pupils.end_detours(room.id, room.id_of("helped-{name}"), Seen.of(trail))
   renamed = Edit.of(details, Details { ..details, name: "Sums of {name}" })
   _ = room.teacher.send(Server.skills.change(room.id, adding_fractions, renamed))
+  deleting = Server.assignments.delete(room.id, room.terms(room.assign(school.multiples, 1, [
+    "pupil-{name}",
+  ])))
+  room.take_off(assigned, "helped-{name}")
+  room.teacher.send(deleting)
   room.teacher.send(ending)
 }

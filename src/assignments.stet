@@ -1,5 +1,5 @@
-// A teacher's side of assignments: setting them, and seeing who has done them.
-import calls
+// A teacher's side of assignments: setting and changing them, and seeing who has done them.
+import calls { Edit, Seen }
 import server/backend { Now, Tx, User }
 import server/private_rows { Private }
 import ../share/assignment { Assignment, Status, Tally, Target }
@@ -45,6 +45,55 @@ fn give(edit db: State, user: User, class_id: Str, id: Str, pupil_ids: [Text]) {
     if db.tallies.has((class_id, id, pupil_id)) { continue }
     db.tallies.insert((class_id, id, pupil_id), Private(pupil_id, Tally {}))
   }
+}
+
+pub data Deadline { due: Moment }
+
+export mutation change_due(
+  user: User,
+  now: Now,
+  edit db: State,
+  class_id: Text,
+  id: Text,
+  edited: Edit<Deadline>,
+) -> Deadline {
+  saved = access.taught_assignment(db, user, class_id, id)
+  Deadline { due } = edited.over(Deadline { due: saved.due })
+  if due != saved.due { check_is_ahead(due, now) }
+  db.assignments.put((class_id, id), Assignment { ..saved, due })
+  Deadline { due }
+}
+
+export mutation add_pupils(
+  user: User,
+  edit db: State,
+  class_id: Text,
+  id: Text,
+  pupil_ids: List<Text>,
+) {
+  _ = access.taught_assignment(db, user, class_id, id)
+  give(edit db, user, class_id, id, pupil_ids)
+}
+
+// Her counts go too, so she would start from 0 if she were added back.
+export mutation take_off(user: User, edit db: State, class_id: Text, id: Text, pupil_id: Text) {
+  _ = access.taught_assignment(db, user, class_id, id)
+  db.tallies.remove((class_id, id, pupil_id))
+}
+
+// What someone else may have changed since the teacher decided to delete an assignment.
+pub data Terms { id: Text, due: Moment, pupil_count: Int }
+
+export mutation delete(user: User, edit db: State, class_id: Text, seen: Seen<Terms>) {
+  id = seen.value.id
+  due = access.taught_assignment(db, user, class_id, id).due
+  seen.check_unchanged(Terms { id, due, pupil_count: db.tallies.count_under((class_id, id)) })
+  discard(edit db, class_id, id)
+}
+
+fn discard(edit db: State, class_id: Str, id: Str) {
+  db.assignments.remove((class_id, id))
+  _ = db.tallies.remove_range(:under((class_id, id)))
 }
 
 // `done_count` includes those who were late.

@@ -1,9 +1,9 @@
-import calls { Seen }
+import calls { Edit, Seen }
 import tasks
 import server/scenarios
 import ./account { signed_in }
 import ./main { play }
-import ./school { Room, friday, skill_a, skill_b, thursday, tuesday, two_skill_room }
+import ./school { Room, friday, skill_a, skill_b, thursday, tuesday, two_skill_room, wait_until }
 import ./skills
 
 fn listed(room: Room) -> List<Heading> { room.teacher.send(Server.assignments.list(room.id)) }
@@ -97,5 +97,87 @@ test "setting one that's sent again makes just one, even after a crash" with sce
     _ = simulate(() => teacher.post_call(setting))
     id = teacher.send(setting)
     expect listed(room).map(it => (it.id, it.pupil_count)) == [(id, 1)]
+  })
+}
+
+test "a due time that has passed can be kept, but not moved to another that has" with scenarios {
+  play(() => {
+    room = two_skill_room()
+    _ = (room.new_pupil("Ann"), room.new_pupil("Bo"))
+    id = room.assign(skill_a, 1, ["Ann"], due: tuesday)
+    wait_until(tuesday + 1h)
+    room.change_due(id, tuesday)
+    expect room.change_due(id, tuesday + 30m) fails e and e.message.contains("in the future")
+    room.add_pupils(id, ["Bo"])
+    expect room.counts(id) == ["Ann: Overdue, 0 right of 0", "Bo: Overdue, 0 right of 0"]
+  })
+}
+
+test "a pupil who is added again keeps her counts, unless she was taken off" with scenarios {
+  play(() => {
+    room = two_skill_room()
+    (ann, _) = (room.new_pupil("Ann"), room.new_pupil("Bo"))
+    id = room.assign(skill_a, 1, ["Ann"])
+    ann.practice(skill_a, "xv")
+    room.add_pupils(id, ["Ann", "Bo"])
+    expect room.counts(id) == ["Bo: Not started, 0 right of 0", "Ann: Done, 1 right of 2"]
+    for name in ["Ann", "Bo"] { room.take_off(id, name) }
+    expect listed(room).map(it => (it.done_count, it.pupil_count)) == [(0, 0)]
+    room.add_pupils(id, ["Ann"])
+    expect room.counts(id) == ["Ann: Not started, 0 right of 0"]
+  })
+}
+
+test "nobody is added if one of them isn't in the class, or the assignment has gone"
+    with scenarios {
+  play(() => {
+    room = two_skill_room()
+    _ = (room.new_pupil("Ann"), room.new_pupil("Bo"))
+    id = room.assign(skill_a, 1, ["Ann"])
+    adding = Server.assignments.add_pupils(room.id, id, [room.id_of("Bo"), "a stranger"])
+    expect room.teacher.send(adding) fails e and e.message.contains("isn't in this class")
+    expect room.counts(id) == ["Ann: Not started, 0 right of 0"]
+    room.teacher.send(Server.assignments.delete(room.id, room.terms(id)))
+    expect room.add_pupils(id, ["Bo"]) fails e and e.message == "That assignment has been deleted."
+    expect listed(room).is_empty()
+  })
+}
+
+test "an assignment isn't deleted if it has changed since it was shown" with scenarios {
+  play(() => {
+    room = two_skill_room()
+    _ = (room.new_pupil("Ann"), room.new_pupil("Bo"))
+    id = room.assign(skill_a, 1, ["Ann"])
+    deleting = Server.assignments.delete(room.id, room.terms(id))
+    if each(false, true) { room.add_pupils(id, ["Bo"]) } else { room.change_due(id, thursday) }
+    expect room.teacher.send(deleting) fails e and e.code == "changed_elsewhere"
+    expect listed(room).size == 1
+  })
+}
+
+test "neither a pupil nor another teacher can set, change, delete or look at one" with scenarios {
+  play(() => {
+    (room, other) = (two_skill_room(), two_skill_room("tom"))
+    (ann, _) = (room.new_pupil("Ann"), room.new_pupil("Bo"))
+    _ = ann.also_in(other)
+    id = room.assign(skill_a, 1, ["Ann"])
+    (before, plan, terms) = (room.report(id), room.plan(skill_a, 1, ["Bo"]), room.terms(id))
+    sooner = Edit.of(Deadline { due: friday }, Deadline { due: thursday })
+    for outsider in [ann.client, other.teacher] {
+      expect outsider.post_call(Server.assignments.set(room.id, plan)).status() == 404
+      expect outsider.post_call(Server.assignments.list(room.id)).status() == 404
+      for class_id in [room.id, other.id] {
+        replies = [
+          outsider.post_call(Server.assignments.report(class_id, id)),
+          outsider.post_call(Server.assignments.change_due(class_id, id, sooner)),
+          outsider.post_call(Server.assignments.add_pupils(class_id, id, plan.pupil_ids)),
+          outsider.post_call(Server.assignments.take_off(class_id, id, room.id_of("Ann"))),
+          outsider.post_call(Server.assignments.delete(class_id, terms)),
+        ]
+        expect replies.all(reply => reply.status() == 404)
+      }
+    }
+
+    expect room.report(id) == before and listed(room) == [before.heading]
   })
 }

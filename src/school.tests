@@ -1,13 +1,13 @@
 // Helpers that set a scene.
-import calls { Edit }
-import server/scenarios { TestClient, anonymous, as_user }
+import calls { Edit, Seen }
+import server/scenarios { TestClient, anonymous, as_user, wait }
 import time
 import ../share/assignment { Target }
 import ../share/curriculum { Details, Skill, SkillId }
 import ../share/kind { Kind }
 import ../share/problem { by_hand }
 import ./account { signed_in_with }
-import ./assignments { Plan, Report }
+import ./assignments { Deadline, Plan, Report, Terms }
 import ./classes
 import ./enrollment
 import ./people { invited }
@@ -134,6 +134,26 @@ pub fn Room.assign(self, skill: SkillId, target: Target, names: [Str], due: Mome
 }
 
 pub fn Room.report(self, id: Str) -> Report { @teacher.send(Server.assignments.report(@id, id)) }
+
+pub fn Room.change_due(self, id: Str, due: Moment) {
+  was = Deadline { due: @report(id).heading.assignment.due }
+  _ = @teacher.send(Server.assignments.change_due(@id, id, Edit.of(was, Deadline { due })))
+}
+
+pub fn Room.add_pupils(self, id: Str, names: [Str]) {
+  @teacher.send(Server.assignments.add_pupils(@id, id, names.map(name => @id_of(name))))
+}
+
+pub fn Room.take_off(self, id: Str, name: Str) {
+  @teacher.send(Server.assignments.take_off(@id, id, @id_of(name)))
+}
+
+pub fn Room.terms(self, id: Str) -> Seen<Terms> {
+  heading = @report(id).heading
+  Seen.of(Terms { id, due: heading.assignment.due, pupil_count: heading.pupil_count })
+}
+
+pub fn wait_until(at: Moment) { wait(at - Clock.now()) }
 
 // Gives a line for each pupil, such as "Ann: Started, 2 right of 3".
 pub fn Room.counts(self, id: Str) -> List<Text> {
