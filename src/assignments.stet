@@ -91,7 +91,7 @@ export mutation delete(user: User, edit db: State, class_id: Text, seen: Seen<Te
   discard(edit db, class_id, id)
 }
 
-fn discard(edit db: State, class_id: Str, id: Str) {
+pub fn discard(edit db: State, class_id: Str, id: Str) {
   db.assignments.remove((class_id, id))
   _ = db.tallies.remove_range(:under((class_id, id)))
 }

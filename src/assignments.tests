@@ -4,6 +4,8 @@ import server/scenarios
 import ./account { signed_in }
 import ./main { play }
 import ./school { Room, friday, skill_a, skill_b, thursday, tuesday, two_skill_room, wait_until }
+import ./classes
+import ./pupils
 import ./skills
 
 fn listed(room: Room) -> List<Heading> { room.teacher.send(Server.assignments.list(room.id)) }
@@ -179,5 +181,21 @@ test "neither a pupil nor another teacher can set, change, delete or look at one
     }
 
     expect room.report(id) == before and listed(room) == [before.heading]
+  })
+}
+
+test "a pupil who is removed is taken off that class's assignments for good" with scenarios {
+  play(() => {
+    (room, other) = (two_skill_room(), two_skill_room("tom"))
+    (ann, _) = (room.new_pupil("Ann"), room.new_pupil("Bo"))
+    _ = ann.also_in(other)
+    (shared, hers) = (room.assign(skill_a, 1, ["Ann", "Bo"]), room.assign(skill_b, 1, ["Ann"]))
+    elsewhere = other.assign(skill_a, 1, ["Ann"])
+    room.teacher.send(Server.pupils.remove(room.id, room.id_of("Ann")))
+    ann.also_in(room).practice(skill_a, "v")
+    expect listed(room).map(it => (it.id, it.pupil_count)) == [(hers, 0), (shared, 1)]
+    expect other.counts(elsewhere) == ["Ann: Not started, 0 right of 0"]
+    room.teacher.send(Server.classes.delete(room.id))
+    expect listed(other).map(it => it.pupil_count) == [1]
   })
 }

@@ -77,4 +77,6 @@ export mutation delete(user: User, edit db: State, class_id: Text) {
   db.classes.remove(class_id)
   _ = db.progress.remove_range(:under(class_id))
   _ = db.attempts.remove_range(:under(class_id))
+  _ = db.assignments.remove_range(:under(class_id))
+  _ = db.tallies.remove_range(:under(class_id))
 }

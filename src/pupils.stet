@@ -25,11 +25,14 @@ export mutation end_detours(
   db.progress.put((class_id, pupil_id), Private(pupil_id, work))
 }
 
-// Deletes her work in this class. She keeps her account.
+// Deletes her work in this class, and takes her off its assignments. She keeps her account.
 export mutation remove(user: User, edit db: State, class_id: Text, pupil_id: Text) {
   _ = access.taught_work(db, user, class_id, pupil_id)
   db.progress.remove((class_id, pupil_id))
   _ = db.attempts.remove_range(:under((class_id, pupil_id)))
+  for (_, id) in db.assignments.keys_in(:under(class_id)) {
+    db.tallies.remove((class_id, id, pupil_id))
+  }
 }
 
 export query username(user: User, class_id: Text, pupil_id: Text) -> Text {

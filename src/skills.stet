@@ -6,14 +6,17 @@ import server/private_rows { Private }
 import ../share/curriculum { Curriculum, Details, Skill, SkillId, max_skills }
 import ../share/kind { Recipe }
 import ./access
+import ./assignments
 import ./ready_made
 import ./state { Class, State }
 
-pub data SkillList { curriculum: Curriculum, focus: SkillId? }
+// `assigned` has each assignment's skill.
+pub data SkillList { curriculum: Curriculum, focus: SkillId?, assigned: List<SkillId> }
 
 export query list(user: User, db: State, class_id: Text) -> SkillList {
   class = access.taught_class(db, user, class_id)
-  SkillList { curriculum: class.curriculum, focus: class.focus }
+  assigned = access.taught_assignments(db, user, class_id).map(((_, saved)) => saved.skill)
+  SkillList { curriculum: class.curriculum, focus: class.focus, assigned }
 }
 
 export mutation add(user: User, edit db: State, class_id: Text, details: Details) -> SkillId {
@@ -48,10 +51,23 @@ export mutation change(
   class.skill(id).details()
 }
 
-export mutation remove(user: User, edit db: State, class_id: Text, seen: Seen<Skill>) {
+// The skill's assignments go too. `warned_of` is how many the teacher was told that it has.
+export mutation remove(
+  user: User,
+  edit db: State,
+  class_id: Text,
+  seen: Seen<Skill>,
+  warned_of: Int = 0,
+) {
   var class = access.taught_class(db, user, class_id)
   skill = class.curriculum.get(seen.value.id) else return
   seen.check_unchanged(skill)
+  assigned = access.taught_assignments(db, user, class_id).filter(((_, it)) => it.skill == skill.id)
+  if assigned.size != warned_of {
+    fail calls.invalid("That skill's assignments have just changed, so it hasn't been deleted.")
+  }
+
+  for (id, _) in assigned { assignments.discard(edit db, class_id, id) }
   class.curriculum = class.curriculum.without(skill)
   if class.focus == skill.id { class.focus = none }
   save(edit db, user, class_id, class)

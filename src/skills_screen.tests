@@ -7,6 +7,7 @@ import ./school {
   Room, adding_fractions, empty_room, equivalents, fractions_room, multiples, usual,
 }
 import ./skills
+import ./assignments
 
 test "a teacher starts from the ready-made set" with scenarios, test_tabs {
   play(() => {
@@ -123,5 +124,29 @@ test "the editor sends just the prerequisites that it shows, whatever has become
     tab.click(css("dialog [aria-label^=\"Remove\"]"))
     tab.click("Save")
     expect room.skill(multiples).prerequisites.is_empty()
+  })
+}
+
+test "deleting a skill deletes just as many assignments as it warned of" with scenarios, test_tabs {
+  play(() => {
+    room = fractions_room()
+    _ = room.new_pupil("Ann")
+    (kept, _) = (room.assign(equivalents, 1, ["Ann"]), room.assign(multiples, 1, ["Ann"]))
+    tab = room.teacher.open_tab("/classes/{room.id}/skills")
+    tab.click("Delete Multiplying")
+    expect not tab.has_text(css("dialog"), "assignment")
+    tab.click("Cancel")
+
+    tab.click("Delete Common multiples")
+    expect tab.has_text(css("dialog"), "Its 1 assignment will be deleted too.")
+    _ = room.assign(multiples, 2, ["Ann"])
+    scenarios.wait(15s)
+    tab.click("Delete")
+    expect tab.has_text(css("body"), "assignments have just changed, so it hasn't been deleted.")
+
+    tab.click("Delete Common multiples")
+    expect tab.has_text(css("dialog"), "Its 2 assignments will be deleted too.")
+    tab.click("Delete")
+    expect room.teacher.send(Server.assignments.list(room.id)).map(it => it.id) == [kept]
   })
 }

@@ -89,6 +89,7 @@ view SkillTable(class_id: Text, list: skills.SkillList, on.pick: SkillId) {
             class_id={class_id}
             skill={skill}
             is_focus={list.focus == row.id}
+            assignment_count={list.assigned.count(id => id == row.id)}
             on.pick={on.pick(row.id)}
           />
         }
@@ -97,8 +98,19 @@ view SkillTable(class_id: Text, list: skills.SkillList, on.pick: SkillId) {
   </data_table.Table>
 }
 
-view SkillButtons(class_id: Text, skill: Skill, is_focus: Bool, on.pick) {
+view SkillButtons(class_id: Text, skill: Skill, is_focus: Bool, assignment_count: Int, on.pick) {
   live decision = calls.deciding_on(skill)
+
+  fn remove(warned_of: Int) {
+    var detail: Text = "Pupils lose their progress in it. The skills that come after it take over its prerequisites."
+    if warned_of > 0 {
+      detail.add(" Its {warned_of.with_noun("assignment", "assignments")} will be deleted too.")
+    }
+
+    if await dialog.confirm("Delete {skill.name}?", detail, accept: "Delete", is_destructive: true) {
+      await Server.skills.remove(class_id, @decision.seen, warned_of: warned_of)
+    }
+  }
 
   <div class="skill-buttons">
     <button
@@ -117,17 +129,7 @@ view SkillButtons(class_id: Text, skill: Skill, is_focus: Bool, on.pick) {
       class="ghost icon"
       aria-label="Delete {skill.name}"
       data-tip="Delete"
-      on.click={
-        detail = "Pupils lose their progress in it. The skills that come after it take over its prerequisites."
-        if await dialog.confirm(
-          "Delete {skill.name}?",
-          detail,
-          accept: "Delete",
-          is_destructive: true,
-        ) {
-          await Server.skills.remove(class_id, @decision.seen)
-        }
-      }
+      on.click={await remove(assignment_count)}
     >
       <Icon name={icons.trash_2}/>
     </button>
