@@ -1,8 +1,9 @@
 // What a pupil sees when she signs in.
-import server/backend { User }
+import server/backend { Now, User }
 import ../share/curriculum { Curriculum, SkillId }
 import ../share/journey { Journey }
 import ./access
+import ./homework { Homework }
 import ./state { State }
 
 pub data Course {
@@ -11,9 +12,10 @@ pub data Course {
   curriculum: Curriculum,
   focus: SkillId?,
   journey: Journey,
+  homework: List<Homework>,
 }
 
-export query courses(user: User, db: State) -> List<Course> {
+export query courses(user: User, now: Now, db: State) -> List<Course> {
   access.joined_class_ids(db, user).map(class_id => {
     (class, work) = access.own_work(db, user, class_id)
     Course {
@@ -22,6 +24,7 @@ export query courses(user: User, db: State) -> List<Course> {
       curriculum: class.curriculum,
       focus: class.focus,
       journey: work.journey,
+      homework: homework.list(db, user, class_id, now),
     }
   })
 }

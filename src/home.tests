@@ -2,7 +2,8 @@ import test_tabs { css }
 import server/scenarios { becomes_true }
 import ./main { play }
 import ./school {
-  adding_fractions, empty_room, equivalents, fractions_room, multiples, multiplying,
+  adding_fractions, empty_room, equivalents, fractions_room, multiples, multiplying, friday,
+  skill_a, skill_b, thursday, tuesday, two_skill_room, wait_until,
 }
 import ./skills
 
@@ -54,5 +55,65 @@ test "a pupil joins a second class, which has no skills yet" with scenarios, tes
     tab.click("Join")
     expect tab.texts(css("h2")) == ["Room of tom", "Room of tess"]
     expect tab.is_visible("Your teacher is still getting things ready.")
+  })
+}
+
+test "her home lists her assignments by when they're due, and folds the finished ones away"
+    with scenarios, test_tabs {
+  play(() => {
+    room = two_skill_room()
+    ann = room.new_pupil("Ann")
+    tab = ann.client.open_tab("/")
+    expect tab.count(css(".homework")) == 0
+    for (target, due) in [(3, friday), (1, tuesday), (2, friday), (9, thursday)] {
+      _ = room.assign(skill_a, target, ["Ann"], due: due + 15h)
+    }
+
+    ann.practice(skill_a, "xv")
+    expect becomes_true(3s, () => tab.is_visible("Finished (1)"))
+    expect tab.texts(css(".homework .number")) == ["1 of 9", "1 of 3", "1 of 2"]
+    tab.click("Finished (1)")
+    expect tab.texts(css("details .homework :is(strong, small, .number, .badge)"))
+      == ["A", "Due Mar 2, 2027, 3:00 PM", "1 of 1", "Done"]
+  })
+}
+
+test "an assignment turns overdue while her home is open" with scenarios, test_tabs {
+  play(() => {
+    room = two_skill_room()
+    ann = room.new_pupil("Ann")
+    _ = room.assign(skill_a, 1, ["Ann"], due: tuesday)
+    wait_until(tuesday - 10s)
+    tab = ann.client.open_tab("/")
+    expect tab.texts(css(".homework .badge")) == ["Not started"]
+    expect becomes_true(15s, () => tab.texts(css(".homework .badge")) == ["Overdue"])
+  })
+}
+
+test "she's offered an assignment even if she has mastered everything, and may choose otherwise"
+    with scenarios, test_tabs {
+  play(() => {
+    room = two_skill_room()
+    ann = room.new_pupil("Ann")
+    for skill in [skill_a, skill_b] { ann.practice(skill, "vvvvv") }
+    desk = ann.desk()
+    _ = room.assign(skill_a, 1, ["Ann"])
+    expect ann.desk() == desk
+    tab = ann.client.open_tab("/")
+    expect tab.texts(css(".next-up p, .next-up h3")) == ["Your next assignment", "A"]
+    expect tab.count(css(".skill-tile[disabled]")) == 0
+    tab.click("Let's go")
+    expect ann.desk().trail == ["A"]
+  })
+}
+
+test "a change that's saved reaches her open home at once" with scenarios, test_tabs {
+  play(() => {
+    room = two_skill_room()
+    tab = room.new_pupil("Ann").client.open_tab("/")
+    for skill in [skill_b, skill_a, skill_b] {
+      room.teacher.send(Server.skills.set_focus(room.id, skill))
+      expect becomes_true(700ms, () => tab.texts(css(".next-up h3")) == [room.skill(skill).name])
+    }
   })
 }

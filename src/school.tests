@@ -10,6 +10,7 @@ import ./account { signed_in_with }
 import ./assignments { Deadline, Plan, Report, Terms }
 import ./classes
 import ./enrollment
+import ./home
 import ./people { invited }
 import ./practice { Desk, Marked, Question }
 import ./pupils
@@ -160,4 +161,14 @@ pub fn Room.counts(self, id: Str) -> List<Text> {
   @report(id).entries.map(
     it => "{it.pupil.name}: {it.status.label}, {it.tally.right} right of {it.tally.answered}"
   )
+}
+
+// Gives a line for each of her assignments in this class, such as "A: Started, 2 of 3".
+pub fn Pupil.homework(self) -> List<Text> {
+  course = @client.send(Server.home.courses()).first_where(it => it.class_id == @class_id)
+    else panic("she isn't in the class")
+  course.homework.map(it => {
+    skill = course.curriculum.name_of(it.assignment.skill)
+    "{skill}: {it.status.label}, {it.tally.right} of {it.assignment.target}"
+  })
 }

@@ -8,6 +8,7 @@ import ../../share/problem { Problem }
 import ../../src/enrollment
 import ../../src/home { Course }
 import ../../src/practice
+import ./homework_list { HomeworkList }
 import ./layout { Field }
 import ./problem_view { ProblemView }
 import ./standing_badge { StandingBadge }
@@ -57,20 +58,25 @@ view CourseSection(course: Course) {
     } else {
       <div class="next-up"><h3>"You've mastered every skill. Well done!"</h3></div>
     }
+    <HomeworkList course={course}/>
     <div class="skill-tiles">
       for skill in course.curriculum.skills { <SkillTile course={course} skill={skill}/> }
     </div>
   </section>
 }
 
-// The skill that she should practice next, and why. It's none once she has mastered them all.
+// The skill that she should practice next, and why. It's none once she has nothing left to do.
 fn suggestion(course: Course) -> (SkillId, Text)? {
-  Course { curriculum, journey, focus, .. } = course
+  Course { curriculum, journey, focus, homework, .. } = course
   to_learn = curriculum.skills
     .map(skill => skill.id)
     .filter(id => journey.record(id).standing is not :mastered)
   if journey.is_on_detour() {
     return (try journey.current(), "On your way back to {curriculum.name_of(journey.trail[0])}")
+  }
+
+  if homework.first_where(it => not it.status.is_finished) is some(first) {
+    return (first.assignment.skill, "Your next assignment")
   }
 
   if focus is some(id) and to_learn.has(id) {

@@ -1,4 +1,5 @@
 import icons { Icon }
+import ../../share/assignment { Status }
 import ../../share/record { Standing }
 
 pub table tone(standing: Standing) -> Literal {
@@ -13,4 +14,15 @@ pub view StandingBadge(standing: Standing) {
     if standing is :mastered { <Icon name={icons.award}/> }
     {standing.label}
   </span>
+}
+
+table status_tone(status: Status) -> Literal {
+  :overdue                 => "danger"
+  :done_late               => "warning"
+  :done                    => "success"
+  :not_started or :started => "neutral"
+}
+
+pub view StatusBadge(status: Status) {
+  <span class="badge {status_tone(status)}">{status.label}</span>
 }
