@@ -10,7 +10,7 @@ import ./state { State }
 // She isn't sent the assignment's id, which would show whether it was set for others before her.
 pub data Homework { assignment: Assignment, tally: Tally, status: Status }
 
-// Her unfinished assignments come first. After that it's the earliest due, and then the oldest.
+// The earliest due comes first, and the oldest in a tie.
 pub fn list(db: State, user: User, class_id: Str, now: Moment) -> List<Homework> {
   hers = access.own_assignments(db, user, class_id).map(given => Homework {
     assignment: given.assignment,
@@ -18,7 +18,16 @@ pub fn list(db: State, user: User, class_id: Str, now: Moment) -> List<Homework>
     status: given.tally.status(given.assignment.due, now),
   })
 
-  hers.sorted_by(it => (it.status.is_finished, it.assignment.due))
+  hers.sorted_by(it => it.assignment.due)
+}
+
+pub fn Homework.is_open_in(self, skill: SkillId) -> Bool {
+  @assignment.skill == skill and not @status.is_finished
+}
+
+// Those for which her answer to problem `number` is the latest to have counted.
+pub fn moved_by(db: State, user: User, class_id: Str, number: Int, now: Moment) -> List<Homework> {
+  list(db, user, class_id, now).filter(it => it.tally.last_number == number)
 }
 
 // Counts her answer to problem `number` toward each of her unfinished assignments in its skill.

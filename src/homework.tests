@@ -66,3 +66,28 @@ test "two pupils each send an answer twice at once, and each counts once" with s
     expect room.counts(id) == ["Ann: Started, 1 right of 1", "Bo: Started, 1 right of 1"]
   })
 }
+
+test "her answer races her being added, and she's told just what counted" with scenarios {
+  set_time_limit(2m)
+  play(() => {
+    room = two_skill_room()
+    (ann, _) = (room.new_pupil("Ann"), room.new_pupil("Bo"))
+    id = room.assign(skill_a, 2, ["Bo"])
+    ann.practice(skill_a, "")
+    question = ann.desk().question
+    adding = Server.assignments.add_pupils(room.id, id, [room.id_of("Ann")])
+    simulate(only: [], () => {
+      told = tasks.map_index(2, i => {
+        if i == 0 {
+          return ann.submit(question, by_hand(question.problem)).homework.size
+        }
+
+        room.teacher.send(adding)
+        0
+      })
+
+      expect ann.homework()
+        == [if told[0] == 1 { "A: Started, 1 of 2" } else { "A: Not started, 0 of 2" }]
+    })
+  })
+}

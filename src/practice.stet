@@ -7,7 +7,7 @@ import ../share/fraction { Fraction, whole }
 import ../share/problem { Problem }
 import ../share/record { Pace, Record }
 import ./access
-import ./homework
+import ./homework { Homework }
 import ./progress { Attempt, kept_attempts }
 import ./state { State }
 
@@ -16,19 +16,29 @@ pub type TypedAnswer = Text where it.size <= 40, "That's too long to be the answ
 pub data Question { number: Int, problem: Problem }
 
 // `trail` has the names of the skills from the one that she chose to the one that she's practicing.
-pub data Desk { trail: List<Text>, record: Record, pace: Pace, question: Question }
+// `homework` is her first unfinished assignment in that one.
+pub data Desk {
+  trail: List<Text>,
+  record: Record,
+  pace: Pace,
+  question: Question,
+  homework: Homework?,
+}
 
 // `is_repeat` says that the problem had been answered already, and `attempt` is that first answer.
-pub data Marked { attempt: Attempt, is_repeat: Bool }
+// `homework` has the assignments that it counted toward.
+pub data Marked { attempt: Attempt, is_repeat: Bool, homework: List<Homework> }
 
 // Returns none if she has no skill chosen.
-export query desk(user: User, db: State, class_id: Text) -> Desk? {
+export query desk(user: User, now: Now, db: State, class_id: Text) -> Desk? {
   (class, work) = access.own_work(db, user, class_id)
+  skill = try work.journey.current()
   Desk {
     trail: class.curriculum.names_of(work.journey.trail),
-    record: work.journey.record(try work.journey.current()),
+    record: work.journey.record(skill),
     pace: class.pace,
     question: Question { number: work.number, problem: try work.problem() },
+    homework: homework.list(db, user, class_id, now).first_where(it => it.is_open_in(skill)),
   }
 }
 
@@ -57,7 +67,8 @@ export mutation answer(
   var (class, work) = access.own_work(db, user, class_id)
   if access.own_attempt(db, user, class_id, shown.number) is some(first)
       and first.problem == shown.problem {
-    return Marked { attempt: first, is_repeat: true }
+    moved = homework.moved_by(db, user, class_id, shown.number, now)
+    return Marked { attempt: first, is_repeat: true, homework: moved }
   }
 
   if shown.number != work.number or work.problem() != shown.problem {
@@ -78,7 +89,8 @@ export mutation answer(
   prove identical(state.answer_in(row), attempt)
   db.attempts.insert((class_id, user.id, shown.number), row)
   homework.count(edit db, user, class_id, practiced, shown.number, attempt)
-  Marked { attempt, is_repeat: false }
+  moved = homework.moved_by(db, user, class_id, shown.number, now)
+  Marked { attempt, is_repeat: false, homework: moved }
 }
 
 // Hands back an answer that can't fairly be marked.

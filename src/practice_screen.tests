@@ -140,3 +140,49 @@ test "a pupil who is stuck is offered another skill, unless she's on a detour"
     expect tab.is_visible("Choose another skill") != is_on_detour
   })
 }
+
+test "she sees her progress on her first unfinished assignment, and is told when she finishes any"
+    with scenarios, test_tabs {
+  play(() => {
+    room = fractions_room()
+    ann = room.new_pupil("ann")
+    _ = room.assign(multiples, 9, ["ann"], due: school.tuesday)
+    for target in [1, 3, 3] { _ = room.assign(multiplying, target, ["ann"]) }
+    _ = room.assign(multiplying, 2, ["ann"], due: school.thursday)
+    ann.practice(multiplying, "")
+    tab = open_practice(ann)
+    steps = [
+      (false, "0 of 2", "0 of 2", ""),
+      (true, "0 of 2", "1 of 2", "You've finished an assignment!"),
+      (true, "1 of 2", "2 of 2", "You've finished an assignment!"),
+      (true, "2 of 3", "3 of 3", "You've finished 2 assignments!"),
+    ]
+
+    for (is_right, before, after, news) in steps {
+      expect tab.texts(css(".goal span")) == ["Assignment: {before}"]
+      check(tab, if is_right { "{product_shown(tab)}" } else { wrong_answer })
+      expect tab.texts(css(".goal span")) == ["Assignment: {after}"]
+      expect tab.texts(css(".news")).join("") == news
+      tab.click("Next problem")
+    }
+
+    expect tab.count(css(".goal")) == 0
+    check(tab, "{product_shown(tab)}")
+    expect tab.count(css(".goal, .news")) == 0
+  })
+}
+
+test "she's told that she has finished, even if the answer had already been sent"
+    with scenarios, test_tabs {
+  play(() => {
+    room = fractions_room()
+    ann = room.new_pupil("ann")
+    _ = room.assign(multiplying, 1, ["ann"])
+    ann.practice(multiplying, "")
+    tab = open_practice(ann)
+    if each(false, true) { ann.answer("vv") } else { tab.set_network(:lost_reply(1)) }
+    check(tab, "{product_shown(tab)}")
+    wait(45s)
+    expect tab.is_visible("You've finished an assignment!")
+  })
+}

@@ -1,7 +1,7 @@
 // Proves that a pupil's progress makes no difference to what an outsider is told. Nothing calls
 // this code. A proof can't compare two walks of a table that has changed, so access.tests covers
 // the queries that list pupils or classes, and her saved answers.
-import server/backend { User }
+import server/backend { Now, User }
 import server/private_rows { Private }
 import ./practice
 import ./progress { Progress }
@@ -34,6 +34,7 @@ fn set_progress(edit db: State, class_id: Str, pupil_id: Str, work: Progress?) {
 pub fn desk_keeps_secret(
   edit db: State,
   user: User,
+  now: Now,
   asked_class: Text,
   class_id: Str,
   pupil_id: Str,
@@ -42,9 +43,9 @@ pub fn desk_keeps_secret(
   claim result
 
   if not is_outsider(db, user, class_id, pupil_id) { return proof_only(true) }
-  before = outcome(() => practice.desk(user, db, asked_class))
+  before = outcome(() => practice.desk(user, now, db, asked_class))
   set_progress(edit db, class_id, pupil_id, other_work)
-  after = outcome(() => practice.desk(user, db, asked_class))
+  after = outcome(() => practice.desk(user, now, db, asked_class))
   proof_only(identical(before, after))
 }
 

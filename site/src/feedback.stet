@@ -6,6 +6,7 @@ import ../../src/practice { Marked }
 pub view Feedback(marked: Marked, is_on_detour: Bool, on.next) {
   live attempt = marked.attempt
   live answer = @attempt.problem.answer().written()
+  live finished_count = marked.homework.count(it => it.status.is_finished)
 
   <div class="stack" id="feedback">
     if marked.is_repeat {
@@ -27,12 +28,22 @@ pub view Feedback(marked: Marked, is_on_detour: Bool, on.next) {
         </ul>
       </div>
     }
+    if @finished_count > 0 {
+      <p class="news">
+        <Icon name={icons.clipboard_check}/>
+        if @finished_count == 1 {
+          "You've finished an assignment!"
+        } else {
+          "You've finished {@finished_count} assignments!"
+        }
+      </p>
+    }
     if news(marked) is some(text) { <p class="news"><Icon name={icons.signpost}/>{text}</p> }
   </div>
   <button class="primary large" aria-describedby="feedback" autofocus on.click={on.next()}>
     "Next problem"
   </button>
-  if @attempt.turn is :mastered | :stuck and not is_on_detour {
+  if (@attempt.turn is :mastered | :stuck or @finished_count > 0) and not is_on_detour {
     <a class="button large" href="/">"Choose another skill"</a>
   }
 }

@@ -11,6 +11,10 @@
 .stars :global(svg) { width: 1.625rem; height: 1.625rem }
 .earned :global(svg) { fill: gold; color: var(--warning-mark) }
 
+.goal { display: flex; flex-wrap: wrap; align-items: center; gap: 0.25rem 0.75rem; font-weight: 600 }
+.goal progress { flex: 1 1 6rem; width: auto }
+.goal small { font-weight: 400 }
+
 .sheet {
   display: grid;
   place-items: center;

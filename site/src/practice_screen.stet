@@ -1,5 +1,7 @@
 // Where a pupil answers problems, one at a time.
 import icons { Icon }
+import locale
+import ../../src/homework { Homework }
 import ../../src/practice { Desk, Marked, TypedAnswer }
 import ./answer_form { AnswerForm }
 import ./feedback { Feedback }
@@ -26,10 +28,12 @@ view PracticeScreen(class_id: Text) at "/practice/{class_id}" in Shell {
         desk={desk}
         successes={if marked.attempt.is_right { desk.record.successes + 1 } else { 0 }}
       />
+      if marked.homework.first() is some(homework) { <Goal homework={homework}/> }
       <div class="sheet"><ProblemView problem={desk.question.problem}/></div>
       <Feedback marked={marked} is_on_detour={desk.trail.size > 1} on.next={@reviewing = none}/>
     } else if @latest is some(desk) {
       <Heading desk={desk} successes={desk.record.successes}/>
+      if desk.homework is some(homework) { <Goal homework={homework}/> }
       <div class="sheet" id="question"><ProblemView problem={desk.question.problem}/></div>
       <AnswerForm key={desk.question.number} on.answer={await submit(desk, value)}/>
     } else {
@@ -67,4 +71,15 @@ view Run(successes: Int, needed: Int, goal: Str) {
     </span>
     "{min(successes, needed)} of {needed} in a row {goal}"
   </p>
+}
+
+view Goal(homework: Homework) {
+  live right = homework.tally.right
+  live target = homework.assignment.target
+
+  <div class="goal">
+    <span>"Assignment: {@right} of {@target}"</span>
+    <progress aria-label="Assignment" value={@right} max={@target}></progress>
+    <small class="muted">"Due {locale.date_time(homework.assignment.due)}"</small>
+  </div>
 }
