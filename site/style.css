@@ -49,6 +49,9 @@ td.wraps { white-space: normal }
   list-style: none;
 }
 
+.assignment-editor { width: 34rem }
+.assignment-editor .multi-select { max-height: 11rem; overflow-y: auto }
+
 .sign-in { width: 100%; max-width: 24rem; margin-inline: auto }
 .sign-in button { width: 100%; min-height: 2.5rem }
 .signed-out { visibility: hidden }

@@ -8,6 +8,7 @@ import ./layout { Shell }
 table Tab  | label: Str {
   overview | "Overview"
   pupils   | "Pupils"
+  assignments | "Assignments"
   skills   | "Skills"
   settings | "Settings"
 }

@@ -1,0 +1,73 @@
+// A table of a class's assignments, with how many pupils have done each.
+import fields
+import icons { Icon }
+import locale
+import extra/data_table
+import ../../share/curriculum { Curriculum }
+import ../../src/assignments { Heading }
+import ../../src/reports
+import ./assignment_editor { NewAssignmentDialog }
+import ./class_layout { ClassLayout }
+
+view AssignmentsScreen(class_id: Text) at "/classes/{class_id}/assignments" in ClassLayout {
+  live overview = await Server.reports.overview(class_id)
+  live headings = await Server.assignments.list(class_id)
+  var is_adding = false
+
+  if @overview.curriculum.skills.is_empty() {
+    <div class="empty">
+      <p>"You can set assignments once this class has some skills."</p>
+      <a class="button primary" href="/classes/{class_id}/skills">"Set up skills"</a>
+    </div>
+  } else {
+    <div class="row">
+      <p class="muted">"Ask some pupils for a number of right answers in one skill."</p>
+      <button class="primary end" on.click={@is_adding = true}>
+        <Icon name={icons.plus}/>"New assignment"
+      </button>
+    </div>
+    <AssignmentTable class_id={class_id} rows={rows_of(@headings, @overview.curriculum)}/>
+  }
+  if @is_adding {
+    <NewAssignmentDialog class_id={class_id} overview={@overview} on.close={@is_adding = false}/>
+  }
+}
+
+data Row { id: Text, skill: Text, target: Text, due: Moment, done: Text }
+Row is fields.Fields
+
+fn rows_of(headings: [Heading], curriculum: Curriculum) -> List<Row> {
+  headings.map(heading => Row {
+    id: heading.id,
+    skill: curriculum.name_of(heading.assignment.skill),
+    target: target_text(heading),
+    due: heading.assignment.due,
+    done: done_text(heading),
+  })
+}
+
+pub fn target_text(heading: Heading) -> Text {
+  heading.assignment.target.with_noun("right answer", "right answers")
+}
+
+pub fn done_text(heading: Heading) -> Text { "{heading.done_count} of {heading.pupil_count} done" }
+
+view AssignmentTable(class_id: Text, rows: List<Row>) {
+  live columns = [
+    data_table.column("skill", "Skill", cell_class: "wraps"),
+    data_table.column("target", "Target", sortable: false),
+    data_table.column("due", "Due"),
+    data_table.column("done", "Pupils", sortable: false),
+  ]
+  live table = data_table.table(rows, row => row.id, @columns, is_paged: false)
+
+  <data_table.Table table={@table} label="Assignments" empty="There are no assignments yet.">
+    view cell(row, field) {
+      match field {
+        "skill" => <strong>{row.skill}</strong>
+        "due" => "{locale.date_time(row.due)}"
+        else => "{@table.cell_text(row, field)}"
+      }
+    }
+  </data_table.Table>
+}

@@ -1,0 +1,140 @@
+import calls { Seen }
+import test_tabs { BrowserTab, css, open_blank_tab }
+import server/scenarios { becomes_true, wait }
+import ./account { sign_in_by_form }
+import ./assignments
+import ./main { play }
+import ./pupils
+import ./school { Room, empty_room, friday, skill_a, skill_b, thursday, tuesday, two_skill_room }
+import ./skills
+
+pub fn open_assignments(room: Room) -> BrowserTab {
+  room.teacher.open_tab("/classes/{room.id}/assignments")
+}
+
+// Leaves the pupils to be chosen.
+pub fn fill_in(tab: BrowserTab, skill: Str, target: Str, due: Str = "2027-03-05T15:00") {
+  tab.click("New assignment")
+  tab.type("Skill", skill)
+  tab.type("Right answers (1 to 50)", target)
+  tab.type("Due", due)
+}
+
+pub fn rows(tab: BrowserTab) -> List<Text> {
+  cells = tab.texts(css("tbody td"))
+  cells.chunks(tab.count(css("th"))).map(row => row.join(" | "))
+}
+
+test "a teacher sets an assignment, after each kind of mistake" with scenarios, test_tabs {
+  set_time_limit(2m)
+  play(() => {
+    room = two_skill_room()
+    _ = (room.new_pupil("Ann"), room.new_pupil("Bo"), room.new_pupil("Cy"))
+    tab = room.teacher.open_tab("/classes/{room.id}/overview")
+    tab.click("Assignments")
+    expect tab.is_visible("There are no assignments yet.")
+    fill_in(tab, "B", each("0", "51"), due: "2027-03-01T08:59")
+    tab.click("Set assignment")
+    expect tab.has_text(css("dialog"), "Choose a target from 1 to 50.")
+    tab.type("Right answers (1 to 50)", "50")
+    tab.click("Set assignment")
+    expect tab.has_text(css("dialog"), "Choose a due time that's in the future.")
+    tab.type("Due", "2027-03-02T15:00")
+    tab.click("Set assignment")
+    expect tab.has_text(css("dialog"), "Choose at least one pupil.")
+
+    tab.click("Everyone")
+    tab.click("Remove: Bo")
+    tab.click("Set assignment")
+    expect rows(tab) == ["B | 50 right answers | Mar 2, 2027, 3:00 PM | 0 of 2 done"]
+    id = room.teacher.send(Server.assignments.list(room.id))[0].id
+    expect room.report(id).entries.map(it => it.pupil.name) == ["Ann", "Cy"]
+  })
+}
+
+test "the form can be put right when its skill or a pupil is removed elsewhere"
+    with scenarios, test_tabs {
+  set_time_limit(2m)
+  play(() => {
+    room = two_skill_room()
+    _ = (room.new_pupil("Ann"), room.new_pupil("Bo"))
+    tab = open_assignments(room)
+    fill_in(tab, "B", "1")
+    tab.click("Everyone")
+    room.teacher.send(Server.pupils.remove(room.id, room.id_of("Bo")))
+    room.teacher.send(Server.skills.remove(room.id, Seen.of(room.skill(skill_b))))
+    wait(5s)
+    tab.click("Set assignment")
+    expect tab.has_text(css("dialog"), "That skill has been deleted.")
+    tab.type("Skill", "A")
+    tab.click("Set assignment")
+    expect tab.has_text(css("dialog"), "One of those pupils isn't in this class.")
+    tab.click("Remove: A removed pupil")
+    tab.click("Set assignment")
+    expect rows(tab) == ["A | 1 right answer | Mar 5, 2027, 3:00 PM | 0 of 1 done"]
+  })
+}
+
+test "setting one makes just one, whatever the network does" with scenarios, test_tabs {
+  set_time_limit(2m)
+  play(() => {
+    room = two_skill_room()
+    _ = room.new_pupil("Ann")
+    tab = open_assignments(room)
+    fill_in(tab, "A", "3")
+    tab.click("Everyone")
+    tab.set_network(
+      each(:lost_request(1), :lost_reply(1), :repeat(5s)),
+      only: "/_calls/assignments/set",
+    )
+    tab.click("Set assignment")
+    wait(45s)
+    expect rows(tab) == ["A | 3 right answers | Mar 5, 2027, 3:00 PM | 0 of 1 done"]
+  })
+}
+
+test "a due time is entered and shown in each reader's own time" with scenarios, test_tabs {
+  set_time_limit(2m)
+  play(() => {
+    room = two_skill_room()
+    _ = room.new_pupil("Ann")
+    (teachers, hers) = (open_blank_tab("tess"), open_blank_tab("ann"))
+    teachers.set_time_zone("America/New_York")
+    hers.set_time_zone("Asia/Tokyo")
+    teachers.visit("/classes/{room.id}/assignments")
+    sign_in_by_form(teachers, "tess@example.com", "a-password")
+    fill_in(teachers, "A", "3", due: "2027-03-02T15:00")
+    teachers.click("Everyone")
+    teachers.click("Set assignment")
+    expect rows(teachers) == ["A | 3 right answers | Mar 2, 2027, 3:00 PM | 0 of 1 done"]
+    expect room.teacher.send(Server.assignments.list(room.id))[0].assignment.due == tuesday + 20h
+
+    hers.visit("/")
+    sign_in_by_form(hers, "ann", "a-password")
+    expect hers.is_visible("Due Mar 3, 2027, 5:00 AM")
+  })
+}
+
+test "the tab lists the latest due first, and follows the pupils' work" with scenarios, test_tabs {
+  play(() => {
+    room = two_skill_room()
+    (ann, _) = (room.new_pupil("Ann"), room.new_pupil("Bo"))
+    _ = room.assign(skill_a, 1, ["Ann", "Bo"], due: thursday)
+    _ = room.assign(skill_b, 2, ["Ann"], due: friday)
+    _ = room.assign(skill_a, 2, ["Ann"], due: tuesday)
+    tab = open_assignments(room)
+    ann.practice(skill_a, "v")
+    expect becomes_true(3s, () => tab.is_visible("1 of 2 done"))
+    expect rows(tab) == [
+      "B | 2 right answers | Mar 5, 2027, 12:00 AM | 0 of 1 done",
+      "A | 1 right answer | Mar 4, 2027, 12:00 AM | 1 of 2 done",
+      "A | 2 right answers | Mar 2, 2027, 12:00 AM | 0 of 1 done",
+    ]
+  })
+}
+
+test "a class that has no skills is pointed to them" with scenarios, test_tabs {
+  play(() => {
+    expect open_assignments(empty_room()).is_visible("Set up skills")
+  })
+}
