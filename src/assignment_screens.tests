@@ -138,3 +138,72 @@ test "a class that has no skills is pointed to them" with scenarios, test_tabs {
     expect open_assignments(empty_room()).is_visible("Set up skills")
   })
 }
+
+pub fn open_assignment(room: Room, id: Str) -> BrowserTab {
+  room.teacher.open_tab("/classes/{room.id}/assignments/{id}")
+}
+
+test "opening one shows how each pupil is doing, and who is held up" with scenarios, test_tabs {
+  play(() => {
+    room = two_skill_room()
+    [ann, bo, cy, _, _] =
+      ["Ann", "Bo", "Cy", "Di", "Ed"].map(name => room.new_pupil(name)) else panic("there are five")
+    ann.practice(skill_a, "vv")
+    cy.practice(skill_b, "xxx")
+    _ = room.assign(skill_b, 2, ["Ann", "Bo", "Cy", "Di"])
+    ann.practice(skill_b, "vxv")
+    bo.practice(skill_b, "xv")
+    tab = open_assignments(room)
+    tab.click("B")
+    expect tab.texts(css("[role=tabpanel] hgroup > *"))
+      == ["B", "2 right answers · Due Mar 5, 2027, 12:00 AM · 1 of 4 done"]
+    expect rows(tab) == [
+      "Bo | Started | 1 | 2 |  |  | ",
+      "Cy | Not started | 0 | 0 |  | B On a detour | ",
+      "Di | Not started | 0 | 0 |  |  | ",
+      "Ann | Done | 2 | 3 | Mar 1, 2027, 9:00 AM |  | ",
+    ]
+  })
+}
+
+test "a teacher changes an assignment's due time and pupils, and then deletes it"
+    with scenarios, test_tabs {
+  set_time_limit(2m)
+  play(() => {
+    room = two_skill_room()
+    for name in ["Ann", "Bo"] { room.new_pupil(name).practice(skill_a, "xxx") }
+    _ = room.new_pupil("Cy")
+    id = room.assign(skill_a, 2, ["Ann"])
+    tab = open_assignment(room, id)
+    tab.click("Change the due time")
+    expect tab.value("Due") == "2027-03-05T00:00"
+    tab.type("Due", "2027-03-04T00:00")
+    tab.click("Save")
+    expect room.report(id).heading.assignment.due == thursday
+
+    tab.click("Add pupils")
+    tab.click("Add")
+    expect tab.has_text(css("dialog"), "Choose at least one pupil.")
+    tab.click("Those whose trouble begins here")
+    expect tab.texts(css(".chip")) == ["Bo ×"]
+    tab.click("Add")
+    tab.click("Take Ann off")
+    tab.click("Take off")
+    expect tab.texts(css("tbody a")) == ["Bo"]
+
+    tab.click("More")
+    tab.click("Delete the assignment")
+    tab.click("Delete")
+    expect tab.is_visible("There are no assignments yet.")
+  })
+}
+
+test "a due time that's far in the future can be shown" with scenarios, test_tabs {
+  play(() => {
+    room = two_skill_room()
+    ann = room.new_pupil("Ann")
+    id = room.assign(skill_a, 2, ["Ann"], due: friday + 24h * 365 * 7_900)
+    expect open_assignment(room, id).has_text(css("[role=tabpanel] hgroup"), ", 9921, ")
+    expect ann.client.open_tab("/").has_text(css(".homework"), ", 9921, ")
+  })
+}

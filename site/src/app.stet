@@ -3,6 +3,7 @@ import calls { CallError }
 import site
 import ./layout { Layout }
 import ./account_screen { ChooseOwnPassword }
+import ./assignment_screen
 import ./assignments_screen
 import ./home_screen
 import ./overview_screen

@@ -4,7 +4,7 @@ import text_search
 import widgets/combobox { MultiSelect, Option }
 import widgets/dialog { Dialog }
 import ../../share/curriculum { SkillId }
-import ../../src/assignments { Plan }
+import ../../src/assignments { Deadline, Heading, Plan }
 import ../../src/reports { Overview, Summary }
 import ./layout { Field }
 
@@ -37,7 +37,8 @@ pub view NewAssignmentDialog(class_id: Text, overview: Overview, on.close) {
       </div>
       <PupilPicker
         pupil_ids={edit @draft.pupil_ids}
-        candidates={overview.pupils}
+        pupils={overview.pupils}
+        given={[]}
         skill={@draft.skill.value()}
       />
       <footer>
@@ -48,11 +49,63 @@ pub view NewAssignmentDialog(class_id: Text, overview: Overview, on.close) {
   </Dialog>
 }
 
+pub view DueDialog(class_id: Text, heading: Heading, on.close) {
+  var draft = Draft.of(Deadline { due: heading.assignment.due })
+
+  <Dialog aria-label="Change the due time" on.close={on.close()}>
+    <form
+      edits={edit @draft}
+      key={heading.id}
+      on.submit={
+        await Server.assignments.change_due(class_id, heading.id, form)
+        on.close()
+      }
+    >
+      <h2>"Change the due time"</h2>
+      <Field label="Due" type="datetime-local" value={edit @draft.due} required/>
+      <footer>
+        <button type="button" on.click={on.close()}>"Cancel"</button>
+        <button class="primary">"Save"</button>
+      </footer>
+    </form>
+  </Dialog>
+}
+
+pub view AddPupilsDialog(class_id: Text, heading: Heading, pupils: [Summary], given: [Text], on.close) {
+  var draft = Draft<List<Text>>.blank()
+
+  <Dialog aria-label="Add pupils" class="assignment-editor" on.close={on.close()}>
+    <form
+      edits={edit @draft}
+      key={heading.id}
+      on.submit={
+        await Server.assignments.add_pupils(class_id, heading.id, form)
+        on.close()
+      }
+    >
+      <h2>"Add pupils"</h2>
+      <p class="muted">"Whoever is added starts from 0."</p>
+      <PupilPicker
+        pupil_ids={edit @draft}
+        pupils={pupils}
+        given={given}
+        skill={heading.assignment.skill}
+      />
+      <footer>
+        <button type="button" on.click={on.close()}>"Cancel"</button>
+        <button class="primary">"Add"</button>
+      </footer>
+    </form>
+  </Dialog>
+}
+
 // The two buttons pick the pupils of that moment, so the choice doesn't change by itself afterward.
-view PupilPicker(edit pupil_ids: Draft<List<Text>>, candidates: [Summary], skill: SkillId?) {
+// `given` has the ids of those who already have the assignment, who aren't offered.
+view PupilPicker(edit pupil_ids: Draft<List<Text>>, pupils: [Summary], given: [Text], skill: SkillId?) {
   var search = ""
+  live candidates = pupils.filter(pupil => not given.has(pupil.id))
   live chosen = @pupil_ids.value() else []
-  live troubled = candidates.filter(pupil => pupil.roots.any(root => root == skill))
+  live troubled = @candidates.filter(pupil => pupil.roots.any(root => root == skill))
 
   <div class="stack">
     <div>
@@ -60,8 +113,8 @@ view PupilPicker(edit pupil_ids: Draft<List<Text>>, candidates: [Summary], skill
       <MultiSelect
         id="pupils"
         placeholder="Choose pupils"
-        chosen={@chosen.map(id => option_for(id, candidates))}
-        options={candidates
+        chosen={@chosen.map(id => option_for(id, pupils))}
+        options={@candidates
           .filter(pupil => text_search.contains(pupil.name, @search))
           .map(pupil => Option { value: pupil.id, label: pupil.name })}
         on.search={@search = value}
@@ -69,7 +122,7 @@ view PupilPicker(edit pupil_ids: Draft<List<Text>>, candidates: [Summary], skill
       />
     </div>
     <div class="row">
-      <button type="button" class="small" on.click={@pupil_ids.set(candidates.map(it => it.id))}>
+      <button type="button" class="small" on.click={@pupil_ids.set(@candidates.map(it => it.id))}>
         "Everyone"
       </button>
       <button
@@ -86,6 +139,6 @@ view PupilPicker(edit pupil_ids: Draft<List<Text>>, candidates: [Summary], skill
 }
 
 // A chosen pupil is shown even once she has left, so that she can be taken off.
-fn option_for(id: Str, candidates: [Summary]) -> Option {
-  Option { value: id, label: candidates.first_where(it => it.id == id)?.name else "A removed pupil" }
+fn option_for(id: Str, pupils: [Summary]) -> Option {
+  Option { value: id, label: pupils.first_where(it => it.id == id)?.name else "A removed pupil" }
 }
