@@ -78,3 +78,4 @@ The rest:
 - A pupil is offered her detour first, then her first unfinished assignment, then the skill that her teacher has starred, then the one that she was on, and then the earliest. Those that she has mastered are passed over, unless it's for a detour or an assignment.
 - An admin can also replace a pupil's password from People, which reaches a pupil who is in no class.
 - To choose her own password she types the temporary one again. A pupil who has an email address, and uses a mailed link in place of a temporary password, is still asked to choose her own, since the link can't tell whether she entered the same one.
+- The diagram shrinks to fit the window, so the ready-made one needs no scrolling at 1280 by 800. It stops at four fifths of its full size, to stay readable, so one with many more levels, or with more than about ten rows of names, runs on below.

@@ -181,3 +181,36 @@ test "her oldest answers are dropped, but stay counted and can't count again" wi
     expect report.journey.record(multiplying).answered == 201
   })
 }
+
+// Each number is the skill of the ready-made set where one pupil's trouble begins.
+const troubles: List<List<Int>> = [
+  [],
+  [4, 4, 4, 4, 4, 4],
+  [1, 1, 2, 3, 4, 4, 4, 4, 4, 4, 5, 5, 5, 6, 6, 7, 8, 8, 8, 9, 10, 10],
+]
+
+test "the ready-made diagram fits a window of 1280 by 800, and can be read"
+    with scenarios, test_tabs {
+  set_time_limit(2m)
+  play(() => {
+    room = empty_room()
+    room.teacher.send(Server.skills.add_ready_made(room.id))
+    _ = room.new_pupil("Ann")
+    for number, skill in troubles[each(0..troubles.size)] {
+      room.new_pupil("Pupil{number}").practice(skill, "xxx")
+    }
+
+    tab = room.teacher.open_tab("/")
+    tab.resize(1280, 800)
+    for screen in ["overview", "pupils/{room.id_of("Ann")}"] {
+      tab.visit("/classes/{room.id}/{screen}")
+      (frame, nodes) = (tab.bounding_box(css(".frame")), tab.bounding_boxes(css(".node")))
+      expect frame.y + frame.height <= 800.0
+      expect nodes.size == 10
+      expect nodes.all(node => node.y >= frame.y and node.y + node.height <= frame.y + frame.height)
+
+      // A node is 190 pixels wide when its name is in type of 15, so this is at least 12.
+      expect nodes.all(node => node.width >= 152.0)
+    }
+  })
+}

@@ -1,6 +1,14 @@
 .frame { container-type: inline-size; overflow: hidden; border: 1px solid var(--border); border-radius: 1rem }
 
-.diagram { position: relative; width: 100cqw; background: var(--squared-paper) }
+.paper { width: 100cqw; background: var(--squared-paper) }
+
+/* --across and --down are its size in ems. It's as large as fits both its frame and what's left of the window, though one that's too tall to be read that way runs on below. */
+.diagram {
+  position: relative;
+  width: calc(var(--across) * 1em);
+  margin-inline: auto;
+  font-size: min(100cqw / var(--across), max(0.8rem, (100dvh - var(--above-diagram, 19rem)) / var(--down)));
+}
 .diagram > svg { display: block; width: 100%; height: auto }
 
 path { fill: none; stroke: var(--input); stroke-width: 1.5 }

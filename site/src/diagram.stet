@@ -17,28 +17,30 @@ pub view Diagram(
   live width = max(min_width, @layout.width)
 
   <Zoomable label="Diagram of skills" class="frame">
-    <div class="diagram" style.font-size="{1_600.0 / F64(@width)}cqw">
-      <svg viewBox="{-@width / 2} 0 {@width} {@layout.height}" aria-hidden="true">
-        for line in @layout.lines key (line.earlier, line.later) {
-          <path d={curve(line)} class.detour={trails.any(trail => follows(trail, line))}>
-            <title>
-              "{curriculum.name_of(line.earlier)} comes before {curriculum.name_of(line.later)}"
-            </title>
-          </path>
+    <div class="paper">
+      <div class="diagram" style.--across={in_ems(@width)} style.--down={in_ems(@layout.height)}>
+        <svg viewBox="{-@width / 2} 0 {@width} {@layout.height}" aria-hidden="true">
+          for line in @layout.lines key (line.earlier, line.later) {
+            <path d={curve(line)} class.detour={trails.any(trail => follows(trail, line))}>
+              <title>
+                "{curriculum.name_of(line.earlier)} comes before {curriculum.name_of(line.later)}"
+              </title>
+            </path>
+          }
+        </svg>
+        for place in @layout.nodes {
+          skill = curriculum.get(place.skill) else continue
+          <div
+            class="place"
+            style.left="{in_ems(place.middle + (@width - node_width) / 2)}em"
+            style.top="{in_ems(place.top)}em"
+            style.width="{in_ems(node_width)}em"
+            style.height="{in_ems(place.height)}em"
+          >
+            node(skill)
+          </div>
         }
-      </svg>
-      for place in @layout.nodes {
-        skill = curriculum.get(place.skill) else continue
-        <div
-          class="place"
-          style.left="{in_ems(place.middle + (@width - node_width) / 2)}em"
-          style.top="{in_ems(place.top)}em"
-          style.width="{in_ems(node_width)}em"
-          style.height="{in_ems(place.height)}em"
-        >
-          node(skill)
-        </div>
-      }
+      </div>
     </div>
   </Zoomable>
 }

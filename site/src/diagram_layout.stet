@@ -5,7 +5,7 @@ import ../../share/curriculum { Curriculum, SkillId }
 
 pub const node_width = 190
 const gap = 18
-const level_gap = 44
+const level_gap = 28
 
 // `middle` is halfway across it.
 pub data Node { key skill: SkillId, middle: Int, top: Int, height: Int }

@@ -7,7 +7,7 @@ fn uneven(curriculum: Curriculum) -> Layout {
 test "a diamond of skills is drawn as one" {
   layout = lay_out(diamond(), Map.of([1, 2, 3, 4], id => (id, 56)))
   expect layout.nodes.map(node => (node.middle, node.top))
-    == [(0, 222), (-104, 122), (104, 122), (0, 22)]
+    == [(0, 182), (-104, 98), (104, 98), (0, 14)]
   expect layout.lines.map(line => (line.earlier, line.later)) == [(1, 2), (1, 3), (2, 4), (3, 4)]
 }
 

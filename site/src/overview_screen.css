@@ -1,3 +1,5 @@
+figure { --above-diagram: 15.75rem }
+
 .focus { color: var(--warning-mark) }
 
 .names { display: flex; flex-wrap: wrap; justify-content: center; gap: 0.25em }

@@ -40,7 +40,7 @@ fn rooted_at(pupils: [Summary], skill: SkillId) -> List<Summary> {
 }
 
 // The names go two to a row.
-fn node_height(name_count: Int) -> Int { 68 + 24 * name_count.ceil_div(2) }
+fn node_height(name_count: Int) -> Int { 60 + 24 * name_count.ceil_div(2) }
 
 view SkillNode(skill: Skill, overview: Overview) {
   live troubled = rooted_at(overview.pupils, skill.id)
