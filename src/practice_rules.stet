@@ -1,5 +1,6 @@
 // How one change may move a pupil's progress. `State.rules` holds every mutation to these. They
 // don't decide as journey.stet and record.stet do, so that a mistake there isn't here too.
+import ../share/assignment { Tally, Target }
 import ../share/curriculum { Curriculum, SkillId }
 import ../share/fraction
 import ../share/generator
@@ -55,6 +56,15 @@ fn gains_answer(was: Record, now: Record, is_right: Bool, pace: Pace) -> Bool {
 fn gains_nothing(was: Record, now: Record, is_new_detour: Bool) -> Bool {
   if not is_new_detour { return now == was }
   now.answered == was.answered and now.right == was.right and now.successes == 0 and now.misses == 0
+}
+
+// The answer counts once toward an unfinished assignment, and finishes it if it reaches the target.
+pub fn counts_toward(was: Tally, now: Tally, attempt: Attempt, target: Target) -> Bool {
+  reaches_target = attempt.is_right and now.right >= target
+  was.finished_at is none
+    and is_next(was.answered, now.answered)
+    and (if attempt.is_right { is_next(was.right, now.right) } else { now.right == was.right })
+    and now.finished_at == if reaches_target { some(attempt.at) } else { none }
 }
 
 // A full run of successes takes her back exactly one step. A full run of misses takes her one step

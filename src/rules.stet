@@ -176,7 +176,39 @@ pub State is saved_state.Stored {
     )
     proved require kept_history
 
+    kept_setting = tx.keeps_rule(
+      "only its teacher can set up an assignment, or say who has it",
+      is_assigned_by_teacher(before, after, tx),
+    )
+    proved require kept_setting
+
+    fair_terms = assignments.all_changes(before.assignments, (_, was, row) => {
+      now = row else return true
+      (was is none or (was?.skill == now.skill and was?.target == now.target))
+        and (was?.due == now.due or now.due > tx.now)
+    })
+
+    kept_terms =
+      tx.keeps_rule("only its due time changes, and only to one that's ahead", fair_terms)
+    proved require kept_terms
+
+    kept_tallies = tx.keeps_rule(
+      "an assignment's counts start at 0, and only her answers in its skill add to them",
+      counts_only_answers(before, after),
+    )
+    proved require kept_tallies
+
+    kept_credit = tx.keeps_rule(
+      "an answer counts toward each of her unfinished assignments in its skill",
+      counts_every_answer(before, after),
+    )
+    proved require kept_credit
+
     tx.guard_rule("her work goes when she or her class does", leaves_no_work(before, after))
+    tx.guard_rule(
+      "an assignment needs its skill, and its pupils' place in the class",
+      leaves_no_assignment(before, after),
+    )
     tx.guard_rule("a skill's kind of problem never changes", keeps_kinds(before, after))
     tx.guard_rule(
       "a change to the skills leaves nobody on a lost step",
@@ -202,6 +234,67 @@ fn leaves_no_work(before: State, after: State) -> Bool {
       before.progress,
       (key, _, now) => now is not none or after.attempts.count_under(key) == 0,
     )
+}
+
+fn is_assigned_by_teacher(before: State, after: State, tx: saved_state.Tx) -> Bool {
+  after.assignments.all_changes(
+    before.assignments,
+    ((class_id, _), _, _) => is_by_teacher(tx, before.classes.get(class_id)),
+  )
+    and after.tallies.all_changes(before.tallies, ((class_id, _, pupil_id), was, now) => {
+      (now is none or now?.owner == pupil_id)
+        and ((was is not none and now is not none)
+          or is_by_teacher(tx, before.classes.get(class_id)))
+    })
+}
+
+fn counts_only_answers(before: State, after: State) -> Bool {
+  after.tallies.all_changes(before.tallies, ((class_id, id, pupil_id), old_row, new_row) => {
+    now = tally_in(new_row else return true)
+    was = tally_in(old_row else return now == Tally {})
+    work = contents(before.progress.get((class_id, pupil_id)))
+    waiting = (class_id, pupil_id, work.number)
+    assigned = before.assignments.get((class_id, id)) else return false
+    attempt = answer_in(after.attempts.get(waiting) else return false)
+    not before.attempts.has(waiting)
+      and work.journey.trail.last() == assigned.skill
+      and counts_toward(was, now, attempt, assigned.target)
+  })
+}
+
+fn counts_every_answer(before: State, after: State) -> Bool {
+  after.attempts.all_changes(before.attempts, ((class_id, pupil_id, _), _, row) => {
+    attempt = answer_in(row else return true)
+    skill = contents(before.progress.get((class_id, pupil_id))).journey.trail.last()
+    before.assignments.keys_in(:under(class_id)).all(((_, id)) => {
+      assigned = before.assignments.get((class_id, id)) else return true
+      if assigned.skill != skill { return true }
+      was = tally_in(before.tallies.get((class_id, id, pupil_id)) else return true)
+      now = tally_in(after.tallies.get((class_id, id, pupil_id)) else return false)
+      was.finished_at is not none or counts_toward(was, now, attempt, assigned.target)
+    })
+  })
+}
+
+// Each link can be broken from either end.
+fn leaves_no_assignment(before: State, after: State) -> Bool {
+  State { classes, progress, assignments, tallies, .. } = after
+  assignments.all_changes(before.assignments, (key, _, now) => {
+    assigned = now else return tallies.count_under(key) == 0
+    classes.get(key.0) is some(class) and class.curriculum.has(assigned.skill)
+  })
+    and classes.all_changes(before.classes, (class_id, _, now) => {
+      class = now else return assignments.count_under(class_id) == 0
+      assignments.all().under(class_id).values().all(it => class.curriculum.has(it.skill))
+    })
+    and tallies.all_changes(before.tallies, ((class_id, id, pupil_id), _, now) => {
+      now is none or (assignments.has((class_id, id)) and progress.has((class_id, pupil_id)))
+    })
+    and progress.all_changes(before.progress, ((class_id, pupil_id), _, now) => {
+      now is not none
+        or assignments.keys_in(:under(class_id))
+          .all(((_, id)) => not tallies.has((class_id, id, pupil_id)))
+    })
 }
 
 fn keeps_kinds(before: State, after: State) -> Bool {
@@ -231,12 +324,16 @@ fn is_by_teacher(tx: saved_state.Tx, class: Class?) -> Bool {
     or (tx.role >= Role.teacher.rank() and class?.teacher_id == tx.user_id)
 }
 
-// These two are public for proofs. The claim in main.stet keeps any other code from calling them.
+// These three are public for proofs. The claim in main.stet keeps any other code from calling them.
 pub fn contents(row: Private<Progress>?) -> Progress {
   stored = row else return Progress {}
   stored.read(private_rows.read_as(stored.owner)) else panic("its owner can read it")
 }
 
 pub fn answer_in(row: Private<Attempt>) -> Attempt {
+  row.read(private_rows.read_as(row.owner)) else panic("its owner can read it")
+}
+
+pub fn tally_in(row: Private<Tally>) -> Tally {
   row.read(private_rows.read_as(row.owner)) else panic("its owner can read it")
 }

@@ -111,6 +111,8 @@ test "a temporary password changes no class or work" {
       before: ann,
     ),
     broken_rule("tess", db => put_skills(edit db, Curriculum {}), before: tess),
+    broken_rule("tess", db => put_assignment(edit db), before: tess),
+    broken_rule("tess", db => put_tally(edit db, Tally {}), before: tess),
   ]
   expect broken.all(rule => rule.contains("a temporary password"))
   expect broken_rule("tess", db => put_trail(edit db, [4]), before: ann) == ""
@@ -431,4 +433,131 @@ test "a change to the skills can't spoil her problem or her way back" {
   expect broken_rule("tess", db => put_skills(edit db, deleted), before: no_problem)
     .contains("lost step")
   expect broken_rule("tess", db => put_skills(edit db, unlinked), before: off_detour()) == ""
+}
+
+const homework = Assignment { skill: 2, target: 2, due: Moment.epoch() + 1h }
+const halfway = Tally { answered: 3, right: 1 }
+
+fn put_assignment(edit db: State, assigned: Assignment = homework) {
+  db.assignments.put(("room-5", "sums"), assigned)
+}
+
+fn put_tally(edit db: State, tally: Tally, pupil_id: Str = "ann") {
+  db.tallies.put(("room-5", "sums", pupil_id), Private(pupil_id, tally))
+}
+
+// Ann has an assignment, which is usually in the skill of her waiting problem.
+fn with_homework(tally: Tally = halfway, assigned: Assignment = homework) -> State {
+  var sample = sample_state()
+  put_assignment(edit sample, assigned)
+  put_tally(edit sample, tally)
+  sample
+}
+
+fn take_ann_off(edit db: State) { db.tallies.remove(("room-5", "sums", "ann")) }
+
+test "only its teacher can set up an assignment, or say who has it" {
+  var unassigned = with_homework()
+  take_ann_off(edit unassigned)
+  user_id = each("tess", "admin", "tom", "ann")
+  broken = [
+    broken_rule(user_id, db => put_assignment(edit db)),
+    broken_rule(user_id, db => db.assignments.remove(("room-5", "sums")), before: unassigned),
+    broken_rule(user_id, db => put_tally(edit db, Tally {}), before: unassigned),
+    broken_rule(user_id, db => take_ann_off(edit db), before: with_homework()),
+  ]
+  expect broken.all(rule => if user_id is "tess" | "admin" {
+    rule == ""
+  } else {
+    rule.contains("who has it")
+  })
+
+  expect broken_rule("tess", before: unassigned, db => {
+    db.tallies.put(("room-5", "sums", "ann"), Private("bo", Tally {}))
+  }).contains("who has it")
+}
+
+test "only an assignment's due time changes, and only to one that's ahead" {
+  (sooner, past) = (
+    Assignment { ..homework, due: Moment.epoch() + 1ms },
+    Assignment { ..homework, due: Moment.epoch() },
+  )
+  expect broken_rule("tess", db => put_assignment(edit db, sooner), before: with_homework()) == ""
+  expect broken_rule("tess", db => put_assignment(edit db, past)).contains("that's ahead")
+  changed = each(past, Assignment { ..homework, skill: 1 }, Assignment { ..homework, target: 1 })
+  expect broken_rule("tess", db => put_assignment(edit db, changed), before: with_homework())
+    .contains("that's ahead")
+}
+
+fn rule_broken_by_counting(is_right: Bool, now: Tally, before: State = with_homework()) -> Text {
+  broken_rule("ann", before: before, db => {
+    answer_waiting_problem(edit db, is_right, if is_right { after_success } else { after_miss })
+    put_tally(edit db, now)
+  })
+}
+
+const tally_rule = "only her answers in its skill"
+const one_more_miss = Tally { answered: 4, right: 1 }
+const just_finished = Tally { answered: 4, right: 2, finished_at: Moment.epoch() }
+
+test "an answer counts once toward an assignment, as it was marked" {
+  expect rule_broken_by_counting(false, one_more_miss) == ""
+  expect rule_broken_by_counting(true, just_finished) == ""
+  (is_right, miscounted) = each(
+    (false, Tally { ..one_more_miss, answered: 5 }),
+    (false, Tally { ..one_more_miss, right: each(0, 2) }),
+    (false, Tally { ..one_more_miss, finished_at: Moment.epoch() }),
+    (true, one_more_miss),
+    (true, Tally { ..just_finished, answered: 3 }),
+    (true, Tally { ..just_finished, right: 3 }),
+    (true, Tally { ..just_finished, finished_at: each(none, some(Moment.epoch() - 1s)) }),
+  )
+  expect rule_broken_by_counting(is_right, miscounted).contains(tally_rule)
+}
+
+test "nothing else adds to an assignment's counts" {
+  in_another_skill = with_homework(assigned: Assignment { ..homework, skill: 4 })
+  expect rule_broken_by_counting(false, one_more_miss, before: in_another_skill)
+    .contains(tally_rule)
+  expect rule_broken_by_counting(
+    false,
+    Tally { answered: 5, right: 2 },
+    before: with_homework(just_finished),
+  ).contains(tally_rule)
+  expect broken_rule(
+    each("ann", "tess"),
+    db => put_tally(edit db, each(one_more_miss, Tally {})),
+    before: with_homework(),
+  ).contains(tally_rule)
+  expect broken_rule("tess", db => {
+    put_assignment(edit db)
+    put_tally(edit db, halfway)
+  }).contains(tally_rule)
+}
+
+test "no answer is left out of an unfinished assignment in its skill" {
+  expect rule_broken_by_counting(each(false, true), halfway).contains("each of her unfinished")
+  expect rule_broken_by_counting(true, just_finished, before: with_homework(just_finished)) == ""
+}
+
+test "an assignment needs its skill, and its pupils' place in the class" {
+  before = with_homework(assigned: Assignment { ..homework, skill: 3 })
+  broken = [
+    broken_rule("tess", db => put_assignment(edit db, Assignment { ..homework, skill: 9 })),
+    broken_rule("tess", db => put_tally(edit db, Tally {})),
+    broken_rule("tess", db => put_tally(edit db, Tally {}, "bo"), before: before),
+    broken_rule("tess", db => db.assignments.remove(("room-5", "sums")), before: before),
+    broken_rule("tess", db => remove_ann(edit db), before: before),
+    broken_rule(
+      "tess",
+      db => put_skills(edit db, diamond().without(diamond().skills[2])),
+      before: before,
+    ),
+    broken_rule("tess", before: before, db => {
+      remove_ann(edit db)
+      take_ann_off(edit db)
+      db.classes.remove("room-5")
+    }),
+  ]
+  expect broken.all(rule => rule.contains("needs its skill"))
 }
