@@ -88,6 +88,24 @@ test "a pupil's other teacher can't tell how she's doing, and nor can either cla
   })
 }
 
+test "a pupil can't tell who else has an assignment, or how they're doing" with scenarios {
+  set_time_limit(5m)
+  two_worlds.run(play, worlds => {
+    room = fractions_room()
+    (ann, bo, cy) = (room.new_pupil("ann"), room.new_pupil("bo"), room.new_pupil("cy"))
+    shared = room.assign(adding_fractions, 2, ["ann"])
+    _ = worlds.secretly(owner: room.teacher, outsiders: [ann.client, cy.client], () => {
+      room.add_pupils(shared, ["bo"])
+      _ = room.assign(adding_fractions, 1, ["bo"])
+      bo.practice(adding_fractions, "")
+      desk_after(bo, "vv")
+    })
+
+    _ = room.assign(adding_fractions, 1, ["ann"])
+    for pupil in [ann, cy] { pupil.practice(adding_fractions, "v") }
+  })
+}
+
 fn desk_after(pupil: Pupil, marks: Str) -> Reply {
   pupil.answer(marks)
   pupil.client.post_call(Server.practice.desk(pupil.class_id))
@@ -176,7 +194,6 @@ fn give_lesson(room: Room, pupil: Pupil, name: Str) {
   (details, pupil_id) = (room.skill(adding_fractions).details(), room.id_of("pupil-{name}"))
   room.teacher.send(Server.skills.set_focus(room.id, adding_fractions))
   assigned = room.assign(adding_fractions, 5, ["pupil-{name}"])
-  room.change_due(assigned, school.thursday)
   pupil.practice(adding_fractions, "xxx xxx vvv vv")
   _ = pupil.client.send(Server.home.courses())
   _ = room.teacher.send(Server.reports.work(room.id, pupil_id))
@@ -191,6 +208,11 @@ fn give_lesson(room: Room, pupil: Pupil, name: Str) {
   deleting = Server.assignments.delete(room.id, room.terms(room.assign(school.multiples, 1, [
     "pupil-{name}",
   ])))
+  room.add(school.usual(:division, []))
+  _ = room.assign(5, 1, ["pupil-{name}"])
+  removing = Server.skills.remove(room.id, Seen.of(room.skill(5)), warned_of: 1)
+  room.change_due(assigned, school.thursday)
+  room.teacher.send(removing)
   room.take_off(assigned, "helped-{name}")
   room.teacher.send(deleting)
   room.teacher.send(ending)
