@@ -2,8 +2,8 @@
 """Runs the largest class through the built server.
 
 It has 30 skills, each of which rests on all the earlier ones. Its 100 pupils leave a problem in each,
-and miss more than are kept, several of them at a time. Then the teacher replaces a password, deletes
-a skill, and finally the class.
+and miss more than are kept, several of them at a time. They all have 100 assignments, in the skill
+where they get stuck. Then the teacher replaces a password, deletes that skill, and finally the class.
 """
 import http.client
 import json
@@ -14,7 +14,7 @@ import time
 import uuid
 from concurrent.futures import ThreadPoolExecutor
 
-SKILLS, PUPILS, ANSWERS = 30, 100, 201
+SKILLS, PUPILS, ASSIGNMENTS, ANSWERS = 30, 100, 100, 201
 PORT = int(os.environ["PORT"])
 PASSWORD = "only for this test"
 
@@ -44,9 +44,23 @@ def problem_in(pupil, class_id, skill):
     return pupil.call("practice/desk", class_id=class_id)["question"]["problem"]
 
 
-def miss_everything(class_id, code, name):
+def join(code, name):
     pupil = Person()
     pupil.call("enrollment/sign_up", code=code, name=name, username=name, password=PASSWORD)
+    pupil.connection.close()
+    return pupil
+
+
+def assign_everything(teacher, class_id, skill):
+    pupil_ids = [it["id"] for it in teacher.call("reports/overview", class_id=class_id)["pupils"]]
+    plan = dict(skill=skill, target=50, due="2999-01-01T00:00:00Z", pupil_ids=pupil_ids)
+    ids = [teacher.call("assignments/set", class_id=class_id, plan=plan) for _ in range(ASSIGNMENTS)]
+    teacher.call("assignments/set", status=400, class_id=class_id, plan=plan)
+    teacher.connection.close()
+    return ids
+
+
+def miss_everything(class_id, pupil):
     left = [problem_in(pupil, class_id, skill) for skill in range(1, SKILLS + 1)]
     assert [problem_in(pupil, class_id, skill) for skill in (1, SKILLS)] == [left[0], left[-1]]
     for _ in range(ANSWERS):
@@ -75,15 +89,33 @@ def teach():
 
     teacher.connection.close()  # The server would drop it while it's idle.
     with ThreadPoolExecutor(20) as pool:
-        list(pool.map(lambda n: miss_everything(class_id, code, f"pupil{n}"), range(PUPILS)))
+        pupils = list(pool.map(lambda n: join(code, f"pupil{n}"), range(PUPILS)))
+        ids = assign_everything(teacher, class_id, skill=1)
+        list(pool.map(lambda pupil: miss_everything(class_id, pupil), pupils))
 
     overview = teacher.call("reports/overview", class_id=class_id)
     assert [(it["answered"], it["roots"]) for it in overview["pupils"]] == [(ANSWERS, [1])] * PUPILS
 
+    # Her first three misses are in the last skill, and send her on a detour to the first.
+    listed = teacher.call("assignments/list", class_id=class_id)
+    assert [(it["id"], it["pupil_count"]) for it in listed] == [(id, PUPILS) for id in reversed(ids)]
+    report = teacher.call("assignments/report", class_id=class_id, id=ids[-1])
+    assert [it["tally"]["answered"] for it in report["entries"]] == [ANSWERS - 3] * PUPILS
+    pupils[-1].connection.close()
+    homework = pupils[-1].call("home/courses")[0]["homework"]
+    assert [it["tally"]["answered"] for it in homework] == [ANSWERS - 3] * ASSIGNMENTS
+
     forget_password(teacher, class_id, overview["pupils"][0])
-    teacher.call("skills/remove", class_id=class_id, seen=overview["curriculum"]["skills"][0])
+    first_skill = overview["curriculum"]["skills"][0]
+    teacher.call("skills/remove", class_id=class_id, seen=first_skill, warned_of=ASSIGNMENTS)
+    assert teacher.call("assignments/list", class_id=class_id) == []
     overview = teacher.call("reports/overview", class_id=class_id)
     assert [it["trail"] for it in overview["pupils"]] == [[SKILLS]] * PUPILS
+
+    assign_everything(teacher, class_id, skill=SKILLS)
+    teacher.call("pupils/remove", class_id=class_id, pupil_id=overview["pupils"][0]["id"])
+    listed = teacher.call("assignments/list", class_id=class_id)
+    assert [it["pupil_count"] for it in listed] == [PUPILS - 1] * ASSIGNMENTS
 
     teacher.call("classes/delete", class_id=class_id)
     assert teacher.call("classes/list") == []
