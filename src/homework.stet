@@ -25,9 +25,14 @@ pub fn Homework.is_open_in(self, skill: SkillId) -> Bool {
   @assignment.skill == skill and not @status.is_finished
 }
 
-// Those for which her answer to problem `number` is the latest to have counted.
-pub fn moved_by(db: State, user: User, class_id: Str, number: Int, now: Moment) -> List<Homework> {
-  list(db, user, class_id, now).filter(it => it.tally.last_number == number)
+// The first of the assignments that an answer counted toward, and how many of them it finished. It
+// doesn't list them all, since the server keeps each reply in case it has to be sent again.
+pub data Credit { first: Homework?, finished_count: Int }
+
+// For a repeat, this leaves out any assignment that a later answer has counted toward.
+pub fn credit_for(db: State, user: User, class_id: Str, number: Int, now: Moment) -> Credit {
+  counted = list(db, user, class_id, now).filter(it => it.tally.last_number == number)
+  Credit { first: counted.first(), finished_count: counted.count(it => it.status.is_finished) }
 }
 
 // Counts her answer to problem `number` toward each of her unfinished assignments in its skill.

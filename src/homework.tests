@@ -79,15 +79,15 @@ test "her answer races her being added, and she's told just what counted" with s
     simulate(only: [], () => {
       told = tasks.map_index(2, i => {
         if i == 0 {
-          return ann.submit(question, by_hand(question.problem)).homework.size
+          return ann.submit(question, by_hand(question.problem)).credit.first is not none
         }
 
         room.teacher.send(adding)
-        0
+        false
       })
 
       expect ann.homework()
-        == [if told[0] == 1 { "A: Started, 1 of 2" } else { "A: Not started, 0 of 2" }]
+        == [if told[0] { "A: Started, 1 of 2" } else { "A: Not started, 0 of 2" }]
     })
   })
 }

@@ -7,7 +7,7 @@ import ../share/fraction { Fraction, whole }
 import ../share/problem { Problem }
 import ../share/record { Pace, Record }
 import ./access
-import ./homework { Homework }
+import ./homework { Credit, Homework }
 import ./progress { Attempt, kept_attempts }
 import ./state { State }
 
@@ -26,8 +26,7 @@ pub data Desk {
 }
 
 // `is_repeat` says that the problem had been answered already, and `attempt` is that first answer.
-// `homework` has the assignments that it counted toward.
-pub data Marked { attempt: Attempt, is_repeat: Bool, homework: List<Homework> }
+pub data Marked { attempt: Attempt, is_repeat: Bool, credit: Credit }
 
 // Returns none if she has no skill chosen.
 export query desk(user: User, now: Now, db: State, class_id: Text) -> Desk? {
@@ -67,8 +66,8 @@ export mutation answer(
   var (class, work) = access.own_work(db, user, class_id)
   if access.own_attempt(db, user, class_id, shown.number) is some(first)
       and first.problem == shown.problem {
-    moved = homework.moved_by(db, user, class_id, shown.number, now)
-    return Marked { attempt: first, is_repeat: true, homework: moved }
+    credit = homework.credit_for(db, user, class_id, shown.number, now)
+    return Marked { attempt: first, is_repeat: true, credit }
   }
 
   if shown.number != work.number or work.problem() != shown.problem {
@@ -89,8 +88,8 @@ export mutation answer(
   prove identical(state.answer_in(row), attempt)
   db.attempts.insert((class_id, user.id, shown.number), row)
   homework.count(edit db, user, class_id, practiced, shown.number, attempt)
-  moved = homework.moved_by(db, user, class_id, shown.number, now)
-  Marked { attempt, is_repeat: false, homework: moved }
+  credit = homework.credit_for(db, user, class_id, shown.number, now)
+  Marked { attempt, is_repeat: false, credit }
 }
 
 // Hands back an answer that can't fairly be marked.

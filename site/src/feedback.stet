@@ -6,7 +6,7 @@ import ../../src/practice { Marked }
 pub view Feedback(marked: Marked, is_on_detour: Bool, on.next) {
   live attempt = marked.attempt
   live answer = @attempt.problem.answer().written()
-  live finished_count = marked.homework.count(it => it.status.is_finished)
+  live finished_count = marked.credit.finished_count
 
   <div class="stack" id="feedback">
     if marked.is_repeat {

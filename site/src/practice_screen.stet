@@ -28,7 +28,7 @@ view PracticeScreen(class_id: Text) at "/practice/{class_id}" in Shell {
         desk={desk}
         successes={if marked.attempt.is_right { desk.record.successes + 1 } else { 0 }}
       />
-      if marked.homework.first() is some(homework) { <Goal homework={homework}/> }
+      if marked.credit.first is some(homework) { <Goal homework={homework}/> }
       <div class="sheet"><ProblemView problem={desk.question.problem}/></div>
       <Feedback marked={marked} is_on_detour={desk.trail.size > 1} on.next={@reviewing = none}/>
     } else if @latest is some(desk) {
