@@ -15,7 +15,7 @@ import ./practice
 import ./pupils
 import ./reports
 import ./enrollment
-import ./assignments
+import ./assignments { Deadline }
 
 // This finds every export by itself, and fails if one lets someone into a class that isn't theirs,
 // or do what their role may not.
@@ -200,20 +200,16 @@ fn give_lesson(room: Room, pupil: Pupil, name: Str) {
 
   // The teacher ends a classmate's detour, so that hers is left for the tests to find.
   room.new_pupil("helped-{name}").practice(adding_fractions, "xxx")
+  helped_id = room.id_of("helped-{name}")
   room.add_pupils(assigned, ["helped-{name}"])
   trail: List<Int> = [adding_fractions, school.multiples]
-  ending = Server.pupils.end_detours(room.id, room.id_of("helped-{name}"), Seen.of(trail))
+  ending = Server.pupils.end_detours(room.id, helped_id, Seen.of(trail))
   renamed = Edit.of(details, Details { ..details, name: "Sums of {name}" })
+  sooner = Edit.of(Deadline { due: school.friday }, Deadline { due: school.thursday })
+  unwanted = room.terms(room.assign(school.multiples, 1, ["pupil-{name}"]))
   _ = room.teacher.send(Server.skills.change(room.id, adding_fractions, renamed))
-  deleting = Server.assignments.delete(room.id, room.terms(room.assign(school.multiples, 1, [
-    "pupil-{name}",
-  ])))
-  room.add(school.usual(:division, []))
-  _ = room.assign(5, 1, ["pupil-{name}"])
-  removing = Server.skills.remove(room.id, Seen.of(room.skill(5)), warned_of: 1)
-  room.change_due(assigned, school.thursday)
-  room.teacher.send(removing)
-  room.take_off(assigned, "helped-{name}")
-  room.teacher.send(deleting)
+  _ = room.teacher.send(Server.assignments.change_due(room.id, assigned, sooner))
+  room.teacher.send(Server.assignments.take_off(room.id, assigned, helped_id))
+  room.teacher.send(Server.assignments.delete(room.id, unwanted))
   room.teacher.send(ending)
 }
