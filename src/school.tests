@@ -1,7 +1,7 @@
 // Helpers that set a scene.
 import calls { Edit, Seen }
-import server/scenarios { TestClient, anonymous, as_user, wait }
 import time
+import server/scenarios { TestClient, anonymous, as_user, wait }
 import ../share/assignment { Target }
 import ../share/curriculum { Details, Skill, SkillId }
 import ../share/kind { Kind }
@@ -130,7 +130,13 @@ pub fn Room.plan(self, skill: SkillId, target: Target, names: [Str], due: Moment
 }
 
 // Returns the assignment's id.
-pub fn Room.assign(self, skill: SkillId, target: Target, names: [Str], due: Moment = friday) -> Text {
+pub fn Room.assign(
+  self,
+  skill: SkillId,
+  target: Target,
+  names: [Str],
+  due: Moment = friday,
+) -> Text {
   @teacher.send(Server.assignments.set(@id, @plan(skill, target, names, due: due)))
 }
 
@@ -158,9 +164,8 @@ pub fn wait_until(at: Moment) { wait(at - Clock.now()) }
 
 // Gives a line for each pupil, such as "Ann: Started, 2 right of 3".
 pub fn Room.counts(self, id: Str) -> List<Text> {
-  @report(id).entries.map(
-    it => "{it.pupil.name}: {it.status.label}, {it.tally.right} right of {it.tally.answered}"
-  )
+  @report(id).entries
+    .map(it => "{it.pupil.name}: {it.status.label}, {it.tally.right} right of {it.tally.answered}")
 }
 
 // Gives a line for each of her assignments in this class, such as "A: Started, 2 of 3".

@@ -71,7 +71,13 @@ pub view DueDialog(class_id: Text, heading: Heading, on.close) {
   </Dialog>
 }
 
-pub view AddPupilsDialog(class_id: Text, heading: Heading, pupils: [Summary], given: [Text], on.close) {
+pub view AddPupilsDialog(
+  class_id: Text,
+  heading: Heading,
+  pupils: [Summary],
+  given: [Text],
+  on.close,
+) {
   var draft = Draft<List<Text>>.blank()
 
   <Dialog aria-label="Add pupils" class="assignment-editor" on.close={on.close()}>
@@ -101,7 +107,12 @@ pub view AddPupilsDialog(class_id: Text, heading: Heading, pupils: [Summary], gi
 
 // The two buttons pick the pupils of that moment, so the choice doesn't change by itself afterward.
 // `given` has the ids of those who already have the assignment, who aren't offered.
-view PupilPicker(edit pupil_ids: Draft<List<Text>>, pupils: [Summary], given: [Text], skill: SkillId?) {
+view PupilPicker(
+  edit pupil_ids: Draft<List<Text>>,
+  pupils: [Summary],
+  given: [Text],
+  skill: SkillId?,
+) {
   var search = ""
   live candidates = pupils.filter(pupil => not given.has(pupil.id))
   live chosen = @pupil_ids.value() else []
@@ -114,9 +125,11 @@ view PupilPicker(edit pupil_ids: Draft<List<Text>>, pupils: [Summary], given: [T
         id="pupils"
         placeholder="Choose pupils"
         chosen={@chosen.map(id => option_for(id, pupils))}
-        options={@candidates
-          .filter(pupil => text_search.contains(pupil.name, @search))
-          .map(pupil => Option { value: pupil.id, label: pupil.name })}
+        options={
+          @candidates
+            .filter(pupil => text_search.contains(pupil.name, @search))
+            .map(pupil => Option { value: pupil.id, label: pupil.name })
+        }
         on.search={@search = value}
         on.change={@pupil_ids.set(value.map(option => option.value))}
       />

@@ -71,7 +71,12 @@ view MoreMenu(class_id: Text, heading: Heading) {
 
   fn delete() {
     detail = "Its counts will be lost. Pupils keep their practice."
-    if await dialog.confirm("Delete this assignment?", detail, accept: "Delete", is_destructive: true) {
+    if await dialog.confirm(
+      "Delete this assignment?",
+      detail,
+      accept: "Delete",
+      is_destructive: true,
+    ) {
       await Server.assignments.delete(class_id, @decision.seen)
       router.replace("/classes/{class_id}/assignments")
     }
@@ -122,8 +127,14 @@ view EntryTable(class_id: Text, id: Text, rows: List<Row>) {
   live table = data_table.table(rows, row => row.id, @columns, is_paged: false)
 
   fn take_off(row: Row) {
-    detail = "Their counts for this assignment will be lost. If they're added back, they start from 0."
-    if await dialog.confirm("Take {row.name} off?", detail, accept: "Take off", is_destructive: true) {
+    detail =
+      "Their counts for this assignment will be lost. If they're added back, they start from 0."
+    if await dialog.confirm(
+      "Take {row.name} off?",
+      detail,
+      accept: "Take off",
+      is_destructive: true,
+    ) {
       await Server.assignments.take_off(class_id, id, row.id)
     }
   }

@@ -64,7 +64,9 @@ view AssignmentTable(class_id: Text, rows: List<Row>) {
   <data_table.Table table={@table} label="Assignments" empty="There are no assignments yet.">
     view cell(row, field) {
       match field {
-        "skill" => <a class="row-link" href="/classes/{class_id}/assignments/{row.id}">{row.skill}</a>
+        "skill" => <a class="row-link" href="/classes/{class_id}/assignments/{row.id}">
+          {row.skill}
+        </a>
         "due" => "{locale.date_time(row.due)}"
         else => "{@table.cell_text(row, field)}"
       }

@@ -5,12 +5,12 @@ import widgets/tabs
 import ../../src/classes
 import ./layout { Shell }
 
-table Tab  | label: Str {
-  overview | "Overview"
-  pupils   | "Pupils"
+table Tab     | label: Str {
+  overview    | "Overview"
+  pupils      | "Pupils"
   assignments | "Assignments"
-  skills   | "Skills"
-  settings | "Settings"
+  skills      | "Skills"
+  settings    | "Settings"
 }
 
 pub view ClassLayout(class_id: Text, children: view()) at "/classes/{class_id}" in Shell {

@@ -10,7 +10,9 @@ pub view HomeworkList(course: Course) {
   live finished = course.homework.filter(it => it.status.is_finished)
 
   if not course.homework.is_empty() { <h3>"Assignments"</h3> }
-  if not @unfinished.is_empty() { <Rows homework={@unfinished} curriculum={course.curriculum}/> }
+  if not @unfinished.is_empty() {
+    <Rows homework={@unfinished} curriculum={course.curriculum}/>
+  }
   if not @finished.is_empty() {
     <details>
       <summary>"Finished ({@finished.size})"</summary>

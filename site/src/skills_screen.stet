@@ -102,12 +102,18 @@ view SkillButtons(class_id: Text, skill: Skill, is_focus: Bool, assignment_count
   live decision = calls.deciding_on(skill)
 
   fn remove(warned_of: Int) {
-    var detail: Text = "Pupils lose their progress in it. The skills that come after it take over its prerequisites."
+    var detail: Text =
+      "Pupils lose their progress in it. The skills that come after it take over its prerequisites."
     if warned_of > 0 {
       detail.add(" Its {warned_of.with_noun("assignment", "assignments")} will be deleted too.")
     }
 
-    if await dialog.confirm("Delete {skill.name}?", detail, accept: "Delete", is_destructive: true) {
+    if await dialog.confirm(
+      "Delete {skill.name}?",
+      detail,
+      accept: "Delete",
+      is_destructive: true,
+    ) {
       await Server.skills.remove(class_id, @decision.seen, warned_of: warned_of)
     }
   }
