@@ -206,11 +206,15 @@ pub fn check_are_in_class(db: State, user: User, class_id: Str, pupil_ids: [Text
 
 // The oldest comes first.
 pub fn taught_assignments(db: State, user: User, class_id: Str) -> List<(Text, Assignment)> {
+  claim if succeeds { is_teacher_of(db, user, class_id) }
+
   _ = taught_class(db, user, class_id)
   db.assignments.all().under(class_id).to_list().map((((_, id), saved)) => (id, saved))
 }
 
 pub fn taught_assignment(db: State, user: User, class_id: Str, id: Str) -> Assignment {
+  claim succeeds == (is_teacher_of(db, user, class_id) and db.assignments.has((class_id, id)))
+
   _ = taught_class(db, user, class_id)
   db.assignments.get((class_id, id)) else fail calls.not_found("That assignment has been deleted.")
 }
@@ -228,12 +232,27 @@ pub data Given { id: Text, assignment: Assignment, tally: Tally }
 
 // Her own assignments, oldest first.
 pub fn own_assignments(db: State, user: User, class_id: Str) -> List<Given> {
-  class = db.classes.get(class_id) else return []
-  var found = List<Given>()
-  for ((_, id), saved) in db.assignments.all().under(class_id).to_list() {
-    row = db.tallies.get((class_id, id, user.id)) else continue
-    found.push(Given { id, assignment: saved, tally: open(db, user, class, row) })
+  // Each is hers, and as it's saved.
+  claim if succeeds {
+    every given in result {
+      db.assignments.row((class_id, given.id)) == given.assignment
+        and db.tallies.row((class_id, given.id, user.id)) is some(row)
+        and given.tally == state.tally_in(row)
+    }
   }
 
-  found
+  // None of hers is left out.
+  claim if succeeds and db.classes.has(class_id) {
+    every id: Text {
+      if db.assignments.has((class_id, id)) and db.tallies.has((class_id, id, user.id)) {
+        result.any(given => given.id == id)
+      }
+    }
+  }
+
+  class = db.classes.get(class_id) else return []
+  db.assignments.all().under(class_id).to_list().filter_map((((_, id), saved)) => {
+    row = try db.tallies.get((class_id, id, user.id))
+    some(Given { id, assignment: saved, tally: open(db, user, class, row) })
+  })
 }

@@ -10,10 +10,17 @@ import ./state { State }
 
 const max_assignments = 100
 
+// Nobody is moved, and nobody's runs, mastery, waiting problems or answers change.
+spec fn leaves_practice(before: State, after: State) -> Bool {
+  identical(after.progress, before.progress) and identical(after.attempts, before.attempts)
+}
+
 pub data Plan { skill: SkillId, target: Target, due: Moment, pupil_ids: List<Text> }
 
 // Returns the new assignment's id.
 export mutation set(user: User, edit db: State, edit tx: Tx, class_id: Text, plan: Plan) -> Text {
+  claim leaves_practice(old db, db)
+
   Plan { skill, target, due, pupil_ids } = plan
   class = access.taught_class(db, user, class_id)
   if db.assignments.count_under(class_id) >= max_assignments {
@@ -43,7 +50,9 @@ fn give(edit db: State, user: User, class_id: Str, id: Str, pupil_ids: [Text]) {
   access.check_are_in_class(db, user, class_id, pupil_ids)
   for pupil_id in pupil_ids {
     if db.tallies.has((class_id, id, pupil_id)) { continue }
-    db.tallies.insert((class_id, id, pupil_id), Private(pupil_id, Tally {}))
+    row = Private(pupil_id, Tally {})
+    prove state.tally_in(row) == Tally {}
+    db.tallies.insert((class_id, id, pupil_id), row)
   }
 }
 
@@ -57,6 +66,8 @@ export mutation change_due(
   id: Text,
   edited: Edit<Deadline>,
 ) -> Deadline {
+  claim leaves_practice(old db, db)
+
   saved = access.taught_assignment(db, user, class_id, id)
   Deadline { due } = edited.over(Deadline { due: saved.due })
   if due != saved.due { check_is_ahead(due, now) }
@@ -71,12 +82,16 @@ export mutation add_pupils(
   id: Text,
   pupil_ids: List<Text>,
 ) {
+  claim leaves_practice(old db, db)
+
   _ = access.taught_assignment(db, user, class_id, id)
   give(edit db, user, class_id, id, pupil_ids)
 }
 
 // Her counts go too, so she would start from 0 if she were added back.
 export mutation take_off(user: User, edit db: State, class_id: Text, id: Text, pupil_id: Text) {
+  claim leaves_practice(old db, db)
+
   _ = access.taught_assignment(db, user, class_id, id)
   db.tallies.remove((class_id, id, pupil_id))
 }
@@ -85,6 +100,8 @@ export mutation take_off(user: User, edit db: State, class_id: Text, id: Text, p
 pub data Terms { id: Text, due: Moment, pupil_count: Int }
 
 export mutation delete(user: User, edit db: State, class_id: Text, seen: Seen<Terms>) {
+  claim leaves_practice(old db, db)
+
   id = seen.value.id
   due = access.taught_assignment(db, user, class_id, id).due
   seen.check_unchanged(Terms { id, due, pupil_count: db.tallies.count_under((class_id, id)) })

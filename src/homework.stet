@@ -4,6 +4,7 @@ import server/private_rows { Private }
 import ../share/assignment { Assignment, Status, Tally }
 import ../share/curriculum { SkillId }
 import ./access
+import ./practice_rules { counts_toward }
 import ./progress { Attempt }
 import ./state { State }
 
@@ -12,6 +13,18 @@ pub data Homework { assignment: Assignment, tally: Tally, status: Status }
 
 // The earliest due comes first, and the oldest in a tie.
 pub fn list(db: State, user: User, class_id: Str, now: Moment) -> List<Homework> {
+  // All that she's shown of an assignment is its skill, target and due time, and her own counts.
+  claim if succeeds {
+    every shown in result {
+      any id: Text {
+        db.assignments.row((class_id, id)) == shown.assignment
+          and db.tallies.row((class_id, id, user.id)) is some(row)
+          and shown.tally == state.tally_in(row)
+          and shown.status == shown.tally.status(shown.assignment.due, now)
+      }
+    }
+  }
+
   hers = access.own_assignments(db, user, class_id).map(given => Homework {
     assignment: given.assignment,
     tally: given.tally,
@@ -44,10 +57,46 @@ pub fn count(
   number: Int,
   attempt: Attempt,
 ) {
-  for given in access.own_assignments(db, user, class_id) {
+  spec original = db.tallies
+  hers = access.own_assignments(db, user, class_id)
+  for done, given in hers {
+    invariant every key: (Text, Text, Text) {
+      identical(db.tallies.row(key), original.row(key))
+        or (key.0 == class_id
+          and key.2 == user.id
+          and is_counted(db, original.row(key), key, skill, attempt))
+    }
+
+    invariant every i in 0..done {
+      key = (Text(class_id), hers[i].id, user.id)
+      if hers[i].assignment.skill == skill and hers[i].tally.finished_at is none {
+        is_counted(db, original.row(key), key, skill, attempt)
+      }
+    }
+
     if given.assignment.skill != skill or given.tally.finished_at is not none { continue }
     var tally = given.tally
     tally.count(number, attempt.is_right, given.assignment.target, attempt.at)
-    db.tallies.put((class_id, given.id, user.id), Private(user.id, tally))
+    prove counts_toward(given.tally, tally, attempt, given.assignment.target)
+    spec counted = tally
+    row = Private(user.id, tally)
+    prove state.tally_in(row) == counted
+    db.tallies.put((class_id, given.id, user.id), row)
   }
+}
+
+// Whether the row at `key` is `was`, with this answer in this skill counted once.
+spec fn is_counted(
+  db: State,
+  was: Private<Tally>?,
+  key: (Text, Text, Text),
+  skill: SkillId,
+  attempt: Attempt,
+) -> Bool {
+  db.assignments.row((key.0, key.1)) is some(assigned)
+    and assigned.skill == skill
+    and was is some(earlier)
+    and db.tallies.row(key) is some(now)
+    and now.owner == key.2
+    and counts_toward(state.tally_in(earlier), state.tally_in(now), attempt, assigned.target)
 }

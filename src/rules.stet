@@ -176,11 +176,21 @@ pub State is saved_state.Stored {
     )
     proved require kept_history
 
-    kept_setting = tx.keeps_rule(
-      "only its teacher can set up an assignment, or say who has it",
-      is_assigned_by_teacher(before, after, tx),
+    own_assignments = assignments.all_changes(
+      before.assignments,
+      ((class_id, _), _, _) => is_by_teacher(tx, before.classes.get(class_id)),
     )
+    kept_setting = tx.keeps_rule("only its teacher can set up an assignment", own_assignments)
     proved require kept_setting
+
+    own_tallies = tallies.all_changes(before.tallies, ((class_id, _, pupil_id), was, now) => {
+      (now is none or now?.owner == pupil_id)
+        and ((was is not none and now is not none)
+          or is_by_teacher(tx, before.classes.get(class_id)))
+    })
+
+    kept_giving = tx.keeps_rule("only its teacher can say who has an assignment", own_tallies)
+    proved require kept_giving
 
     fair_terms = assignments.all_changes(before.assignments, (_, was, row) => {
       now = row else return true
@@ -192,9 +202,24 @@ pub State is saved_state.Stored {
       tx.keeps_rule("only its due time changes, and only to one that's ahead", fair_terms)
     proved require kept_terms
 
+    only_answers = tallies.all_changes(
+      before.tallies,
+      ((class_id, id, pupil_id), old_row, new_row) => {
+        now = tally_in(new_row else return true)
+        was = tally_in(old_row else return now == Tally {})
+        work = contents(before.progress.get((class_id, pupil_id)))
+        waiting = (class_id, pupil_id, work.number)
+        assigned = before.assignments.get((class_id, id)) else return false
+        attempt = answer_in(attempts.get(waiting) else return false)
+        not before.attempts.has(waiting)
+          and work.journey.trail.last() == assigned.skill
+          and counts_toward(was, now, attempt, assigned.target)
+      },
+    )
+
     kept_tallies = tx.keeps_rule(
       "an assignment's counts start at 0, and only her answers in its skill add to them",
-      counts_only_answers(before, after),
+      only_answers,
     )
     proved require kept_tallies
 
@@ -234,32 +259,6 @@ fn leaves_no_work(before: State, after: State) -> Bool {
       before.progress,
       (key, _, now) => now is not none or after.attempts.count_under(key) == 0,
     )
-}
-
-fn is_assigned_by_teacher(before: State, after: State, tx: saved_state.Tx) -> Bool {
-  after.assignments.all_changes(
-    before.assignments,
-    ((class_id, _), _, _) => is_by_teacher(tx, before.classes.get(class_id)),
-  )
-    and after.tallies.all_changes(before.tallies, ((class_id, _, pupil_id), was, now) => {
-      (now is none or now?.owner == pupil_id)
-        and ((was is not none and now is not none)
-          or is_by_teacher(tx, before.classes.get(class_id)))
-    })
-}
-
-fn counts_only_answers(before: State, after: State) -> Bool {
-  after.tallies.all_changes(before.tallies, ((class_id, id, pupil_id), old_row, new_row) => {
-    now = tally_in(new_row else return true)
-    was = tally_in(old_row else return now == Tally {})
-    work = contents(before.progress.get((class_id, pupil_id)))
-    waiting = (class_id, pupil_id, work.number)
-    assigned = before.assignments.get((class_id, id)) else return false
-    attempt = answer_in(after.attempts.get(waiting) else return false)
-    not before.attempts.has(waiting)
-      and work.journey.trail.last() == assigned.skill
-      and counts_toward(was, now, attempt, assigned.target)
-  })
 }
 
 fn counts_every_answer(before: State, after: State) -> Bool {

@@ -469,12 +469,12 @@ test "only its teacher can set up an assignment, or say who has it" {
   expect broken.all(rule => if user_id is "tess" | "admin" {
     rule == ""
   } else {
-    rule.contains("who has it")
+    rule.contains("only its teacher")
   })
 
   expect broken_rule("tess", before: unassigned, db => {
     db.tallies.put(("room-5", "sums", "ann"), Private("bo", Tally {}))
-  }).contains("who has it")
+  }).contains("who has an assignment")
 }
 
 test "only an assignment's due time changes, and only to one that's ahead" {
