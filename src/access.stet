@@ -222,10 +222,19 @@ pub fn taught_assignment(db: State, user: User, class_id: Str, id: Str) -> Assig
 // The counts of everyone who has this assignment, by pupil.
 pub fn taught_tallies(db: State, user: User, class_id: Str, id: Str) -> Map<Text, Tally> {
   claim if succeeds { is_teacher_of(db, user, class_id) }
+  claim if succeeds {
+    every pupil_id, tally in result {
+      db.tallies.row((class_id, id, pupil_id)) is some(row) and tally == state.tally_in(row)
+    }
+  }
 
   class = taught_class(db, user, class_id)
-  rows = db.tallies.all().under((class_id, id)).values()
-  Map.of(rows, row => (row.owner, open(db, user, class, row)))
+  var found = Map<Text, Tally>()
+  for ((_, _, pupil_id), row) in db.tallies.all().under((class_id, id)).to_list() {
+    found[pupil_id] = open(db, user, class, row)
+  }
+
+  found
 }
 
 pub data Given { id: Text, assignment: Assignment, tally: Tally }
