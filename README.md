@@ -2,8 +2,8 @@
 
 Arithmetic practice that traces a pupil's repeated mistakes to an earlier skill, and brings her back once it's mended. It's a web page and its server, written in Stet.
 
-- **A teacher** builds a class's skills from 14 kinds of problem, or starts from a ready-made set. A live diagram shows where each pupil's trouble begins, and who needs help.
-- **A pupil** joins with the class's code, and needs no email. After a miss she's shown the working. After several she takes a detour, to the prerequisite that her mistakes point to.
+- **A teacher** builds a class's skills from 14 kinds of problem, or starts from a ready-made set. A live diagram shows where each pupil's trouble begins, and who needs help. They can set assignments for some pupils, and see who has done them.
+- **A pupil** joins with the class's code, and needs no email. After a miss she's shown the working. After several she takes a detour, to the prerequisite that her mistakes point to. Her home lists her assignments.
 - **An admin** invites teachers, and can teach any class.
 
 ## Starting it
@@ -32,10 +32,14 @@ The rules about saved work are proved for every mutation, including any that's a
 | Her problem comes from her skill | Whenever she answers or her skill changes, the problem that she's asked next is of that skill's kind, and within its range | That a skill's kind never changes is checked on every change. That a fresh problem differs from the one that she has just answered is only tested |
 | No skill comes before itself | Skills that are listed after their prerequisites have no circle, however long | That order is checked whenever a list of skills is made |
 | Pupils see only their own work | An export can only open her work for her, an admin, or the teacher of the class that it was done in. Her progress, and whether she's in a class at all, make no difference to anyone else's desk or report of work, or to their refusals | That no other reply gives anything away, as by a count, is only tested. So is that her saved answers make no difference. The tests include a pupil of two teachers. A refusal to replace her password does show that she has another class |
+| An assignment's counts are exactly her answers | Her counts start at 0. Each answer that's saved adds one to every unfinished assignment of hers in the skill that she was on, and one to its right answers if it's right. Nothing else changes them, and only her teacher or an admin can remove them. She finishes with the answer that reaches the target, and they then stay fixed | That the finishing time is the clock's, that she's told, and the "1 of 2 done" are only tested. |
+| Who is done, late or overdue | A status follows from her counts, her finishing time, the due time and the present, as NOTES.md says. The ones that she's shown use the due time as it now stands | That the teacher's view does too, the order of each list, and which skill she's offered are only tested |
+| A pupil sees only her own assignments | Each assignment in the list that her screens are given is hers, with her own counts. The counts of all its pupils can only be opened by the class's teacher or an admin | That nothing else she's sent depends on who else has one, or how they're doing, is only tested. So is that the replies and the page pass on all of hers, unchanged |
+| Only her teacher sets them | Only its teacher or an admin can set, change or delete an assignment, or say who has it. Its skill and target never change, and a new due time is in the future. None of those calls changes anyone's practice | That one goes with its skill or class, and that a removed pupil is taken off, are checked on every change. The limit of 100, and who the form picks, are only tested |
 | A replaced password opens none of her work | Only an admin, or the teacher of all her classes, can replace her password, and that makes it temporary. An account whose password is temporary can't open or change any work, or join or change a class. Only that account can end this | That it takes a different password to end it, and that her other sessions then end, are only tested. So is that every other call is refused, even one that's still arriving as she chooses |
 | Who may change what | Only its teacher or an admin can change a class or remove a pupil, and only they or the pupil can change her progress. Only her own account can put her in a class | That no work outlives its pupil or class is checked on every change. Class codes and accounts are only tested |
 
-The proofs are about calls that return, and they trust Stet's store and its sign-in. Apart from the check on marks, they don't judge rows that were saved earlier. Nor do they say that a valid request is accepted: scenes test that, and src/practice_model.tests compares whole lessons with a plain model.
+The proofs are about calls that return, and they trust Stet's store and its sign-in. Apart from the check on marks, they don't judge rows that were saved earlier. Nor do they say that a valid request is accepted: scenes test that, and src/practice_model.tests and src/assignment_model.tests compare whole lessons with plain models.
 
 Where trouble begins, the diagram and the rest of the page are only tested. To check it all, run `stet prove --thorough` and then `stet test --thorough --scripts`, which also needs Chromium and Python 3.
 
@@ -44,7 +48,7 @@ Where trouble begins, the diagram and the rest of the page are only tested. To c
 NOTES.md has the rules in a user's words.
 
 - share/ has the arithmetic and the teaching, as pure functions. Start at journey.stet, which decides on detours.
-- src/ is the server. state.stet has the saved data, rules.stet and practice_rules.stet what every change has to follow, and access.stet who may see what. routes.stet turns away a temporary password. After changing a saved type, run `stet accept`.
+- src/ is the server. state.stet has the saved data, rules.stet and practice_rules.stet what every change has to follow, and access.stet who may see what. assignments.stet is the teacher's side of assignments, and homework.stet the pupil's. routes.stet turns away a temporary password. After changing a saved type, run `stet accept`.
 - site/ is the page, which starts in site/src/app.stet.
 
 The page uses Stet's look, data_table, zoomable, tabs, dialog, menus, toasts, tooltips and MultiSelect. It leaves tree_view, since a skill can rest on several others, and sortable, since the order of skills comes from their prerequisites.
