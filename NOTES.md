@@ -10,8 +10,7 @@ The brief leaves these open. Each has the answer that the app gives today.
 - **Where does trouble "begin"?** A skill is in trouble from a run of misses until a run of successes in that skill. Trouble begins at each such skill that has no other anywhere beneath it.
 - **Does an answer have to be in lowest terms?** No. 2/4, 1/2 and 0.5 are the same answer.
 - **Do pupils have email?** We assume not. They join with a class code and a username, and their teacher or an admin replaces a forgotten password.
-- **Can a pupil be added to an assignment after its due time?** Yes, and she's "Overdue" at once. Only a due time that's set or changed has to be in the future.
-- **What if she's added to an assignment that she already has?** She keeps her counts. She only starts from 0 again if she's taken off first.
+- **Do her answers count toward an assignment while it's put away?** Yes, since its counts are always exactly her answers in its skill. So she can finish one without being told, and her teacher sees that. The same goes for a pupil who is added while it's away.
 
 ## Rules that must always hold
 Who may see and do what. These hold of the person, and not just of the account, apart from the limit on temporary passwords that README.md gives:
@@ -38,24 +37,32 @@ Assignments:
 - An assignment's counts are exactly her answers in its skill from when she was given it until she finished, each counted once. Nothing else adds to them.
 - A pupil sees only her own assignments, and nothing of who else has one or how they're doing.
 - Only a class's teacher or an admin can set, change or delete an assignment, or see who has done it. Its skill and target never change.
+- No pupil is shown or offered an assignment while it's put away.
+- Only its teacher or an admin can put one away or bring it back, and neither moves anyone or changes her practice.
 
 ## Other rules
 The owner has settled these:
 - Teachers don't approve new pupils, so anyone who has a class's code can join it.
 - A teacher may have any number of classes.
 - A division that's just copied out, as 56/8 for 56 ÷ 8, is handed back and doesn't count. So is any fraction, right or wrong, where only a missing top number was asked for.
+- A pupil can be added to an assignment after its due time, and is "Overdue" at once.
+- One who is added to an assignment that she already has keeps her counts.
 
 Assignments:
 - An assignment has one skill, a target of 1 to 50 right answers, a due time, and one or more of the class's pupils. A class can have 100. Anything else is refused with its reason.
 - "Everyone" and "Those whose trouble begins here" pick the pupils of that moment, and the teacher can adjust the choice.
 - A due time must be in the future when it's set or changed. It's entered and shown in the reader's local time, and the server's clock says when it has passed.
-- The teacher can change the due time, add pupils, take pupils off, or delete the assignment. Whoever is added, or added back, starts from 0. One that's left with no pupils stays.
+- The teacher can change the due time, add pupils, take pupils off, or delete the assignment. Whoever is newly added, or added back after being taken off, starts from 0. One that's left with no pupils stays.
 - An answer counts toward each of her unfinished assignments in its skill, whether she chose the skill or is on a detour. Right answers needn't be in a row.
-- She finishes with the answer that reaches the target, which tells her so. Her counts and finishing time then stay fixed, even when her older answers are dropped.
+- She finishes with the answer that reaches the target, which tells her so unless it's put away. Her counts and finishing time then stay fixed, even when her older answers are dropped.
 - Unfinished, she's "Not started" until an answer counts and then "Started", but "Overdue" once the due time has passed. She can still finish. Finished, she's "Done" if that was at or before the due time as it now stands, and otherwise "Done late".
 - Getting, finishing or losing an assignment doesn't move her, or change her practice.
 - Her home lists each class's unfinished assignments, earliest due first, with a tie going to the one that was created first. Finished ones are folded away. While she practices, she sees her progress on the first unfinished one in that skill.
 - The teacher's tab lists them with the latest due first, and the newest first in a tie. A count such as "1 of 2 done" includes late ones. Opening one lists its unfinished pupils first, with where each pupil's trouble begins.
+- An assignment's page has "Put away", whether or not it's due yet. That needs no confirmation, and takes it off all of its pupils' screens, including their finished lists. An open home follows by itself, and an open practice screen when she next answers.
+- The teacher's tab has those that are put away in a folded section, such as "Put away (2)", in the usual order. It's absent when it's empty. Opening one says that it's put away, and shows its pupils as usual.
+- "Bring back" returns it to its usual place in every list, with the same due time, even if that has passed. Putting away one that's already away changes nothing, nor does bringing back one that isn't.
+- While it's away, the teacher can still change its due time and pupils, or delete it. It's still one of the class's 100, and goes with its skill.
 - Deleting a skill deletes its assignments, and the confirmation says how many. If that number has changed since, nothing is deleted until the teacher confirms again.
 - Removing a pupil takes her off that class's assignments, and joining again doesn't restore them.
 
@@ -79,3 +86,4 @@ The rest:
 - An admin can also replace a pupil's password from People, which reaches a pupil who is in no class.
 - To choose her own password she types the temporary one again. A pupil who has an email address, and uses a mailed link in place of a temporary password, is still asked to choose her own, since the link can't tell whether she entered the same one.
 - The diagram shrinks to fit the window, so the ready-made one needs no scrolling at 1280 by 800. It stops at four fifths of its full size, to stay readable, so one with many more levels, or with more than about ten rows of names, runs on below.
+- All five of a class's tabs show on a screen that's 390 pixels wide.
