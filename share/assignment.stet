@@ -4,8 +4,9 @@ import ./curriculum { SkillId }
 
 pub type Target = Int where 1 <= it <= 50, "Choose a target from 1 to 50."
 
-// `target` is how many right answers it takes.
-pub data Assignment { skill: SkillId, target: Target, due: Moment }
+// `target` is how many right answers it takes. While it's put away its pupils aren't shown it, but
+// their answers still count toward it.
+pub data Assignment { skill: SkillId, target: Target, due: Moment, is_away: Bool = false }
 
 // Each of its pupils may see all of it, so it mustn't say anything about the others.
 pub Assignment is Json

@@ -209,6 +209,7 @@ fn give_lesson(room: Room, pupil: Pupil, name: Str) {
   unwanted = room.terms(room.assign(school.multiples, 1, ["pupil-{name}"]))
   _ = room.teacher.send(Server.skills.change(room.id, adding_fractions, renamed))
   _ = room.teacher.send(Server.assignments.change_due(room.id, assigned, sooner))
+  room.put_away(room.assign(school.equivalents, 1, ["pupil-{name}"]))
   room.teacher.send(Server.assignments.take_off(room.id, assigned, helped_id))
   room.teacher.send(Server.assignments.delete(room.id, unwanted))
   room.teacher.send(ending)

@@ -96,6 +96,14 @@ export mutation take_off(user: User, edit db: State, class_id: Text, id: Text, p
   db.tallies.remove((class_id, id, pupil_id))
 }
 
+// Puts it away, or brings it back.
+export mutation set_away(user: User, edit db: State, class_id: Text, id: Text, is_away: Bool) {
+  claim leaves_practice(old db, db)
+
+  saved = access.taught_assignment(db, user, class_id, id)
+  db.assignments.put((class_id, id), Assignment { ..saved, is_away })
+}
+
 // What someone else may have changed since the teacher decided to delete an assignment.
 pub data Terms { id: Text, due: Moment, pupil_count: Int }
 

@@ -11,6 +11,7 @@ import ./state { State }
 // She isn't sent the assignment's id, which would show whether it was set for others before her.
 pub data Homework { assignment: Assignment, tally: Tally, status: Status }
 
+// Every assignment that she's shown comes from this list, which leaves out those that are put away.
 // The earliest due comes first, and the oldest in a tie.
 pub fn list(db: State, user: User, class_id: Str, now: Moment) -> List<Homework> {
   // All that she's shown of an assignment is its skill, target and due time, and her own counts.
@@ -25,7 +26,8 @@ pub fn list(db: State, user: User, class_id: Str, now: Moment) -> List<Homework>
     }
   }
 
-  hers = access.own_assignments(db, user, class_id).map(given => Homework {
+  current = access.own_assignments(db, user, class_id).filter(it => not it.assignment.is_away)
+  hers = current.map(given => Homework {
     assignment: given.assignment,
     tally: given.tally,
     status: given.tally.status(given.assignment.due, now),
@@ -48,7 +50,8 @@ pub fn credit_for(db: State, user: User, class_id: Str, number: Int, now: Moment
   Credit { first: counted.first(), finished_count: counted.count(it => it.status.is_finished) }
 }
 
-// Counts her answer to problem `number` toward each of her unfinished assignments in its skill.
+// Counts her answer to problem `number` toward each of her unfinished assignments in its skill,
+// including those that are put away.
 pub fn count(
   edit db: State,
   user: User,

@@ -155,6 +155,9 @@ pub fn Room.take_off(self, id: Str, name: Str) {
   @teacher.send(Server.assignments.take_off(@id, id, @id_of(name)))
 }
 
+pub fn Room.put_away(self, id: Str) { @teacher.send(Server.assignments.set_away(@id, id, true)) }
+pub fn Room.bring_back(self, id: Str) { @teacher.send(Server.assignments.set_away(@id, id, false)) }
+
 pub fn Room.terms(self, id: Str) -> Seen<Terms> {
   heading = @report(id).heading
   Seen.of(Terms { id, due: heading.assignment.due, pupil_count: heading.pupil_count })
