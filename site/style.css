@@ -49,6 +49,7 @@ td.wraps { white-space: normal }
   list-style: none;
 }
 
+.put-away[open] { border-bottom: 0 } /* Its table's last row has a line already. */
 .assignment-editor { width: 34rem }
 .assignment-editor .multi-select { max-height: 11rem; overflow-y: auto }
 

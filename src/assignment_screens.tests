@@ -207,3 +207,32 @@ test "a due time that's far in the future can be shown" with scenarios, test_tab
     expect ann.client.open_tab("/").has_text(css(".homework"), ", 9921, ")
   })
 }
+
+pub const away_notice = "This assignment is put away, so its pupils don't see it."
+
+test "a teacher puts an assignment away, finds it folded away, and brings it back"
+    with scenarios, test_tabs {
+  set_time_limit(2m)
+  play(() => {
+    room = two_skill_room()
+    _ = room.new_pupil("Ann")
+    id = room.assign(skill_a, 2, ["Ann"])
+    tab = open_assignment(room, id)
+    expect not tab.is_visible(away_notice) and not tab.is_visible("Bring back")
+    tab.click("Put away")
+    expect tab.is_visible(away_notice) and not tab.is_visible("Put away")
+    expect rows(tab) == ["Ann | Not started | 0 | 0 |  |  | "]
+
+    tab.click("All assignments")
+    expect tab.is_visible("Every assignment has been put away.") and not tab.is_visible("A")
+    tab.click("Put away (1)")
+    expect rows(tab) == ["A | 2 right answers | Mar 5, 2027, 12:00 AM | 0 of 1 done"]
+    tab.click("A")
+    tab.click("Bring back")
+    expect not tab.is_visible(away_notice) and tab.is_visible("Put away")
+
+    tab.click("All assignments")
+    expect tab.count(css("details")) == 0
+    expect rows(tab) == ["A | 2 right answers | Mar 5, 2027, 12:00 AM | 0 of 1 done"]
+  })
+}

@@ -44,9 +44,22 @@ view AssignmentScreen(
     <div class="row end">
       <button on.click={@is_changing_due = true}>"Change the due time"</button>
       <button on.click={@is_adding = true}>"Add pupils"</button>
+      if not @heading.assignment.is_away {
+        <button on.click={await Server.assignments.set_away(class_id, id, true)}>"Put away"</button>
+      }
       <MoreMenu class_id={class_id} heading={@heading}/>
     </div>
   </div>
+
+  // "Bring back" has its own place, so that a second press of "Put away" can't undo the first.
+  if @heading.assignment.is_away {
+    <div class="alert row" role="status">
+      <span>"This assignment is put away, so its pupils don't see it."</span>
+      <button class="end" on.click={await Server.assignments.set_away(class_id, id, false)}>
+        "Bring back"
+      </button>
+    </div>
+  }
   <EntryTable class_id={class_id} id={id} rows={rows_of(@report, @overview.curriculum)}/>
   if @is_changing_due {
     <DueDialog class_id={class_id} heading={@heading} on.close={@is_changing_due = false}/>

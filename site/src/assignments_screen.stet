@@ -12,6 +12,8 @@ import ./class_layout { ClassLayout }
 view AssignmentsScreen(class_id: Text) at "/classes/{class_id}/assignments" in ClassLayout {
   live overview = await Server.reports.overview(class_id)
   live headings = await Server.assignments.list(class_id)
+  live current = @headings.filter(it => not it.assignment.is_away)
+  live away = @headings.filter(it => it.assignment.is_away)
   var is_adding = false
 
   if @overview.curriculum.skills.is_empty() {
@@ -26,7 +28,25 @@ view AssignmentsScreen(class_id: Text) at "/classes/{class_id}/assignments" in C
         <Icon name={icons.plus}/>"New assignment"
       </button>
     </div>
-    <AssignmentTable class_id={class_id} rows={rows_of(@headings, @overview.curriculum)}/>
+    if @current.is_empty() and not @away.is_empty() {
+      <p class="empty">"Every assignment has been put away."</p>
+    } else {
+      <AssignmentTable
+        class_id={class_id}
+        label="Assignments"
+        rows={rows_of(@current, @overview.curriculum)}
+      />
+    }
+    if not @away.is_empty() {
+      <details class="put-away">
+        <summary>"Put away ({@away.size})"</summary>
+        <AssignmentTable
+          class_id={class_id}
+          label="Assignments that are put away"
+          rows={rows_of(@away, @overview.curriculum)}
+        />
+      </details>
+    }
   }
   if @is_adding {
     <NewAssignmentDialog class_id={class_id} overview={@overview} on.close={@is_adding = false}/>
@@ -52,7 +72,7 @@ pub fn target_text(heading: Heading) -> Text {
 
 pub fn done_text(heading: Heading) -> Text { "{heading.done_count} of {heading.pupil_count} done" }
 
-view AssignmentTable(class_id: Text, rows: List<Row>) {
+view AssignmentTable(class_id: Text, label: Str, rows: List<Row>) {
   live columns = [
     data_table.column("skill", "Skill", cell_class: "wraps"),
     data_table.column("target", "Target", sortable: false),
@@ -61,7 +81,7 @@ view AssignmentTable(class_id: Text, rows: List<Row>) {
   ]
   live table = data_table.table(rows, row => row.id, @columns, is_paged: false)
 
-  <data_table.Table table={@table} label="Assignments" empty="There are no assignments yet.">
+  <data_table.Table table={@table} label={label} empty="There are no assignments yet.">
     view cell(row, field) {
       match field {
         "skill" => <a class="row-link" href="/classes/{class_id}/assignments/{row.id}">
