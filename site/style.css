@@ -28,6 +28,8 @@ td.wraps { white-space: normal }
 .class-card { background: var(--squared-paper); color: inherit; text-decoration: none }
 .class-card:hover { border-color: var(--primary) }
 .class-card h2 { color: var(--primary-text); font-size: 1.5rem; overflow-wrap: anywhere }
+/* The tabs close up on a phone, and wrap if they still don't fit. */
+@media (width < 30rem) { .class-tabs { flex-wrap: wrap; justify-content: space-between; gap: 0 0.5rem } }
 .class-code { display: grid }
 .class-code strong { font: 600 1.25rem ui-monospace, monospace; user-select: all }
 
@@ -49,6 +51,7 @@ td.wraps { white-space: normal }
   list-style: none;
 }
 
+a.assignment-link { color: var(--primary-text); text-decoration: underline }
 .put-away[open] { border-bottom: 0 } /* Its table's last row has a line already. */
 .assignment-editor { width: 34rem }
 .assignment-editor .multi-select { max-height: 11rem; overflow-y: auto }

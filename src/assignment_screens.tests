@@ -236,3 +236,14 @@ test "a teacher puts an assignment away, finds it folded away, and brings it bac
     expect rows(tab) == ["A | 2 right answers | Mar 5, 2027, 12:00 AM | 0 of 1 done"]
   })
 }
+
+test "all five tabs fit in one row on a phone" with scenarios, test_tabs {
+  set_time_limit(2m)
+  play(() => {
+    tab = open_assignments(two_skill_room())
+    tab.resize(390, 800)
+    (bar, boxes) = (tab.bounding_box(css("[role=tablist]")), tab.bounding_boxes(css("[role=tab]")))
+    expect bar.x >= 0.0 and bar.x + bar.width <= 390.0 and boxes.size == 5
+    expect boxes.all(it => it.y == bar.y and it.x >= bar.x and it.x + it.width <= bar.x + bar.width)
+  })
+}

@@ -31,6 +31,7 @@ pub view ClassLayout(class_id: Text, children: view()) at "/classes/{class_id}" 
   </header>
   <tabs.Tabs
     id="class"
+    class="class-tabs"
     aria-label="Class"
     items={Tab.all}
     selected={@selected}
