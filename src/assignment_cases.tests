@@ -16,7 +16,7 @@ import ./school {
 import ./skills
 
 // Returns the reason and the skill.
-fn offer(pupil: Pupil) -> List<Text> {
+pub fn offer(pupil: Pupil) -> List<Text> {
   tab = pupil.client.open_tab("/")
   shown = tab.texts(css(".next-up p, .next-up h3"))
   tab.close()

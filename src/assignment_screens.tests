@@ -22,7 +22,7 @@ pub fn fill_in(tab: BrowserTab, skill: Str, target: Str, due: Str = "2027-03-05T
 
 pub fn rows(tab: BrowserTab) -> List<Text> {
   cells = tab.texts(css("tbody td"))
-  cells.chunks(tab.count(css("th"))).map(row => row.join(" | "))
+  cells.chunks(tab.texts(css("th")).size).map(row => row.join(" | "))
 }
 
 test "a teacher sets an assignment, after each kind of mistake" with scenarios, test_tabs {
