@@ -21,6 +21,8 @@ type Action =
   | add(u8, Who)
   | take_off(u8, Who)
   | change_due(u8, hours: Few)
+  | put_away(u8)
+  | bring_back(u8)
   | delete(u8)
   | leave_and_rejoin(Who)
   | wait_an_hour
@@ -31,7 +33,14 @@ type Actions = List<Action> where it.size <= 20
 data Answer { who: Who, skill: SkillId, is_right: Bool, at: Moment }
 
 // For each pupil who has it, `since` is how many answers there had been when she was given it.
-data Task { id: Text, skill: SkillId, target: Int, due: Moment, since: List<Int?> = [none, none] }
+data Task {
+  id: Text,
+  skill: SkillId,
+  target: Int,
+  due: Moment,
+  since: List<Int?> = [none, none],
+  is_away: Bool = false,
+}
 
 data Model { answers: List<Answer> = [], tasks: List<Task> = [] }
 
@@ -87,6 +96,14 @@ fn act(action: Action, room: Room, both: [Pupil], edit model: Model) {
       model.tasks[i].due = due_in(hours)
       room.change_due(model.tasks[i].id, model.tasks[i].due)
     }
+    :put_away(number) => if model.pick(number) is some(i) {
+      room.put_away(model.tasks[i].id)
+      model.tasks[i].is_away = true
+    }
+    :bring_back(number) => if model.pick(number) is some(i) {
+      room.bring_back(model.tasks[i].id)
+      model.tasks[i].is_away = false
+    }
     :delete(number) => if model.pick(number) is some(i) {
       room.teacher.send(Server.assignments.delete(room.id, room.terms(model.tasks.remove(i).id)))
     }
@@ -118,6 +135,7 @@ fn expect_same_for_teacher(room: Room, model: Model) {
     heading = headings[position]
     expect heading.id == task.id and heading.done_count == finished.size
     expect heading.pupil_count == unfinished.size + finished.size
+    expect heading.assignment.is_away == task.is_away
   }
 }
 
@@ -125,6 +143,7 @@ fn expect_same_for_pupil(pupil: Pupil, who: Who, model: Model) {
   var lines = List<Text>(), goals = List<(Int, Int)>()
   desk = pupil.desk()
   for task in model.tasks.sorted_by(it => it.due) {
+    if task.is_away { continue }
     hers = model.standing(task, who) else continue
     skill = if task.skill == skill_a { "A" } else { "B" }
     lines.push("{skill}: {hers.status}, {hers.right} of {task.target}")
