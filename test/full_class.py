@@ -3,7 +3,8 @@
 
 It has 30 skills, each of which rests on all the earlier ones. Its 100 pupils leave a problem in each,
 and miss more than are kept, several of them at a time. They all have 100 assignments, in the skill
-where they get stuck. Then the teacher replaces a password, deletes that skill, and finally the class.
+where they get stuck. Then the teacher puts those away, brings half of them back, replaces a password,
+deletes that skill, and finally the class.
 """
 import http.client
 import json
@@ -68,6 +69,20 @@ def miss_everything(class_id, pupil):
         pupil.call("practice/answer", class_id=class_id, shown=question, typed="0")
 
 
+def put_away_and_bring_back(teacher, class_id, ids, pupil):
+    before = pupil.call("home/courses")[0]["homework"]
+    for id in ids:
+        teacher.call("assignments/set_away", class_id=class_id, id=id, is_away=True)
+    assert pupil.call("home/courses")[0]["homework"] == []
+    assert "homework" not in pupil.call("practice/desk", class_id=class_id)
+
+    for id in ids[::2]:
+        teacher.call("assignments/set_away", class_id=class_id, id=id, is_away=False)
+    assert pupil.call("home/courses")[0]["homework"] == before[::2]
+    listed = teacher.call("assignments/list", class_id=class_id)
+    assert [it["id"] for it in reversed(listed) if it["assignment"]["is_away"]] == ids[1::2]
+
+
 def forget_password(teacher, class_id, summary):
     temporary, pupil = "red fox jumps", Person()
     teacher.call("pupils/set_password", class_id=class_id, pupil_id=summary["id"], password=temporary)
@@ -105,6 +120,7 @@ def teach():
     homework = pupils[-1].call("home/courses")[0]["homework"]
     assert [it["tally"]["answered"] for it in homework] == [ANSWERS - 3] * ASSIGNMENTS
 
+    put_away_and_bring_back(teacher, class_id, ids, pupils[-1])
     forget_password(teacher, class_id, overview["pupils"][0])
     first_skill = overview["curriculum"]["skills"][0]
     teacher.call("skills/remove", class_id=class_id, seen=first_skill, warned_of=ASSIGNMENTS)
