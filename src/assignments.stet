@@ -99,6 +99,19 @@ export mutation take_off(user: User, edit db: State, class_id: Text, id: Text, p
 // Puts it away, or brings it back.
 export mutation set_away(user: User, edit db: State, class_id: Text, id: Text, is_away: Bool) {
   claim leaves_practice(old db, db)
+  claim succeeds
+    == (access.is_teacher_of(old db, user, class_id) and (old db).assignments.has((class_id, id)))
+
+  // The record of who did what is kept, and so are its due time and every other assignment.
+  claim identical(db.tallies, (old db).tallies)
+  claim if succeeds {
+    every key: (Text, Text) {
+      was = (old db).assignments.row(key)
+      is_this = key.0 == class_id and key.1 == id
+      db.assignments.row(key)
+        == if is_this { was.map(it => Assignment { ..it, is_away }) } else { was }
+    }
+  }
 
   saved = access.taught_assignment(db, user, class_id, id)
   db.assignments.put((class_id, id), Assignment { ..saved, is_away })

@@ -16,6 +16,12 @@ pub data Course {
 }
 
 export query courses(user: User, now: Now, db: State) -> List<Course> {
+  claim if succeeds {
+    every course in result {
+      every shown in course.homework { not shown.assignment.is_away }
+    }
+  }
+
   access.joined_class_ids(db, user).map(class_id => {
     (class, work) = access.own_work(db, user, class_id)
     Course {

@@ -26,6 +26,21 @@ pub fn list(db: State, user: User, class_id: Str, now: Moment) -> List<Homework>
     }
   }
 
+  // None that's put away is shown, and each of her others is.
+  claim if succeeds {
+    every shown in result { not shown.assignment.is_away }
+  }
+
+  claim if succeeds and db.classes.has(class_id) {
+    every id: Text {
+      if db.assignments.row((class_id, id)) is some(saved)
+          and not saved.is_away
+          and db.tallies.has((class_id, id, user.id)) {
+        result.any(shown => shown.assignment == saved)
+      }
+    }
+  }
+
   current = access.own_assignments(db, user, class_id).filter(it => not it.assignment.is_away)
   hers = current.map(given => Homework {
     assignment: given.assignment,

@@ -30,6 +30,8 @@ pub data Marked { attempt: Attempt, is_repeat: Bool, credit: Credit }
 
 // Returns none if she has no skill chosen.
 export query desk(user: User, now: Now, db: State, class_id: Text) -> Desk? {
+  claim if succeeds and result?.homework is some(shown) { not shown.assignment.is_away }
+
   (class, work) = access.own_work(db, user, class_id)
   skill = try work.journey.current()
   Desk {
@@ -63,6 +65,8 @@ export mutation answer(
   shown: Question,
   typed: TypedAnswer,
 ) -> Marked {
+  claim if succeeds and result.credit.first is some(told) { not told.assignment.is_away }
+
   var (class, work) = access.own_work(db, user, class_id)
   if access.own_attempt(db, user, class_id, shown.number) is some(first)
       and first.problem == shown.problem {

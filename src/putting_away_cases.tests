@@ -7,7 +7,6 @@ import ./assignment_cases { offer }
 import ./assignment_screens { away_notice, open_assignment, open_assignments, rows }
 import ./assignments
 import ./main { play }
-import ./practice
 import ./reports
 import ./school {
   Pupil, Room, friday, skill_a, skill_b, thursday, tuesday, two_skill_room, wait_until, wednesday,

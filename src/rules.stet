@@ -199,7 +199,7 @@ pub State is saved_state.Stored {
     })
 
     kept_terms =
-      tx.keeps_rule("only its due time changes, and only to one that's ahead", fair_terms)
+      tx.keeps_rule("its skill and target stay, and a new due time is one that's ahead", fair_terms)
     proved require kept_terms
 
     only_answers = tallies.all_changes(

@@ -436,6 +436,7 @@ test "a change to the skills can't spoil her problem or her way back" {
 }
 
 const homework = Assignment { skill: 2, target: 2, due: Moment.epoch() + 1h }
+const away = Assignment { ..homework, is_away: true }
 const halfway = Tally { answered: 3, right: 1 }
 
 fn put_assignment(edit db: State, assigned: Assignment = homework) {
@@ -462,6 +463,8 @@ test "only its teacher can set up an assignment, or say who has it" {
   user_id = each("tess", "admin", "tom", "ann")
   broken = [
     broken_rule(user_id, db => put_assignment(edit db)),
+    broken_rule(user_id, db => put_assignment(edit db, away), before: with_homework()),
+    broken_rule(user_id, db => put_assignment(edit db), before: with_homework(assigned: away)),
     broken_rule(user_id, db => db.assignments.remove(("room-5", "sums")), before: unassigned),
     broken_rule(user_id, db => put_tally(edit db, Tally {}), before: unassigned),
     broken_rule(user_id, db => take_ann_off(edit db), before: with_homework()),
@@ -477,7 +480,7 @@ test "only its teacher can set up an assignment, or say who has it" {
   }).contains("who has an assignment")
 }
 
-test "only an assignment's due time changes, and only to one that's ahead" {
+test "an assignment's skill and target stay, and a new due time is one that's ahead" {
   (sooner, past) = (
     Assignment { ..homework, due: Moment.epoch() + 1ms },
     Assignment { ..homework, due: Moment.epoch() },
@@ -537,6 +540,8 @@ test "nothing else adds to an assignment's counts" {
 
 test "no answer is left out of an unfinished assignment in its skill" {
   expect rule_broken_by_counting(each(false, true), halfway).contains("each of her unfinished")
+  expect rule_broken_by_counting(true, halfway, before: with_homework(assigned: away))
+    .contains("each of her unfinished")
   expect rule_broken_by_counting(true, just_finished, before: with_homework(just_finished)) == ""
 }
 

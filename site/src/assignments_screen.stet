@@ -84,7 +84,10 @@ view AssignmentTable(class_id: Text, label: Str, rows: List<Row>) {
   <data_table.Table table={@table} label={label} empty="There are no assignments yet.">
     view cell(row, field) {
       match field {
-        "skill" => <a class="row-link assignment-link" href="/classes/{class_id}/assignments/{row.id}">
+        "skill" => <a
+          class="row-link assignment-link"
+          href="/classes/{class_id}/assignments/{row.id}"
+        >
           {row.skill}
         </a>
         "due" => "{locale.date_time(row.due)}"
