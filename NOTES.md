@@ -11,6 +11,7 @@ The brief leaves these open. Each has the answer that the app gives today.
 - **Does an answer have to be in lowest terms?** No. 2/4, 1/2 and 0.5 are the same answer.
 - **Do pupils have email?** We assume not. They join with a class code and a username, and their teacher or an admin replaces a forgotten password.
 - **Do her answers count toward an assignment while it's put away?** Yes, since its counts are always exactly her answers in its skill. So she can finish one without being told, and her teacher sees that. The same goes for a pupil who is added while it's away.
+- **Does an open practice screen have to follow by itself when an assignment is put away?** No, only her home does. The practice screen follows nobody else's changes, so that her problem doesn't change as she types. It keeps the progress bar that it has until she next answers or reloads.
 
 ## Rules that must always hold
 Who may see and do what. These hold of the person, and not just of the account, apart from the limit on temporary passwords that README.md gives:
@@ -59,7 +60,7 @@ Assignments:
 - Getting, finishing or losing an assignment doesn't move her, or change her practice.
 - Her home lists each class's unfinished assignments, earliest due first, with a tie going to the one that was created first. Finished ones are folded away. While she practices, she sees her progress on the first unfinished one in that skill.
 - The teacher's tab lists them with the latest due first, and the newest first in a tie. A count such as "1 of 2 done" includes late ones. Opening one lists its unfinished pupils first, with where each pupil's trouble begins.
-- An assignment's page has "Put away", whether or not it's due yet. That needs no confirmation, and takes it off all of its pupils' screens, including their finished lists. An open home follows by itself, and an open practice screen when she next answers.
+- An assignment's page has "Put away", whether or not it's due yet. That needs no confirmation, and takes it off all of its pupils' screens, including their finished lists. An open home follows by itself.
 - The teacher's tab has those that are put away in a folded section, such as "Put away (2)", in the usual order. It's absent when it's empty. Opening one says that it's put away, and shows its pupils as usual.
 - "Bring back" returns it to its usual place in every list, with the same due time, even if that has passed. Putting away one that's already away changes nothing, nor does bringing back one that isn't.
 - While it's away, the teacher can still change its due time and pupils, or delete it. It's still one of the class's 100, and goes with its skill.

@@ -2,7 +2,7 @@
 
 Arithmetic practice that traces a pupil's repeated mistakes to an earlier skill, and brings her back once it's mended. It's a web page and its server, written in Stet.
 
-- **A teacher** builds a class's skills from 14 kinds of problem, or starts from a ready-made set. A live diagram shows where each pupil's trouble begins, and who needs help. They can set assignments for some pupils, and see who has done them.
+- **A teacher** builds a class's skills from 14 kinds of problem, or starts from a ready-made set. A live diagram shows where each pupil's trouble begins, and who needs help. They can set assignments for some pupils, see who has done them, and put them away without losing that record.
 - **A pupil** joins with the class's code, and needs no email. After a miss she's shown the working. After several she takes a detour, to the prerequisite that her mistakes point to. Her home lists her assignments.
 - **An admin** invites teachers, and can teach any class.
 
@@ -32,10 +32,11 @@ The rules about saved work are proved for every mutation, including any that's a
 | Her problem comes from her skill | Whenever she answers or her skill changes, the problem that she's asked next is of that skill's kind, and within its range | That a skill's kind never changes is checked on every change. That a fresh problem differs from the one that she has just answered is only tested |
 | No skill comes before itself | Skills that are listed after their prerequisites have no circle, however long | That order is checked whenever a list of skills is made |
 | Pupils see only their own work | An export can only open her work for her, an admin, or the teacher of the class that it was done in. Her progress, and whether she's in a class at all, make no difference to anyone else's desk or report of work, or to their refusals | That no other reply gives anything away, as by a count, is only tested. So is that her saved answers make no difference. The tests include a pupil of two teachers. A refusal to replace her password does show that she has another class |
-| An assignment's counts are exactly her answers | Her counts start at 0. Each answer that's saved adds one to every unfinished assignment of hers in the skill that she was on, and one to its right answers if it's right. Nothing else changes them, and only her teacher or an admin can remove them. She finishes with the answer that reaches the target, and they then stay fixed | That the finishing time is the clock's, that she's told, and the "1 of 2 done" are only tested. |
+| An assignment's counts are exactly her answers | Her counts start at 0. Each answer that's saved adds one to every unfinished assignment of hers in the skill that she was on, even one that's put away, and one to its right answers if it's right. Nothing else changes them, and only her teacher or an admin can remove them. She finishes with the answer that reaches the target, and they then stay fixed | That the finishing time is the clock's, that she's told, and the "1 of 2 done" are only tested. |
 | Who is done, late or overdue | A status follows from her counts, her finishing time, the due time and the present, as NOTES.md says. The ones that she's shown use the due time as it now stands | That the teacher's view does too, the order of each list, and which skill she's offered are only tested |
 | A pupil sees only her own assignments | Each assignment in the list that her screens are given is hers, with her own counts. The counts of all its pupils can only be opened by the class's teacher or an admin | That nothing else she's sent depends on who else has one, or how they're doing, is only tested. So is that the replies and the page pass on all of hers, unchanged |
-| Only her teacher sets them | Only its teacher or an admin can set, change or delete an assignment, or say who has it. Its skill and target never change, and a new due time is in the future. None of those calls changes anyone's practice | That one goes with its skill or class, and that a removed pupil is taken off, are checked on every change. The limit of 100, and who the form picks, are only tested |
+| No pupil is shown one that's put away | Her home, her desk and the progress that comes with a marked answer never have an assignment that's put away. Her list leaves out none of her others. Putting one away or bringing it back works just when its teacher or an admin asks and it still exists, and changes no counts, no due time and no other assignment | That the page shows and offers just what it's sent, and that she isn't told of finishing one that's away, are only tested. So are the teacher's folded section, and that it stays away when its due time or pupils change. A practice screen that's already open keeps its progress bar until she next answers or reloads |
+| Only her teacher sets them | Only its teacher or an admin can set, change, put away, bring back or delete an assignment, or say who has it. Its skill and target never change, and a new due time is in the future. None of those calls changes anyone's practice | That one goes with its skill or class, and that a removed pupil is taken off, are checked on every change. The limit of 100, and who the form picks, are only tested |
 | A replaced password opens none of her work | Only an admin, or the teacher of all her classes, can replace her password, and that makes it temporary. An account whose password is temporary can't open or change any work, or join or change a class. Only that account can end this | That it takes a different password to end it, and that her other sessions then end, are only tested. So is that every other call is refused, even one that's still arriving as she chooses |
 | Who may change what | Only its teacher or an admin can change a class or remove a pupil, and only they or the pupil can change her progress. Only her own account can put her in a class | That no work outlives its pupil or class is checked on every change. Class codes and accounts are only tested |
 
