@@ -35,7 +35,7 @@ The rules about saved work are proved for every mutation, including any that's a
 | An assignment's counts are exactly her answers | Her counts start at 0. Each answer that's saved adds one to every unfinished assignment of hers in the skill that she was on, even one that's put away, and one to its right answers if it's right. Nothing else changes them, and only her teacher or an admin can remove them. She finishes with the answer that reaches the target, and they then stay fixed | That the finishing time is the clock's, that she's told, and the "1 of 2 done" are only tested. |
 | Who is done, late or overdue | A status follows from her counts, her finishing time, the due time and the present, as NOTES.md says. The ones that she's shown use the due time as it now stands | That the teacher's view does too, the order of each list, and which skill she's offered are only tested |
 | A pupil sees only her own assignments | Each assignment in the list that her screens are given is hers, with her own counts. The counts of all its pupils can only be opened by the class's teacher or an admin | That nothing else she's sent depends on who else has one, or how they're doing, is only tested. So is that the replies and the page pass on all of hers, unchanged |
-| No pupil is shown one that's put away | Her home, her desk and the progress that comes with a marked answer never have an assignment that's put away. Her list leaves out none of her others. Putting one away or bringing it back works just when its teacher or an admin asks and it still exists, and changes no counts, no due time and no other assignment | That the page shows and offers just what it's sent, and that she isn't told of finishing one that's away, are only tested. So are the teacher's folded section, and that it stays away when its due time or pupils change. A practice screen that's already open keeps its progress bar until she next answers or reloads |
+| No pupil is shown one that's put away | Her home, her desk and the progress that comes with a marked answer never have an assignment that's put away. The skill, target and due time of each of her others are in her list. Putting one away or bringing it back works just when its teacher or an admin asks and it still exists, and changes no counts, no due time and no other assignment | That the page shows and offers just what it's sent, and that she isn't told of finishing one that's away, are only tested. So are the teacher's folded section, that two alike are both listed, and that it stays away when its due time or pupils change. A practice screen that's already open keeps its progress bar until she next answers or reloads |
 | Only her teacher sets them | Only its teacher or an admin can set, change, put away, bring back or delete an assignment, or say who has it. Its skill and target never change, and a new due time is in the future. None of those calls changes anyone's practice | That one goes with its skill or class, and that a removed pupil is taken off, are checked on every change. The limit of 100, and who the form picks, are only tested |
 | A replaced password opens none of her work | Only an admin, or the teacher of all her classes, can replace her password, and that makes it temporary. An account whose password is temporary can't open or change any work, or join or change a class. Only that account can end this | That it takes a different password to end it, and that her other sessions then end, are only tested. So is that every other call is refused, even one that's still arriving as she chooses |
 | Who may change what | Only its teacher or an admin can change a class or remove a pupil, and only they or the pupil can change her progress. Only her own account can put her in a class | That no work outlives its pupil or class is checked on every change. Class codes and accounts are only tested |
