@@ -194,6 +194,7 @@ fn give_lesson(room: Room, pupil: Pupil, name: Str) {
   (details, pupil_id) = (room.skill(adding_fractions).details(), room.id_of("pupil-{name}"))
   room.teacher.send(Server.skills.set_focus(room.id, adding_fractions))
   assigned = room.assign(adding_fractions, 5, ["pupil-{name}"])
+  room.put_away(room.assign(school.equivalents, 1, ["pupil-{name}"]))
   pupil.practice(adding_fractions, "xxx xxx vvv vv")
   _ = pupil.client.send(Server.home.courses())
   _ = room.teacher.send(Server.reports.work(room.id, pupil_id))
@@ -209,7 +210,6 @@ fn give_lesson(room: Room, pupil: Pupil, name: Str) {
   unwanted = room.terms(room.assign(school.multiples, 1, ["pupil-{name}"]))
   _ = room.teacher.send(Server.skills.change(room.id, adding_fractions, renamed))
   _ = room.teacher.send(Server.assignments.change_due(room.id, assigned, sooner))
-  room.put_away(room.assign(school.equivalents, 1, ["pupil-{name}"]))
   room.teacher.send(Server.assignments.take_off(room.id, assigned, helped_id))
   room.teacher.send(Server.assignments.delete(room.id, unwanted))
   room.teacher.send(ending)
