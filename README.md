@@ -16,33 +16,48 @@ A teacher can replace a pupil's forgotten password if all of her classes are the
 
 ## What's proved, and what's only tested
 
-The rules about saved work are proved for every mutation, including any that's added later, and the store checks them on every change too.
+The proofs are about the server: what it saves, and who may open it. The rules about saved work are proved for every call that changes it, including any that's added later. These limits apply to all of them:
+- **What's on the screen is only tested.** So is the way there and back: that a pupil's typing reaches the saved answer, for the problem that she saw, and that replies pass on what's saved, complete and unchanged.
+- **That a valid request is accepted is only tested,** mostly by playing whole lessons and comparing them with plain models.
+- The proofs trust Stet's store, sign-in and clock, and say nothing of a call that crashes. Apart from the check on marks, they don't judge what an earlier version saved.
 
-| Rule | Proved | Where the proof stops |
+In the tables, "her teacher" includes an admin. "Checked" means that a rule isn't proved, but the server refuses any change that breaks it.
+
+### Practice
+
+| Rule | Proved | Not proved |
 |-|-|-|
-| Answers are marked exactly | A saved answer's number is read from the text that's saved with it, and is marked right just when it's the problem's true answer, for every kind of problem. A fraction is never taken for a missing top number. A whole number, a fraction, a mixed number or a decimal is read as just that number | The proof of reading covers plain forms such as 1 1/2 and 0.25, with up to nine digits in each part. Other forms and refusals are only tested. So is that the text saved is what she typed, that the problem is the one she saw, and that a copied division is handed back |
-| No wrong mark is shown | Whatever is in the saved data, an answer that's read for a report or a repeat has the mark that its number and problem call for | That's because it's checked on every read, which gives an error otherwise. That the replies and the page pass the mark on unchanged is only tested |
-| She can't skip a problem | A problem stays in its skill until she answers it, the skill is deleted, she leaves the class, or it's out of range when she comes back. If an answer takes her to another skill, its problem isn't left behind | That her desk shows that problem is only tested. That a deleted skill's problem goes is checked on every change |
-| Each problem counts once | An answer is only saved to the problem that she's being asked, whose number never comes up again while she's in the class. It adds one to that skill's total, and one to its right answers if it's right. Nothing else changes a total, and one is only lost if its skill is deleted or she leaves | That a repeat is sent the first mark is only tested, under races, lost replies and crashes |
-| A mark never changes, and only she answers | No change edits a saved answer, and only her own account can add one. One is only dropped when she leaves, or if 200 others remain | That it's the oldest that goes is only tested |
-| Runs are counted "in a row" | A right answer adds one to her successes and clears her misses, and a wrong one does the opposite. Both start again in a skill that she has just failed or been sent to | Mastery, and her other standings, are only tested |
-| A detour goes only to a prerequisite | A detour starts just when an answer completes a run of misses and there's an earlier skill. It goes to a prerequisite of the skill that she failed, and keeps her way back | Which prerequisite is chosen is only tested |
-| Finishing it returns her to where she left off | An answer ends a detour just when it completes a run of successes, and takes her back exactly one step. Otherwise only her teacher or an admin can move her on a detour, and only back | How far back a teacher takes her is only tested. That nobody is left on a deleted or unlinked skill is checked on every change |
-| Her teacher is told when she's stuck | The overview says that she needs help just when she's stuck at some skill | When she becomes stuck, and how the page shows it, are only tested |
-| Her problem comes from her skill | Whenever she answers or her skill changes, the problem that she's asked next is of that skill's kind, and within its range | That a skill's kind never changes is checked on every change. That a fresh problem differs from the one that she has just answered is only tested |
-| No skill comes before itself | Skills that are listed after their prerequisites have no circle, however long | That order is checked whenever a list of skills is made |
-| Pupils see only their own work | An export can only open her work for her, an admin, or the teacher of the class that it was done in. Her progress, and whether she's in a class at all, make no difference to anyone else's desk or report of work, or to their refusals | That no other reply gives anything away, as by a count, is only tested. So is that her saved answers make no difference. The tests include a pupil of two teachers. A refusal to replace her password does show that she has another class |
-| An assignment's counts are exactly her answers | Her counts start at 0. Each answer that's saved adds one to every unfinished assignment of hers in the skill that she was on, even one that's put away, and one to its right answers if it's right. Nothing else changes them, and only her teacher or an admin can remove them. She finishes with the answer that reaches the target, and they then stay fixed | That the finishing time is the clock's, that she's told, and the "1 of 2 done" are only tested. |
-| Who is done, late or overdue | A status follows from her counts, her finishing time, the due time and the present, as NOTES.md says. The ones that she's shown use the due time as it now stands | That the teacher's view does too, the order of each list, and which skill she's offered are only tested |
-| A pupil sees only her own assignments | Each assignment in the list that her screens are given is hers, with her own counts. The counts of all its pupils can only be opened by the class's teacher or an admin | That nothing else she's sent depends on who else has one, or how they're doing, is only tested. So is that the replies and the page pass on all of hers, unchanged |
-| No pupil is shown one that's put away | Her home, her desk and the progress that comes with a marked answer never have an assignment that's put away. The skill, target and due time of each of her others are in her list. Putting one away or bringing it back works just when its teacher or an admin asks and it still exists, and changes no counts, no due time and no other assignment | That the page shows and offers just what it's sent, and that she isn't told of finishing one that's away, are only tested. So are the teacher's folded section, that two alike are both listed, and that it stays away when its due time or pupils change. A practice screen that's already open keeps its progress bar until she next answers or reloads |
-| Only her teacher sets them | Only its teacher or an admin can set, change, put away, bring back or delete an assignment, or say who has it. Its skill and target never change, and a new due time is in the future. None of those calls changes anyone's practice | That one goes with its skill or class, and that a removed pupil is taken off, are checked on every change. The limit of 100, and who the form picks, are only tested |
-| A replaced password opens none of her work | Only an admin, or the teacher of all her classes, can replace her password, and that makes it temporary. An account whose password is temporary can't open or change any work, or join or change a class. Only that account can end this | That it takes a different password to end it, and that her other sessions then end, are only tested. So is that every other call is refused, even one that's still arriving as she chooses |
-| Who may change what | Only its teacher or an admin can change a class or remove a pupil, and only they or the pupil can change her progress. Only her own account can put her in a class | That no work outlives its pupil or class is checked on every change. Class codes and accounts are only tested |
+| Answers are marked exactly | A saved answer is marked right just when its number is the true answer, for every kind of problem. Numbers written like 12, 3/4, 1 1/2 or 0.25 are read exactly, with up to nine digits in each part. A fraction is never taken for a missing top number | Only tested: other ways of writing a number, and which answers are handed back, such as a copied division |
+| No wrong mark is shown | A saved mark that disagrees with its number and problem is never read out for a report or a repeat. That's because each is checked as it's read, and a bad one gives an error | |
+| Each problem counts once | An answer is only saved for the problem that she's being asked, and only once. It adds one to that skill's total, and one to its right answers if it's right. Nothing else changes a total, unless the skill is deleted or she leaves the class | Only tested: that a repeat is sent the first mark |
+| A mark never changes, and only she answers | Only her own account can save an answer, and nothing can edit it. It's only dropped if she leaves the class, or 200 others remain | Only tested: that it's the oldest that goes |
+| She can't skip a problem | A problem waits in its skill until she answers it, the skill is deleted, she leaves the class, or it's out of range when she comes back. One that she has answered isn't left waiting when she moves on | Checked: that a deleted skill's problem goes |
+| Her problem comes from her skill | After she answers or changes skill, her next problem is of that skill's kind, and within its range | Checked: that a skill's kind never changes. Only tested: that a fresh problem differs from the one that she has just answered |
+| Runs are counted "in a row" | A right answer adds one to her successes and clears her misses, and a wrong one does the opposite. Both start again in a skill that she has just failed or been sent to | Only tested: when a skill is mastered, mended or in trouble, and where her trouble begins |
+| A detour goes only to a prerequisite | A detour starts just when she completes a run of misses in a skill that has a prerequisite. It goes to one of those, and keeps her way back | Only tested: which one is chosen |
+| Finishing it returns her to where she left off | On a detour, a full run of successes takes her back exactly one step, and no other answer ends it. Otherwise only her teacher can move her on one, and only back | Checked: that nobody is left on a deleted or unlinked skill. Only tested: how far back her teacher takes her |
+| Her teacher is told when she's stuck | Her summary for the teacher says that she needs help just when some skill is saved as one that she's stuck in | Only tested: when she becomes stuck, and when that ends. It should last until she mends the skill, but can end sooner if the skill gains a prerequisite (see REVIEWS.md) |
+| No skill comes before itself | Skills that are listed after their prerequisites can't go in a circle, however long | Checked: that they're listed in that order |
 
-The proofs are about calls that return, and they trust Stet's store and its sign-in. Apart from the check on marks, they don't judge rows that were saved earlier. Nor do they say that a valid request is accepted: scenes test that, and src/practice_model.tests and src/assignment_model.tests compare whole lessons with plain models.
+### Assignments
 
-Where trouble begins, the diagram and the rest of the page are only tested. To check it all, run `stet prove --thorough` and then `stet test --thorough --scripts`, which also needs Chromium and Python 3.
+| Rule | Proved | Not proved |
+|-|-|-|
+| The counts are exactly her answers | Her counts start at 0. Each answer counts once toward every unfinished assignment of hers in that skill, even one that's put away. She finishes with the answer that reaches the target. Nothing else changes her counts, and only her teacher can remove them | Only tested: her finishing time, that she's told, and totals such as "1 of 2 done" |
+| Who is done, late or overdue | A status follows from her counts, her finishing time and the due time, as NOTES.md says. Her own list uses the due time as it now stands | Only tested: that her teacher's list does too, the order of each list, and which skill she's offered |
+| A pupil sees only her own | Each assignment in her list is hers, with her own counts. Only her teacher can open everyone's counts | Only tested: that nothing else she's sent shows who else has one, or how they're doing |
+| No pupil is shown one that's put away | Her list has none that's put away, and does have the skill, target and due time of each of her others. None that's put away is sent with her home, her problem or a new mark. Putting one away or bringing it back changes no counts, no due time and no other assignment | Only tested: that she isn't told of finishing one that's away, that it stays away when its due time or pupils change, and that two identical assignments are both listed. A practice screen that's already open keeps its progress bar until she next answers or reloads |
+| Only her teacher sets them | Only her teacher can set, change, put away, bring back or delete an assignment, or say who has it, and none of that changes anyone's practice. Its skill and target never change, and a new due time is in the future | Checked: that an assignment is deleted with its skill or class, and that a removed pupil is taken off it. Only tested: the limit of 100 |
+
+### Who may see and do what
+
+| Rule | Proved | Not proved |
+|-|-|-|
+| Pupils see only their own work | Her work in a class can only be opened by her own account, or by that class's teacher. For anyone else, asking for a problem or a report of work gets the same reply whatever her progress is, and whether or not she's in the class | Only tested: that her saved answers make no difference to those replies either, and that no other reply gives anything away, as by a count. A refusal to replace her password does show that she has another class |
+| A replaced password opens none of her work | Only an admin, or the teacher of all her classes, can replace her password, and that makes it temporary. While it's temporary, her account can't open or change any work, or join or change a class. Only her account can end that | **Whoever knows the temporary password can choose the next one, and then open her work.** Only tested: that the next one has to differ, that her other sessions then end, and that every other call is refused until then |
+| Who may change what | Only its teacher can change a class or remove a pupil. Only she or her teacher can change her progress, and only her own account can put her in a class | Checked: that her work is deleted when she leaves, or her class is deleted. Only tested: class codes, accounts and roles |
+
+To check it all, run `stet prove --thorough` and then `stet test --thorough --scripts`, which also needs Chromium and Python 3.
 
 ## Reading it
 
