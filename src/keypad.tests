@@ -1,0 +1,133 @@
+// The keypad stays under her finger, whatever she's told about her answer.
+import test_tabs { BoundingBox, BrowserTab, css, open_blank_tab }
+import server/scenarios { wait }
+import ../share/problem { by_hand }
+import ./main { play }
+import ./school { Pupil, empty_room }
+import ./skills
+
+// Skills of the ready-made set.
+const multiplying = 4
+const equivalents = 6
+const dividing = 7
+
+const required = "This is required."
+const not_a_number = "Write a number, such as 12, 3/4 or 1 1/2."
+const copied = "That's the question again. Work out what it comes to."
+const just_the_top = "Write just the missing top number."
+
+data Device { width: Int, height: Int, has_touch: Bool = true }
+
+const tablet = Device { width: 768, height: 1024 }
+const phone = Device { width: 390, height: 800 }
+const laptop = Device { width: 1280, height: 800, has_touch: false }
+
+data Seat { tab: BrowserTab, device: Device }
+
+fn bo_on(skill: Int) -> Pupil {
+  room = empty_room()
+  room.teacher.send(Server.skills.add_ready_made(room.id))
+  bo = room.new_pupil("Bo")
+  bo.practice(skill, "")
+  bo
+}
+
+fn seat(pupil: Pupil, device: Device) -> Seat {
+  if device.has_touch { open_blank_tab("device").add_touch_screen() }
+  tab = pupil.client.open_tab("/practice/{pupil.class_id}", browser: "device")
+  tab.resize(device.width, device.height)
+  Seat { tab, device }
+}
+
+// Presses a button ten pixels below its middle.
+fn Seat.press(self, label: Str) {
+  box = @tab.bounding_box(label)
+  (x, y) = (box.width / 2.0, box.height / 2.0 + 10.0)
+  if @device.has_touch {
+    @tab.finger_down(label, x, y)
+    @tab.finger_up()
+  } else {
+    @tab.point_at(label, x, y)
+    @tab.pointer_down()
+    @tab.pointer_up()
+  }
+}
+
+fn Seat.key_in(self, typed: Str) {
+  for symbol in typed.chars {
+    @press(if symbol == ' ' { "space" } else { "{symbol}" })
+    wait(1s)
+  }
+}
+
+fn Seat.entry(self) -> Text { @tab.value("Your answer") }
+
+// Where the field, each key and Check are.
+fn Seat.controls(self) -> List<BoundingBox> {
+  @tab.bounding_boxes(css("#answer, .keypad button, form > button"))
+}
+
+// All of it is in the window, with nothing over it and no control under it.
+fn Seat.expect_readable(self, message: Str) {
+  words = css(":not(:has(*))", text: message)
+  box = @tab.bounding_box(words)
+  expect box.x >= 0.0 and box.x + box.width <= F64(@device.width)
+  expect box.y >= 0.0 and box.y + box.height <= F64(@device.height)
+  expect not @controls().any(control => control.overlaps(box))
+  for y in [2.0, box.height - 2.0] { @tab.point_at(words, box.width / 2.0, y) }
+}
+
+test "after an empty Check, each tap types its own key, and he's marked right"
+    with scenarios, test_tabs {
+  play(() => {
+    bo = bo_on(multiplying)
+    at = seat(bo, tablet)
+    at.press("Check")
+    at.expect_readable(required)
+    at.key_in("21")
+    expect at.entry() == "21"
+
+    for _ in 0..2 { at.press("Erase") }
+    answer = by_hand(bo.desk().question.problem)
+    at.key_in(answer)
+    at.press("Check")
+    expect at.tab.is_visible("Yes, it's {answer}!")
+    expect bo.desk().record.right == 1 and bo.desk().record.answered == 1
+  })
+}
+
+test "after an empty Check, no click of a mouse is lost" with scenarios, test_tabs {
+  play(() => {
+    at = seat(bo_on(multiplying), laptop)
+    at.press("Check")
+    at.key_in("64")
+    expect at.entry() == "64"
+  })
+}
+
+test "on a phone, an answer is handed back without moving anything" with scenarios, test_tabs {
+  play(() => {
+    (skill, message) =
+      each((dividing, not_a_number), (dividing, copied), (equivalents, just_the_top))
+    bo = bo_on(skill)
+    typed: Text = if message == copied {
+      bo.desk().question.problem.written().replace(" ÷ ", "/")
+    } else if message == just_the_top {
+      "1/2"
+    } else {
+      "3/"
+    }
+
+    at = seat(bo, phone)
+    places = at.controls()
+    at.key_in(typed)
+    at.press("Check")
+    expect at.controls() == places
+    at.expect_readable(message)
+
+    for _ in typed.chars { at.press("Erase") }
+    for key in ["4", "2"] { at.press(key) }
+    expect at.entry() == "42"
+    expect not at.tab.is_visible(message) and at.controls() == places
+  })
+}
