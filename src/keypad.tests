@@ -131,3 +131,89 @@ test "on a phone, an answer is handed back without moving anything" with scenari
     expect not at.tab.is_visible(message) and at.controls() == places
   })
 }
+
+const small_phone = Device { width: 320, height: 568 }
+const sideways_phone = Device { width: 844, height: 340 }
+const devices: List<Device> = [tablet, phone, laptop, small_phone, sideways_phone]
+
+// Each way that an answer can fail to be marked, and what she's told.
+table Refusal | message: Str {
+  blank       | required
+  unreadable  | not_a_number
+  copied_out  | copied
+  too_long    | "That's too long to be the answer."
+  swapped     | "That problem was swapped for a new one, so it hasn't been counted."
+  offline     | "The server can't be reached. Please try again."
+}
+
+const symbols = "1234567890/. "
+type SymbolIndex = Int where 0 <= it < symbols.size
+type Step = key(SymbolIndex) | erase | refuse(Refusal)
+type Steps = List<Step> where it.size <= 8
+type DeviceIndex = Int where 0 <= it < devices.size
+
+// Bo is on Dividing. Returns what should be left in his field.
+fn Seat.get_refused(self, refusal: Refusal, bo: Pupil) -> Text {
+  typed: Text = match refusal {
+    :blank => ""
+    :unreadable => "3/"
+    :copied_out => bo.desk().question.problem.written().replace(" ÷ ", "/")
+    :too_long => "1".repeat(41)
+    :swapped | :offline => "5"
+  }
+
+  @tab.type("Your answer", typed)
+  if refusal is :swapped {
+    for skill in [multiplying, dividing] { bo.practice(skill, "") }
+  }
+
+  if refusal is :offline { @tab.set_network(:offline) }
+  @press("Check")
+  if refusal is :offline { wait(45s) }
+  @expect_readable(refusal.message)
+  @tab.set_network(:ok)
+  if refusal is :swapped { "" } else { typed }
+}
+
+fn take_steps(device: Device, steps: [Step]) {
+  play(() => {
+    bo = bo_on(dividing)
+    at = seat(bo, device)
+    at.tab.scroll_by(css("body"), 0.0, 2000.0)
+    places = at.controls()
+    var entry: Text = ""
+    for step in steps {
+      match step {
+        :key(index) => {
+          symbol = symbols[index..=index]
+          at.key_in(symbol)
+          entry.add(symbol)
+        }
+        :erase => {
+          at.press("Erase")
+          entry.truncate(max(0, entry.size - 1))
+        }
+        :refuse(refusal) => entry = at.get_refused(refusal, bo)
+      }
+
+      wait(1s)
+      expect at.controls() == places and at.entry() == entry
+    }
+
+    expect bo.desk().record.answered == 0
+  })
+}
+
+test "whatever she's told, nothing moves, and each press types its key once" (
+  device: DeviceIndex,
+  steps: Steps,
+) with scenarios, test_tabs {
+  set_time_limit(5m)
+  take_steps(devices[device], steps)
+}
+
+test "that holds for every message on every device" with scenarios, test_tabs {
+  set_time_limit(5m)
+  steps = Refusal.all.flat_map(refusal => [Step.refuse(refusal), :key(1), :key(0), :erase])
+  take_steps(devices[each(0..devices.size)], steps)
+}
