@@ -33,6 +33,7 @@ Practice:
 - She can't get rid of a problem except by answering it. Each skill keeps the one that she left there, however she left, and she meets it when she's next on that skill, by choice or on a detour. It's replaced then only if it no longer fits the skill's range. It goes when the skill is deleted, or she leaves the class.
 - Each problem counts once, however often it's submitted. The first answer stands, and its mark never changes.
 - No skill comes before itself, either directly or through others.
+- Each press of the keypad types the key that was under her finger, once.
 
 Assignments:
 - An assignment's counts are exactly her answers in its skill from when she was given it until she finished, each counted once. Nothing else adds to them.
@@ -76,6 +77,7 @@ The rest:
 - If every prerequisite has been checked and she still misses, the detours go around again, and the teacher is told that she needs help until she mends that skill, wherever her trouble begins.
 - A class has up to 100 pupils, and a pupil can be in several classes. Her work in each is separate.
 - An answer can be a whole number, a fraction, a mixed number or a decimal. Anything else is handed back, and doesn't count.
+- A message about her answer appears just above the field, and can be read in full. It never moves or covers the field, the keys or Check. Several at once may cover the foot of the problem, until they end or she dismisses them.
 - A pupil may choose any skill, except while she's on a detour. Changing skills doesn't clear a run of misses, and reloading doesn't change her problem.
 - A screen that has been open since before she left a skill can't answer its problem, even once she's back. That answer doesn't count, and she's shown the problem again.
 - A new range applies from a pupil's next problem. If a teacher deletes or unlinks the skill of a detour, the pupil goes back to the skill that sent her there.

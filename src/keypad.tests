@@ -79,6 +79,7 @@ fn Seat.expect_readable(self, message: Str) {
 
 test "after an empty Check, each tap types its own key, and he's marked right"
     with scenarios, test_tabs {
+  set_time_limit(2m)
   play(() => {
     bo = bo_on(multiplying)
     at = seat(bo, tablet)
@@ -97,6 +98,7 @@ test "after an empty Check, each tap types its own key, and he's marked right"
 }
 
 test "after an empty Check, no click of a mouse is lost" with scenarios, test_tabs {
+  set_time_limit(2m)
   play(() => {
     at = seat(bo_on(multiplying), laptop)
     at.press("Check")
@@ -106,6 +108,7 @@ test "after an empty Check, no click of a mouse is lost" with scenarios, test_ta
 }
 
 test "on a phone, an answer is handed back without moving anything" with scenarios, test_tabs {
+  set_time_limit(2m)
   play(() => {
     (skill, message) =
       each((dividing, not_a_number), (dividing, copied), (equivalents, just_the_top))

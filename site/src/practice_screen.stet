@@ -3,7 +3,7 @@ import icons { Icon }
 import locale
 import ../../src/homework { Homework }
 import ../../src/practice { Desk, Marked, TypedAnswer }
-import ./answer_form { AnswerForm }
+import ./answer_form { AnswerForm, AnswerMessages }
 import ./feedback { Feedback }
 import ./layout { Shell }
 import ./problem_view { ProblemView }
@@ -35,6 +35,7 @@ view PracticeScreen(class_id: Text) at "/practice/{class_id}" in Shell {
       <Heading desk={desk} successes={desk.record.successes}/>
       if desk.homework is some(homework) { <Goal homework={homework}/> }
       <div class="sheet" id="question"><ProblemView problem={desk.question.problem}/></div>
+      <AnswerMessages/>
       <AnswerForm key={desk.question.number} on.answer={await submit(desk, value)}/>
     } else {
       <p class="empty">"Go back and choose a skill to practice."</p>
