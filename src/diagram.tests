@@ -1,0 +1,72 @@
+// However many skills a class has, its diagram can be read and each of them can be reached.
+import test_tabs { BoundingBox, BrowserTab, css }
+import server/scenarios
+import ../share/curriculum { Details, SkillId }
+import ./main { play }
+import ./school { Room, empty_room, usual }
+
+// A skill is 190 pixels wide at full size.
+const four_fifths = 152.0
+
+fn Room.add_named(self, name: Str, prerequisites: [SkillId]) {
+  @add(Details { ..usual(:multiplication, prerequisites), name })
+}
+
+fn tables_room() -> Room {
+  room = empty_room()
+  room.add(usual(:addition, []))
+  for most in 3..=12 { room.add_named("Tables up to {most}", [1]) }
+  room
+}
+
+fn open_at(room: Room, screen: Str, width: Int, height: Int) -> BrowserTab {
+  tab = room.teacher.open_tab("/")
+  tab.resize(width, height)
+  tab.visit("/classes/{room.id}/{screen}")
+  tab
+}
+
+fn is_inside(inner: BoundingBox, outer: BoundingBox) -> Bool {
+  outer.x <= inner.x
+    and inner.x + inner.width <= outer.x + outer.width
+    and outer.y <= inner.y
+    and inner.y + inner.height <= outer.y + outer.height
+}
+
+fn middle(box: BoundingBox) -> F64 { box.x + box.width / 2.0 }
+
+fn expect_readable(tab: BrowserTab, skill_count: Int) {
+  nodes = tab.bounding_boxes(css(".node"))
+  expect nodes.size == skill_count and nodes.all(node => node.width >= four_fifths)
+  expect not tab.overflows_horizontally(css("html"))
+
+  for index in 0..skill_count {
+    off_middle =
+      middle(tab.bounding_boxes(css(".node"))[index]) - middle(tab.bounding_box(css(".frame")))
+    tab.scroll_by(css(".frame"), off_middle, 0.0)
+    (frame, node) = (tab.bounding_box(css(".frame")), tab.bounding_boxes(css(".node"))[index])
+    buttons = tab.bounding_boxes(css(".frame button"))
+    expect is_inside(node, frame) and not buttons.any(button => button.overlaps(node))
+    expect buttons.size == 3 and buttons.all(button => is_inside(button, frame))
+  }
+}
+
+test "ten skills that rest on one can all be read" with scenarios, test_tabs {
+  set_time_limit(2m)
+  play(() => {
+    room = tables_room()
+    room.new_pupil("Ann").practice(11, "xxx")
+    tab = open_at(room, "overview", each(1280, 390), 800)
+    expect_readable(tab, 11)
+    expect tab.texts(css(".node[aria-label=\"Tables up to 12\"] .names span")) == ["Ann"]
+  })
+}
+
+test "so can 8 or 30 that aren't linked" with scenarios, test_tabs {
+  set_time_limit(2m)
+  play(() => {
+    (room, count) = (empty_room(), each(8, 30))
+    for number in 1..=count { room.add_named("Skill {number}", []) }
+    expect_readable(open_at(room, "overview", each(1280, 390), 800), count)
+  })
+}
