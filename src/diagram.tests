@@ -1,12 +1,13 @@
 // However many skills a class has, its diagram can be read and each of them can be reached.
 import test_tabs { BoundingBox, BrowserTab, css }
 import server/scenarios
-import ../share/curriculum { Details, SkillId }
+import ../share/curriculum { Details, SkillId, max_skills }
 import ./main { play }
 import ./school { Room, empty_room, usual }
 
 // A skill is 190 pixels wide at full size.
 const four_fifths = 152.0
+const theres_more = "Scroll sideways to see all the skills."
 
 fn Room.add_named(self, name: Str, prerequisites: [SkillId]) {
   @add(Details { ..usual(:multiplication, prerequisites), name })
@@ -39,6 +40,9 @@ fn expect_readable(tab: BrowserTab, skill_count: Int) {
   nodes = tab.bounding_boxes(css(".node"))
   expect nodes.size == skill_count and nodes.all(node => node.width >= four_fifths)
   expect not tab.overflows_horizontally(css("html"))
+  if not nodes.all(node => is_inside(node, tab.bounding_box(css(".frame")))) {
+    expect tab.is_visible(theres_more)
+  }
 
   for index in 0..skill_count {
     off_middle =
@@ -69,4 +73,40 @@ test "so can 8 or 30 that aren't linked" with scenarios, test_tabs {
     for number in 1..=count { room.add_named("Skill {number}", []) }
     expect_readable(open_at(room, "overview", each(1280, 390), 800), count)
   })
+}
+
+// Each skill has a list of numbers, which pick its prerequisites from the earlier ones.
+type Picks = List<u8> where it.size <= 3
+type Shape = List<Picks> where 1 <= it.size <= max_skills
+type Pixels = Int where 320 <= it <= 2560
+
+fn expect_readable_everywhere(shape: Shape, width: Pixels, height: Pixels) {
+  play(() => {
+    room = empty_room()
+    for position, picks in shape {
+      earlier = picks.filter(_ => position > 0).map(pick => position - Int(pick) % position)
+      room.add_named("Skill {position + 1}", earlier)
+    }
+
+    room.new_pupil("Ann").practice(1, "xxx")
+    for screen in ["overview", "pupils/{room.id_of("Ann")}"] {
+      expect_readable(open_at(room, screen, width, height), shape.size)
+    }
+  })
+}
+
+test "any skills can be read and reached, in any window" (
+  shape: Shape,
+  width: Pixels,
+  height: Pixels,
+) with scenarios, test_tabs {
+  set_time_limit(5m)
+  expect_readable_everywhere(shape, width, height)
+}
+
+test "so can the fewest, the widest and the tallest" with scenarios, test_tabs {
+  set_time_limit(5m)
+  (count, picks) = each<(Size, Picks)>((1, []), (3, []), (30, []), (30, [0, 5, 11]))
+  (width, height) = each((320, 568), (844, 340), (1920, 1080))
+  expect_readable_everywhere(List.filled(count, picks), width, height)
 }
