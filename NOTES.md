@@ -35,6 +35,9 @@ Practice:
 - No skill comes before itself, either directly or through others.
 - Each press of the keypad types the key that was under her finger, once.
 
+The diagram:
+- However many skills a class has, it opens large enough to read, and each of them can be reached.
+
 Assignments:
 - An assignment's counts are exactly her answers in its skill from when she was given it until she finished, each counted once. Nothing else adds to them.
 - A pupil sees only her own assignments, and nothing of who else has one or how they're doing.
@@ -88,5 +91,6 @@ The rest:
 - A pupil is offered her detour first, then her first unfinished assignment, then the skill that her teacher has starred, then the one that she was on, and then the earliest. Those that she has mastered are passed over, unless it's for a detour or an assignment.
 - An admin can also replace a pupil's password from People, which reaches a pupil who is in no class.
 - To choose her own password she types the temporary one again. A pupil who has an email address, and uses a mailed link in place of a temporary password, is still asked to choose her own, since the link can't tell whether she entered the same one.
-- The diagram shrinks to fit the window, so the ready-made one needs no scrolling at 1280 by 800. It stops at four fifths of its full size, to stay readable, so one with many more levels, or with more than about ten rows of names, runs on below.
+- The diagram shrinks to fit the window, so the ready-made one needs no scrolling at 1280 by 800. It stops at four fifths of its full size in any window, so one with many more levels, or with more than about ten rows of names, runs on below.
+- A diagram that's then too wide opens on its middle, scrolls sideways inside its frame, and says so. The page itself doesn't scroll sideways. The zoom buttons stay whole and cover no skill, and they enlarge the part that has been scrolled to. On paper it shrinks to fit.
 - All five of a class's tabs show on a screen that's 390 pixels wide.

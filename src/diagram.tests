@@ -1,5 +1,5 @@
 // However many skills a class has, its diagram can be read and each of them can be reached.
-import test_tabs { BoundingBox, BrowserTab, css }
+import test_tabs { BoundingBox, BrowserTab, becomes_true, css }
 import server/scenarios
 import ../share/curriculum { Details, SkillId, max_skills }
 import ./main { play }
@@ -47,7 +47,7 @@ fn expect_readable(tab: BrowserTab, skill_count: Int) {
   for index in 0..skill_count {
     off_middle =
       middle(tab.bounding_boxes(css(".node"))[index]) - middle(tab.bounding_box(css(".frame")))
-    tab.scroll_by(css(".frame"), off_middle, 0.0)
+    tab.scroll_by(css(".diagram"), off_middle, 0.0)
     (frame, node) = (tab.bounding_box(css(".frame")), tab.bounding_boxes(css(".node"))[index])
     buttons = tab.bounding_boxes(css(".frame button"))
     expect is_inside(node, frame) and not buttons.any(button => button.overlaps(node))
@@ -72,6 +72,26 @@ test "so can 8 or 30 that aren't linked" with scenarios, test_tabs {
     (room, count) = (empty_room(), each(8, 30))
     for number in 1..=count { room.add_named("Skill {number}", []) }
     expect_readable(open_at(room, "overview", each(1280, 390), 800), count)
+  })
+}
+
+test "a finger or an arrow key scrolls it too, and it still zooms" with scenarios, test_tabs {
+  set_time_limit(2m)
+  play(() => {
+    (tab, adding) = (open_at(tables_room(), "overview", 390, 800), css(".node[aria-label=Adding]"))
+    opened = tab.bounding_box(adding)
+    expect is_inside(opened, tab.bounding_box(css(".frame")))
+    if each(false, true) {
+      tab.finger_down(css(".frame"), 300.0, 40.0)
+      tab.finger_move(css(".frame"), 100.0, 40.0)
+      tab.finger_up()
+    } else {
+      tab.press_in(css(".scroller"), "right")
+    }
+
+    expect becomes_true(2s, () => tab.bounding_box(adding).x < opened.x)
+    tab.click("Zoom in")
+    expect tab.bounding_box(adding).width == 2.0 * opened.width
   })
 }
 

@@ -206,7 +206,7 @@ test "the ready-made diagram fits a window of 1280 by 800, and can be read"
       tab.visit("/classes/{room.id}/{screen}")
       (frame, nodes) = (tab.bounding_box(css(".frame")), tab.bounding_boxes(css(".node")))
       expect frame.y + frame.height <= 800.0
-      expect nodes.size == 10
+      expect nodes.size == 10 and not tab.overflows_horizontally(css(".scroller"))
       expect nodes.all(node => node.y >= frame.y and node.y + node.height <= frame.y + frame.height)
 
       // A node is 190 pixels wide when its name is in type of 15, so this is at least 12.

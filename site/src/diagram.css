@@ -1,14 +1,30 @@
 .frame { container-type: inline-size; overflow: hidden; border: 1px solid var(--border); border-radius: 1rem }
 
-.paper { width: 100cqw; background: var(--squared-paper) }
+.more { display: flex; align-items: center; gap: 0.375rem; margin: 0 0 0.5rem; font-size: 0.875rem; font-weight: 600 }
 
-/* --across and --down are its size in ems. It's as large as fits both its frame and what's left of the window, though one that's too tall to be read that way runs on below. */
+/* The zoom buttons have a strip of their own, unless there's room for them in the corner. */
+.paper { --strip: 3.5rem; width: 100cqw; padding-bottom: var(--strip); background: var(--squared-paper) }
+@container (width >= 36rem) { .paper.free-corner { --strip: 0rem } }
+
+.scroller { overflow: auto hidden; outline-offset: -2px }
+.scroller.zoomed { touch-action: none } /* A finger then pans the zoomed picture. */
+
+/* --across and --down are its size in ems. It's as large as fits both its frame and what's left of the window, counting it as at least 45 across so that a narrow one isn't huge. It stops at four fifths of its full size, and then scrolls sideways or runs on below. */
 .diagram {
+  --fits-across: calc(100cqw / max(45, var(--across)));
+  --fits-down: calc((100dvh - var(--above-diagram, 19rem) - var(--strip)) / var(--down));
   position: relative;
   width: calc(var(--across) * 1em);
   margin-inline: auto;
-  font-size: min(100cqw / var(--across), max(0.8rem, (100dvh - var(--above-diagram, 19rem)) / var(--down)));
+  font-size: max(0.8rem, min(var(--fits-across), var(--fits-down)));
 }
+
+/* Paper can't be scrolled. */
+@media print {
+  .more { display: none }
+  .diagram { font-size: min(var(--fits-across), max(0.8rem, var(--fits-down))) }
+}
+
 .diagram > svg { display: block; width: 100%; height: auto }
 
 path { fill: none; stroke: var(--input); stroke-width: 1.5 }
