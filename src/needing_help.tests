@@ -1,0 +1,68 @@
+// "Needs help" lasts until she mends or masters the skill, whatever becomes of its prerequisites.
+import calls { Edit, Seen }
+import test_tabs { css }
+import server/scenarios { kill, start }
+import ../share/curriculum { Details, SkillId }
+import ./main { play }
+import ./school { Room, skill_a, skill_b, two_skill_room, usual }
+import ./skills
+
+fn Room.badges(self) -> List<Text> {
+  tab = @teacher.open_tab("/classes/{@id}/overview")
+  badges = tab.texts(css("aside .badge"))
+  tab.close()
+  badges
+}
+
+fn Room.delete(self, id: SkillId) {
+  @teacher.send(Server.skills.remove(@id, Seen.of(@skill(id))))
+}
+
+fn Room.link(self, id: SkillId, prerequisites: [SkillId]) {
+  was = @skill(id).details()
+  _ = @teacher.send(Server.skills.change(@id, id, Edit.of(was, Details { ..was, prerequisites })))
+}
+
+test "she still needs help once her skill has taken over a prerequisite, until she mends it"
+    with scenarios, test_tabs {
+  set_time_limit(2m)
+  play(() => {
+    (room, skill_c) = (two_skill_room(), 3)
+    room.add(Details { ..usual(:adding_fractions, [skill_b]), name: "C" })
+    ann = room.new_pupil("Ann")
+    ann.practice(skill_c, "xxx vvv xxx vvv")
+    expect room.badges() == ["Needs help"]
+
+    room.delete(skill_b)
+    ann.answer("xxx")
+    expect ann.desk().trail == ["C", "A"] and room.badges() == ["Needs help"]
+    kill()
+    start([])
+    expect ann.desk().trail == ["C", "A"] and room.badges() == ["Needs help"]
+
+    ann.answer("vvv")
+    expect ann.desk().trail == ["C"] and room.badges() == ["Needs help"]
+    ann.answer("vvv")
+    expect ann.desk().record.standing is :mended and room.badges().is_empty()
+    ann.answer("xxx")
+    expect ann.desk().trail == ["C", "A"] and room.badges() == ["On a detour"]
+  })
+}
+
+test "she still needs help once her skill has been given a prerequisite, until it's deleted"
+    with scenarios, test_tabs {
+  set_time_limit(2m)
+  play(() => {
+    room = two_skill_room()
+    room.link(skill_b, [])
+    cy = room.new_pupil("Cy")
+    cy.practice(skill_b, "xxx")
+    expect room.badges() == ["Needs help"]
+
+    room.link(skill_b, [skill_a])
+    cy.answer("xxx")
+    expect cy.desk().trail == ["B", "A"] and room.badges() == ["Needs help"]
+    room.delete(skill_b)
+    expect room.badges().is_empty()
+  })
+}
