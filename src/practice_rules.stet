@@ -119,6 +119,17 @@ pub fn keeps_trail(was: [SkillId], now: [SkillId], is_by_teacher: Bool) -> Bool 
 
 // ## Either way
 
+// Once she needs help in a skill, that ends just when a right answer there completes a run that
+// mends or masters it. The rules above say when a record may be lost.
+pub fn keeps_need_for_help(was: Journey, now: Journey, pace: Pace) -> Bool {
+  now.records.all((id, record) => {
+    earlier = record_of(was, id)
+    has_recovered = record.right > earlier.right
+      and record.successes >= min(pace.successes_to_return, pace.successes_to_master)
+    earlier.standing is not :stuck or (record.standing is :stuck) != has_recovered
+  })
+}
+
 // A problem stays until she answers it, its skill is deleted, or it's out of range when she comes
 // back. One that she has answered isn't left behind, to be met again.
 pub fn keeps_problems(

@@ -12,7 +12,7 @@ import ../share/record { Pace }
 import ../share/slip { Slip }
 import ./practice_rules {
   counts_once, has_fitting_problem, is_asked_from_her_skill, is_fair_move, is_out_of_range,
-  keeps_problems, keeps_records, keeps_trail,
+  keeps_need_for_help, keeps_problems, keeps_records, keeps_trail,
 }
 
 // Older answers are dropped, which bounds a class's memory. They stay in her totals.
@@ -87,6 +87,7 @@ pub fn Progress.mark(
   claim @number > old @number
   claim counts_once(old @journey, @journey, result.is_right, pace)
   claim is_fair_move(old @journey, @journey.trail, result.is_right, curriculum, pace)
+  claim keeps_need_for_help(old @journey, @journey, pace)
   claim keeps_problems(old self, self, curriculum, is_answered: true)
   claim is_asked_from_her_skill(self, curriculum)
 

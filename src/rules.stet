@@ -170,6 +170,15 @@ pub State is saved_state.Stored {
     kept_unanswered = tx.keeps_rule("she only gets rid of a problem by answering it", skips_nothing)
     proved require kept_unanswered
 
+    help_stands = progress.all_changes(before.progress, ((class_id, _), was, now) => {
+      if now is none { return true }
+      class = classes.get(class_id) else return false
+      keeps_need_for_help(contents(was).journey, contents(now).journey, class.pace)
+    })
+
+    kept_help = tx.keeps_rule("she needs help until she mends or masters that skill", help_stands)
+    proved require kept_help
+
     kept_history = tx.keeps_rule(
       "an answer is only dropped to make room, or when she leaves",
       loses_no_answer(before, after),

@@ -12,7 +12,7 @@ import ../share/curriculum { Curriculum, Skill, SkillId }
 import ../share/record { Pace }
 import ./practice_rules {
   counts_once, counts_toward, follows_skills, has_fitting_problem, is_fair_move, is_read_as_meant,
-  keeps_problems, keeps_records, keeps_trail,
+  keeps_need_for_help, keeps_problems, keeps_records, keeps_trail,
 }
 import ./progress { Attempt, Progress, kept_attempts }
 import ./roles { Role }

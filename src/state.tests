@@ -5,7 +5,7 @@ import ../share/curriculum { diamond, skill_of }
 import ../share/fraction { whole }
 import ../share/journey { Journey }
 import ../share/problem { Problem }
-import ../share/record { Record }
+import ../share/record { Record, Standing }
 
 // Tess teaches Room 5. Ann is on a detour there, from skill 4 to skill 2. She has answered problem
 // 6, and problem 7 is waiting.
@@ -251,6 +251,28 @@ test "a problem's number never comes up again" {
     answer_waiting_problem(edit db)
     edit_work(edit db, work => { work.number = 7 })
   }).contains("uses it up")
+}
+
+// She needs help in skill 2, where she has `successes` in a row, and answers once more.
+fn rule_broken_by_standing(successes: Int, is_right: Bool, standing: Standing) -> Text {
+  var before = sample_state()
+  put_trail(edit before, [2])
+  put_problem(edit before, 7, :least_common_multiple(4, 6))
+  put_record(edit before, 2, Record { standing: :stuck, answered: 9, right: 4, successes })
+  record = if is_right {
+    Record { standing, answered: 10, right: 5, successes: successes + 1 }
+  } else {
+    Record { standing, answered: 10, right: 4, misses: 1 }
+  }
+
+  broken_rule("ann", db => answer_waiting_problem(edit db, is_right, record), before: before)
+}
+
+test "she needs help until she mends or masters that skill" {
+  (successes, is_right, standing) = (each(1, 2), each(false, true), each(Standing.all))
+  rule = rule_broken_by_standing(successes, is_right, standing)
+  is_allowed = (standing is :stuck) != (is_right and successes == 2)
+  expect if is_allowed { rule == "" } else { rule.contains("she needs help until") }
 }
 
 const moves_rule = "only to a prerequisite"
