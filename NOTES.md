@@ -29,6 +29,7 @@ Practice:
 - No mark is ever shown that disagrees with its saved number and problem. A report or a repeat that reads one gives an error instead.
 - A detour goes only to a prerequisite of the skill that she failed.
 - Finishing a detour returns her to the skill where she left off. Only her teacher can end one early.
+- Once a teacher is told that a pupil needs help in a skill, neither a miss nor a change of prerequisites takes that away. It ends only when she mends or masters that skill, it's deleted, or she leaves the class.
 - The problem that she's asked comes from the skill that she's on. An answer to any other is refused, and counts for nothing.
 - She can't get rid of a problem except by answering it. Each skill keeps the one that she left there, however she left, and she meets it when she's next on that skill, by choice or on a detour. It's replaced then only if it no longer fits the skill's range. It goes when the skill is deleted, or she leaves the class.
 - Each problem counts once, however often it's submitted. The first answer stands, and its mark never changes.
@@ -77,7 +78,8 @@ The rest:
 - When a skill is deleted, the skills that came after it take over its prerequisites. Its counts leave each pupil's totals, though her saved answers stay.
 - A detour can lead to another, further down. She comes back up a step at a time, and only successes since a detour began count toward finishing it.
 - Five successes in a row master a skill, unless the teacher sets another number. A run of misses takes that away again.
-- If every prerequisite has been checked and she still misses, the detours go around again, and the teacher is told that she needs help until she mends that skill, wherever her trouble begins.
+- If every prerequisite has been checked and she still misses, the detours go around again, and the teacher is told that she needs help, wherever her trouble begins.
+- A pupil who needs help in a skill still takes its detours, including to a new prerequisite. If its latest went to one that hadn't been checked, the skill counts as only tricky when her weakest is chosen.
 - A class has up to 100 pupils, and a pupil can be in several classes. Her work in each is separate.
 - An answer can be a whole number, a fraction, a mixed number or a decimal. Anything else is handed back, and doesn't count.
 - A message about her answer appears just above the field, and can be read in full. It never moves or covers the field, the keys or Check. Several at once may cover the foot of the problem, until they end or she dismisses them.

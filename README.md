@@ -36,7 +36,7 @@ In the tables, "her teacher" includes an admin. "Checked" means that a rule isn'
 | Runs are counted "in a row" | A right answer adds one to her successes and clears her misses, and a wrong one does the opposite. Both start again in a skill that she has just failed or been sent to | Only tested: when a skill is mastered, mended or in trouble, and where her trouble begins |
 | A detour goes only to a prerequisite | A detour starts just when she completes a run of misses in a skill that has a prerequisite. It goes to one of those, and keeps her way back | Only tested: which one is chosen |
 | Finishing it returns her to where she left off | On a detour, a full run of successes takes her back exactly one step, and no other answer ends it. Otherwise only her teacher can move her on one, and only back | Checked: that nobody is left on a deleted or unlinked skill. Only tested: how far back her teacher takes her |
-| Her teacher is told when she's stuck | Her summary for the teacher says that she needs help just when some skill is saved as one that she's stuck in | Only tested: when she becomes stuck, and when that ends. It should last until she mends the skill, but can end sooner if the skill gains a prerequisite (see REVIEWS.md) |
+| Her teacher is told when she's stuck | Her summary for the teacher says that she needs help just when some skill is saved as one that she's stuck in. She stays stuck there until a right answer in it completes a run that mends or masters it, the skill is deleted, or she leaves the class | Only tested: when she becomes stuck |
 | No skill comes before itself | Skills that are listed after their prerequisites can't go in a circle, however long | Checked: that they're listed in that order |
 
 ### Assignments

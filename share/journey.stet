@@ -124,7 +124,7 @@ fn Journey.likeliest_cause(
     skill => (
       record.checked.find(skill.id) else -1,
       -record.slips.count(slip => slip.points_to(skill.recipe.kind)),
-      Int(@record(skill.id).standing),
+      @record(skill.id).strength(),
     )
   )
   likeliest?.id

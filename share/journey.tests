@@ -42,6 +42,21 @@ test "the prerequisites take turns, and she's stuck once none explains her troub
   expect after("xxx vvv xxx vvv xxx vvv xxx").trail == [4, 3]
 }
 
+test "a skill that she's stuck in is her weakest, except while a new prerequisite is being tried" {
+  (misses, expected) = each((0, 3), (3, 2), (6, 3))
+  var journey = Journey { trail: [3] }
+  journey.records[2] = Record { standing: :struggling }
+  journey.records[3] = Record { standing: :stuck }
+  for _ in 0..misses {
+    _ = journey.miss(none, diamond(), Pace {})
+    journey.trail = [3]
+  }
+
+  journey.trail = [4]
+  for _ in 0..3 { _ = journey.miss(none, diamond(), Pace {}) }
+  expect journey.trail == [4, expected]
+}
+
 test "trouble that comes back after it was mended is looked into afresh" {
   journey = after("xxx vvv vvv xxx", start: 2)
   expect journey.trail == [2, 1] and journey.record(2).standing is :struggling

@@ -11,8 +11,8 @@ pub data Pace {
   successes_to_master: RunLength = 5,
 }
 
-// These go from weakest to strongest, and a detour prefers the weakest. `stuck` is trouble that no
-// earlier skill explains.
+// These go from weakest to strongest. `stuck` is trouble that no earlier skill has explained, and it
+// lasts until she mends or masters the skill.
 pub table Standing | label: Str    | is_trouble: Bool {
   stuck            | "Needs help"  | true
   struggling       | "Tricky"      | true
@@ -30,6 +30,13 @@ pub data Record {
   misses: Int = 0,              // in a row
   slips: List<Slip> = [],       // those that were recognized in this run of misses
   checked: List<SkillId> = [],  // where this trouble has sent her, with the latest last
+  has_new_lead: Bool = false,   // Her last run of misses sent her somewhere that wasn't checked.
+}
+
+// A detour prefers the lowest. While an earlier skill may yet explain her trouble, it counts as
+// tricky, even if she still needs help.
+pub fn Record.strength(self) -> Int {
+  Int(if @standing is :stuck and @has_new_lead { Standing.struggling } else { @standing })
 }
 
 pub fn Record.count_success(edit self, pace: Pace) {
@@ -59,12 +66,9 @@ pub fn Record.count_miss(edit self, slip: Slip?) {
 
 // Ends a run of misses. `detour` is where she's being sent, if anywhere.
 pub fn Record.note_trouble(edit self, detour: SkillId?) {
-  @standing = :stuck
-  if detour is some(earlier) {
-    if not @checked.has(earlier) { @standing = :struggling }
-    @checked = @checked.filter(id => id != earlier) + [earlier]
-  }
-
+  @has_new_lead = detour is some(earlier) and not @checked.has(earlier)
+  @standing = if @has_new_lead and @standing is not :stuck { :struggling } else { :stuck }
+  if detour is some(earlier) { @checked = @checked.filter(id => id != earlier) + [earlier] }
   @start_new_run()
 }
 
