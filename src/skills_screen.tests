@@ -1,5 +1,5 @@
 import calls { Edit, Seen }
-import test_tabs { css }
+import test_tabs { BrowserTab, css }
 import server/scenarios
 import ../share/curriculum { Details }
 import ./main { play }
@@ -148,5 +148,53 @@ test "deleting a skill deletes just as many assignments as it warned of" with sc
     expect tab.has_text(css("dialog"), "Its 2 assignments will be deleted too.")
     tab.click("Delete")
     expect room.teacher.send(Server.assignments.list(room.id)).map(it => it.id) == [kept]
+  })
+}
+
+fn open_ready_made() -> (Room, BrowserTab) {
+  room = empty_room()
+  tab = room.teacher.open_tab("/classes/{room.id}/skills")
+  tab.click("Use the ready-made set")
+  (room, tab)
+}
+
+fn delete(tab: BrowserTab, name: Str) {
+  tab.click("Delete {name}")
+  tab.click("Delete")
+}
+
+fn is_listed(tab: BrowserTab, name: Str) -> Bool { tab.texts(css("td strong")).has(name) }
+
+const has_changed = "this has changed since you"
+
+test "one deletion after another goes at the first try" with scenarios, test_tabs {
+  set_time_limit(2m)
+  play(() => {
+    (room, tab) = open_ready_made()
+    for name in ["Adding", "Subtracting", "Multiplying", "Dividing"] {
+      delete(tab, name)
+      expect not is_listed(tab, name)
+      scenarios.wait(15s)
+    }
+
+    left = room.teacher.send(Server.skills.list(room.id)).curriculum
+    expect left.skills.size == 6 and tab.count(css("td strong")) == 6
+    expect left.names_of(room.skill(9).prerequisites) == ["Equivalent fractions"]
+    expect left.names_of(room.skill(10).prerequisites) == ["Adding fractions"]
+  })
+}
+
+test "a skill that changes after Delete is pressed stays, until it's pressed again"
+    with scenarios, test_tabs {
+  set_time_limit(2m)
+  play(() => {
+    (room, tab) = open_ready_made()
+    tab.click("Delete Dividing")
+    room.set_range(7, 3, 6)
+    scenarios.wait(each(0s, 15s))
+    tab.click("Delete")
+    expect tab.has_text(css("body"), has_changed) and is_listed(tab, "Dividing")
+    delete(tab, "Dividing")
+    expect not is_listed(tab, "Dividing")
   })
 }
