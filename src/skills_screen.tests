@@ -1,7 +1,7 @@
 import calls { Edit, Seen }
 import test_tabs { BrowserTab, css }
 import server/scenarios
-import ../share/curriculum { Details }
+import ../share/curriculum { Details, Skill, SkillId }
 import ./main { play }
 import ./school {
   Room, adding_fractions, empty_room, equivalents, fractions_room, multiples, usual,
@@ -197,4 +197,73 @@ test "a skill that changes after Delete is pressed stays, until it's pressed aga
     delete(tab, "Dividing")
     expect not is_listed(tab, "Dividing")
   })
+}
+
+// Each number picks one of the skills that are left.
+type Elsewhere = nothing | set_range(u8) | delete(u8) | assign(u8)
+data Deletion { before: Elsewhere, is_heard: Bool, pick: u8, meanwhile: Elsewhere }
+type Deletions = List<Deletion> where it.size <= 3
+
+fn pick_skill(room: Room, pick: u8) -> Skill {
+  left = room.teacher.send(Server.skills.list(room.id)).curriculum.skills
+  left[Int(pick) % left.size]
+}
+
+fn assignment_count(room: Room, id: SkillId) -> Int {
+  room.teacher.send(Server.assignments.list(room.id)).count(it => it.assignment.skill == id)
+}
+
+fn change_elsewhere(room: Room, change: Elsewhere, spared: SkillId) {
+  match change {
+    :nothing => {}
+    :set_range(pick) => {
+      skill = pick_skill(room, pick)
+      room.set_range(skill.id, skill.recipe.low, skill.recipe.high + 1)
+    }
+    :delete(pick) => {
+      skill = pick_skill(room, pick)
+      removing =
+        Server.skills.remove(room.id, Seen.of(skill), warned_of: assignment_count(room, skill.id))
+      if skill.id != spared { room.teacher.send(removing) }
+    }
+    :assign(pick) => _ = room.assign(pick_skill(room, pick).id, 1, ["Ann"])
+  }
+}
+
+fn try_deletions(deletions: [Deletion]) {
+  play(() => {
+    (room, tab) = open_ready_made()
+    _ = room.new_pupil("Ann")
+    for deletion in deletions {
+      Skill { id, name, .. } = pick_skill(room, deletion.pick)
+      change_elsewhere(room, deletion.before, spared: id)
+      if deletion.is_heard { scenarios.wait(15s) }
+      at_press = (room.skill(id), assignment_count(room, id))
+      tab.click("Delete {name}")
+      expect tab.has_text(css("dialog"), "Its {at_press.1} assignment") == (at_press.1 > 0)
+      change_elsewhere(room, deletion.meanwhile, spared: id)
+      if deletion.is_heard { scenarios.wait(15s) }
+      is_changed = (room.skill(id), assignment_count(room, id)) != at_press
+      tab.click("Delete")
+      expect is_listed(tab, name) == is_changed
+      scenarios.wait(1s)
+    }
+  })
+}
+
+test "a deletion is refused just when the skill has changed since Delete was pressed" (
+  deletions: Deletions,
+) with scenarios, test_tabs {
+  set_time_limit(5m)
+  try_deletions(deletions)
+}
+
+test "that holds for each change, whether or not the page has heard of it"
+    with scenarios, test_tabs {
+  set_time_limit(2m)
+
+  // These pick Subtracting, which rests on Adding.
+  change = each<Elsewhere>(:set_range(1), :delete(0), :assign(1))
+  (before, meanwhile) = each((change, Elsewhere.nothing), (Elsewhere.nothing, change))
+  try_deletions([Deletion { before, is_heard: each(false, true), pick: 1, meanwhile }])
 }
