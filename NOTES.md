@@ -76,6 +76,7 @@ The rest:
 - A class has up to 30 skills, each with a different name. A range has at least two numbers, within limits that depend on the kind of problem.
 - A skill's kind of problem can't be changed.
 - When a skill is deleted, the skills that came after it take over its prerequisites. Its counts leave each pupil's totals, though her saved answers stay.
+- Deleting a skill is refused as changed only if it changed between pressing Delete and confirming.
 - A detour can lead to another, further down. She comes back up a step at a time, and only successes since a detour began count toward finishing it.
 - Five successes in a row master a skill, unless the teacher sets another number. A run of misses takes that away again.
 - If every prerequisite has been checked and she still misses, the detours go around again, and the teacher is told that she needs help, wherever her trouble begins.

@@ -1,5 +1,5 @@
 // Where a teacher sets up a class's skills.
-import calls
+import calls { Seen }
 import fields
 import icons { Icon }
 import extra/data_table
@@ -89,7 +89,6 @@ view SkillTable(class_id: Text, list: skills.SkillList, on.pick: SkillId) {
             class_id={class_id}
             skill={skill}
             is_focus={list.focus == row.id}
-            assignment_count={list.assigned.count(id => id == row.id)}
             on.pick={on.pick(row.id)}
           />
         }
@@ -98,10 +97,13 @@ view SkillTable(class_id: Text, list: skills.SkillList, on.pick: SkillId) {
   </data_table.Table>
 }
 
-view SkillButtons(class_id: Text, skill: Skill, is_focus: Bool, assignment_count: Int, on.pick) {
-  live decision = calls.deciding_on(skill)
-
-  fn remove(warned_of: Int) {
+view SkillButtons(class_id: Text, skill: Skill, is_focus: Bool, on.pick) {
+  // They confirm the skill as it's saved when Delete is pressed, which the table may not show yet.
+  // `calls.deciding_on` would also stop them for earlier changes, such as their own last deletion.
+  fn remove() {
+    list = await Server.skills.list(class_id)
+    saved = list.curriculum.get(skill.id) else return
+    warned_of = list.assigned.count(id => id == saved.id)
     var detail: Text =
       "Pupils lose their progress in it. The skills that come after it take over its prerequisites."
     if warned_of > 0 {
@@ -109,12 +111,12 @@ view SkillButtons(class_id: Text, skill: Skill, is_focus: Bool, assignment_count
     }
 
     if await dialog.confirm(
-      "Delete {skill.name}?",
+      "Delete {saved.name}?",
       detail,
       accept: "Delete",
       is_destructive: true,
     ) {
-      await Server.skills.remove(class_id, @decision.seen, warned_of: warned_of)
+      await Server.skills.remove(class_id, Seen.of(saved), warned_of: warned_of)
     }
   }
 
@@ -135,7 +137,7 @@ view SkillButtons(class_id: Text, skill: Skill, is_focus: Bool, assignment_count
       class="ghost icon"
       aria-label="Delete {skill.name}"
       data-tip="Delete"
-      on.click={await remove(assignment_count)}
+      on.click={await remove()}
     >
       <Icon name={icons.trash_2}/>
     </button>
