@@ -2,7 +2,8 @@
 import server/scenarios
 import ../share/problem { by_hand }
 import ./main { play }
-import ./school { fractions_room, multiples, multiplying }
+import ./practice { Question }
+import ./school { Pupil, fractions_room, multiples, multiplying, wrong_answer }
 
 const too_old =
   "That problem is too old to answer. If you answered it before, that answer still counts."
@@ -32,4 +33,55 @@ test "she isn't told that an answer wasn't counted once it's no longer kept" wit
     bo.practice(multiples, "")
     expect bo.submit(left, by_hand(left.problem)) fails e and e.message == swapped
   })
+}
+
+type Count = Int where 0 <= it <= 220
+
+// She gives `total` answers, and leaves a problem for another skill after each number of them
+// that's in `leaves`. Then every screen that she has had sends an answer.
+fn resend_everything(total: Count, leaves: [Count]) {
+  play(() => {
+    ann = fractions_room().new_pupil("Ann")
+    ann.practice(multiplying, "")
+    var screens = List<(Question, Bool)>()
+    for so_far in 0..=total {
+      if leaves.has(so_far) {
+        screens.push((ann.desk().question, false))
+        for skill in [multiples, multiplying] { ann.practice(skill, "") }
+      }
+
+      if so_far == total { break }
+      screens.push((ann.desk().question, true))
+      ann.answer("v")
+    }
+
+    desk = ann.desk()
+    var answers_so_far = 0
+    for (question, was_answered) in screens {
+      if was_answered { answers_so_far += 1 }
+      told = what_she_is_told(ann, question)
+      if was_answered { expect not told.contains("hasn't been counted") }
+      is_before_kept = total > 0 and answers_so_far <= max(0, total - 200)
+      expect told
+        == if is_before_kept { too_old } else if was_answered { "repeat" } else { swapped }
+    }
+
+    expect ann.desk() == desk and desk.record.answered == total
+  })
+}
+
+fn what_she_is_told(pupil: Pupil, question: Question) -> Text {
+  marked = pupil.submit(question, wrong_answer) catch e { return e.message }
+  if marked.is_repeat and marked.attempt.is_right { "repeat" } else { "a new mark" }
+}
+
+test "what an old screen is told is true, and nothing changes" (total: Count, leaves: List<Count>)
+    with scenarios {
+  set_time_limit(5m)
+  resend_everything(total, leaves)
+}
+
+test "that holds on both sides of her oldest kept answer" with scenarios {
+  set_time_limit(2m)
+  resend_everything(each(0, 1, 200, 202), [0, 1, 2, 3, 200])
 }
