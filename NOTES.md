@@ -88,6 +88,7 @@ The rest:
 - A screen that has been open since before she left a skill can't answer its problem, even once she's back. That answer doesn't count, and she's shown the problem again.
 - A new range applies from a pupil's next problem. If a teacher deletes or unlinks the skill of a detour, the pupil goes back to the skill that sent her there.
 - A pupil's latest 200 answers in each class are kept. Older ones stay in her totals.
+- An answer to a problem from before her oldest kept answer is refused and changes nothing, whether or not she has 200 yet. She's told that it's too old, and that it still counts if she answered it before.
 - The overview, the Assignments tab and a teacher's list of classes read each pupil's latest answer, so a bad mark on that one makes them an error too.
 - A teacher can end a pupil's detours, which takes her back to the skill that she chose.
 - Removing a pupil deletes her work in that class, but not her account. She can join again until the class's code is changed.

@@ -29,7 +29,7 @@ In the tables, "her teacher" includes an admin. "Checked" means that a rule isn'
 |-|-|-|
 | Answers are marked exactly | A saved answer is marked right just when its number is the true answer, for every kind of problem. Numbers written like 12, 3/4, 1 1/2 or 0.25 are read exactly, with up to nine digits in each part. A fraction is never taken for a missing top number | Only tested: other ways of writing a number, and which answers are handed back, such as a copied division |
 | No wrong mark is shown | A saved mark that disagrees with its number and problem is never read out for a report or a repeat. That's because each is checked as it's read, and a bad one gives an error | |
-| Each problem counts once | An answer is only saved for the problem that she's being asked, and only once. It adds one to that skill's total, and one to its right answers if it's right. Nothing else changes a total, unless the skill is deleted or she leaves the class | Only tested: that a repeat is sent the first mark |
+| Each problem counts once | An answer is only saved for the problem that she's being asked, and only once. It adds one to that skill's total, and one to its right answers if it's right. Nothing else changes a total, unless the skill is deleted or she leaves the class | Only tested: that a repeat is sent the first mark. **That only goes back as far as her latest 200 answers in the class.** An answer to a problem from before the oldest that's kept is refused as too old, and changes nothing. If she answered it before, that answer still counts |
 | A mark never changes, and only she answers | Only her own account can save an answer, and nothing can edit it. It's only dropped if she leaves the class, or 200 others remain | Only tested: that it's the oldest that goes |
 | She can't skip a problem | A problem waits in its skill until she answers it, the skill is deleted, she leaves the class, or it's out of range when she comes back. One that she has answered isn't left waiting when she moves on | Checked: that a deleted skill's problem goes |
 | Her problem comes from her skill | After she answers or changes skill, her next problem is of that skill's kind, and within its range | Checked: that a skill's kind never changes. Only tested: that a fresh problem differs from the one that she has just answered |

@@ -3,6 +3,7 @@ import test_tabs { BoundingBox, BrowserTab, css, open_blank_tab }
 import server/scenarios { wait }
 import ../share/problem { by_hand }
 import ./main { play }
+import ./old_screens { too_old }
 import ./school { Pupil, empty_room }
 import ./skills
 
@@ -219,4 +220,20 @@ test "that holds for every message on every device" with scenarios, test_tabs {
   set_time_limit(5m)
   steps = Refusal.all.flat_map(refusal => [Step.refuse(refusal), :key(1), :key(0), :erase])
   take_steps(devices[each(0..devices.size)], steps)
+}
+
+test "the longest refusal can be read on the smallest phone" with scenarios, test_tabs {
+  set_time_limit(2m)
+  play(() => {
+    bo = bo_on(dividing)
+    at = seat(bo, small_phone)
+    at.tab.scroll_by(css("body"), 0.0, 2000.0)
+    places = at.controls()
+    bo.practice(multiplying, "v")
+    bo.practice(dividing, "")
+    at.key_in("5")
+    at.press("Check")
+    at.expect_readable(too_old)
+    expect at.controls() == places
+  })
 }

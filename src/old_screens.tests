@@ -5,7 +5,7 @@ import ./main { play }
 import ./practice { Question }
 import ./school { Pupil, fractions_room, multiples, multiplying, wrong_answer }
 
-const too_old =
+pub const too_old =
   "That problem is too old to answer. If you answered it before, that answer still counts."
 
 const swapped = "That problem was swapped for a new one, so it hasn't been counted."

@@ -75,6 +75,13 @@ export mutation answer(
   }
 
   if shown.number != work.number or work.problem() != shown.problem {
+    // Her answer to one from before those that are kept may have been dropped, and still count.
+    if oldest_kept(db, class_id, user.id) is some(oldest) and shown.number < oldest {
+      fail calls.invalid(
+        "That problem is too old to answer. If you answered it before, that answer still counts."
+      )
+    }
+
     fail calls.invalid("That problem was swapped for a new one, so it hasn't been counted.")
   }
 
@@ -111,9 +118,15 @@ fn read_answer(asked: Problem, typed: Str) -> Fraction {
   given
 }
 
+// The number of the problem that her oldest kept answer was to.
+fn oldest_kept(db: State, class_id: Str, pupil_id: Str) -> Int? {
+  (_, _, number) = try db.attempts.all().under((class_id, pupil_id)).limit(1).keys().first()
+  number
+}
+
 fn make_room_for_attempt(edit db: State, class_id: Str, pupil_id: Str, number: Int) {
   if db.attempts.count_under((class_id, pupil_id)) < kept_attempts { return }
-  (_, _, oldest) = db.attempts.all().under((class_id, pupil_id)).limit(1).keys()[0]
+  oldest = oldest_kept(db, class_id, pupil_id) else panic("she has answers")
   if oldest >= number { panic("her answers are to earlier problems") }
   db.attempts.remove((class_id, pupil_id, oldest))
 }

@@ -64,9 +64,13 @@ def assign_everything(teacher, class_id, skill):
 def miss_everything(class_id, pupil):
     left = [problem_in(pupil, class_id, skill) for skill in range(1, SKILLS + 1)]
     assert [problem_in(pupil, class_id, skill) for skill in (1, SKILLS)] == [left[0], left[-1]]
+    asked = []
     for _ in range(ANSWERS):
-        question = pupil.call("practice/desk", class_id=class_id)["question"]
-        pupil.call("practice/answer", class_id=class_id, shown=question, typed="0")
+        asked.append(pupil.call("practice/desk", class_id=class_id)["question"])
+        pupil.call("practice/answer", class_id=class_id, shown=asked[-1], typed="0")
+    refusal = pupil.call("practice/answer", status=400, class_id=class_id, shown=asked[0], typed="0")
+    assert "too old" in refusal["message"]
+    assert pupil.call("practice/answer", class_id=class_id, shown=asked[1], typed="0")["is_repeat"]
 
 
 def put_away_and_bring_back(teacher, class_id, ids, pupil):
