@@ -10,8 +10,6 @@ The brief leaves these open. Each has the answer that the app gives today.
 - **Where does trouble "begin"?** A skill is in trouble from a run of misses until a run of successes in that skill. Trouble begins at each such skill that has no other anywhere beneath it.
 - **Does an answer have to be in lowest terms?** No. 2/4, 1/2 and 0.5 are the same answer.
 - **Do pupils have email?** We assume not. They join with a class code and a username, and their teacher or an admin replaces a forgotten password.
-- **Do her answers count toward an assignment while it's put away?** Yes, since its counts are always exactly her answers in its skill. So she can finish one without being told, and her teacher sees that. The same goes for a pupil who is added while it's away.
-- **Does an open practice screen have to follow by itself when an assignment is put away?** No, only her home does. The practice screen follows nobody else's changes, so that her problem doesn't change as she types. It keeps the progress bar that it has until she next answers or reloads.
 
 ## Rules that must always hold
 Who may see and do what. These hold of the person, and not just of the account, apart from the limit on temporary passwords that README.md gives:
@@ -43,7 +41,7 @@ Assignments:
 - An assignment's counts are exactly her answers in its skill from when she was given it until she finished, each counted once. Nothing else adds to them.
 - A pupil sees only her own assignments, and nothing of who else has one or how they're doing.
 - Only a class's teacher or an admin can set, change or delete an assignment, or see who has done it. Its skill and target never change.
-- No pupil is shown or offered an assignment while it's put away.
+- No pupil is shown or offered an assignment while it's put away, except that a practice screen that's already open may keep showing it until she next answers or reloads.
 - Only its teacher or an admin can put one away or bring it back, and neither moves anyone or changes her practice.
 
 ## Other rules
@@ -53,6 +51,7 @@ The owner has settled these:
 - A division that's just copied out, as 56/8 for 56 ÷ 8, is handed back and doesn't count. So is any fraction, right or wrong, where only a missing top number was asked for.
 - A pupil can be added to an assignment after its due time, and is "Overdue" at once.
 - One who is added to an assignment that she already has keeps her counts.
+- Her answers count toward an assignment while it's put away, even if she was added while it's away. So she can finish it without being told, and her teacher sees that.
 
 Assignments:
 - An assignment has one skill, a target of 1 to 50 right answers, a due time, and one or more of the class's pupils. A class can have 100. Anything else is refused with its reason.
