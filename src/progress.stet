@@ -127,6 +127,7 @@ pub fn Progress.ask_next(edit self, curriculum: Curriculum, answered: Problem? =
 pub fn Progress.fit_to(edit self, curriculum: Curriculum) {
   claim @number >= old @number
   claim keeps_records(old @journey, @journey, curriculum)
+  claim every pace: Pace { keeps_need_for_help(old @journey, @journey, pace) }
   claim keeps_trail(old @journey.trail, @journey.trail, is_by_teacher: true)
   claim has_fitting_problem(old self, self, curriculum)
   claim keeps_problems(old self, self, curriculum, is_answered: false)

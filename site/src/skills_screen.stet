@@ -99,7 +99,6 @@ view SkillTable(class_id: Text, list: skills.SkillList, on.pick: SkillId) {
 
 view SkillButtons(class_id: Text, skill: Skill, is_focus: Bool, on.pick) {
   // They confirm the skill as it's saved when Delete is pressed, which the table may not show yet.
-  // `calls.deciding_on` would also stop them for earlier changes, such as their own last deletion.
   fn remove() {
     list = await Server.skills.list(class_id)
     saved = list.curriculum.get(skill.id) else return
@@ -116,6 +115,7 @@ view SkillButtons(class_id: Text, skill: Skill, is_focus: Bool, on.pick) {
       accept: "Delete",
       is_destructive: true,
     ) {
+      // allow(unchecked-edit): No refresh changes `saved`, and earlier changes mustn't stop them.
       await Server.skills.remove(class_id, Seen.of(saved), warned_of: warned_of)
     }
   }
