@@ -17,7 +17,7 @@ A teacher can replace a pupil's forgotten password if all of her classes are the
 ## What's proved, and what's only tested
 
 The proofs are about the server: what it saves, and who may open it. The rules about saved work are proved for every call that changes it, including any that's added later. These limits apply to all of them:
-- **What's on the screen is only tested.** So is the way there and back: that a pupil's typing reaches the saved answer, for the problem that she saw, and that replies pass on what's saved, complete and unchanged.
+- **What's on the screen is only tested.** So is the way there and back: that a pupil's typing reaches the saved answer, for the problem that she saw, and that replies pass on what's saved, complete and unchanged. Tests in Chromium check that no message moves or covers the keypad, on five sizes of screen, and that generated classes' diagrams can be read and each skill reached. Their touch is emulated.
 - **That a valid request is accepted is only tested,** mostly by playing whole lessons and comparing them with plain models.
 - The proofs trust Stet's store, sign-in and clock, and say nothing of a call that crashes. Apart from the check on marks, they don't judge what an earlier version saved.
 
@@ -67,7 +67,7 @@ NOTES.md has the rules in a user's words.
 - src/ is the server. state.stet has the saved data, rules.stet and practice_rules.stet what every change has to follow, and access.stet who may see what. assignments.stet is the teacher's side of assignments, and homework.stet the pupil's. routes.stet turns away a temporary password. After changing a saved type, run `stet accept`.
 - site/ is the page, which starts in site/src/app.stet.
 
-The page uses Stet's look, data_table, zoomable, tabs, dialog, menus, toasts, tooltips and MultiSelect. It leaves tree_view, since a skill can rest on several others, and sortable, since the order of skills comes from their prerequisites.
+The page uses Stet's look, data_table, zoomable, tabs, dialog, menus, toasts, tooltips, Notices and MultiSelect. It leaves tree_view, since a skill can rest on several others, and sortable, since the order of skills comes from their prerequisites.
 
 ## Putting it online
 Stet's pages are experimental, and `stet doc KNOWN.pages` lists their known bugs.
