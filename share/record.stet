@@ -11,8 +11,8 @@ pub data Pace {
   successes_to_master: RunLength = 5,
 }
 
-// These go from weakest to strongest. `stuck` is trouble that no earlier skill has explained, and it
-// lasts until she mends or masters the skill.
+// These go from weakest to strongest. `stuck` is trouble that no earlier skill has explained, and
+// it lasts until she mends or masters the skill.
 pub table Standing | label: Str    | is_trouble: Bool {
   stuck            | "Needs help"  | true
   struggling       | "Tricky"      | true

@@ -30,7 +30,9 @@ pub view Diagram(
 
   <div>
     if @is_too_wide {
-      <p class="more"><Icon name={icons.move_horizontal}/>"Scroll sideways to see all the skills."</p>
+      <p class="more">
+        <Icon name={icons.move_horizontal}/>"Scroll sideways to see all the skills."
+      </p>
     }
     <Zoomable label="Diagram of skills" class="frame" zoom={edit @zoom}>
       <div class="paper" class.free-corner={@has_free_corner}>
