@@ -95,6 +95,17 @@ test "a finger or an arrow key scrolls it too, and it still zooms" with scenario
   })
 }
 
+test "on paper all of it shows" with scenarios, test_tabs {
+  set_time_limit(2m)
+  play(() => {
+    tab = open_at(tables_room(), "overview", 800, 1100)
+    tab.set_printing(true)
+    frame = tab.bounding_box(css(".frame"))
+    expect tab.bounding_boxes(css(".node")).all(node => is_inside(node, frame))
+    expect not tab.is_visible(theres_more)
+  })
+}
+
 // Each skill has a list of numbers, which pick its prerequisites from the earlier ones.
 type Picks = List<u8> where it.size <= 3
 type Shape = List<Picks> where 1 <= it.size <= max_skills
