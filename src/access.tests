@@ -140,9 +140,7 @@ fn ask_after_ann(room: Room, other_class_id: Str) {
     _ = room.teacher.post_call(Server.pupils.end_detours(class_id, id, Seen.of(trail)))
   }
 
-  details = room.skill(adding_fractions).details()
-  unlinked = Edit.of(details, Details { ..details, prerequisites: [] })
-  _ = room.teacher.send(Server.skills.change(room.id, adding_fractions, unlinked))
+  room.set_prerequisites(adding_fractions, [])
 }
 
 // Whatever isn't listed here is refused, including a route that's added later.

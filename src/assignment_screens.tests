@@ -6,7 +6,6 @@ import ./assignments
 import ./main { play }
 import ./pupils
 import ./school { Room, empty_room, friday, skill_a, skill_b, thursday, tuesday, two_skill_room }
-import ./skills
 
 pub fn open_assignments(room: Room) -> BrowserTab {
   room.teacher.open_tab("/classes/{room.id}/assignments")
@@ -62,7 +61,7 @@ test "the form can be put right when its skill or a pupil is removed elsewhere"
     fill_in(tab, "B", "1")
     tab.click("Everyone")
     room.teacher.send(Server.pupils.remove(room.id, room.id_of("Bo")))
-    room.teacher.send(Server.skills.remove(room.id, Seen.of(room.skill(skill_b))))
+    room.delete_skill(skill_b)
     wait(5s)
     tab.click("Set assignment")
     expect tab.has_text(css("dialog"), "That skill has been deleted.")

@@ -6,7 +6,6 @@ import ./main { play }
 import ./school { Room, friday, skill_a, skill_b, thursday, tuesday, two_skill_room, wait_until }
 import ./classes
 import ./pupils
-import ./skills
 
 fn listed(room: Room) -> List<Heading> { room.teacher.send(Server.assignments.list(room.id)) }
 
@@ -36,7 +35,7 @@ test "a plan that can't be carried out is refused with its reason" with scenario
   play(() => {
     (room, other) = (two_skill_room(), two_skill_room("tom"))
     _ = (room.new_pupil("Ann"), other.new_pupil("Bo"))
-    room.teacher.send(Server.skills.remove(room.id, Seen.of(room.skill(skill_b))))
+    room.delete_skill(skill_b)
     plan = room.plan(skill_a, 3, ["Ann"])
     refusals = [
       (Plan { ..plan, pupil_ids: [] }, "Choose at least one pupil."),

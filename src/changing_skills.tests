@@ -10,7 +10,6 @@ import ./main { play }
 import ./pupils
 import ./reports
 import ./school { Pupil, Room, fractions_room, usual }
-import ./skills
 
 // Each u8 picks one of the class's skills.
 type Action =
@@ -57,11 +56,9 @@ fn act(action: Action, room: Room, ann: Pupil, edit troubled: Set<SkillId>, edit
     :link_or_unlink(later, earlier) =>
       link_or_unlink(room, all, pick(all, later), pick(all, earlier))
     :add_above(kind, number) => if not all.any(skill => skill.name == kind.label) {
-      room.add(usual(kind, [pick(all, number).id]))
+      _ = room.add(usual(kind, [pick(all, number).id]))
     }
-    :delete(number) => if all.size > 1 {
-      room.teacher.send(Server.skills.remove(room.id, Seen.of(pick(all, number))))
-    }
+    :delete(number) => if all.size > 1 { room.delete_skill(pick(all, number).id) }
     :choose(number) => if trail.size <= 1 { ann.practice(pick(all, number).id, "") }
     :end_detours => if trail.size > 1 {
       room.teacher.send(Server.pupils.end_detours(room.id, room.id_of("ann"), Seen.of(trail)))
@@ -74,12 +71,10 @@ fn act(action: Action, room: Room, ann: Pupil, edit troubled: Set<SkillId>, edit
 fn link_or_unlink(room: Room, all: [Skill], later: Skill, earlier: Skill) {
   var prerequisites = later.prerequisites.filter(id => id != earlier.id)
   if prerequisites == later.prerequisites { prerequisites.push(earlier.id) }
-  edited = Edit.of(later.details(), Details { ..later.details(), prerequisites })
-  changing = Server.skills.change(room.id, later.id, edited)
   if earlier == later or rests_on(all, earlier, later.id) {
-    expect room.teacher.send(changing) fails e and e.message.contains("circle")
+    expect room.set_prerequisites(later.id, prerequisites) fails e and e.message.contains("circle")
   } else {
-    _ = room.teacher.send(changing)
+    room.set_prerequisites(later.id, prerequisites)
   }
 }
 

@@ -10,13 +10,13 @@ const four_fifths = 152.0
 const theres_more = "Scroll sideways to see all the skills."
 
 fn Room.add_named(self, name: Str, prerequisites: [SkillId]) {
-  @add(Details { ..usual(:multiplication, prerequisites), name })
+  _ = @add(Details { ..usual(:multiplication, prerequisites), name })
 }
 
 fn tables_room() -> Room {
   room = empty_room()
-  room.add(usual(:addition, []))
-  for most in 3..=12 { room.add_named("Tables up to {most}", [1]) }
+  adding = room.add(usual(:addition, []))
+  for most in 3..=12 { room.add_named("Tables up to {most}", [adding]) }
   room
 }
 
@@ -59,7 +59,7 @@ test "ten skills that rest on one can all be read" with scenarios, test_tabs {
   set_time_limit(2m)
   play(() => {
     room = tables_room()
-    room.new_pupil("Ann").practice(11, "xxx")
+    room.new_pupil("Ann").practice(room.skill_id("Tables up to 12"), "xxx")
     tab = open_at(room, "overview", each(1280, 390), 800)
     expect_readable(tab, 11)
     expect tab.texts(css(".node[aria-label=\"Tables up to 12\"] .names span")) == ["Ann"]
@@ -119,7 +119,7 @@ fn expect_readable_everywhere(shape: Shape, width: Pixels, height: Pixels) {
       room.add_named("Skill {position + 1}", earlier)
     }
 
-    room.new_pupil("Ann").practice(1, "xxx")
+    room.new_pupil("Ann").practice(room.skill_id("Skill 1"), "xxx")
     for screen in ["overview", "pupils/{room.id_of("Ann")}"] {
       expect_readable(open_at(room, screen, width, height), shape.size)
     }

@@ -4,13 +4,7 @@ import server/scenarios { wait }
 import ../share/problem { by_hand }
 import ./main { play }
 import ./old_screens { too_old }
-import ./school { Pupil, empty_room }
-import ./skills
-
-// Skills of the ready-made set.
-const multiplying = 4
-const equivalents = 6
-const dividing = 7
+import ./school { Pupil, ready_made_room }
 
 const required = "This is required."
 const not_a_number = "Write a number, such as 12, 3/4 or 1 1/2."
@@ -25,11 +19,10 @@ const laptop = Device { width: 1280, height: 800, has_touch: false }
 
 data Seat { tab: BrowserTab, device: Device }
 
-fn bo_on(skill: Int) -> Pupil {
-  room = empty_room()
-  room.teacher.send(Server.skills.add_ready_made(room.id))
-  bo = room.new_pupil("Bo")
-  bo.practice(skill, "")
+// Bo is on this skill of the ready-made set.
+fn bo_on(skill: Str) -> Pupil {
+  bo = ready_made_room().new_pupil("Bo")
+  bo.choose(skill)
   bo
 }
 
@@ -82,7 +75,7 @@ test "after an empty Check, each tap types its own key, and he's marked right"
     with scenarios, test_tabs {
   set_time_limit(2m)
   play(() => {
-    bo = bo_on(multiplying)
+    bo = bo_on("Multiplying")
     at = seat(bo, tablet)
     at.press("Check")
     at.expect_readable(required)
@@ -101,7 +94,7 @@ test "after an empty Check, each tap types its own key, and he's marked right"
 test "after an empty Check, no click of a mouse is lost" with scenarios, test_tabs {
   set_time_limit(2m)
   play(() => {
-    at = seat(bo_on(multiplying), laptop)
+    at = seat(bo_on("Multiplying"), laptop)
     at.press("Check")
     at.key_in("64")
     expect at.entry() == "64"
@@ -112,7 +105,7 @@ test "on a phone, an answer is handed back without moving anything" with scenari
   set_time_limit(2m)
   play(() => {
     (skill, message) =
-      each((dividing, not_a_number), (dividing, copied), (equivalents, just_the_top))
+      each(("Dividing", not_a_number), ("Dividing", copied), ("Equivalent fractions", just_the_top))
     bo = bo_on(skill)
     typed: Text = if message == copied {
       bo.desk().question.problem.written().replace(" ÷ ", "/")
@@ -168,7 +161,7 @@ fn Seat.get_refused(self, refusal: Refusal, bo: Pupil) -> Text {
 
   @tab.type("Your answer", typed)
   if refusal is :swapped {
-    for skill in [multiplying, dividing] { bo.practice(skill, "") }
+    for skill in ["Multiplying", "Dividing"] { bo.choose(skill) }
   }
 
   if refusal is :offline { @tab.set_network(:offline) }
@@ -181,7 +174,7 @@ fn Seat.get_refused(self, refusal: Refusal, bo: Pupil) -> Text {
 
 fn take_steps(device: Device, steps: [Step]) {
   play(() => {
-    bo = bo_on(dividing)
+    bo = bo_on("Dividing")
     at = seat(bo, device)
     at.tab.scroll_by(css("body"), 0.0, 2000.0)
     places = at.controls()
@@ -225,12 +218,13 @@ test "that holds for every message on every device" with scenarios, test_tabs {
 test "the longest refusal can be read on the smallest phone" with scenarios, test_tabs {
   set_time_limit(2m)
   play(() => {
-    bo = bo_on(dividing)
+    bo = bo_on("Dividing")
     at = seat(bo, small_phone)
     at.tab.scroll_by(css("body"), 0.0, 2000.0)
     places = at.controls()
-    bo.practice(multiplying, "v")
-    bo.practice(dividing, "")
+    bo.choose("Multiplying")
+    bo.answer("v")
+    bo.choose("Dividing")
     at.key_in("5")
     at.press("Check")
     at.expect_readable(too_old)

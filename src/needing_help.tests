@@ -1,11 +1,9 @@
 // "Needs help" lasts until she mends or masters the skill, whatever becomes of its prerequisites.
-import calls { Edit, Seen }
 import test_tabs { css }
 import server/scenarios { kill, start }
 import ../share/curriculum { Details, SkillId }
 import ./main { play }
 import ./school { Room, skill_a, skill_b, two_skill_room, usual }
-import ./skills
 
 fn Room.badges(self) -> List<Text> {
   tab = @teacher.open_tab("/classes/{@id}/overview")
@@ -14,26 +12,17 @@ fn Room.badges(self) -> List<Text> {
   badges
 }
 
-fn Room.delete(self, id: SkillId) {
-  @teacher.send(Server.skills.remove(@id, Seen.of(@skill(id))))
-}
-
-fn Room.link(self, id: SkillId, prerequisites: [SkillId]) {
-  was = @skill(id).details()
-  _ = @teacher.send(Server.skills.change(@id, id, Edit.of(was, Details { ..was, prerequisites })))
-}
-
 test "she still needs help once her skill has taken over a prerequisite, until she mends it"
     with scenarios, test_tabs {
   set_time_limit(2m)
   play(() => {
-    (room, skill_c) = (two_skill_room(), 3)
-    room.add(Details { ..usual(:adding_fractions, [skill_b]), name: "C" })
+    room = two_skill_room()
+    skill_c = room.add(Details { ..usual(:adding_fractions, [skill_b]), name: "C" })
     ann = room.new_pupil("Ann")
     ann.practice(skill_c, "xxx vvv xxx vvv")
     expect room.badges() == ["Needs help"]
 
-    room.delete(skill_b)
+    room.delete_skill(skill_b)
     ann.answer("xxx")
     expect ann.desk().trail == ["C", "A"] and room.badges() == ["Needs help"]
     kill()
@@ -54,15 +43,15 @@ test "she still needs help once her skill has been given a prerequisite, until i
   set_time_limit(2m)
   play(() => {
     room = two_skill_room()
-    room.link(skill_b, [])
+    room.set_prerequisites(skill_b, [])
     cy = room.new_pupil("Cy")
     cy.practice(skill_b, "xxx")
     expect room.badges() == ["Needs help"]
 
-    room.link(skill_b, [skill_a])
+    room.set_prerequisites(skill_b, [skill_a])
     cy.answer("xxx")
     expect cy.desk().trail == ["B", "A"] and room.badges() == ["Needs help"]
-    room.delete(skill_b)
+    room.delete_skill(skill_b)
     expect room.badges().is_empty()
   })
 }

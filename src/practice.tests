@@ -11,7 +11,6 @@ import ./school {
   adding_fractions, empty_room, equivalents, fractions_room, multiples, multiplying, usual,
   wrong_answer,
 }
-import ./skills
 import ./pupils
 import ./reports
 
@@ -36,14 +35,13 @@ test "misses take her down two skills, and successes bring her back, across a re
 test "her mistakes decide which prerequisite she's sent to" with scenarios {
   play(() => {
     room = empty_room()
-    room.add(usual(:addition, []))
-    room.add(usual(:common_factors, []))
-    room.add(usual(:common_multiples, [1, 2]))
+    (adding, factors) = (room.add(usual(:addition, [])), room.add(usual(:common_factors, [])))
+    chosen = room.add(usual(:common_multiples, [adding, factors]))
 
     // 2520 is a common multiple of any two numbers up to 10, but never the least.
     (typed, expected) = each(("2520", "Common factors"), (wrong_answer, "Adding"))
     ann = room.new_pupil("ann")
-    ann.practice(3, "")
+    ann.practice(chosen, "")
     for _ in 0..3 { _ = ann.submit(ann.desk().question, typed) }
     expect ann.desk().trail[1] == expected
   })
@@ -150,9 +148,9 @@ test "writing the whole fraction for a missing top number isn't a miss" with sce
 test "a wrong whole fraction isn't taken for the missing top number" with scenarios {
   play(() => {
     room = empty_room()
-    room.add(Details { ..usual(:simplifying_fractions, []), high: 3 })
+    skill = room.add(Details { ..usual(:simplifying_fractions, []), high: 3 })
     ann = room.new_pupil("ann")
-    ann.practice(1, "")
+    ann.practice(skill, "")
     while ann.desk().question.problem.written() != "2/4 = ?/2" { ann.answer("v") }
 
     // She has forgotten to divide the top. As a number 2/2 is 1, and so is the missing top.
@@ -166,9 +164,9 @@ test "a wrong whole fraction isn't taken for the missing top number" with scenar
 test "a division that's copied out with a slash is handed back" with scenarios {
   play(() => {
     room = empty_room()
-    room.add(usual(:division, []))
+    skill = room.add(usual(:division, []))
     ann = room.new_pupil("ann")
-    ann.practice(1, "")
+    ann.practice(skill, "")
     desk = ann.desk()
     expect ann.submit(desk.question, desk.question.problem.written().replace(" ÷ ", "/")) fails e
       and e.message == "That's the question again. Work out what it comes to."
@@ -230,14 +228,12 @@ test "a detour ends if the teacher unlinks its skill, and practice if hers is de
     ann.practice(adding_fractions, "xxx")
     bo.practice(multiples, "")
     untouched = bo.desk().question
-    unlinked =
-      Edit.of(room.skill(adding_fractions).details(), usual(:adding_fractions, [equivalents]))
-    _ = room.teacher.send(Server.skills.change(room.id, adding_fractions, unlinked))
+    room.set_prerequisites(adding_fractions, [equivalents])
     expect ann.desk().trail == ["Adding fractions"]
     expect ann.desk().question.problem is :calculate(_, :plus, _)
     expect bo.desk().question == untouched
 
-    room.teacher.send(Server.skills.remove(room.id, Seen.of(room.skill(multiples))))
+    room.delete_skill(multiples)
     expect bo.client.send(Server.practice.desk(room.id)) is none
     expect bo.submit(untouched, "12") fails e and e.message.contains("hasn't been counted")
   })

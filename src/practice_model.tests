@@ -120,9 +120,9 @@ fn expect_same(ann: Pupil, edit model: Model) {
 fn play_lesson(actions: [Action]) {
   play(() => {
     room = empty_room()
-    room.add(usual(:common_factors, []))
-    room.add(usual(:simplifying_fractions, [1]))
-    room.add(usual(:dividing_fractions, [2]))
+    _ = room.add(usual(:common_factors, []))
+    _ = room.add(usual(:simplifying_fractions, [1]))
+    _ = room.add(usual(:dividing_fractions, [2]))
     ann = room.new_pupil("ann")
     ann.practice(3, "")
     var model = Model {}

@@ -70,9 +70,9 @@ test "a sum that isn't in lowest terms is right, and can be typed on the keypad"
 test "the problem that's drawn is the one that's marked" with scenarios, test_tabs {
   play(() => {
     room = empty_room()
-    room.add(usual(each(:equivalent_fractions, :common_multiples, :common_factors), []))
+    skill = room.add(usual(each(:equivalent_fractions, :common_multiples, :common_factors), []))
     ann = room.new_pupil("ann")
-    ann.practice(1, "")
+    ann.practice(skill, "")
     expected: Text = match ann.desk().question.problem {
       :missing_top(given, bottom) => "{given.top} {given.bottom} = ? {bottom}"
       :least_common_multiple(a, b) => "Least common multiple of {a} and {b}"

@@ -3,7 +3,8 @@ import server/scenarios { becomes_true, wait }
 import ../share/problem { by_hand }
 import ./main { play }
 import ./school {
-  Room, adding_fractions, empty_room, equivalents, fractions_room, multiples, multiplying, usual,
+  Room, adding_fractions, empty_room, equivalents, fractions_room, multiples, multiplying,
+  ready_made_room, usual,
 }
 import ./skills
 
@@ -60,10 +61,10 @@ test "a pupil who is stuck needs help, even with older trouble further down"
     with scenarios, test_tabs {
   play(() => {
     room = fractions_room()
-    room.add(usual(:subtracting_fractions, [adding_fractions]))
+    subtracting = room.add(usual(:subtracting_fractions, [adding_fractions]))
     ann = room.new_pupil("Ann")
     ann.practice(multiples, "xxx vvv")
-    ann.practice(5, "xxx vvv xxx vvv xxx")
+    ann.practice(subtracting, "xxx vvv xxx vvv xxx")
     tab = room.teacher.open_tab("/classes/{room.id}/overview")
     expect tab.texts(css("aside a, aside small, aside .badge"))
       == ["Ann", "Common multiples", "Needs help"]
@@ -182,23 +183,34 @@ test "her oldest answers are dropped, but stay counted and can't count again" wi
   })
 }
 
-// Each number is the skill of the ready-made set where one pupil's trouble begins.
-const troubles: List<List<Int>> = [
+// For each class, how many pupils' trouble begins at each skill.
+const troubles: List<List<(Str, Int)>> = [
   [],
-  [4, 4, 4, 4, 4, 4],
-  [1, 1, 2, 3, 4, 4, 4, 4, 4, 4, 5, 5, 5, 6, 6, 7, 8, 8, 8, 9, 10, 10],
+  [("Multiplying", 6)],
+  [
+    ("Adding", 2),
+    ("Subtracting", 1),
+    ("Adding like fractions", 1),
+    ("Multiplying", 6),
+    ("Common multiples", 3),
+    ("Equivalent fractions", 2),
+    ("Dividing", 1),
+    ("Adding fractions", 3),
+    ("Simplifying fractions", 1),
+    ("Subtracting fractions", 2),
+  ],
 ]
 
 test "the ready-made diagram fits a window of 1280 by 800, and can be read"
     with scenarios, test_tabs {
   set_time_limit(2m)
   play(() => {
-    room = empty_room()
-    room.teacher.send(Server.skills.add_ready_made(room.id))
+    room = ready_made_room()
     _ = room.new_pupil("Ann")
-    for number, skill in troubles[each(0..troubles.size)] {
-      room.new_pupil("Pupil{number}").practice(skill, "xxx")
-    }
+    failed = troubles[each(0..troubles.size)].flat_map(
+      ((name, count)) => List.filled(count, room.skill_id(name))
+    )
+    for number, skill in failed { room.new_pupil("Pupil{number}").practice(skill, "xxx") }
 
     tab = room.teacher.open_tab("/")
     tab.resize(1280, 800)

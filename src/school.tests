@@ -3,14 +3,14 @@ import calls { Edit, Seen }
 import time
 import server/scenarios { TestClient, anonymous, as_user, wait }
 import ../share/assignment { Target }
-import ../share/curriculum { Details, Skill, SkillId }
+import ../share/curriculum { Curriculum, Details, Skill, SkillId }
 import ../share/kind { Kind }
 import ../share/problem { by_hand }
 import ./account { signed_in_with }
 import ./assignments { Deadline, Plan, Report, Terms }
 import ./classes
 import ./enrollment
-import ./home
+import ./home { Course }
 import ./people { invited }
 import ./practice { Desk, Marked, Question }
 import ./pupils
@@ -34,10 +34,18 @@ pub fn empty_room(teacher_name: Str = "tess") -> Room {
 
 pub fn fractions_room(teacher_name: Str = "tess") -> Room {
   room = empty_room(teacher_name)
-  room.add(usual(:multiplication, []))
-  room.add(usual(:common_multiples, [multiplying]))
-  room.add(usual(:equivalent_fractions, [multiplying]))
-  room.add(usual(:adding_fractions, [multiples, equivalents]))
+  _ = room.add(usual(:multiplication, []))
+  _ = room.add(usual(:common_multiples, [multiplying]))
+  _ = room.add(usual(:equivalent_fractions, [multiplying]))
+  _ = room.add(usual(:adding_fractions, [multiples, equivalents]))
+  room
+}
+
+// Its skills have other ids than those above, so tests name them, as in
+// `room.skill_id("Dividing")`.
+pub fn ready_made_room() -> Room {
+  room = empty_room()
+  room.teacher.send(Server.skills.add_ready_made(room.id))
   room
 }
 
@@ -45,15 +53,40 @@ pub fn usual(kind: Kind, prerequisites: [SkillId]) -> Details {
   Details { name: kind.label, kind, low: 2, high: 9, prerequisites }
 }
 
-pub fn Room.add(self, details: Details) { _ = @teacher.send(Server.skills.add(@id, details)) }
+pub fn Room.add(self, details: Details) -> SkillId {
+  @teacher.send(Server.skills.add(@id, details))
+}
 
-pub fn Room.skill(self, id: SkillId) -> Skill {
-  @teacher.send(Server.skills.list(@id)).curriculum.get(id) else panic("no such skill")
+pub fn Room.curriculum(self) -> Curriculum { @teacher.send(Server.skills.list(@id)).curriculum }
+
+pub fn Room.skill(self, id: SkillId) -> Skill { @curriculum().get(id) else panic("no such skill") }
+
+pub fn Room.skill_id(self, name: Str) -> SkillId { id_by_name(@curriculum(), name) }
+
+fn id_by_name(curriculum: Curriculum, name: Str) -> SkillId {
+  curriculum.skills.first_where(skill => skill.name == name)?.id else panic("no such skill")
+}
+
+pub fn Room.change_skill(self, id: SkillId, revise: fn(Details) -> Details) {
+  was = @skill(id).details()
+  _ = @teacher.send(Server.skills.change(@id, id, Edit.of(was, revise(was))))
+}
+
+pub fn Room.rename(self, id: SkillId, name: Str) {
+  @change_skill(id, was => Details { ..was, name })
 }
 
 pub fn Room.set_range(self, id: SkillId, low: Int, high: Int) {
-  was = @skill(id).details()
-  _ = @teacher.send(Server.skills.change(@id, id, Edit.of(was, Details { ..was, low, high })))
+  @change_skill(id, was => Details { ..was, low, high })
+}
+
+pub fn Room.set_prerequisites(self, id: SkillId, prerequisites: [SkillId]) {
+  @change_skill(id, was => Details { ..was, prerequisites })
+}
+
+// `warned_of` is how many assignments the teacher was told that it has.
+pub fn Room.delete_skill(self, id: SkillId, warned_of: Int = 0) {
+  @teacher.send(Server.skills.remove(@id, Seen.of(@skill(id)), warned_of: warned_of))
 }
 
 pub fn Room.code(self) -> Text { @teacher.send(Server.classes.heading(@id)).code }
@@ -107,14 +140,23 @@ pub fn Pupil.practice(self, skill: SkillId, marks: Str) {
   @answer(marks)
 }
 
+pub fn Pupil.choose(self, skill_name: Str) {
+  @practice(id_by_name(@course().curriculum, skill_name), "")
+}
+
+fn Pupil.course(self) -> Course {
+  @client.send(Server.home.courses()).first_where(it => it.class_id == @class_id)
+    else panic("she isn't in the class")
+}
+
 // The skills of `two_skill_room`, which are named A and B. B's only prerequisite is A.
 pub const skill_a = 1
 pub const skill_b = 2
 
 pub fn two_skill_room(teacher_name: Str = "tess") -> Room {
   room = empty_room(teacher_name)
-  room.add(Details { ..usual(:multiplication, []), name: "A" })
-  room.add(Details { ..usual(:common_multiples, [skill_a]), name: "B" })
+  _ = room.add(Details { ..usual(:multiplication, []), name: "A" })
+  _ = room.add(Details { ..usual(:common_multiples, [skill_a]), name: "B" })
   room
 }
 
@@ -173,8 +215,7 @@ pub fn Room.counts(self, id: Str) -> List<Text> {
 
 // Gives a line for each of her assignments in this class, such as "A: Started, 2 of 3".
 pub fn Pupil.homework(self) -> List<Text> {
-  course = @client.send(Server.home.courses()).first_where(it => it.class_id == @class_id)
-    else panic("she isn't in the class")
+  course = @course()
   course.homework.map(it => {
     skill = course.curriculum.name_of(it.assignment.skill)
     "{skill}: {it.status.label}, {it.tally.right} of {it.assignment.target}"

@@ -2,13 +2,13 @@ import server/scenarios
 import ./main { play }
 import ./people { invited }
 import ./school {
-  Room, adding_fractions, empty_room, equivalents, fractions_room, multiples, multiplying, usual,
+  Room, adding_fractions, equivalents, fractions_room, multiples, multiplying, ready_made_room,
+  usual,
 }
 
 // Returns why the server refuses to change a skill to this, or "" if it doesn't.
 fn refusal(room: Room, id: SkillId, details: Details) -> Text {
-  edited = Edit.of(room.skill(id).details(), details)
-  _ = room.teacher.send(Server.skills.change(room.id, id, edited)) catch e { return e.message }
+  room.change_skill(id, _ => details) catch e { return e.message }
   ""
 }
 
@@ -45,7 +45,7 @@ test "a deleted skill hands on its prerequisites, and stops being the focus" wit
   play(() => {
     room = fractions_room()
     room.teacher.send(Server.skills.set_focus(room.id, multiples))
-    room.teacher.send(Server.skills.remove(room.id, Seen.of(room.skill(multiples))))
+    room.delete_skill(multiples)
     expect room.skill(adding_fractions).prerequisites == [equivalents, multiplying]
     expect room.teacher.send(Server.skills.list(room.id)).focus is none
     expect room.teacher.send(Server.skills.set_focus(room.id, multiples)) fails e
@@ -55,11 +55,10 @@ test "a deleted skill hands on its prerequisites, and stops being the focus" wit
 
 test "the ready-made set is added once, and a class has room for 30 skills" with scenarios {
   play(() => {
-    room = empty_room()
-    room.teacher.send(Server.skills.add_ready_made(room.id))
+    room = ready_made_room()
     expect room.teacher.send(Server.skills.add_ready_made(room.id)) fails _
     for number in 11..=30 {
-      room.add(Details { ..usual(:addition, []), name: "Sums {number}" })
+      _ = room.add(Details { ..usual(:addition, []), name: "Sums {number}" })
     }
 
     expect room.add(usual(:common_factors, [])) fails e and e.message.contains("up to 30 skills")

@@ -9,6 +9,10 @@ import ./school {
 import ./skills
 import ./assignments
 
+fn prerequisites_of(room: Room, name: Str) -> List<Text> {
+  room.curriculum().names_of(room.skill(room.skill_id(name)).prerequisites)
+}
+
 test "a teacher starts from the ready-made set" with scenarios, test_tabs {
   play(() => {
     room = empty_room()
@@ -35,7 +39,7 @@ test "a teacher adds a skill, after a mistake in its range" with scenarios, test
     tab.type("Largest", "12")
     tab.click("Add skill")
     expect tab.is_visible("Denominators from 2 to 12")
-    expect room.skill(5).prerequisites == [adding_fractions]
+    expect prerequisites_of(room, "Subtracting fractions") == ["Adding fractions"]
   })
 }
 
@@ -69,12 +73,12 @@ test "a prerequisite that's deleted elsewhere can be taken off a new skill"
     tab.click("New skill")
     tab.type("Skills that come first", "equivalent")
     tab.click(css("[role=option]"))
-    room.teacher.send(Server.skills.remove(room.id, Seen.of(room.skill(equivalents))))
+    room.delete_skill(equivalents)
     tab.click("Add skill")
     expect tab.has_text(css("dialog"), "One of the skills that come first has been deleted.")
     tab.click("Remove: A deleted skill")
     tab.click("Add skill")
-    expect room.skill(5).prerequisites.is_empty()
+    expect prerequisites_of(room, "Adding").is_empty()
   })
 }
 
@@ -83,31 +87,20 @@ test "a deleted prerequisite can be taken off when there's no other to choose"
   set_time_limit(2m)
   play(() => {
     room = empty_room()
-    room.add(usual(:multiplication, []))
+    only_skill = room.add(usual(:multiplication, []))
     tab = room.teacher.open_tab("/classes/{room.id}/skills")
     tab.click("New skill")
     tab.type("Skills that come first", "multiplying")
     tab.click(css("[role=option]"))
-    room.teacher.send(Server.skills.remove(room.id, Seen.of(room.skill(1))))
+    room.delete_skill(only_skill)
     scenarios.wait(15s)
     tab.click("Remove: A deleted skill")
     tab.click("Add skill")
-    expect room.skill(2).prerequisites.is_empty()
+    expect prerequisites_of(room, "Adding").is_empty()
   })
 }
 
 type Change = renamed | moved_above | deleted
-
-fn change_equivalents(room: Room, change: Change) {
-  skill = room.skill(equivalents)
-  details = match change {
-    :renamed => Details { ..skill.details(), name: "Scaling" }
-    :moved_above => Details { ..skill.details(), prerequisites: [multiples] }
-    :deleted => return room.teacher.send(Server.skills.remove(room.id, Seen.of(skill)))
-  }
-
-  _ = room.teacher.send(Server.skills.change(room.id, skill.id, Edit.of(skill.details(), details)))
-}
 
 test "the editor sends just the prerequisites that it shows, whatever has become of them"
     with scenarios, test_tabs {
@@ -118,7 +111,12 @@ test "the editor sends just the prerequisites that it shows, whatever has become
     tab.click("Edit Common multiples")
     tab.type("Skills that come first", "equivalent")
     tab.click(css("[role=option]"))
-    change_equivalents(room, each(:renamed, :moved_above, :deleted))
+    match each(Change.all) {
+      :renamed => room.rename(equivalents, "Scaling")
+      :moved_above => room.set_prerequisites(equivalents, [multiples])
+      :deleted => room.delete_skill(equivalents)
+    }
+
     scenarios.wait(15s)
     tab.click("Remove: Multiplying")
     tab.click(css("dialog [aria-label^=\"Remove\"]"))
@@ -177,10 +175,10 @@ test "one deletion after another goes at the first try" with scenarios, test_tab
       scenarios.wait(15s)
     }
 
-    left = room.teacher.send(Server.skills.list(room.id)).curriculum
+    left = room.curriculum()
     expect left.skills.size == 6 and tab.count(css("td strong")) == 6
-    expect left.names_of(room.skill(9).prerequisites) == ["Equivalent fractions"]
-    expect left.names_of(room.skill(10).prerequisites) == ["Adding fractions"]
+    expect prerequisites_of(room, "Simplifying fractions") == ["Equivalent fractions"]
+    expect prerequisites_of(room, "Subtracting fractions") == ["Adding fractions"]
   })
 }
 
@@ -190,7 +188,7 @@ test "a skill that changes after Delete is pressed stays, until it's pressed aga
   play(() => {
     (room, tab) = open_ready_made()
     tab.click("Delete Dividing")
-    room.set_range(7, 3, 6)
+    room.set_range(room.skill_id("Dividing"), 3, 6)
     scenarios.wait(each(0s, 15s))
     tab.click("Delete")
     expect tab.has_text(css("body"), has_changed) and is_listed(tab, "Dividing")
@@ -205,7 +203,7 @@ data Deletion { before: Elsewhere, is_heard: Bool, pick: u8, meanwhile: Elsewher
 type Deletions = List<Deletion> where it.size <= 3
 
 fn pick_skill(room: Room, pick: u8) -> Skill {
-  left = room.teacher.send(Server.skills.list(room.id)).curriculum.skills
+  left = room.curriculum().skills
   left[Int(pick) % left.size]
 }
 
@@ -221,10 +219,8 @@ fn change_elsewhere(room: Room, change: Elsewhere, spared: SkillId) {
       room.set_range(skill.id, skill.recipe.low, skill.recipe.high + 1)
     }
     :delete(pick) => {
-      skill = pick_skill(room, pick)
-      removing =
-        Server.skills.remove(room.id, Seen.of(skill), warned_of: assignment_count(room, skill.id))
-      if skill.id != spared { room.teacher.send(removing) }
+      id = pick_skill(room, pick).id
+      if id != spared { room.delete_skill(id, warned_of: assignment_count(room, id)) }
     }
     :assign(pick) => _ = room.assign(pick_skill(room, pick).id, 1, ["Ann"])
   }

@@ -6,13 +6,12 @@ import ../share/problem { by_hand }
 import ./main { play }
 import ./pupils
 import ./reports
-import ./school { Room, empty_room, fractions_room, multiples, multiplying, usual }
-import ./skills
+import ./school { Room, empty_room, fractions_room, multiples, multiplying, ready_made_room, usual }
 
 test "she meets the same problem again, and it counts once" with scenarios {
   play(() => {
-    (room, adding, simplifying) = (empty_room(), 1, 9)
-    room.teacher.send(Server.skills.add_ready_made(room.id))
+    room = ready_made_room()
+    (adding, simplifying) = (room.skill_id("Adding"), room.skill_id("Simplifying fractions"))
     cy = room.new_pupil("cy")
     cy.practice(simplifying, "")
     left = cy.desk().question
@@ -59,21 +58,21 @@ test "a detour begins with the problem that she left, and leaves one if it's end
 test "it's replaced only if it doesn't fit the range when she comes back" with scenarios {
   play(() => {
     room = empty_room()
-    room.add(Details { ..usual(:addition, []), low: 1 })
-    room.add(usual(:subtraction, []))
+    adding = room.add(Details { ..usual(:addition, []), low: 1 })
+    subtracting = room.add(usual(:subtraction, []))
     cy = room.new_pupil("cy")
-    cy.practice(1, "")
+    cy.practice(adding, "")
     first = cy.desk().question.problem
-    cy.practice(2, "")
-    if each(false, true) { room.set_range(1, 100, 200) }
-    room.set_range(1, 1, 20)
-    cy.practice(1, "")
+    cy.practice(subtracting, "")
+    if each(false, true) { room.set_range(adding, 100, 200) }
+    room.set_range(adding, 1, 20)
+    cy.practice(adding, "")
     left = cy.desk().question
     expect left.problem == first
 
-    cy.practice(2, "")
-    room.set_range(1, 100, 200)
-    cy.practice(1, "")
+    cy.practice(subtracting, "")
+    room.set_range(adding, 100, 200)
+    cy.practice(adding, "")
     expect cy.desk().question.problem is :calculate(a, :plus, b)
       and 100 <= a.top <= 200
       and 100 <= b.top <= 200
