@@ -3,7 +3,7 @@
 import test_tabs { css }
 import server/scenarios { becomes_true, kill, start }
 import ../share/problem { by_hand }
-import ./assignment_screens { fill_in, open_assignment, open_assignments, rows }
+import ./assignment_screens { fill_in }
 import ./assignments
 import ./home
 import ./main { play }
@@ -13,15 +13,8 @@ import ./reports
 import ./school {
   Pupil, friday, skill_a, skill_b, thursday, tuesday, two_skill_room, wait_until, wednesday,
 }
+import ./screens { check, offered_to, open_assignment, open_class, open_practice, rows }
 import ./skills
-
-// Returns the reason and the skill.
-pub fn offer(pupil: Pupil) -> List<Text> {
-  tab = pupil.client.open_tab("/")
-  shown = tab.texts(css(".next-up p, .next-up h3"))
-  tab.close()
-  shown
-}
 
 test "only her answers from being given it until she finishes count" with scenarios, test_tabs {
   set_time_limit(2m)
@@ -30,7 +23,7 @@ test "only her answers from being given it until she finishes count" with scenar
     (ann, _) = (room.new_pupil("Ann"), room.new_pupil("Bo"))
     ann.practice(skill_a, "vvvv")
     id = room.assign(skill_a, 3, ["Ann", "Bo"])
-    tab = open_assignments(room)
+    tab = open_class(room, "assignments")
     expect room.counts(id) == ["Ann: Not started, 0 right of 0", "Bo: Not started, 0 right of 0"]
 
     ann.answer("vx")
@@ -40,9 +33,8 @@ test "only her answers from being given it until she finishes count" with scenar
     expect ann.homework() == ["A: Started, 2 of 3"]
     expect room.counts(id)[0] == "Ann: Started, 2 right of 3"
 
-    hers = ann.client.open_tab("/practice/{room.id}")
-    hers.type("Your answer", by_hand(ann.desk().question.problem))
-    hers.click("Check")
+    hers = open_practice(ann)
+    check(hers, by_hand(ann.desk().question.problem))
     expect hers.is_visible("You've finished an assignment!")
     expect becomes_true(3s, () => tab.is_visible("1 of 2 done"))
     expect room.counts(id) == ["Bo: Not started, 0 right of 0", "Ann: Done, 3 right of 4"]
@@ -64,7 +56,7 @@ test "answers on a detour count in their own skill, and finishing doesn't end it
     bo = room.new_pupil("Bo")
     (in_b, in_a) = (room.assign(skill_b, 2, ["Bo"]), room.assign(skill_a, 2, ["Bo"]))
     bo.practice(skill_b, "v xxx")
-    expect offer(bo) == ["On your way back to B", "A"]
+    expect offered_to(bo) == ["On your way back to B", "A"]
     expect rows(open_assignment(room, in_b)) == ["Bo | Started | 1 | 4 |  | B On a detour | "]
     bo.answer("vv")
     expect room.counts(in_a) == ["Bo: Done, 2 right of 2"] and bo.desk().trail == ["B", "A"]
@@ -122,13 +114,13 @@ test "she's offered her assignments in order, and then the starred skill"
     _ = room.assign(skill_b, 1, ["Cy"], due: thursday + 15h)
     expect cy.client.open_tab("/").texts(css(".homework :is(strong, .number)"))
       == ["B", "0 of 1", "A", "1 of 2", "A", "0 of 2"]
-    expect offer(cy) == ["Your next assignment", "B"]
+    expect offered_to(cy) == ["Your next assignment", "B"]
     cy.practice(skill_b, "v")
-    expect offer(cy) == ["Your next assignment", "A"]
+    expect offered_to(cy) == ["Your next assignment", "A"]
     cy.practice(skill_a, "v")
     expect cy.homework() == ["B: Done, 1 of 1", "A: Done, 2 of 2", "A: Started, 1 of 2"]
     cy.answer("v")
-    expect offer(cy) == ["Your teacher would like you to practice", "B"]
+    expect offered_to(cy) == ["Your teacher would like you to practice", "B"]
   })
 }
 
@@ -139,7 +131,7 @@ test "the form picks the pupils of that moment, and one who is added starts from
     room = two_skill_room()
     room.new_pupil("Ann").practice(skill_a, "xxx")
     room.new_pupil("Bo").practice(skill_b, "xxx")
-    tab = open_assignments(room)
+    tab = open_class(room, "assignments")
     fill_in(tab, "A", "5")
     tab.click("Those whose trouble begins here")
     expect tab.texts(css(".chip")) == ["Ann ×"]
@@ -175,7 +167,7 @@ test "counts outlast her older answers, and her practice outlasts an assignment"
     expect ann.homework() == ["A: Started, 10 of 50", "B: Done, 1 of 1"]
     expect room.counts(in_b) == ["Ann: Done, 1 right of 1"]
 
-    tab = room.teacher.open_tab("/classes/{room.id}/skills")
+    tab = open_class(room, "skills")
     tab.click("Delete A")
     expect tab.has_text(css("dialog"), "Its 1 assignment will be deleted too.")
     tab.click("Delete")

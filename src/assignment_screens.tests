@@ -5,11 +5,8 @@ import ./account { sign_in_by_form }
 import ./assignments
 import ./main { play }
 import ./pupils
-import ./school { Room, empty_room, friday, skill_a, skill_b, thursday, tuesday, two_skill_room }
-
-pub fn open_assignments(room: Room) -> BrowserTab {
-  room.teacher.open_tab("/classes/{room.id}/assignments")
-}
+import ./school { empty_room, friday, skill_a, skill_b, thursday, tuesday, two_skill_room }
+import ./screens { open_assignment, open_class, rows }
 
 // Leaves the pupils to be chosen.
 pub fn fill_in(tab: BrowserTab, skill: Str, target: Str, due: Str = "2027-03-05T15:00") {
@@ -19,17 +16,12 @@ pub fn fill_in(tab: BrowserTab, skill: Str, target: Str, due: Str = "2027-03-05T
   tab.type("Due", due)
 }
 
-pub fn rows(tab: BrowserTab) -> List<Text> {
-  cells = tab.texts(css("tbody td"))
-  cells.chunks(tab.texts(css("th")).size).map(row => row.join(" | "))
-}
-
 test "a teacher sets an assignment, after each kind of mistake" with scenarios, test_tabs {
   set_time_limit(2m)
   play(() => {
     room = two_skill_room()
     _ = (room.new_pupil("Ann"), room.new_pupil("Bo"), room.new_pupil("Cy"))
-    tab = room.teacher.open_tab("/classes/{room.id}/overview")
+    tab = open_class(room, "overview")
     tab.click("Assignments")
     expect tab.is_visible("There are no assignments yet.")
     fill_in(tab, "B", each("0", "51"), due: "2027-03-01T08:59")
@@ -57,7 +49,7 @@ test "the form can be put right when its skill or a pupil is removed elsewhere"
   play(() => {
     room = two_skill_room()
     _ = (room.new_pupil("Ann"), room.new_pupil("Bo"))
-    tab = open_assignments(room)
+    tab = open_class(room, "assignments")
     fill_in(tab, "B", "1")
     tab.click("Everyone")
     room.teacher.send(Server.pupils.remove(room.id, room.id_of("Bo")))
@@ -79,7 +71,7 @@ test "setting one makes just one, whatever the network does" with scenarios, tes
   play(() => {
     room = two_skill_room()
     _ = room.new_pupil("Ann")
-    tab = open_assignments(room)
+    tab = open_class(room, "assignments")
     fill_in(tab, "A", "3")
     tab.click("Everyone")
     tab.set_network(
@@ -121,7 +113,7 @@ test "the tab lists the latest due first, and follows the pupils' work" with sce
     _ = room.assign(skill_a, 1, ["Ann", "Bo"], due: thursday)
     _ = room.assign(skill_b, 2, ["Ann"], due: friday)
     _ = room.assign(skill_a, 2, ["Ann"], due: tuesday)
-    tab = open_assignments(room)
+    tab = open_class(room, "assignments")
     ann.practice(skill_a, "v")
     expect becomes_true(3s, () => tab.is_visible("1 of 2 done"))
     expect rows(tab) == [
@@ -134,12 +126,8 @@ test "the tab lists the latest due first, and follows the pupils' work" with sce
 
 test "a class that has no skills is pointed to them" with scenarios, test_tabs {
   play(() => {
-    expect open_assignments(empty_room()).is_visible("Set up skills")
+    expect open_class(empty_room(), "assignments").is_visible("Set up skills")
   })
-}
-
-pub fn open_assignment(room: Room, id: Str) -> BrowserTab {
-  room.teacher.open_tab("/classes/{room.id}/assignments/{id}")
 }
 
 test "opening one shows how each pupil is doing, and who is held up" with scenarios, test_tabs {
@@ -152,7 +140,7 @@ test "opening one shows how each pupil is doing, and who is held up" with scenar
     _ = room.assign(skill_b, 2, ["Ann", "Bo", "Cy", "Di"])
     ann.practice(skill_b, "vxv")
     bo.practice(skill_b, "xv")
-    tab = open_assignments(room)
+    tab = open_class(room, "assignments")
     tab.click("B")
     expect tab.texts(css("[role=tabpanel] hgroup > *"))
       == ["B", "2 right answers · Due Mar 5, 2027, 12:00 AM · 1 of 4 done"]
@@ -239,7 +227,7 @@ test "a teacher puts an assignment away, finds it folded away, and brings it bac
 test "all five tabs fit in one row on a phone" with scenarios, test_tabs {
   set_time_limit(2m)
   play(() => {
-    tab = open_assignments(two_skill_room())
+    tab = open_class(two_skill_room(), "assignments")
     tab.resize(390, 800)
     (bar, boxes) = (tab.bounding_box(css("[role=tablist]")), tab.bounding_boxes(css("[role=tab]")))
     expect bar.x >= 0.0 and bar.x + bar.width <= 390.0 and boxes.size == 5

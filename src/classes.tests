@@ -6,6 +6,7 @@ import ./people { invited }
 import ./school { empty_room, fractions_room, multiples }
 import ./enrollment
 import ./home
+import ./screens { open_class }
 
 test "a teacher sees their own classes, and an admin sees everyone's" with scenarios, test_tabs {
   play(() => {
@@ -33,7 +34,7 @@ test "a new pace applies to a pupil who is already past it" with scenarios, test
     room = fractions_room()
     ann = room.new_pupil("ann")
     ann.practice(multiples, "xx")
-    tab = room.teacher.open_tab("/classes/{room.id}/settings")
+    tab = open_class(room, "settings")
     tab.type("Name of the class", "Owls")
     tab.type("Misses in a row that start a detour", "1")
     tab.click("Save")
@@ -53,7 +54,7 @@ test "a new code replaces the old one" with scenarios, test_tabs {
   play(() => {
     (room, ann) = (empty_room(), empty_room("tom").new_pupil("ann"))
     old_code = room.code()
-    tab = room.teacher.open_tab("/classes/{room.id}/settings")
+    tab = open_class(room, "settings")
     tab.click("Change the code")
     expect ann.client.send(Server.enrollment.join(old_code)) fails e
       and e.message.starts_with("No class has that code")
@@ -68,7 +69,7 @@ test "deleting a class takes it from its pupils, and leaves their others"
     ann = room.new_pupil("ann")
     ann.practice(multiples, "v")
     ann.client.send(Server.enrollment.join(empty_room("tom").code()))
-    tab = room.teacher.open_tab("/classes/{room.id}/settings")
+    tab = open_class(room, "settings")
     tab.click("Delete the class")
     tab.click("Delete")
     expect tab.address() == "/" and tab.count(css(".class-card")) == 0

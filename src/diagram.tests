@@ -4,6 +4,7 @@ import server/scenarios
 import ../share/curriculum { Details, SkillId, max_skills }
 import ./main { play }
 import ./school { Room, empty_room, usual }
+import ./screens { in_node }
 
 // A skill is 190 pixels wide at full size.
 const four_fifths = 152.0
@@ -62,7 +63,7 @@ test "ten skills that rest on one can all be read" with scenarios, test_tabs {
     room.new_pupil("Ann").practice(room.skill_id("Tables up to 12"), "xxx")
     tab = open_at(room, "overview", each(1280, 390), 800)
     expect_readable(tab, 11)
-    expect tab.texts(css(".node[aria-label=\"Tables up to 12\"] .names span")) == ["Ann"]
+    expect in_node(tab, "Tables up to 12", ".names span") == ["Ann"]
   })
 }
 

@@ -2,9 +2,10 @@ import test_tabs { css }
 import server/scenarios { becomes_true }
 import ./main { play }
 import ./school {
-  adding_fractions, empty_room, equivalents, fractions_room, multiples, multiplying, friday,
+  adding_fractions, empty_room, equivalents, fractions_room, friday, multiples, multiplying,
   skill_a, skill_b, thursday, tuesday, two_skill_room, wait_until,
 }
+import ./screens { offered }
 import ./skills
 
 test "a pupil is offered the next skill, her teacher's choice, or her detour"
@@ -14,19 +15,18 @@ test "a pupil is offered the next skill, her teacher's choice, or her detour"
     ann = room.new_pupil("ann")
     ann.practice(multiplying, "vvvvv")
     tab = ann.client.open_tab("/")
-    expect tab.texts(css(".next-up p, .next-up h3")) == ["Try this next", "Common multiples"]
+    expect offered(tab) == ["Try this next", "Common multiples"]
 
     ann.practice(equivalents, "")
     tab.reload()
-    expect tab.texts(css(".next-up p, .next-up h3")) == ["Carry on with", "Equivalent fractions"]
+    expect offered(tab) == ["Carry on with", "Equivalent fractions"]
 
     room.teacher.send(Server.skills.set_focus(room.id, adding_fractions))
     expect becomes_true(15s, () => tab.is_visible("Your teacher would like you to practice"))
     tab.click("Let's go")
     ann.answer("xxx")
     tab.visit("/")
-    expect tab.texts(css(".next-up p, .next-up h3"))
-      == ["On your way back to Adding fractions", "Common multiples"]
+    expect offered(tab) == ["On your way back to Adding fractions", "Common multiples"]
     expect tab.texts(css(".skill-tile .badge"))
       == ["Mastered", "Not started", "Not started", "Tricky"]
     expect tab.count(css(".skill-tile[disabled]")) == 3
@@ -100,7 +100,7 @@ test "she's offered an assignment even if she has mastered everything, and may c
     _ = room.assign(skill_a, 1, ["Ann"])
     expect ann.desk() == desk
     tab = ann.client.open_tab("/")
-    expect tab.texts(css(".next-up p, .next-up h3")) == ["Your next assignment", "A"]
+    expect offered(tab) == ["Your next assignment", "A"]
     expect tab.count(css(".skill-tile[disabled]")) == 0
     tab.click("Let's go")
     expect ann.desk().trail == ["A"]

@@ -4,9 +4,10 @@ import server/scenarios { kill, start }
 import ../share/curriculum { Details, SkillId }
 import ./main { play }
 import ./school { Room, skill_a, skill_b, two_skill_room, usual }
+import ./screens { open_class }
 
 fn Room.badges(self) -> List<Text> {
-  tab = @teacher.open_tab("/classes/{@id}/overview")
+  tab = open_class(self, "overview")
   badges = tab.texts(css("aside .badge"))
   tab.close()
   badges

@@ -13,6 +13,7 @@ import ./reports
 import ./reset
 import ./school { Room, empty_room, fractions_room, multiples, temporary }
 import ./classes
+import ./screens { check, open_practice }
 
 // Returns her client, which has a new session.
 fn choose_own(client: TestClient) -> TestClient {
@@ -150,10 +151,9 @@ test "a temporary password doesn't bring back a screen that she left open, and c
     room = fractions_room()
     ann = room.new_pupil("ann")
     ann.practice(multiples, "")
-    tab = ann.client.open_tab("/practice/{room.id}")
+    tab = open_practice(ann)
     _ = room.replace_password("ann")
-    tab.type("Your answer", "12")
-    tab.click("Check")
+    check(tab, "12")
     sign_in_by_form(tab, "ann", temporary)
     expect tab.texts(css("h1")) == ["Choose your own password"]
     tab.click("Sign out")

@@ -6,6 +6,7 @@ import ./people
 import ./reset
 import ./roles { Role }
 import ./classes
+import ./screens { column }
 
 // Returns someone whom the admin has invited, and their account's id.
 pub fn invited(name: Str, role: Role = :pupil) -> (TestClient, Text) {
@@ -28,7 +29,7 @@ test "an admin invites a teacher, demotes them, and disables them" with scenario
     office.type("Their name", "ann")
     office.type("Their email", "ann@example.com")
     office.click("Invite")
-    expect office.texts(css("tbody td:nth-child(4)")) == ["active", "invited"]
+    expect column(office, 4) == ["active", "invited"]
     anonymous().send(Server.reset.set_password(mailed_code("ann", since), "a-password"))
 
     ann = signed_in("ann")

@@ -2,15 +2,9 @@ import test_tabs { BrowserTab, css }
 import server/scenarios { wait }
 import ./main { play }
 import ./school {
-  Pupil, adding_fractions, empty_room, fractions_room, multiples, multiplying, usual, wrong_answer,
+  adding_fractions, empty_room, fractions_room, multiples, multiplying, usual, wrong_answer,
 }
-
-fn open_practice(pupil: Pupil) -> BrowserTab { pupil.client.open_tab("/practice/{pupil.class_id}") }
-
-fn check(tab: BrowserTab, typed: Str) {
-  tab.type("Your answer", typed)
-  tab.click("Check")
-}
+import ./screens { check, open_practice }
 
 // These tests work out their answers from the numbers that are drawn, as a pupil would.
 fn numbers_in(tab: BrowserTab, selector: Str) -> List<Int> {

@@ -3,13 +3,10 @@ import server/scenarios { anonymous }
 import ./account { signed_in, signed_in_with }
 import ./main { play }
 import ./people
-import ./school { Room, adding_fractions, empty_room, fractions_room, multiples }
+import ./school { adding_fractions, empty_room, fractions_room, multiples }
 import ./enrollment
 import ./reports
-
-fn open_pupil(room: Room, name: Str) -> BrowserTab {
-  room.teacher.open_tab("/classes/{room.id}/pupils/{room.id_of(name)}")
-}
+import ./screens { open_pupil }
 
 test "a teacher ends a pupil's detours, but not from a screen that's behind"
     with scenarios, test_tabs {

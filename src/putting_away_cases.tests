@@ -3,23 +3,17 @@
 import test_tabs { BrowserTab, css }
 import server/scenarios { becomes_true, kill, start, wait }
 import ../share/problem { by_hand }
-import ./assignment_cases { offer }
-import ./assignment_screens { away_notice, open_assignment, open_assignments, rows }
+import ./assignment_screens { away_notice }
 import ./assignments
 import ./main { play }
 import ./reports
 import ./school {
   Pupil, Room, friday, skill_a, skill_b, thursday, tuesday, two_skill_room, wait_until, wednesday,
 }
-import ./skills
-
-// Gives a line for each assignment that her home shows.
-fn listed(home: BrowserTab) -> List<Text> {
-  cells = home.texts(css(".homework :is(strong, small, .number, .badge)"))
-  cells.chunks(4).map(row => row.join(" | "))
+import ./screens {
+  check, listed_homework, offered, offered_to, open_assignment, open_class, open_practice, rows,
 }
-
-fn offered(home: BrowserTab) -> List<Text> { home.texts(css(".next-up p, .next-up h3")) }
+import ./skills
 
 fn shows_no_assignment(home: BrowserTab) -> Bool {
   home.count(css(".homework")) == 0
@@ -35,7 +29,7 @@ fn expect_put_away(room: Room, ann: Pupil, bo: Pupil) {
     home.close()
   }
 
-  tab = open_assignments(room)
+  tab = open_class(room, "assignments")
   expect tab.texts(css("tbody td")).is_empty()
   tab.click("Put away (1)")
   expect rows(tab) == ["A | 2 right answers | Mar 2, 2027, 3:00 PM | 1 of 2 done"]
@@ -59,7 +53,7 @@ test "an overdue one is put away, and then brought back and finished late"
     wait_until(wednesday + 9h)
     overdue: List<Text> = ["A | Due Mar 2, 2027, 3:00 PM | 1 of 2 | Overdue"]
     home = bo.client.open_tab("/")
-    expect listed(home) == overdue and offered(home) == ["Your next assignment", "A"]
+    expect listed_homework(home) == overdue and offered(home) == ["Your next assignment", "A"]
 
     tab = open_assignment(room, id)
     tab.click("Put away")
@@ -73,7 +67,7 @@ test "an overdue one is put away, and then brought back and finished late"
     tab.click("Bring back")
     tab.click("All assignments")
     expect not tab.screen().contains("Put away")
-    expect becomes_true(15s, () => listed(home) == overdue)
+    expect becomes_true(15s, () => listed_homework(home) == overdue)
     expect offered(home) == ["Your next assignment", "A"]
     expect ann.client.open_tab("/").is_visible("Finished (1)")
     bo.answer("v")
@@ -98,18 +92,18 @@ test "those that are put away keep their order, there and when they're back"
     ]
 
     home = cy.client.open_tab("/")
-    expect listed(home) == all_three
+    expect listed_homework(home) == all_three
     for id in [z, x] { room.put_away(id) }
-    expect becomes_true(3s, () => listed(home) == [all_three[2]])
+    expect becomes_true(3s, () => listed_homework(home) == [all_three[2]])
     expect offered(home) == ["Your next assignment", "B"]
 
-    tab = open_assignments(room)
+    tab = open_class(room, "assignments")
     expect rows(tab) == ["B | 2 right answers | Mar 5, 2027, 3:00 PM | 0 of 1 done"]
     tab.click("Put away (2)")
     expect tab.texts(css("details td:nth-child(2)")) == ["3 right answers", "1 right answer"]
 
     for id in [z, x] { room.bring_back(id) }
-    expect becomes_true(3s, () => listed(home) == all_three)
+    expect becomes_true(3s, () => listed_homework(home) == all_three)
     expect offered(home) == ["Your next assignment", "A"]
     expect tab.texts(css("td:nth-child(2)"))
       == ["2 right answers", "3 right answers", "1 right answer"]
@@ -138,7 +132,7 @@ test "its due time and pupils can be changed while it's away" with scenarios, te
 
     tab.click("Bring back")
     expect becomes_true(3s, () => not shows_no_assignment(dis))
-    expect listed(dis) == ["A | Due Mar 5, 2027, 3:00 PM | 0 of 2 | Not started"]
+    expect listed_homework(dis) == ["A | Due Mar 5, 2027, 3:00 PM | 0 of 2 | Not started"]
     expect shows_no_assignment(anns)
   })
 }
@@ -155,7 +149,7 @@ test "a pupil stays on her detour, with the same problem" with scenarios, test_t
     for is_away in [true, false] {
       room.teacher.send(Server.assignments.set_away(room.id, id, is_away))
       expect bo.desk() == desk and bo.client.send(Server.reports.work(room.id, none)) == work
-      expect offer(bo) == ["On your way back to B", "A"]
+      expect offered_to(bo) == ["On your way back to B", "A"]
       expect room.counts(id) == ["Bo: Started, 0 right of 3"]
     }
   })
@@ -174,7 +168,7 @@ test "those that are away are among the class's 100, and go with their skill"
     expect room.assign(skill_b, 1, ["Ann"]) fails e
       and e.message == "A class can have up to 100 assignments."
 
-    tab = room.teacher.open_tab("/classes/{room.id}/skills")
+    tab = open_class(room, "skills")
     tab.click("Delete A")
     expect tab.has_text(css("dialog"), "Its 2 assignments will be deleted too.")
     tab.click("Delete")
@@ -216,11 +210,10 @@ test "her practice screen drops it when she next answers, and doesn't say that s
     id = room.assign(skill_a, 1, ["Ann"])
     _ = room.assign(skill_a, 3, ["Ann"])
     ann.practice(skill_a, "")
-    tab = ann.client.open_tab("/practice/{room.id}")
+    tab = open_practice(ann)
     expect tab.texts(css(".goal span")) == ["Assignment: 0 of 1"]
     room.put_away(id)
-    tab.type("Your answer", by_hand(ann.desk().question.problem))
-    tab.click("Check")
+    check(tab, by_hand(ann.desk().question.problem))
     expect tab.texts(css(".goal span")) == ["Assignment: 1 of 3"]
     expect tab.count(css(".news")) == 0
     tab.click("Next problem")

@@ -3,9 +3,10 @@ import server/scenarios { becomes_true, wait }
 import ../share/problem { by_hand }
 import ./main { play }
 import ./school {
-  Room, adding_fractions, empty_room, equivalents, fractions_room, multiples, multiplying,
+  Pupil, Room, adding_fractions, empty_room, equivalents, fractions_room, multiples, multiplying,
   ready_made_room, usual,
 }
+import ./screens { column, in_node, open_class }
 import ./skills
 
 // Ann's trouble begins at common multiples, and Bo is stuck at multiplying. Cy has mended her
@@ -18,10 +19,6 @@ fn busy_room() -> Room {
   cy.practice(multiples, "xxx vvv vvvvv")
   _ = room.new_pupil("Di")
   room
-}
-
-fn in_node(tab: BrowserTab, skill: Str, part: Str) -> List<Text> {
-  tab.texts(css(".node[aria-label=\"{skill}\"] {part}"))
 }
 
 test "the diagram shows where each pupil's trouble begins" with scenarios, test_tabs {
@@ -47,7 +44,7 @@ test "the diagram shows where each pupil's trouble begins" with scenarios, test_
 test "the diagram follows a pupil as she works" with scenarios, test_tabs {
   play(() => {
     room = fractions_room()
-    tab = room.teacher.open_tab("/classes/{room.id}/overview")
+    tab = open_class(room, "overview")
     expect tab.has_text(css("aside"), "Nobody has joined yet.")
     ann = room.new_pupil("Ann")
     ann.practice(adding_fractions, "xxx xxx")
@@ -65,7 +62,7 @@ test "a pupil who is stuck needs help, even with older trouble further down"
     ann = room.new_pupil("Ann")
     ann.practice(multiples, "xxx vvv")
     ann.practice(subtracting, "xxx vvv xxx vvv xxx")
-    tab = room.teacher.open_tab("/classes/{room.id}/overview")
+    tab = open_class(room, "overview")
     expect tab.texts(css("aside a, aside small, aside .badge"))
       == ["Ann", "Common multiples", "Needs help"]
     expect in_node(tab, "Common multiples", ".stuck") == ["Ann"]
@@ -84,7 +81,7 @@ test "both diagrams color each skill by how it's going" with scenarios, test_tab
     ann = room.new_pupil("Ann")
     ann.practice(equivalents, "vvvvv")
     ann.practice(multiples, "xxx xxx")
-    tab = room.teacher.open_tab("/classes/{room.id}/overview")
+    tab = open_class(room, "overview")
     expect tones(tab) == ["warning", "neutral", "success", "neutral"]
     expect in_node(tab, "Adding fractions", ".focus").size == 1 and tab.count(css(".focus")) == 1
     _ = room.new_pupil("Bo")
@@ -97,7 +94,7 @@ test "both diagrams color each skill by how it's going" with scenarios, test_tab
 test "a class that has no skills is pointed to them" with scenarios, test_tabs {
   play(() => {
     room = empty_room()
-    expect room.teacher.open_tab("/classes/{room.id}/overview").is_visible("Set up skills")
+    expect open_class(room, "overview").is_visible("Set up skills")
   })
 }
 
@@ -110,15 +107,11 @@ test "neither a pupil nor another teacher can see the overview" with scenarios {
   })
 }
 
-fn column(tab: BrowserTab, number: Int) -> List<Text> {
-  tab.texts(css("tbody td:nth-child({number})"))
-}
-
 test "the table of pupils has each one's totals" with scenarios, test_tabs {
   play(() => {
     room = busy_room()
     wait(3h)
-    tab = room.teacher.open_tab("/classes/{room.id}/overview")
+    tab = open_class(room, "overview")
     tab.click("Pupils")
     expect tab.texts(css(".row-link")) == ["Ann Lee", "Bo", "Cy", "Di"]
     expect column(tab, 2) == ["Multiplying", "Multiplying", "Common multiples", ""]
@@ -141,8 +134,7 @@ test "a pupil and her teacher see the same report of her work" with scenarios, t
       else panic("that's another kind of problem")
     ann.answer("v")
 
-    (hers, teachers) =
-      (ann.client.open_tab("/"), room.teacher.open_tab("/classes/{room.id}/overview"))
+    (hers, teachers) = (ann.client.open_tab("/"), open_class(room, "overview"))
     hers.click("My work")
     teachers.click(css("aside a"))
     for tab in [hers, teachers] {

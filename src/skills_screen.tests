@@ -3,11 +3,10 @@ import test_tabs { BrowserTab, css }
 import server/scenarios
 import ../share/curriculum { Details, Skill, SkillId }
 import ./main { play }
-import ./school {
-  Room, adding_fractions, empty_room, equivalents, fractions_room, multiples, usual,
-}
+import ./school { Room, empty_room, equivalents, fractions_room, multiples, usual }
 import ./skills
 import ./assignments
+import ./screens { open_class }
 
 fn prerequisites_of(room: Room, name: Str) -> List<Text> {
   room.curriculum().names_of(room.skill(room.skill_id(name)).prerequisites)
@@ -16,7 +15,7 @@ fn prerequisites_of(room: Room, name: Str) -> List<Text> {
 test "a teacher starts from the ready-made set" with scenarios, test_tabs {
   play(() => {
     room = empty_room()
-    tab = room.teacher.open_tab("/classes/{room.id}/skills")
+    tab = open_class(room, "skills")
     tab.click("Use the ready-made set")
     expect tab.count(css("td strong")) == 10
     expect tab.is_visible("Adding like fractions, Common multiples, Equivalent fractions")
@@ -26,7 +25,7 @@ test "a teacher starts from the ready-made set" with scenarios, test_tabs {
 test "a teacher adds a skill, after a mistake in its range" with scenarios, test_tabs {
   play(() => {
     room = fractions_room()
-    tab = room.teacher.open_tab("/classes/{room.id}/skills")
+    tab = open_class(room, "skills")
     tab.click("New skill")
     tab.type("Kind of problem", "Subtracting fractions")
     expect tab.value("Name") == "Subtracting fractions" and tab.value("Largest") == "8"
@@ -46,7 +45,7 @@ test "a teacher adds a skill, after a mistake in its range" with scenarios, test
 test "a teacher edits, stars and deletes a skill" with scenarios, test_tabs {
   play(() => {
     room = fractions_room()
-    tab = room.teacher.open_tab("/classes/{room.id}/skills")
+    tab = open_class(room, "skills")
     tab.click("Edit Common multiples")
     tab.type("Name", "Multiples")
     tab.type("Skills that come first", "fractions")
@@ -69,7 +68,7 @@ test "a prerequisite that's deleted elsewhere can be taken off a new skill"
   set_time_limit(2m)
   play(() => {
     room = fractions_room()
-    tab = room.teacher.open_tab("/classes/{room.id}/skills")
+    tab = open_class(room, "skills")
     tab.click("New skill")
     tab.type("Skills that come first", "equivalent")
     tab.click(css("[role=option]"))
@@ -88,7 +87,7 @@ test "a deleted prerequisite can be taken off when there's no other to choose"
   play(() => {
     room = empty_room()
     only_skill = room.add(usual(:multiplication, []))
-    tab = room.teacher.open_tab("/classes/{room.id}/skills")
+    tab = open_class(room, "skills")
     tab.click("New skill")
     tab.type("Skills that come first", "multiplying")
     tab.click(css("[role=option]"))
@@ -107,7 +106,7 @@ test "the editor sends just the prerequisites that it shows, whatever has become
   set_time_limit(2m)
   play(() => {
     room = fractions_room()
-    tab = room.teacher.open_tab("/classes/{room.id}/skills")
+    tab = open_class(room, "skills")
     tab.click("Edit Common multiples")
     tab.type("Skills that come first", "equivalent")
     tab.click(css("[role=option]"))
@@ -130,7 +129,7 @@ test "deleting a skill deletes just as many assignments as it warned of" with sc
     room = fractions_room()
     _ = room.new_pupil("Ann")
     (kept, _) = (room.assign(equivalents, 1, ["Ann"]), room.assign(multiples, 1, ["Ann"]))
-    tab = room.teacher.open_tab("/classes/{room.id}/skills")
+    tab = open_class(room, "skills")
     tab.click("Delete Multiplying")
     expect not tab.has_text(css("dialog"), "assignment")
     tab.click("Cancel")
@@ -151,7 +150,7 @@ test "deleting a skill deletes just as many assignments as it warned of" with sc
 
 fn open_ready_made() -> (Room, BrowserTab) {
   room = empty_room()
-  tab = room.teacher.open_tab("/classes/{room.id}/skills")
+  tab = open_class(room, "skills")
   tab.click("Use the ready-made set")
   (room, tab)
 }

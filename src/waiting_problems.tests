@@ -6,7 +6,7 @@ import ../share/problem { by_hand }
 import ./main { play }
 import ./pupils
 import ./reports
-import ./school { Room, empty_room, fractions_room, multiples, multiplying, ready_made_room, usual }
+import ./school { empty_room, fractions_room, multiples, multiplying, ready_made_room, usual }
 
 test "she meets the same problem again, and it counts once" with scenarios {
   play(() => {
