@@ -9,7 +9,7 @@ import ./account { signed_in }
 import ./home
 import ./main { play }
 import ./people { invited }
-import ./school { Pupil, Room, adding_fractions, fractions_room }
+import ./school { Pupil, Room, adding_fractions, fractions_room, skill_a, two_skill_room }
 import ./skills
 import ./practice
 import ./pupils
@@ -103,6 +103,35 @@ test "a pupil can't tell who else has an assignment, or how they're doing" with 
 
     _ = room.assign(adding_fractions, 1, ["ann"])
     for pupil in [ann, cy] { pupil.practice(adding_fractions, "v") }
+  })
+}
+
+// The replies to every query about her work that a pupil may call.
+fn all_sent_to(pupil: Pupil) -> List<Text> {
+  [
+    pupil.client.post_call(Server.home.courses()).body,
+    pupil.client.post_call(Server.practice.desk(pupil.class_id)).body,
+    pupil.client.post_call(Server.reports.work(pupil.class_id, none)).body,
+  ]
+}
+
+test "nothing that a pupil is sent changes with a classmate's assignments" with scenarios {
+  play(() => {
+    room = two_skill_room()
+    (ann, bo, cy) = (room.new_pupil("Ann"), room.new_pupil("Bo"), room.new_pupil("Cy"))
+    for pupil in [ann, cy] { pupil.practice(skill_a, "v") }
+    id = room.assign(skill_a, 2, ["Ann", "Bo"])
+    before = all_sent_to(ann) + all_sent_to(cy)
+    for step in 0..4 {
+      match step {
+        0 => bo.practice(skill_a, "v")
+        1 => bo.answer("v")
+        2 => room.take_off(id, "Bo")
+        else => _ = room.assign(skill_a, 1, ["Bo"])
+      }
+
+      expect all_sent_to(ann) + all_sent_to(cy) == before
+    }
   })
 }
 

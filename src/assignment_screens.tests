@@ -1,3 +1,4 @@
+// The screens where a teacher sets assignments, and follows them.
 import calls { Seen }
 import test_tabs { BrowserTab, css, open_blank_tab }
 import server/scenarios { becomes_true, wait }
@@ -5,11 +6,13 @@ import ./account { sign_in_by_form }
 import ./assignments
 import ./main { play }
 import ./pupils
-import ./school { empty_room, friday, skill_a, skill_b, thursday, tuesday, two_skill_room }
+import ./school {
+  empty_room, friday, skill_a, skill_b, thursday, tuesday, two_skill_room, wait_until, wednesday,
+}
 import ./screens { open_assignment, open_class, rows }
 
 // Leaves the pupils to be chosen.
-pub fn fill_in(tab: BrowserTab, skill: Str, target: Str, due: Str = "2027-03-05T15:00") {
+fn fill_in(tab: BrowserTab, skill: Str, target: Str, due: Str = "2027-03-05T15:00") {
   tab.click("New assignment")
   tab.type("Skill", skill)
   tab.type("Right answers (1 to 50)", target)
@@ -63,6 +66,37 @@ test "the form can be put right when its skill or a pupil is removed elsewhere"
     tab.click("Remove: A removed pupil")
     tab.click("Set assignment")
     expect rows(tab) == ["A | 1 right answer | Mar 5, 2027, 3:00 PM | 0 of 1 done"]
+  })
+}
+
+test "the form picks the pupils of that moment, and one who is added starts from 0"
+    with scenarios, test_tabs {
+  set_time_limit(2m)
+  play(() => {
+    room = two_skill_room()
+    room.new_pupil("Ann").practice(skill_a, "xxx")
+    room.new_pupil("Bo").practice(skill_b, "xxx")
+    tab = open_class(room, "assignments")
+    fill_in(tab, "A", "5")
+    tab.click("Those whose trouble begins here")
+    expect tab.texts(css(".chip")) == ["Ann ×"]
+    tab.click("Everyone")
+    expect tab.texts(css(".chip")) == ["Ann ×", "Bo ×"]
+    tab.click("Set assignment")
+
+    id = room.teacher.send(Server.assignments.list(room.id))[0].id
+    di = room.new_pupil("Di")
+    di.practice(skill_a, "vv")
+    expect di.homework().is_empty()
+    room.add_pupils(id, ["Di"])
+    expect di.homework() == ["A: Not started, 0 of 5"]
+    di.answer("v")
+    expect di.homework() == ["A: Started, 1 of 5"]
+    room.take_off(id, "Di")
+    room.add_pupils(id, ["Di"])
+    expect di.homework() == ["A: Not started, 0 of 5"]
+    room.teacher.send(Server.pupils.remove(room.id, room.id_of("Di")))
+    expect di.also_in(room).homework().is_empty()
   })
 }
 
@@ -185,6 +219,39 @@ test "a teacher changes an assignment's due time and pupils, and then deletes it
   })
 }
 
+test "who is late follows the due time as it now stands" with scenarios, test_tabs {
+  set_time_limit(2m)
+  play(() => {
+    room = two_skill_room()
+    (ann, bo, _) = (room.new_pupil("Ann"), room.new_pupil("Bo"), room.new_pupil("Cy"))
+    due = tuesday + 15h
+    id = room.assign(skill_a, 1, ["Ann", "Bo", "Cy"], due: due)
+    wait_until(due - 1m)
+    ann.practice(skill_a, "v")
+    wait_until(due + 1m)
+    expect room.counts(id)
+      == ["Bo: Overdue, 0 right of 0", "Cy: Overdue, 0 right of 0", "Ann: Done, 1 right of 1"]
+
+    wait_until(due + 30m)
+    bo.practice(skill_a, "v")
+    tab = open_assignment(room, id)
+    expect rows(tab)[2] == "Bo | Done late | 1 | 1 | Mar 2, 2027, 3:30 PM |  | "
+    expect tab.has_text(css("[role=tabpanel] hgroup"), "2 of 3 done")
+    tab.click("Change the due time")
+    tab.type("Due", "2027-03-02T15:15")
+    tab.click("Save")
+    expect tab.has_text(css("dialog"), "Choose a due time that's in the future.")
+    tab.type("Due", "2027-03-03T15:00")
+    tab.click("Save")
+    expect room.report(id).heading.assignment.due == wednesday + 15h
+    expect rows(tab) == [
+      "Cy | Not started | 0 | 0 |  |  | ",
+      "Ann | Done | 1 | 1 | Mar 2, 2027, 2:59 PM |  | ",
+      "Bo | Done | 1 | 1 | Mar 2, 2027, 3:30 PM |  | ",
+    ]
+  })
+}
+
 test "a due time that's far in the future can be shown" with scenarios, test_tabs {
   play(() => {
     room = two_skill_room()
@@ -192,35 +259,6 @@ test "a due time that's far in the future can be shown" with scenarios, test_tab
     id = room.assign(skill_a, 2, ["Ann"], due: friday + 24h * 365 * 7_900)
     expect open_assignment(room, id).has_text(css("[role=tabpanel] hgroup"), ", 9921, ")
     expect ann.client.open_tab("/").has_text(css(".homework"), ", 9921, ")
-  })
-}
-
-pub const away_notice = "This assignment is put away, so its pupils don't see it."
-
-test "a teacher puts an assignment away, finds it folded away, and brings it back"
-    with scenarios, test_tabs {
-  set_time_limit(2m)
-  play(() => {
-    room = two_skill_room()
-    _ = room.new_pupil("Ann")
-    id = room.assign(skill_a, 2, ["Ann"])
-    tab = open_assignment(room, id)
-    expect not tab.is_visible(away_notice) and not tab.is_visible("Bring back")
-    tab.click("Put away")
-    expect tab.is_visible(away_notice) and not tab.is_visible("Put away")
-    expect rows(tab) == ["Ann | Not started | 0 | 0 |  |  | "]
-
-    tab.click("All assignments")
-    expect tab.is_visible("Every assignment has been put away.") and not tab.is_visible("A")
-    tab.click("Put away (1)")
-    expect rows(tab) == ["A | 2 right answers | Mar 5, 2027, 12:00 AM | 0 of 1 done"]
-    tab.click("A")
-    tab.click("Bring back")
-    expect not tab.is_visible(away_notice) and tab.is_visible("Put away")
-
-    tab.click("All assignments")
-    expect tab.count(css("details")) == 0
-    expect rows(tab) == ["A | 2 right answers | Mar 5, 2027, 12:00 AM | 0 of 1 done"]
   })
 }
 

@@ -1,3 +1,4 @@
+// Setting, changing and deleting assignments, as the server's calls do it.
 import calls { Edit, Seen }
 import tasks
 import server/scenarios

@@ -1,3 +1,4 @@
+// What a pupil's home lists, and which skill it offers her.
 import test_tabs { css }
 import server/scenarios { becomes_true }
 import ./main { play }
@@ -5,7 +6,7 @@ import ./school {
   adding_fractions, empty_room, equivalents, fractions_room, friday, multiples, multiplying,
   skill_a, skill_b, thursday, tuesday, two_skill_room, wait_until,
 }
-import ./screens { offered }
+import ./screens { offered, offered_to }
 import ./skills
 
 test "a pupil is offered the next skill, her teacher's choice, or her detour"
@@ -104,6 +105,30 @@ test "she's offered an assignment even if she has mastered everything, and may c
     expect tab.count(css(".skill-tile[disabled]")) == 0
     tab.click("Let's go")
     expect ann.desk().trail == ["A"]
+  })
+}
+
+test "she's offered her assignments in order, and then the starred skill"
+    with scenarios, test_tabs {
+  set_time_limit(2m)
+  play(() => {
+    room = two_skill_room()
+    cy = room.new_pupil("Cy")
+    cy.practice(skill_a, "vvvvv")
+    room.teacher.send(Server.skills.set_focus(room.id, skill_b))
+    _ = room.assign(skill_a, 2, ["Cy"], due: friday + 15h)
+    cy.answer("v")
+    _ = room.assign(skill_a, 2, ["Cy"], due: friday + 15h)
+    _ = room.assign(skill_b, 1, ["Cy"], due: thursday + 15h)
+    expect cy.client.open_tab("/").texts(css(".homework :is(strong, .number)"))
+      == ["B", "0 of 1", "A", "1 of 2", "A", "0 of 2"]
+    expect offered_to(cy) == ["Your next assignment", "B"]
+    cy.practice(skill_b, "v")
+    expect offered_to(cy) == ["Your next assignment", "A"]
+    cy.practice(skill_a, "v")
+    expect cy.homework() == ["B: Done, 1 of 1", "A: Done, 2 of 2", "A: Started, 1 of 2"]
+    cy.answer("v")
+    expect offered_to(cy) == ["Your teacher would like you to practice", "B"]
   })
 }
 
