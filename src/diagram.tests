@@ -1,12 +1,13 @@
-// However many skills a class has, its diagram can be read and each of them can be reached.
+// The diagram's size. However many skills a class has, it can be read and each of them can be
+// reached. What it says about pupils is tested in reports.tests.
 import test_tabs { BoundingBox, BrowserTab, becomes_true, css }
 import server/scenarios
 import ../share/curriculum { Details, SkillId, max_skills }
 import ./main { play }
-import ./school { Room, empty_room, usual }
+import ./school { Pupil, Room, empty_room, multiples, ready_made_room, usual }
 import ./screens { in_node }
 
-// A skill is 190 pixels wide at full size.
+// At full size a skill is 190 pixels wide, with its name in type of 15. At this width that's 12.
 const four_fifths = 152.0
 const theres_more = "Scroll sideways to see all the skills."
 
@@ -54,6 +55,48 @@ fn expect_readable(tab: BrowserTab, skill_count: Int) {
     expect is_inside(node, frame) and not buttons.any(button => button.overlaps(node))
     expect buttons.size == 3 and buttons.all(button => is_inside(button, frame))
   }
+}
+
+// For each class, how many pupils' trouble begins at each skill.
+const troubles: List<List<(Str, Int)>> = [
+  [],
+  [("Multiplying", 6)],
+  [
+    ("Adding", 2),
+    ("Subtracting", 1),
+    ("Adding like fractions", 1),
+    ("Multiplying", 6),
+    ("Common multiples", 3),
+    ("Equivalent fractions", 2),
+    ("Dividing", 1),
+    ("Adding fractions", 3),
+    ("Simplifying fractions", 1),
+    ("Subtracting fractions", 2),
+  ],
+]
+
+test "the ready-made diagram fits a window of 1280 by 800, and can be read"
+    with scenarios, test_tabs {
+  set_time_limit(2m)
+  play(() => {
+    room = ready_made_room()
+    _ = room.new_pupil("Ann")
+    failed = troubles[each(0..troubles.size)].flat_map(
+      ((name, count)) => List.filled(count, room.skill_id(name))
+    )
+    for number, skill in failed { room.new_pupil("Pupil{number}").practice(skill, "xxx") }
+
+    tab = room.teacher.open_tab("/")
+    tab.resize(1280, 800)
+    for screen in ["overview", "pupils/{room.id_of("Ann")}"] {
+      tab.visit("/classes/{room.id}/{screen}")
+      (frame, nodes) = (tab.bounding_box(css(".frame")), tab.bounding_boxes(css(".node")))
+      expect frame.y + frame.height <= 800.0
+      expect nodes.size == 10 and not tab.overflows_horizontally(css(".scroller"))
+      expect nodes.all(node => node.y >= frame.y and node.y + node.height <= frame.y + frame.height)
+      expect nodes.all(node => node.width >= four_fifths)
+    }
+  })
 }
 
 test "ten skills that rest on one can all be read" with scenarios, test_tabs {

@@ -2,8 +2,8 @@
 import test_tabs { BoundingBox, BrowserTab, css, open_blank_tab }
 import server/scenarios { wait }
 import ../share/problem { by_hand }
+import ./kept_answers { too_old }
 import ./main { play }
-import ./old_screens { too_old }
 import ./school { Pupil, ready_made_room }
 
 const required = "This is required."

@@ -1,10 +1,9 @@
+// What the overview, the table of pupils and a pupil's report say about her work.
 import test_tabs { BrowserTab, css }
 import server/scenarios { becomes_true, wait }
-import ../share/problem { by_hand }
 import ./main { play }
 import ./school {
-  Pupil, Room, adding_fractions, empty_room, equivalents, fractions_room, multiples, multiplying,
-  ready_made_room, usual,
+  Room, adding_fractions, empty_room, equivalents, fractions_room, multiples, multiplying, usual,
 }
 import ./screens { column, in_node, open_class }
 import ./skills
@@ -157,64 +156,6 @@ test "a pupil's work is refused to her classmates and to other teachers" with sc
     asking = Server.reports.work(room.id, room.id_of("Bo"))
     for outsider in [room.new_pupil("Ed").client, empty_room("tom").teacher] {
       expect outsider.send(asking) fails e and e.message == "That class isn't one of yours."
-    }
-  })
-}
-
-test "her oldest answers are dropped, but stay counted and can't count again" with scenarios {
-  set_time_limit(2m)
-  play(() => {
-    ann = fractions_room().new_pupil("Ann")
-    ann.practice(multiplying, "")
-    first = ann.desk().question
-    ann.answer("x" + "v".repeat(200))
-    expect ann.submit(first, by_hand(first.problem)) fails _
-    report = ann.client.send(Server.reports.work(ann.class_id, none))
-    expect report.attempts.size == 200 and report.attempts.all(attempt => attempt.is_right)
-    expect report.journey.record(multiplying).answered == 201
-  })
-}
-
-// For each class, how many pupils' trouble begins at each skill.
-const troubles: List<List<(Str, Int)>> = [
-  [],
-  [("Multiplying", 6)],
-  [
-    ("Adding", 2),
-    ("Subtracting", 1),
-    ("Adding like fractions", 1),
-    ("Multiplying", 6),
-    ("Common multiples", 3),
-    ("Equivalent fractions", 2),
-    ("Dividing", 1),
-    ("Adding fractions", 3),
-    ("Simplifying fractions", 1),
-    ("Subtracting fractions", 2),
-  ],
-]
-
-test "the ready-made diagram fits a window of 1280 by 800, and can be read"
-    with scenarios, test_tabs {
-  set_time_limit(2m)
-  play(() => {
-    room = ready_made_room()
-    _ = room.new_pupil("Ann")
-    failed = troubles[each(0..troubles.size)].flat_map(
-      ((name, count)) => List.filled(count, room.skill_id(name))
-    )
-    for number, skill in failed { room.new_pupil("Pupil{number}").practice(skill, "xxx") }
-
-    tab = room.teacher.open_tab("/")
-    tab.resize(1280, 800)
-    for screen in ["overview", "pupils/{room.id_of("Ann")}"] {
-      tab.visit("/classes/{room.id}/{screen}")
-      (frame, nodes) = (tab.bounding_box(css(".frame")), tab.bounding_boxes(css(".node")))
-      expect frame.y + frame.height <= 800.0
-      expect nodes.size == 10 and not tab.overflows_horizontally(css(".scroller"))
-      expect nodes.all(node => node.y >= frame.y and node.y + node.height <= frame.y + frame.height)
-
-      // A node is 190 pixels wide when its name is in type of 15, so this is at least 12.
-      expect nodes.all(node => node.width >= 152.0)
     }
   })
 }

@@ -1,14 +1,30 @@
-// What a pupil is told when an old screen sends an answer.
+// Only a pupil's latest 200 answers are kept. These test what becomes of the older ones, and what
+// she's told when an old screen sends an answer.
 import server/scenarios
 import ../share/problem { by_hand }
 import ./main { play }
 import ./practice { Question }
+import ./reports
 import ./school { Pupil, fractions_room, multiples, multiplying, wrong_answer }
 
 pub const too_old =
   "That problem is too old to answer. If you answered it before, that answer still counts."
 
 const swapped = "That problem was swapped for a new one, so it hasn't been counted."
+
+test "her oldest answers are dropped, but stay counted and can't count again" with scenarios {
+  set_time_limit(2m)
+  play(() => {
+    ann = fractions_room().new_pupil("Ann")
+    ann.practice(multiplying, "")
+    first = ann.desk().question
+    ann.answer("x" + "v".repeat(200))
+    expect ann.submit(first, by_hand(first.problem)) fails _
+    report = ann.client.send(Server.reports.work(ann.class_id, none))
+    expect report.attempts.size == 200 and report.attempts.all(attempt => attempt.is_right)
+    expect report.journey.record(multiplying).answered == 201
+  })
+}
 
 test "she isn't told that an answer wasn't counted once it's no longer kept" with scenarios {
   set_time_limit(2m)
