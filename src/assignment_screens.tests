@@ -46,7 +46,7 @@ test "a teacher sets an assignment, after each kind of mistake" with scenarios, 
   })
 }
 
-test "the form can be put right when its skill or a pupil is removed elsewhere"
+test "an assignment's form can be put right when its skill or a pupil is removed elsewhere"
     with scenarios, test_tabs {
   set_time_limit(2m)
   play(() => {
@@ -69,7 +69,7 @@ test "the form can be put right when its skill or a pupil is removed elsewhere"
   })
 }
 
-test "the form picks the pupils of that moment, and one who is added starts from 0"
+test "an assignment's form picks the pupils of that moment, and one who is added starts from 0"
     with scenarios, test_tabs {
   set_time_limit(2m)
   play(() => {
@@ -100,7 +100,7 @@ test "the form picks the pupils of that moment, and one who is added starts from
   })
 }
 
-test "setting one makes just one, whatever the network does" with scenarios, test_tabs {
+test "the form sets just one assignment, whatever the network does" with scenarios, test_tabs {
   set_time_limit(2m)
   play(() => {
     room = two_skill_room()
@@ -140,7 +140,8 @@ test "a due time is entered and shown in each reader's own time" with scenarios,
   })
 }
 
-test "the tab lists the latest due first, and follows the pupils' work" with scenarios, test_tabs {
+test "the Assignments tab lists the latest due first, and follows the pupils' work"
+    with scenarios, test_tabs {
   play(() => {
     room = two_skill_room()
     (ann, _) = (room.new_pupil("Ann"), room.new_pupil("Bo"))
@@ -158,13 +159,15 @@ test "the tab lists the latest due first, and follows the pupils' work" with sce
   })
 }
 
-test "a class that has no skills is pointed to them" with scenarios, test_tabs {
+test "the Assignments tab of a class that has no skills points to setting them up"
+    with scenarios, test_tabs {
   play(() => {
     expect open_class(empty_room(), "assignments").is_visible("Set up skills")
   })
 }
 
-test "opening one shows how each pupil is doing, and who is held up" with scenarios, test_tabs {
+test "an assignment's page shows how each pupil is doing, and who is held up"
+    with scenarios, test_tabs {
   play(() => {
     room = two_skill_room()
     [ann, bo, cy, _, _] =

@@ -21,7 +21,7 @@ test "just the pupils who are chosen get an assignment, once each" with scenario
   })
 }
 
-test "the latest due is listed first, and the newest in a tie" with scenarios {
+test "the assignment that's due latest is listed first, and the newest in a tie" with scenarios {
   play(() => {
     room = two_skill_room()
     _ = room.new_pupil("Ann")
@@ -89,7 +89,7 @@ test "a class can have 100 assignments, even when several race for the last" wit
   })
 }
 
-test "setting one that's sent again makes just one, even after a crash" with scenarios {
+test "an assignment that's sent again is set just once, even after a crash" with scenarios {
   set_time_limit(2m)
   play(() => {
     room = two_skill_room()
@@ -157,7 +157,8 @@ test "an assignment isn't deleted if it has changed since it was shown" with sce
   })
 }
 
-test "neither a pupil nor another teacher can set, change, delete or look at one" with scenarios {
+test "neither a pupil nor another teacher can set, change, delete or look at an assignment"
+    with scenarios {
   play(() => {
     (room, other) = (two_skill_room(), two_skill_room("tom"))
     (ann, _) = (room.new_pupil("Ann"), room.new_pupil("Bo"))

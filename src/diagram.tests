@@ -99,7 +99,7 @@ test "the ready-made diagram fits a window of 1280 by 800, and can be read"
   })
 }
 
-test "ten skills that rest on one can all be read" with scenarios, test_tabs {
+test "a diagram of ten skills that rest on one can be read" with scenarios, test_tabs {
   set_time_limit(2m)
   play(() => {
     room = tables_room()
@@ -110,7 +110,7 @@ test "ten skills that rest on one can all be read" with scenarios, test_tabs {
   })
 }
 
-test "so can 8 or 30 that aren't linked" with scenarios, test_tabs {
+test "a diagram of 8 or 30 unlinked skills can be read" with scenarios, test_tabs {
   set_time_limit(2m)
   play(() => {
     (room, count) = (empty_room(), each(8, 30))
@@ -119,7 +119,8 @@ test "so can 8 or 30 that aren't linked" with scenarios, test_tabs {
   })
 }
 
-test "a finger or an arrow key scrolls it too, and it still zooms" with scenarios, test_tabs {
+test "a wide diagram scrolls by a finger or an arrow key, and still zooms"
+    with scenarios, test_tabs {
   set_time_limit(2m)
   play(() => {
     (tab, adding) = (open_at(tables_room(), "overview", 390, 800), css(".node[aria-label=Adding]"))
@@ -139,7 +140,7 @@ test "a finger or an arrow key scrolls it too, and it still zooms" with scenario
   })
 }
 
-test "on paper all of it shows" with scenarios, test_tabs {
+test "a wide diagram is printed whole" with scenarios, test_tabs {
   set_time_limit(2m)
   play(() => {
     tab = open_at(tables_room(), "overview", 800, 1100)
@@ -179,7 +180,8 @@ test "any skills can be read and reached, in any window" (
   expect_readable_everywhere(shape, width, height)
 }
 
-test "so can the fewest, the widest and the tallest" with scenarios, test_tabs {
+test "the smallest, the widest and the tallest diagrams can be read and reached"
+    with scenarios, test_tabs {
   set_time_limit(5m)
   (count, picks) = each<(Size, Picks)>((1, []), (3, []), (30, []), (30, [0, 5, 11]))
   (width, height) = each((320, 568), (844, 340), (1920, 1080))

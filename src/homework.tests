@@ -29,7 +29,8 @@ test "an answer counts toward each of her unfinished assignments in that skill, 
   })
 }
 
-test "only her answers from being given it until she finishes count" with scenarios, test_tabs {
+test "an assignment counts only her answers from being given it until she finishes"
+    with scenarios, test_tabs {
   set_time_limit(2m)
   play(() => {
     room = two_skill_room()

@@ -97,7 +97,7 @@ test "what an old screen is told is true, and nothing changes" (total: Count, le
   resend_everything(total, leaves)
 }
 
-test "that holds on both sides of her oldest kept answer" with scenarios {
+test "an old screen is told the truth on both sides of her oldest kept answer" with scenarios {
   set_time_limit(2m)
   resend_everything(each(0, 1, 200, 202), [0, 1, 2, 3, 200])
 }

@@ -209,7 +209,8 @@ test "whatever she's told, nothing moves, and each press types its key once" (
   take_steps(devices[device], steps)
 }
 
-test "that holds for every message on every device" with scenarios, test_tabs {
+test "on every device, no message moves the keypad or changes what a press types"
+    with scenarios, test_tabs {
   set_time_limit(5m)
   steps = Refusal.all.flat_map(refusal => [Step.refuse(refusal), :key(1), :key(0), :erase])
   take_steps(devices[each(0..devices.size)], steps)

@@ -138,7 +138,8 @@ test "the server agrees with a plain model of a lesson" (actions: Actions) with 
   play_lesson(actions)
 }
 
-test "it agrees down two detours, when she's stuck, and all the way back" with scenarios {
+test "the server agrees with the model down two detours, when she's stuck, and all the way back"
+    with scenarios {
   (misses, successes) = (Action.answer_many(false, 3), Action.answer_many(true, 3))
   play_lesson([
     :choose(2),

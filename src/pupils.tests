@@ -111,8 +111,7 @@ test "a removed pupil loses the class and her work in it" with scenarios, test_t
   })
 }
 
-test "neither she, a classmate, one who has left nor another teacher can do those things"
-    with scenarios {
+test "only her teacher can end her detours, remove her, or help her sign in" with scenarios {
   play(() => {
     (room, other) = (fractions_room(), empty_room("tom"))
     (ann, bo, id) = (room.new_pupil("Ann"), room.new_pupil("Bo"), room.id_of("Ann"))

@@ -19,7 +19,7 @@ import ./skills
 
 fn is_away(room: Room, id: Str) -> Bool { room.report(id).heading.assignment.is_away }
 
-test "only its teacher or an admin can put one away or bring it back" with scenarios {
+test "only its teacher or an admin can put an assignment away or bring it back" with scenarios {
   play(() => {
     (room, other) = (two_skill_room(), two_skill_room("tom"))
     ann = room.new_pupil("Ann")
@@ -42,7 +42,7 @@ test "only its teacher or an admin can put one away or bring it back" with scena
   })
 }
 
-test "one that has been deleted can't be put away or brought back" with scenarios {
+test "an assignment that has been deleted can't be put away or brought back" with scenarios {
   play(() => {
     room = two_skill_room()
     ann = room.new_pupil("Ann")
@@ -56,7 +56,8 @@ test "one that has been deleted can't be put away or brought back" with scenario
   })
 }
 
-test "putting it away twice, or bringing it back twice, is the same as once" with scenarios {
+test "putting an assignment away twice, or bringing it back twice, is the same as once"
+    with scenarios {
   play(() => {
     room = two_skill_room()
     ann = room.new_pupil("Ann")
@@ -75,7 +76,8 @@ test "putting it away twice, or bringing it back twice, is the same as once" wit
   })
 }
 
-test "her answers still count while it's away, and she's told nothing of it" with scenarios {
+test "her answers still count while an assignment is away, and she's told nothing of it"
+    with scenarios {
   play(() => {
     room = two_skill_room()
     ann = room.new_pupil("Ann")
@@ -98,7 +100,7 @@ test "her answers still count while it's away, and she's told nothing of it" wit
   })
 }
 
-test "her answer counts once when it races two calls that put it away" with scenarios {
+test "her answer counts once when it races two calls that put her assignment away" with scenarios {
   set_time_limit(2m)
   play(() => {
     room = two_skill_room()
@@ -172,7 +174,7 @@ fn expect_put_away(room: Room, ann: Pupil, bo: Pupil) {
   tab.close()
 }
 
-test "an overdue one is put away, and then brought back and finished late"
+test "an overdue assignment is put away, and then brought back and finished late"
     with scenarios, test_tabs {
   set_time_limit(3m)
   play(() => {
@@ -208,7 +210,7 @@ test "an overdue one is put away, and then brought back and finished late"
   })
 }
 
-test "those that are put away keep their order, there and when they're back"
+test "assignments that are put away keep their order, there and when they're back"
     with scenarios, test_tabs {
   set_time_limit(2m)
   play(() => {
@@ -242,7 +244,8 @@ test "those that are put away keep their order, there and when they're back"
   })
 }
 
-test "its due time and pupils can be changed while it's away" with scenarios, test_tabs {
+test "an assignment's due time and pupils can be changed while it's away"
+    with scenarios, test_tabs {
   set_time_limit(2m)
   play(() => {
     room = two_skill_room()
@@ -269,7 +272,8 @@ test "its due time and pupils can be changed while it's away" with scenarios, te
   })
 }
 
-test "a pupil stays on her detour, with the same problem" with scenarios, test_tabs {
+test "putting an assignment away leaves a pupil on her detour, with the same problem"
+    with scenarios, test_tabs {
   set_time_limit(2m)
   play(() => {
     room = two_skill_room()
@@ -287,7 +291,7 @@ test "a pupil stays on her detour, with the same problem" with scenarios, test_t
   })
 }
 
-test "those that are away are among the class's 100, and go with their skill"
+test "assignments that are away are among the class's 100, and go with their skill"
     with scenarios, test_tabs {
   set_time_limit(3m)
   play(() => {
@@ -311,7 +315,8 @@ test "those that are away are among the class's 100, and go with their skill"
   })
 }
 
-test "it's put away from two tabs, and bringing it back once is enough" with scenarios, test_tabs {
+test "an assignment is put away from two tabs, and bringing it back once is enough"
+    with scenarios, test_tabs {
   set_time_limit(2m)
   play(() => {
     room = two_skill_room()
@@ -334,7 +339,7 @@ test "it's put away from two tabs, and bringing it back once is enough" with sce
   })
 }
 
-test "her practice screen drops it when she next answers, and doesn't say that she has finished"
+test "her next answer takes a put-away assignment off her screen, and isn't said to finish it"
     with scenarios, test_tabs {
   play(() => {
     room = two_skill_room()

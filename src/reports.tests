@@ -90,7 +90,8 @@ test "both diagrams color each skill by how it's going" with scenarios, test_tab
   })
 }
 
-test "a class that has no skills is pointed to them" with scenarios, test_tabs {
+test "the overview of a class that has no skills points to setting them up"
+    with scenarios, test_tabs {
   play(() => {
     room = empty_room()
     expect open_class(room, "overview").is_visible("Set up skills")

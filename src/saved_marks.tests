@@ -48,7 +48,7 @@ test "a saved mark that disagrees with its number is an error" {
   expect mark_for_repeat(saved(sum, typed, is_right), sum) fails CallError(e) and e.kind is :failed
 }
 
-test "one that agrees is shown, even if that answer would be handed back today" {
+test "a saved mark that agrees is shown, even if its answer would be handed back today" {
   (sum, halves) =
     (calculation("2", :plus, "2"), Problem.missing_top(Fraction { top: 2, bottom: 4 }, 2))
   (problem, typed, is_right) = each((sum, "5", false), (sum, "4", true), (halves, "2/2", true))

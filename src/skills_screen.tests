@@ -253,7 +253,7 @@ test "a deletion is refused just when the skill has changed since Delete was pre
   try_deletions(deletions)
 }
 
-test "that holds for each change, whether or not the page has heard of it"
+test "only a change after Delete is pressed refuses it, whether or not the page has heard"
     with scenarios, test_tabs {
   set_time_limit(2m)
 

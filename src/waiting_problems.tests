@@ -8,7 +8,7 @@ import ./pupils
 import ./reports
 import ./school { empty_room, fractions_room, multiples, multiplying, ready_made_room, usual }
 
-test "she meets the same problem again, and it counts once" with scenarios {
+test "she meets the problem that she left in a skill again, and it counts once" with scenarios {
   play(() => {
     room = ready_made_room()
     (adding, simplifying) = (room.skill_id("Adding"), room.skill_id("Simplifying fractions"))
@@ -55,7 +55,8 @@ test "a detour begins with the problem that she left, and leaves one if it's end
   })
 }
 
-test "it's replaced only if it doesn't fit the range when she comes back" with scenarios {
+test "a waiting problem is replaced only if it doesn't fit the range when she comes back"
+    with scenarios {
   play(() => {
     room = empty_room()
     adding = room.add(Details { ..usual(:addition, []), low: 1 })
