@@ -1,5 +1,5 @@
 // The screens where a teacher sets assignments, and follows them.
-import calls { Seen }
+import calls
 import test_tabs { BrowserTab, css, open_blank_tab }
 import server/scenarios { becomes_true, wait }
 import ./account { sign_in_by_form }

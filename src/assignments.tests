@@ -1,5 +1,5 @@
 // Setting, changing and deleting assignments, as the server's calls do it.
-import calls { Edit, Seen }
+import calls { Edit }
 import tasks
 import server/scenarios
 import ./account { signed_in }

@@ -1,8 +1,8 @@
 // Plays generated lessons in which the teacher changes the skills under a pupil. That tries the
 // store rules that aren't proved, and compares the overview and her problems with NOTES.md.
-import calls { Edit, Seen }
+import calls { Seen }
 import server/scenarios
-import ../share/curriculum { Details, Skill, SkillId }
+import ../share/curriculum { Skill, SkillId }
 import ../share/generator
 import ../share/kind { Kind }
 import ../share/problem { Problem }

@@ -4,7 +4,7 @@ import test_tabs { BoundingBox, BrowserTab, becomes_true, css }
 import server/scenarios
 import ../share/curriculum { Details, SkillId, max_skills }
 import ./main { play }
-import ./school { Pupil, Room, empty_room, multiples, ready_made_room, usual }
+import ./school { Room, empty_room, ready_made_room, usual }
 import ./screens { in_node }
 
 // At full size a skill is 190 pixels wide, with its name in type of 15. At this width that's 12.

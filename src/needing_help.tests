@@ -1,7 +1,7 @@
 // "Needs help" lasts until she mends or masters the skill, whatever becomes of its prerequisites.
 import test_tabs { css }
 import server/scenarios { kill, start }
-import ../share/curriculum { Details, SkillId }
+import ../share/curriculum { Details }
 import ./main { play }
 import ./school { Room, skill_a, skill_b, two_skill_room, usual }
 import ./screens { open_class }

@@ -1,4 +1,4 @@
-import calls { Edit, Seen }
+import calls { Seen }
 import random
 import tasks
 import server/scenarios { anonymous, kill, start }

@@ -1,7 +1,7 @@
-import calls { Edit, Seen }
+import calls
 import test_tabs { BrowserTab, css }
 import server/scenarios
-import ../share/curriculum { Details, Skill, SkillId }
+import ../share/curriculum { Skill, SkillId }
 import ./main { play }
 import ./school { Room, empty_room, equivalents, fractions_room, multiples, usual }
 import ./skills

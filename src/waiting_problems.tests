@@ -1,5 +1,5 @@
 // Each skill keeps the problem that a pupil has left unanswered in it.
-import calls { Edit, Seen }
+import calls { Seen }
 import server/scenarios { kill, start }
 import ../share/curriculum { Details }
 import ../share/problem { by_hand }
