@@ -222,6 +222,18 @@ test "a teacher changes an assignment's due time and pupils, and then deletes it
   })
 }
 
+test "an assignment that's left with no pupils stays, and says so" with scenarios, test_tabs {
+  play(() => {
+    room = two_skill_room()
+    _ = room.new_pupil("Ann")
+    room.take_off(room.assign(skill_a, 2, ["Ann"]), "Ann")
+    tab = open_class(room, "assignments")
+    expect rows(tab) == ["A | 2 right answers | Mar 5, 2027, 12:00 AM | 0 of 0 done"]
+    tab.click("A")
+    expect tab.is_visible("Nobody has this assignment.")
+  })
+}
+
 test "who is late follows the due time as it now stands" with scenarios, test_tabs {
   set_time_limit(2m)
   play(() => {

@@ -8,8 +8,8 @@ import ../share/kind { Kind, Recipe }
 import ../share/problem { by_hand, calculation }
 import ./main { play }
 import ./school {
-  adding_fractions, empty_room, equivalents, fractions_room, multiples, multiplying, usual,
-  wrong_answer,
+  adding_fractions, empty_room, equivalents, fractions_room, multiples, multiplying, skill_a,
+  skill_b, two_skill_room, usual, wrong_answer,
 }
 import ./pupils
 import ./reports
@@ -29,6 +29,23 @@ test "misses take her down two skills, and successes bring her back, across a re
     ann.answer("vvv")
     expect ann.desk().trail == ["Adding fractions"]
     expect ann.desk().question.problem is :calculate(left, :plus, _) and left.bottom > 1
+  })
+}
+
+test "mastering a skill doesn't end a detour that takes more successes" with scenarios {
+  play(() => {
+    room = two_skill_room()
+    room.set_pace(Pace { successes_to_master: 2, successes_to_return: 4 })
+    ann = room.new_pupil("Ann")
+    ann.practice(skill_b, "xxx vv")
+    expect ann.desk().trail == ["B", "A"] and ann.desk().record.standing is :mastered
+    ann.answer("vv")
+    expect ann.desk().trail == ["B"]
+    ann.answer("vv")
+    her = room.teacher.send(Server.reports.overview(room.id)).pupils[0]
+    expect her.mastered.sorted() == [skill_a, skill_b]
+      and her.roots.is_empty()
+      and not her.needs_help
   })
 }
 

@@ -1,10 +1,9 @@
 // Plays generated lessons against the server and against a plain model, which is written from
 // NOTES.md. The store's rules judge what's saved. This also judges what's accepted and shown.
-import calls { Edit, Seen }
+import calls { Seen }
 import server/scenarios { kill, start }
 import ../share/problem { Problem, by_hand }
 import ../share/record { Pace }
-import ./classes { Settings }
 import ./main { play }
 import ./practice { Question }
 import ./pupils
@@ -75,10 +74,8 @@ fn act(action: Action, room: Room, ann: Pupil, edit model: Model) {
       model.trail.truncate(1)
     }
     :set_pace(misses, successes) => {
-      was = room.teacher.send(Server.classes.settings(room.id))
       model.pace = Pace { misses_to_detour: misses, successes_to_return: successes }
-      edited = Edit.of(was, Settings { ..was, pace: model.pace })
-      _ = room.teacher.send(Server.classes.change_settings(room.id, edited))
+      room.set_pace(model.pace)
     }
     :crash => {
       kill()

@@ -1,10 +1,12 @@
 import test_tabs { BrowserTab, css }
 import server/scenarios { wait }
+import ../share/record { Pace }
 import ./main { play }
 import ./school {
-  adding_fractions, empty_room, fractions_room, multiples, multiplying, usual, wrong_answer,
+  adding_fractions, empty_room, fractions_room, multiples, multiplying, skill_a, two_skill_room,
+  usual, wrong_answer,
 }
-import ./screens { check, open_practice }
+import ./screens { check, open_practice, run_shown }
 
 // These tests work out their answers from the numbers that are drawn, as a pupil would.
 fn numbers_in(tab: BrowserTab, selector: Str) -> List<Int> {
@@ -32,7 +34,7 @@ test "a pupil is told her mistake, takes a detour, and comes back" with scenario
     for successes in 0..3 {
       tab.click("Next problem")
       expect tab.texts(css(".trail li")) == ["Common multiples", "Multiplying"]
-      expect tab.texts(css(".run")) == ["{successes} of 3 in a row to go back up"]
+      expect run_shown(tab) == ["{successes} of 3 in a row to go back up"]
       check(tab, "{product_shown(tab)}")
       expect tab.count(css(".earned")) == successes + 1
     }
@@ -40,6 +42,47 @@ test "a pupil is told her mistake, takes a detour, and comes back" with scenario
     expect tab.has_text(css(".news"), "back up to Common multiples")
     tab.click("Next problem")
     expect tab.texts(css(".trail li, .run")) == ["Common multiples", "0 of 5 in a row to master it"]
+  })
+}
+
+test "a run of misses takes mastery away, and a run of successes then mends the skill"
+    with scenarios, test_tabs {
+  play(() => {
+    ann = two_skill_room().new_pupil("Ann")
+    ann.practice(skill_a, "vvvvvv")
+    expect run_shown(open_practice(ann)) == ["Mastered, and 6 in a row"]
+    ann.answer("xx")
+    expect run_shown(open_practice(ann)) == ["Mastered, and 0 in a row"]
+    ann.answer("x")
+    expect run_shown(open_practice(ann)) == ["0 of 5 in a row to master it"]
+
+    ann.answer("vv")
+    tab = open_practice(ann)
+    check(tab, "{product_shown(tab)}")
+    expect tab.texts(css(".news")) == ["You're getting the hang of A!"]
+    expect run_shown(tab) == ["3 of 5 in a row to master it"]
+  })
+}
+
+test "a lower number for mastery applies from her next right answer" with scenarios, test_tabs {
+  play(() => {
+    room = two_skill_room()
+    ann = room.new_pupil("Ann")
+    ann.practice(skill_a, "vvvv")
+    room.set_pace(Pace { successes_to_master: 3 })
+    tab = open_practice(ann)
+    expect run_shown(tab) == ["3 of 3 in a row to master it"]
+    expect ann.desk().record.standing is :practicing
+    check(tab, "{product_shown(tab)}")
+    tab.click("Next problem")
+    expect run_shown(tab) == ["Mastered, and 5 in a row"]
+  })
+}
+
+test "a pupil who has chosen no skill is sent back to choose one" with scenarios, test_tabs {
+  play(() => {
+    tab = open_practice(two_skill_room().new_pupil("Ann"))
+    expect tab.is_visible("Go back and choose a skill to practice.")
   })
 }
 

@@ -3,9 +3,10 @@ import test_tabs { BrowserTab, css }
 import server/scenarios { becomes_true, wait }
 import ./main { play }
 import ./school {
-  Room, adding_fractions, empty_room, equivalents, fractions_room, multiples, multiplying, usual,
+  Room, adding_fractions, empty_room, equivalents, fractions_room, multiples, multiplying, skill_a,
+  skill_b, two_skill_room, usual,
 }
-import ./screens { column, in_node, open_class }
+import ./screens { column, in_node, open_class, open_pupil }
 import ./skills
 
 // Ann's trouble begins at common multiples, and Bo is stuck at multiplying. Cy has mended her
@@ -37,6 +38,21 @@ test "the diagram shows where each pupil's trouble begins" with scenarios, test_
     expect tab.count(css(".diagram path")) == 4 and tab.count(css("path.detour")) == 2
     expect tab.texts(css("aside a, aside small, aside .badge"))
       == ["Bo", "Multiplying", "Needs help", "Ann Lee", "Common multiples", "On a detour"]
+  })
+}
+
+test "the overview sorts names whatever their case or accents, and the diagram shortens them"
+    with scenarios, test_tabs {
+  set_time_limit(2m)
+  play(() => {
+    room = two_skill_room()
+    for name in ["Zoe", "émile Roux", "Mary Jo Smith", "bo"] {
+      room.new_pupil(name).practice(skill_a, "xxx")
+    }
+
+    tab = open_class(room, "overview")
+    expect in_node(tab, "A", ".names span") == ["bo", "émile R.", "Mary J.", "Zoe"]
+    expect tab.texts(css("aside a")) == ["bo", "émile Roux", "Mary Jo Smith", "Zoe"]
   })
 }
 
@@ -148,6 +164,49 @@ test "a pupil and her teacher see the same report of her work" with scenarios, t
         == "It's {a * b / a.gcd(b)}. Not the least multiple. Detour to Multiplying."
       expect column(tab, 4)[..2] == ["Multiplying", "Common multiples"]
     }
+  })
+}
+
+test "her report notes each turn, from a detour to mastering the skill" with scenarios, test_tabs {
+  set_time_limit(2m)
+  play(() => {
+    room = two_skill_room()
+    room.new_pupil("Ann").practice(skill_b, "xxx xxx vvv vvvvv")
+    tab = open_pupil(room, "Ann")
+    notes = column(tab, 3).reversed()
+    expect notes.size == 14
+    expect notes[2].ends_with("Detour to A.") and notes[5].ends_with("No earlier skill to go to.")
+    expect notes[6..] == ["", "", "Back to B.", "", "", "Mended.", "", "Mastered."]
+    expect in_node(tab, "A", "small") == ["Mended · 3 of 6 right"]
+    expect in_node(tab, "B", "small") == ["Mastered · 5 of 8 right"]
+    expect tab.is_visible("No trouble right now")
+  })
+}
+
+test "her answers keep their skills' old names, and a deleted skill leaves her totals"
+    with scenarios, test_tabs {
+  set_time_limit(2m)
+  play(() => {
+    room = two_skill_room()
+    ann = room.new_pupil("Ann")
+    ann.practice(skill_a, "vvx")
+    ann.practice(skill_b, "v")
+    room.rename(skill_b, "C")
+    ann.answer("v")
+    room.delete_skill(skill_a)
+    pupils = open_class(room, "pupils")
+    expect column(pupils, 2) == ["C"] and column(pupils, 5) == ["2"] and column(pupils, 6) == ["2"]
+    expect column(open_pupil(room, "Ann"), 4) == ["C", "B", "A", "A", "A"]
+  })
+}
+
+test "My work says that a pupil who has chosen nothing has done nothing" with scenarios, test_tabs {
+  set_time_limit(2m)
+  play(() => {
+    tab = two_skill_room().new_pupil("Ann").client.open_tab("/")
+    tab.click("My work")
+    expect tab.texts(css(".facts dd")) == ["No trouble right now", "Nothing yet"]
+    expect tab.is_visible("No problems have been answered yet.")
   })
 }
 

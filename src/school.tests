@@ -6,9 +6,10 @@ import ../share/assignment { Target }
 import ../share/curriculum { Curriculum, Details, Skill, SkillId }
 import ../share/kind { Kind }
 import ../share/problem { by_hand }
+import ../share/record { Pace }
 import ./account { signed_in_with }
 import ./assignments { Deadline, Plan, Report, Terms }
-import ./classes
+import ./classes { Settings }
 import ./enrollment
 import ./home { Course }
 import ./people { invited }
@@ -87,6 +88,11 @@ pub fn Room.set_prerequisites(self, id: SkillId, prerequisites: [SkillId]) {
 // `warned_of` is how many assignments the teacher was told that it has.
 pub fn Room.delete_skill(self, id: SkillId, warned_of: Int = 0) {
   @teacher.send(Server.skills.remove(@id, Seen.of(@skill(id)), warned_of: warned_of))
+}
+
+pub fn Room.set_pace(self, pace: Pace) {
+  was = @teacher.send(Server.classes.settings(@id))
+  _ = @teacher.send(Server.classes.change_settings(@id, Edit.of(was, Settings { ..was, pace })))
 }
 
 pub fn Room.code(self) -> Text { @teacher.send(Server.classes.heading(@id)).code }

@@ -25,6 +25,9 @@ pub fn listed_homework(home: BrowserTab) -> List<Text> {
   cells.chunks(4).map(row => row.join(" | "))
 }
 
+// Such as "2 of 5 in a row to master it".
+pub fn run_shown(tab: BrowserTab) -> List<Text> { tab.texts(css(".run")) }
+
 // Types an answer on her practice screen, and presses Check.
 pub fn check(tab: BrowserTab, typed: Str) {
   tab.type("Your answer", typed)
