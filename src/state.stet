@@ -5,7 +5,7 @@ part rules
 import calls
 import server/members
 import server/private_rows { Private }
-import server/saved_state
+import server/saved_state { Tx }
 import server/store
 import ../share/assignment { Assignment, Tally }
 import ../share/curriculum { Curriculum, Skill, SkillId }
