@@ -20,9 +20,9 @@ fn kind_and_numbers(problem: Problem) -> (Kind, Int, Int)? {
   match problem {
     :least_common_multiple(a, b) => (:common_multiples, a, b)
     :greatest_common_factor(a, b) => (:common_factors, a, b)
-    :missing_top(given, bottom) if given.bottom < bottom =>
-      (:equivalent_fractions, given.bottom, given.bottom)
-    :missing_top(given, bottom) if given.bottom > bottom => (:simplifying_fractions, bottom, bottom)
+    :missing_top(start, bottom) if start.bottom < bottom =>
+      (:equivalent_fractions, start.bottom, start.bottom)
+    :missing_top(start, bottom) if start.bottom > bottom => (:simplifying_fractions, bottom, bottom)
     :missing_top(_, _) => none
     :calculate(left, operation, right)
       if left.bottom == 1 and right.bottom == 1 => match operation {

@@ -14,7 +14,7 @@ fn ranged_numbers(kind: Kind, drawn: Problem) -> List<Int> {
       first,
       second,
     ]
-    :missing_top(given, bottom) => [min(given.bottom, bottom)]
+    :missing_top(start, bottom) => [min(start.bottom, bottom)]
     :calculate(left, _, right) => match kind {
       :addition | :subtraction | :multiplication => [left.top, right.top]
       :division => [right.top, drawn.answer().top]
@@ -48,7 +48,7 @@ fn kind_of(drawn: Problem) -> Kind {
   match drawn {
     :least_common_multiple(_, _) => :common_multiples
     :greatest_common_factor(_, _) => :common_factors
-    :missing_top(given, bottom) if given.bottom < bottom => :equivalent_fractions
+    :missing_top(start, bottom) if start.bottom < bottom => :equivalent_fractions
     :missing_top(_, _) => :simplifying_fractions
     :calculate(left, operation, right) =>
       kind_of_calculation(operation, left.bottom == 1, left.bottom == right.bottom)

@@ -1,5 +1,7 @@
 // A pupil's way through a class's skills: down on detours when she keeps missing, and back up as
 // she mends them.
+import bytes { Bytes }
+import json { Json }
 import ./curriculum { Curriculum, Skill, SkillId }
 import ./record { Pace, Record }
 import ./slip { Slip }
@@ -9,11 +11,24 @@ import ./slip { Slip }
 pub data Journey { trail: List<SkillId> = [], records: Map<SkillId, Record> = Map() }
 
 // What an answer led to.
-pub data Turn = carry_on | detour(to: SkillId) | back(to: SkillId) | stuck | mended | mastered
+pub data Turn =
+  | carry_on
+  | detour(to: SkillId)
+  | back(to: SkillId)
+  | no_earlier_skill  // She has completed a run of misses, and there's nowhere to send her.
+  | mended
+  | mastered
+
+// Saved answers and the calls have that case under its first name.
+pub Turn is Bytes { no_earlier_skill as "stuck" }
+pub Turn is Json { no_earlier_skill as "stuck" }
 
 pub fn Journey.current(self) -> SkillId? { @trail.last() }
 
-pub fn Journey.is_on_detour(self) -> Bool { @trail.size > 1 }
+pub fn Journey.is_on_detour(self) -> Bool { has_detour(@trail) }
+
+// The page is sometimes sent just a trail, as ids or as names.
+pub fn has_detour<T>(trail: [T]) -> Bool { trail.size > 1 }
 
 pub fn Journey.record(self, id: SkillId) -> Record { @records.get(id) else Record {} }
 
@@ -105,7 +120,7 @@ pub fn Journey.miss(edit self, slip: Slip?, curriculum: Curriculum, pace: Pace) 
   detour = @likeliest_cause(id, record, curriculum)
   record.note_trouble(detour)
   @records[id] = record
-  earlier = detour else return :stuck
+  earlier = detour else return :no_earlier_skill
   @trail.push(earlier)
   @records.get_or_insert(earlier, Record {}).start_new_run()
   :detour(earlier)
@@ -124,7 +139,7 @@ fn Journey.likeliest_cause(
     skill => (
       record.checked.find(skill.id) else -1,
       -record.slips.count(slip => slip.points_to(skill.recipe.kind)),
-      @record(skill.id).strength(),
+      Int(@record(skill.id).standing_for_detour()),
     )
   )
   likeliest?.id

@@ -16,7 +16,8 @@ pub data Problem =
   | least_common_multiple(first: Positive, second: Positive)
   | greatest_common_factor(first: Positive, second: Positive)
   // Such as 6/8 = ?/4. Simplifying is asked this way too, since 6/8 is exactly 3/4, and copying out
-  // the question mustn't be a right answer.
+  // the question mustn't be a right answer. The code calls its fraction `start`, since `given` is
+  // the number that she gave, but the label here is part of the saved type.
   | missing_top(given: Fraction, bottom: Positive)
 
 // What it means to be a problem's answer. This doesn't work one out, so it shares no arithmetic
@@ -30,7 +31,7 @@ pub spec fn Problem.has_answer(self, value: Fraction) -> Bool {
     :calculate(left, :divided_by, right) => right.top != 0 and is_product(value, right, left)
     :least_common_multiple(a, b) => is_whole and is_least_multiple(number, a, b)
     :greatest_common_factor(a, b) => is_whole and is_greatest_factor(number, a, b)
-    :missing_top(given, bottom) => value.top * given.bottom == given.top * bottom * value.bottom
+    :missing_top(start, bottom) => value.top * start.bottom == start.top * bottom * value.bottom
   }
 }
 
@@ -63,7 +64,7 @@ pub fn Problem.answer(self) -> Fraction {
     :calculate(left, operation, right) => operation.apply(left, right).in_lowest_terms()
     :least_common_multiple(first, second) => whole(least_common_multiple(first, second))
     :greatest_common_factor(first, second) => whole(first.gcd(second))
-    :missing_top(given, bottom) => Operation.times.apply(given, whole(bottom)).in_lowest_terms()
+    :missing_top(start, bottom) => Operation.times.apply(start, whole(bottom)).in_lowest_terms()
   }
 }
 
@@ -79,7 +80,7 @@ pub fn Problem.written(self) -> Text {
     :calculate(left, operation, right) => "{left.written()} {operation.sign} {right.written()}"
     :least_common_multiple(first, second) => "Least common multiple of {first} and {second}"
     :greatest_common_factor(first, second) => "Greatest common factor of {first} and {second}"
-    :missing_top(given, bottom) => "{given.written()} = ?/{bottom}"
+    :missing_top(start, bottom) => "{start.written()} = ?/{bottom}"
   }
 }
 

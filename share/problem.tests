@@ -19,8 +19,8 @@ pub fn by_hand(problem: Problem) -> Text {
       while digits(first) % count != 0 or digits(second) % count != 0 { count -= 1 }
       "{count}"
     }
-    [given, "=", wanted] => {
-      (top, bottom) = top_and_bottom(given)
+    [start, "=", wanted] => {
+      (top, bottom) = top_and_bottom(start)
       "{top * digits(wanted.replace("?/", "")) / bottom}"
     }
     [left, sign, right] => {

@@ -1,4 +1,6 @@
 // How one pupil is doing at one skill.
+import bytes { Bytes }
+import json { Json }
 import ./curriculum { SkillId }
 import ./slip { Slip }
 
@@ -30,13 +32,19 @@ pub data Record {
   misses: Int = 0,              // in a row
   slips: List<Slip> = [],       // those that were recognized in this run of misses
   checked: List<SkillId> = [],  // where this trouble has sent her, with the latest last
-  has_new_lead: Bool = false,   // Her last run of misses sent her somewhere that wasn't checked.
+
+  // Her latest run of misses here sent her to a prerequisite that wasn't yet in `checked`.
+  last_detour_was_new: Bool = false,
 }
 
-// A detour prefers the lowest. While an earlier skill may yet explain her trouble, it counts as
-// tricky, even if she still needs help.
-pub fn Record.strength(self) -> Int {
-  Int(if @standing is :stuck and @has_new_lead { Standing.struggling } else { @standing })
+// Saved records and the calls have that field under its first name.
+pub Record is Bytes { last_detour_was_new as "has_new_lead" }
+pub Record is Json { last_detour_was_new as "has_new_lead" }
+
+// How this skill counts when a detour looks for her weakest. If she's stuck here but has just been
+// sent to a new prerequisite, that may yet explain her trouble, so it counts as only tricky.
+pub fn Record.standing_for_detour(self) -> Standing {
+  if @standing is :stuck and @last_detour_was_new { :struggling } else { @standing }
 }
 
 pub fn Record.count_success(edit self, pace: Pace) {
@@ -66,8 +74,11 @@ pub fn Record.count_miss(edit self, slip: Slip?) {
 
 // Ends a run of misses. `detour` is where she's being sent, if anywhere.
 pub fn Record.note_trouble(edit self, detour: SkillId?) {
-  @has_new_lead = detour is some(earlier) and not @checked.has(earlier)
-  @standing = if @has_new_lead and @standing is not :stuck { :struggling } else { :stuck }
+  @last_detour_was_new = detour is some(earlier) and not @checked.has(earlier)
+
+  // She's stuck once there's nowhere new to send her, and a new prerequisite doesn't undo that.
+  is_stuck = @standing is :stuck or not @last_detour_was_new
+  @standing = if is_stuck { :stuck } else { :struggling }
   if detour is some(earlier) { @checked = @checked.filter(id => id != earlier) + [earlier] }
   @start_new_run()
 }

@@ -18,16 +18,16 @@ pub fn steps(problem: Problem) -> List<Text> {
       "The factors of {second} are {factors(second)}.",
       "The biggest number in both lists is {answer}.",
     ]
-    :missing_top(given, bottom) => {
-      scaling: Text = if bottom > given.bottom {
-        "× {bottom / given.bottom}"
+    :missing_top(start, bottom) => {
+      scaling: Text = if bottom > start.bottom {
+        "× {bottom / start.bottom}"
       } else {
-        "÷ {given.bottom / bottom}"
+        "÷ {start.bottom / bottom}"
       }
 
       [
-        "Look at the bottom numbers: {given.bottom} {scaling} = {bottom}.",
-        "Do the same to the top: {given.top} {scaling} = {answer}.",
+        "Look at the bottom numbers: {start.bottom} {scaling} = {bottom}.",
+        "Do the same to the top: {start.top} {scaling} = {answer}.",
       ]
     }
   }

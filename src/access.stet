@@ -237,16 +237,16 @@ pub fn taught_tallies(db: State, user: User, class_id: Str, id: Str) -> Map<Text
   found
 }
 
-pub data Given { id: Text, assignment: Assignment, tally: Tally }
+pub data OwnAssignment { id: Text, assignment: Assignment, tally: Tally }
 
 // Her own assignments, oldest first.
-pub fn own_assignments(db: State, user: User, class_id: Str) -> List<Given> {
+pub fn own_assignments(db: State, user: User, class_id: Str) -> List<OwnAssignment> {
   // Each is hers, and as it's saved.
   claim if succeeds {
-    every given in result {
-      db.assignments.row((class_id, given.id)) == given.assignment
-        and db.tallies.row((class_id, given.id, user.id)) is some(row)
-        and given.tally == state.tally_in(row)
+    every own in result {
+      db.assignments.row((class_id, own.id)) == own.assignment
+        and db.tallies.row((class_id, own.id, user.id)) is some(row)
+        and own.tally == state.tally_in(row)
     }
   }
 
@@ -254,7 +254,7 @@ pub fn own_assignments(db: State, user: User, class_id: Str) -> List<Given> {
   claim if succeeds and db.classes.has(class_id) {
     every id: Text {
       if db.assignments.has((class_id, id)) and db.tallies.has((class_id, id, user.id)) {
-        result.any(given => given.id == id)
+        result.any(own => own.id == id)
       }
     }
   }
@@ -262,6 +262,6 @@ pub fn own_assignments(db: State, user: User, class_id: Str) -> List<Given> {
   class = db.classes.get(class_id) else return []
   db.assignments.all().under(class_id).to_list().filter_map((((_, id), saved)) => {
     row = try db.tallies.get((class_id, id, user.id))
-    some(Given { id, assignment: saved, tally: open(db, user, class, row) })
+    some(OwnAssignment { id, assignment: saved, tally: open(db, user, class, row) })
   })
 }

@@ -227,17 +227,17 @@ fn give_lesson(room: Room, pupil: Pupil, name: Str) {
   _ = room.teacher.send(Server.reports.work(room.id, pupil_id))
 
   // The teacher ends a classmate's detour, so that hers is left for the tests to find.
-  room.new_pupil("helped-{name}").practice(adding_fractions, "xxx")
-  helped_id = room.id_of("helped-{name}")
-  room.add_pupils(assigned, ["helped-{name}"])
+  room.new_pupil("classmate-{name}").practice(adding_fractions, "xxx")
+  classmate_id = room.id_of("classmate-{name}")
+  room.add_pupils(assigned, ["classmate-{name}"])
   trail: List<Int> = [adding_fractions, school.multiples]
-  ending = Server.pupils.end_detours(room.id, helped_id, Seen.of(trail))
+  ending = Server.pupils.end_detours(room.id, classmate_id, Seen.of(trail))
   renamed = Edit.of(details, Details { ..details, name: "Sums of {name}" })
   sooner = Edit.of(Deadline { due: school.friday }, Deadline { due: school.thursday })
   unwanted = room.terms(room.assign(school.multiples, 1, ["pupil-{name}"]))
   _ = room.teacher.send(Server.skills.change(room.id, adding_fractions, renamed))
   _ = room.teacher.send(Server.assignments.change_due(room.id, assigned, sooner))
-  room.teacher.send(Server.assignments.take_off(room.id, assigned, helped_id))
+  room.teacher.send(Server.assignments.take_off(room.id, assigned, classmate_id))
   room.teacher.send(Server.assignments.delete(room.id, unwanted))
   room.teacher.send(ending)
 }

@@ -135,10 +135,15 @@ pub fn discard(edit db: State, class_id: Str, id: Str) {
 }
 
 // `done_count` includes those who were late.
-pub data Heading { key id: Text, assignment: Assignment, done_count: Int, pupil_count: Int }
+pub data AssignmentHeading {
+  key id: Text,
+  assignment: Assignment,
+  done_count: Int,
+  pupil_count: Int,
+}
 
 // The latest due comes first, and the newest in a tie.
-export query list(user: User, db: State, class_id: Text) -> List<Heading> {
+export query list(user: User, db: State, class_id: Text) -> List<AssignmentHeading> {
   headings = access.taught_assignments(db, user, class_id).map(((id, saved)) => {
     heading(id, saved, access.taught_tallies(db, user, class_id, id))
   })
@@ -146,15 +151,15 @@ export query list(user: User, db: State, class_id: Text) -> List<Heading> {
   headings.sorted_by(it => it.assignment.due).reversed()
 }
 
-fn heading(id: Str, saved: Assignment, tallies: Map<Text, Tally>) -> Heading {
+fn heading(id: Str, saved: Assignment, tallies: Map<Text, Tally>) -> AssignmentHeading {
   done_count = tallies.count((_, tally) => tally.finished_at is not none)
-  Heading { id, assignment: saved, done_count, pupil_count: tallies.size }
+  AssignmentHeading { id, assignment: saved, done_count, pupil_count: tallies.size }
 }
 
 pub data Entry { pupil: Summary, tally: Tally, status: Status }
 
 // `entries` has the unfinished pupils first, and is otherwise in the order of their names.
-pub data Report { heading: Heading, entries: List<Entry> }
+pub data Report { heading: AssignmentHeading, entries: List<Entry> }
 
 export query report(user: User, now: Now, db: State, class_id: Text, id: Text) -> Report {
   saved = access.taught_assignment(db, user, class_id, id)

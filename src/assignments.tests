@@ -8,7 +8,9 @@ import ./school { Room, friday, skill_a, skill_b, thursday, tuesday, two_skill_r
 import ./classes
 import ./pupils
 
-fn listed(room: Room) -> List<Heading> { room.teacher.send(Server.assignments.list(room.id)) }
+fn listed(room: Room) -> List<AssignmentHeading> {
+  room.teacher.send(Server.assignments.list(room.id))
+}
 
 test "just the pupils who are chosen get an assignment, once each" with scenarios {
   play(() => {

@@ -41,11 +41,11 @@ export mutation create(user: User, edit db: State, edit tx: Tx, name: ClassName)
   id
 }
 
-pub data Heading { name: Text, code: Text }
+pub data ClassHeading { name: Text, code: Text }
 
-export query heading(user: User, db: State, class_id: Text) -> Heading {
+export query heading(user: User, db: State, class_id: Text) -> ClassHeading {
   class = access.taught_class(db, user, class_id)
-  Heading { name: class.name, code: class.code }
+  ClassHeading { name: class.name, code: class.code }
 }
 
 pub data Settings { name: ClassName, pace: Pace }

@@ -42,10 +42,10 @@ pub fn list(db: State, user: User, class_id: Str, now: Moment) -> List<Homework>
   }
 
   current = access.own_assignments(db, user, class_id).filter(it => not it.assignment.is_away)
-  hers = current.map(given => Homework {
-    assignment: given.assignment,
-    tally: given.tally,
-    status: given.tally.status(given.assignment.due, now),
+  hers = current.map(own => Homework {
+    assignment: own.assignment,
+    tally: own.tally,
+    status: own.tally.status(own.assignment.due, now),
   })
 
   hers.sorted_by(it => it.assignment.due)
@@ -77,7 +77,7 @@ pub fn count(
 ) {
   spec original = db.tallies
   hers = access.own_assignments(db, user, class_id)
-  for done, given in hers {
+  for done, own in hers {
     invariant every key: (Text, Text, Text) {
       identical(db.tallies.row(key), original.row(key))
         or (key.0 == class_id
@@ -92,14 +92,14 @@ pub fn count(
       }
     }
 
-    if given.assignment.skill != skill or given.tally.finished_at is not none { continue }
-    var tally = given.tally
-    tally.count(number, attempt.is_right, given.assignment.target, attempt.at)
-    prove counts_toward(given.tally, tally, attempt, given.assignment.target)
+    if own.assignment.skill != skill or own.tally.finished_at is not none { continue }
+    var tally = own.tally
+    tally.count(number, attempt.is_right, own.assignment.target, attempt.at)
+    prove counts_toward(own.tally, tally, attempt, own.assignment.target)
     spec counted = tally
     row = Private(user.id, tally)
     prove state.tally_in(row) == counted
-    db.tallies.put((class_id, given.id, user.id), row)
+    db.tallies.put((class_id, own.id, user.id), row)
   }
 }
 

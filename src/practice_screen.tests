@@ -111,7 +111,7 @@ test "the problem that's drawn is the one that's marked" with scenarios, test_ta
     ann = room.new_pupil("ann")
     ann.practice(skill, "")
     expected: Text = match ann.desk().question.problem {
-      :missing_top(given, bottom) => "{given.top} {given.bottom} = ? {bottom}"
+      :missing_top(start, bottom) => "{start.top} {start.bottom} = ? {bottom}"
       :least_common_multiple(a, b) => "Least common multiple of {a} and {b}"
       :greatest_common_factor(a, b) => "Greatest common factor of {a} and {b}"
       :calculate(_, _, _) => panic("the tests above solve these")

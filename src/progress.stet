@@ -47,7 +47,7 @@ pub data Attempt {
   skill: Text,
   problem: Problem,
   typed: Text,
-  given: Fraction,
+  given: Fraction,  // the number that `typed` was read as
   is_right: Bool,
   slip: Slip?,
   turn: Turn,

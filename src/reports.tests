@@ -210,6 +210,16 @@ test "My work says that a pupil who has chosen nothing has done nothing" with sc
   })
 }
 
+// A page that's open from an earlier release reads these.
+test "a report still says has_new_lead and stuck, whatever the code calls them" with scenarios {
+  play(() => {
+    ann = two_skill_room().new_pupil("Ann")
+    ann.practice(skill_b, "xxx xxx")
+    body = ann.client.post_call(Server.reports.work(ann.class_id, none)).body
+    expect body.contains(`"has_new_lead":true`) and body.contains(`"turn":"stuck"`)
+  })
+}
+
 test "a pupil's work is refused to her classmates and to other teachers" with scenarios {
   play(() => {
     room = busy_room()

@@ -24,7 +24,7 @@ proof fn answers_agree(problem: Problem, one: Fraction, other: Fraction) {
       same_ratio(one, other, left.top * right.top, left.bottom * right.bottom)
     :calculate(left, :divided_by, right) =>
       same_ratio(one, other, left.top * right.bottom, left.bottom * right.top)
-    :missing_top(given, bottom) => same_ratio(one, other, given.top * bottom, given.bottom)
+    :missing_top(start, bottom) => same_ratio(one, other, start.top * bottom, start.bottom)
     :least_common_multiple(a, b) => {
       one_is_least(one.top / one.bottom, other.top / other.bottom, a, b)
     }

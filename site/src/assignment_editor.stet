@@ -4,7 +4,7 @@ import text_search
 import widgets/combobox { MultiSelect, Option }
 import widgets/dialog { Dialog }
 import ../../share/curriculum { SkillId }
-import ../../src/assignments { Deadline, Heading, Plan }
+import ../../src/assignments { Deadline, AssignmentHeading, Plan }
 import ../../src/reports { Overview, Summary }
 import ./layout { Field }
 
@@ -38,7 +38,7 @@ pub view NewAssignmentDialog(class_id: Text, overview: Overview, on.close) {
       <PupilPicker
         pupil_ids={edit @draft.pupil_ids}
         pupils={overview.pupils}
-        given={[]}
+        assigned_ids={[]}
         skill={@draft.skill.value()}
       />
       <footer>
@@ -49,7 +49,7 @@ pub view NewAssignmentDialog(class_id: Text, overview: Overview, on.close) {
   </Dialog>
 }
 
-pub view DueDialog(class_id: Text, heading: Heading, on.close) {
+pub view DueDialog(class_id: Text, heading: AssignmentHeading, on.close) {
   var draft = Draft.of(Deadline { due: heading.assignment.due })
 
   <Dialog aria-label="Change the due time" on.close={on.close()}>
@@ -73,9 +73,9 @@ pub view DueDialog(class_id: Text, heading: Heading, on.close) {
 
 pub view AddPupilsDialog(
   class_id: Text,
-  heading: Heading,
+  heading: AssignmentHeading,
   pupils: [Summary],
-  given: [Text],
+  assigned_ids: [Text],
   on.close,
 ) {
   var draft = Draft<List<Text>>.blank()
@@ -94,7 +94,7 @@ pub view AddPupilsDialog(
       <PupilPicker
         pupil_ids={edit @draft}
         pupils={pupils}
-        given={given}
+        assigned_ids={assigned_ids}
         skill={heading.assignment.skill}
       />
       <footer>
@@ -106,15 +106,15 @@ pub view AddPupilsDialog(
 }
 
 // The two buttons pick the pupils of that moment, so the choice doesn't change by itself afterward.
-// `given` has the ids of those who already have the assignment, who aren't offered.
+// Those in `assigned_ids` already have the assignment, so they aren't offered.
 view PupilPicker(
   edit pupil_ids: Draft<List<Text>>,
   pupils: [Summary],
-  given: [Text],
+  assigned_ids: [Text],
   skill: SkillId?,
 ) {
   var search = ""
-  live candidates = pupils.filter(pupil => not given.has(pupil.id))
+  live candidates = pupils.filter(pupil => not assigned_ids.has(pupil.id))
   live chosen = @pupil_ids.value() else []
   live troubled = @candidates.filter(pupil => pupil.roots.any(root => root == skill))
 

@@ -9,7 +9,8 @@ import widgets/dialog
 import widgets/menus { Menu, MenuItem }
 import ../../share/assignment { Status }
 import ../../share/curriculum { Curriculum }
-import ../../src/assignments { Heading, Report, Terms }
+import ../../share/journey { has_detour }
+import ../../src/assignments { AssignmentHeading, Report, Terms }
 import ../../src/reports
 import ./assignment_editor { AddPupilsDialog, DueDialog }
 import ./assignments_screen { done_text, target_text }
@@ -69,13 +70,13 @@ view AssignmentScreen(
       class_id={class_id}
       heading={@heading}
       pupils={@overview.pupils}
-      given={@report.entries.map(entry => entry.pupil.id)}
+      assigned_ids={@report.entries.map(entry => entry.pupil.id)}
       on.close={@is_adding = false}
     />
   }
 }
 
-view MoreMenu(class_id: Text, heading: Heading) {
+view MoreMenu(class_id: Text, heading: AssignmentHeading) {
   live decision = calls.deciding_on(Terms {
     id: heading.id,
     due: heading.assignment.due,
@@ -123,7 +124,7 @@ fn rows_of(report: Report, curriculum: Curriculum) -> List<Row> {
     answered: entry.tally.answered,
     finished_at: entry.tally.finished_at,
     trouble: curriculum.names_of(entry.pupil.roots).join(", "),
-    is_on_detour: entry.pupil.trail.size > 1,
+    is_on_detour: has_detour(entry.pupil.trail),
   })
 }
 

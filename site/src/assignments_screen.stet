@@ -4,7 +4,7 @@ import icons { Icon }
 import locale
 import extra/data_table
 import ../../share/curriculum { Curriculum }
-import ../../src/assignments { Heading }
+import ../../src/assignments { AssignmentHeading }
 import ../../src/reports
 import ./assignment_editor { NewAssignmentDialog }
 import ./class_layout { ClassLayout }
@@ -56,7 +56,7 @@ view AssignmentsScreen(class_id: Text) at "/classes/{class_id}/assignments" in C
 data Row { id: Text, skill: Text, target: Text, due: Moment, done: Text }
 Row is fields.Fields
 
-fn rows_of(headings: [Heading], curriculum: Curriculum) -> List<Row> {
+fn rows_of(headings: [AssignmentHeading], curriculum: Curriculum) -> List<Row> {
   headings.map(heading => Row {
     id: heading.id,
     skill: curriculum.name_of(heading.assignment.skill),
@@ -66,11 +66,13 @@ fn rows_of(headings: [Heading], curriculum: Curriculum) -> List<Row> {
   })
 }
 
-pub fn target_text(heading: Heading) -> Text {
+pub fn target_text(heading: AssignmentHeading) -> Text {
   heading.assignment.target.with_noun("right answer", "right answers")
 }
 
-pub fn done_text(heading: Heading) -> Text { "{heading.done_count} of {heading.pupil_count} done" }
+pub fn done_text(heading: AssignmentHeading) -> Text {
+  "{heading.done_count} of {heading.pupil_count} done"
+}
 
 view AssignmentTable(class_id: Text, label: Str, rows: List<Row>) {
   live columns = [

@@ -43,7 +43,7 @@ pub view Feedback(marked: Marked, is_on_detour: Bool, on.next) {
   <button class="primary large" aria-describedby="feedback" autofocus on.click={on.next()}>
     "Next problem"
   </button>
-  if (@attempt.turn is :mastered | :stuck or @finished_count > 0) and not is_on_detour {
+  if (@attempt.turn is :mastered | :no_earlier_skill or @finished_count > 0) and not is_on_detour {
     <a class="button large" href="/">"Choose another skill"</a>
   }
 }
@@ -54,7 +54,7 @@ fn news(marked: Marked) -> Text? {
     :carry_on => none
     :detour(_) => "Let's take a detour. A little practice at {next_skill} should help, and then you'll come back to {skill}."
     :back(_) => "Detour finished! Now it's back up to {next_skill}, where you left off."
-    :stuck => "This is a tough one. Your teacher can see that you could use a hand."
+    :no_earlier_skill => "This is a tough one. Your teacher can see that you could use a hand."
     :mended => "You're getting the hang of {skill}!"
     :mastered => "You've mastered {skill}!"
   }

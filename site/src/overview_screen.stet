@@ -1,6 +1,7 @@
 // The diagram that shows a teacher where each pupil's trouble begins.
 import avatar { Avatar }
 import ../../share/curriculum { Curriculum, Skill, SkillId }
+import ../../share/journey { has_detour }
 import ../../src/reports { Overview, Summary }
 import ./class_layout { ClassLayout }
 import ./diagram { Diagram }
@@ -102,7 +103,7 @@ view TroubleList(class_id: Text, overview: Overview) {
           </div>
           if pupil.needs_help {
             <span class="badge danger">"Needs help"</span>
-          } else if pupil.trail.size > 1 {
+          } else if has_detour(pupil.trail) {
             <span class="badge warning">"On a detour"</span>
           }
         </li>

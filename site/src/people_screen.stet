@@ -35,7 +35,7 @@ view PeopleScreen() at "/people" in Shell {
   ]
   live table = data_table.table(@everyone.map(row_of), row => row.id, @columns)
   var is_inviting = false
-  var helped: Person? = none
+  var replacing_password_of: Person? = none
 
   <title>"People"</title>
   <header>
@@ -48,20 +48,25 @@ view PeopleScreen() at "/people" in Shell {
         "name" | "login" | "role" | "status" => "{@table.cell_text(row, field)}"
         else => if @everyone.first_where(it => it.id == row.id) is some(person)
             and person.may_change {
-          <PersonMenu person={person} on.help={@helped = person}/>
+          <PersonMenu person={person} on.replace_password={@replacing_password_of = person}/>
         }
       }
     }
   </data_table.DataTable>
   if @is_inviting { <InviteDialog on.close={@is_inviting = false}/> }
-  if @helped is some(pupil) {
-    <PasswordDialog class_id={none} pupil_id={pupil.id} name={pupil.name} on.close={@helped = none}>
+  if @replacing_password_of is some(pupil) {
+    <PasswordDialog
+      class_id={none}
+      pupil_id={pupil.id}
+      name={pupil.name}
+      on.close={@replacing_password_of = none}
+    >
       {pupil.login}
     </PasswordDialog>
   }
 }
 
-view PersonMenu(person: Person, on.help) {
+view PersonMenu(person: Person, on.replace_password) {
   fn give(role: Role) {
     detail = if role is :admin {
       "An admin sees every class, and can demote or disable you."
@@ -81,7 +86,7 @@ view PersonMenu(person: Person, on.help) {
   <Menu aria-label="Manage {person.login}" class="ghost icon">
     view label() { <Icon name={icons.ellipsis}/> }
     if person.role is :pupil {
-      <MenuItem on.click={on.help()}>"Help with signing in"</MenuItem>
+      <MenuItem on.click={on.replace_password()}>"Help with signing in"</MenuItem>
     }
     for role in Role.all.filter(it => it != person.role) key role {
       <MenuItem on.click={await give(role)}>"Make {role.name}"</MenuItem>

@@ -1,6 +1,6 @@
 .practice { width: 100%; max-width: 36rem; margin-inline: auto }
 
-.heading { display: flex; flex-wrap: wrap; align-items: end; justify-content: space-between; gap: 0.5rem 1rem }
+.trail-and-run { display: flex; flex-wrap: wrap; align-items: end; justify-content: space-between; gap: 0.5rem 1rem }
 
 .trail { margin: 0; padding: 0; color: var(--muted-foreground); list-style: none }
 .trail li { display: flex; align-items: center; gap: 0.375rem; margin-block: 0 }

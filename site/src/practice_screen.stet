@@ -1,6 +1,7 @@
 // Where a pupil answers problems, one at a time.
 import icons { Icon }
 import locale
+import ../../share/journey { has_detour }
 import ../../src/homework { Homework }
 import ../../src/practice { Desk, Marked, TypedAnswer }
 import ./answer_form { AnswerForm, AnswerMessages }
@@ -24,15 +25,15 @@ view PracticeScreen(class_id: Text) at "/practice/{class_id}" in Shell {
   <div class="stack practice">
     <a class="back" href="/"><Icon name={icons.chevron_left}/>"All skills"</a>
     if @reviewing is some((desk, marked)) {
-      <Heading
+      <TrailAndRun
         desk={desk}
         successes={if marked.attempt.is_right { desk.record.successes + 1 } else { 0 }}
       />
       if marked.credit.first is some(homework) { <Goal homework={homework}/> }
       <div class="sheet"><ProblemView problem={desk.question.problem}/></div>
-      <Feedback marked={marked} is_on_detour={desk.trail.size > 1} on.next={@reviewing = none}/>
+      <Feedback marked={marked} is_on_detour={has_detour(desk.trail)} on.next={@reviewing = none}/>
     } else if @latest is some(desk) {
-      <Heading desk={desk} successes={desk.record.successes}/>
+      <TrailAndRun desk={desk} successes={desk.record.successes}/>
       if desk.homework is some(homework) { <Goal homework={homework}/> }
       <div class="sheet" id="question"><ProblemView problem={desk.question.problem}/></div>
       <AnswerMessages/>
@@ -43,8 +44,8 @@ view PracticeScreen(class_id: Text) at "/practice/{class_id}" in Shell {
   </div>
 }
 
-view Heading(desk: Desk, successes: Int) {
-  <div class="heading">
+view TrailAndRun(desk: Desk, successes: Int) {
+  <div class="trail-and-run">
     <ol class="trail">
       for depth, name in desk.trail key depth {
         <li style.margin-inline-start="{max(0, depth - 1) * 16}px">
@@ -53,7 +54,7 @@ view Heading(desk: Desk, successes: Int) {
         </li>
       }
     </ol>
-    if desk.trail.size > 1 {
+    if has_detour(desk.trail) {
       <Run successes={successes} needed={desk.pace.successes_to_return} goal="to go back up"/>
     } else if desk.record.standing is :mastered {
       <p class="run">"Mastered, and {successes} in a row"</p>

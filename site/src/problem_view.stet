@@ -18,8 +18,8 @@ pub view ProblemView(problem: Problem) {
         <span class="words">"Greatest common factor of"</span>
         <span>"{first} and {second}"</span>
       }
-      :missing_top(given, bottom) => {
-        <Number value={given}/>
+      :missing_top(start, bottom) => {
+        <Number value={start}/>
         <span>"="</span>
         <span class="fraction"><span><mark>"?"</mark></span><span>"{bottom}"</span></span>
       }

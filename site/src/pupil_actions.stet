@@ -10,7 +10,7 @@ import ./password_dialog { PasswordDialog }
 
 pub view PupilActions(class_id: Text, pupil_id: Text, work: Work) {
   live decision = calls.deciding_on(work.journey.trail)
-  var is_helping = false
+  var is_replacing_password = false
 
   fn remove() {
     detail = "All their work in this class will be deleted. To keep them from joining again, change the class's code too."
@@ -28,16 +28,16 @@ pub view PupilActions(class_id: Text, pupil_id: Text, work: Work) {
     }
     <Menu aria-label="More" class="icon">
       view label() { <Icon name={icons.ellipsis}/> }
-      <MenuItem on.click={@is_helping = true}>"Help with signing in"</MenuItem>
+      <MenuItem on.click={@is_replacing_password = true}>"Help with signing in"</MenuItem>
       <MenuItem on.click={await remove()}>"Remove from the class"</MenuItem>
     </Menu>
   </div>
-  if @is_helping {
+  if @is_replacing_password {
     <PasswordDialog
       class_id={class_id}
       pupil_id={pupil_id}
       name={work.name}
-      on.close={@is_helping = false}
+      on.close={@is_replacing_password = false}
     >
       <Username class_id={class_id} pupil_id={pupil_id}/>
     </PasswordDialog>

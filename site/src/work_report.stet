@@ -88,7 +88,7 @@ fn rows_of(work: Work) -> List<Row> {
       :carry_on => {}
       :detour(_) => notes.push("Detour to {attempt.next_skill}.")
       :back(_) => notes.push("Back to {attempt.next_skill}.")
-      :stuck => notes.push("No earlier skill to go to.")
+      :no_earlier_skill => notes.push("No earlier skill to go to.")
       :mended => notes.push("Mended.")
       :mastered => notes.push("Mastered.")
     }
