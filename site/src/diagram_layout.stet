@@ -4,6 +4,15 @@
 import ../../share/curriculum { Curriculum, SkillId }
 
 pub const node_width = 190
+
+// A node has to hold a name on two lines and a line of small type, which take 55 in diagram.css.
+// The overview has less padding than a pupil's report, since it also has names to fit in.
+pub const overview_node_height = 60
+pub const report_node_height = 64
+
+// A row of pupils' names is 20 tall in overview_screen.css, and has a gap of 4 above it.
+pub const name_row_height = 24
+
 const gap = 18
 const level_gap = 28
 

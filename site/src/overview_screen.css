@@ -1,3 +1,4 @@
+/* The site's bar, the class's heading and its tabs take 242 pixels, and this leaves 10 to spare. diagram.css fits the diagram into the rest of the window. */
 figure { --above-diagram: 15.75rem }
 
 .focus { color: var(--warning-mark) }

@@ -5,6 +5,7 @@ import ../../share/journey { has_detour }
 import ../../src/reports { Overview, Summary }
 import ./class_layout { ClassLayout }
 import ./diagram { Diagram }
+import ./diagram_layout { name_row_height, overview_node_height }
 
 view OverviewScreen(class_id: Text) at "/classes/{class_id}/overview" in ClassLayout {
   live overview = await Server.reports.overview(class_id)
@@ -41,7 +42,7 @@ fn rooted_at(pupils: [Summary], skill: SkillId) -> List<Summary> {
 }
 
 // The names go two to a row.
-fn node_height(name_count: Int) -> Int { 60 + 24 * name_count.ceil_div(2) }
+fn node_height(name_count: Int) -> Int { overview_node_height + name_row_height * name_count.ceil_div(2) }
 
 view SkillNode(skill: Skill, overview: Overview) {
   live troubled = rooted_at(overview.pupils, skill.id)

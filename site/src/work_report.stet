@@ -7,10 +7,11 @@ import ../../share/record { Record }
 import ../../share/slip { Slip }
 import ../../src/reports { Work }
 import ./diagram { Diagram }
+import ./diagram_layout { report_node_height }
 import ./standing_badge { tone }
 
 pub view WorkReport(work: Work) {
-  live heights = Map.of(work.curriculum.skills, skill => (skill.id, 64))
+  live heights = Map.of(work.curriculum.skills, skill => (skill.id, report_node_height))
 
   <div class="with-aside">
     if not work.curriculum.skills.is_empty() {
