@@ -24,11 +24,6 @@
 .back { display: inline-flex; align-items: center; font-size: 0.875rem; text-decoration: none }
 .large { width: 100%; min-height: 3rem; font-size: 1.125rem }
 td.wraps { white-space: normal }
-/* A short window has no room to spare around the keypad. */
-@media (height < 30rem) {
-  .shell:has(#answer) > header { position: static }
-  .shell:has(#answer) > main { padding-bottom: 0.5rem }
-}
 
 .class-card { background: var(--squared-paper); color: inherit; text-decoration: none }
 .class-card:hover { border-color: var(--primary) }
@@ -68,4 +63,3 @@ a.assignment-link { color: var(--primary-text); text-decoration: underline }
 .sign-in-again[open] { display: grid; gap: 1rem }
 .sign-in-again > .row { order: -1 }
 .sign-in-again::backdrop { background: var(--background) }
-fieldset[name=code] { display: contents }

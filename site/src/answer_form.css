@@ -25,8 +25,10 @@ input::placeholder { font-size: 1.25rem; font-weight: 400 }
 .keypad button { height: 3rem; font-size: 1.25rem; touch-action: manipulation }
 .keypad .space { grid-column: span 2; font-size: 1rem }
 
-/* On a phone that's held sideways, a message still shows when she has scrolled down to Check. */
+/* A short window, such as a phone that's held sideways, has no room to spare. The site's bar scrolls away and the keys are shorter, so that a message still shows when she has scrolled down to Check. */
 @media (height < 30rem) {
+  :global(.shell:has(#answer) > header) { position: static }
+  :global(.shell:has(#answer) > main) { padding-bottom: 0.5rem }
   form { gap: 0.5rem }
   input, .keypad button { height: 2.5rem; min-height: 0 }
 }
