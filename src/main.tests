@@ -1,4 +1,5 @@
-// Scenes run the real main on a simulated network, disk and clock. items.tests has examples.
+// Scenes run the real main on a simulated network, disk and clock. school.tests has helpers that
+// set one, and practice.tests has examples.
 import server/scenarios
 import ./school  // so that stet eval has it
 
