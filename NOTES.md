@@ -56,7 +56,7 @@ These hold of the person, and not just of the account, apart from the limit on t
 - An answer can be a whole number, a fraction, a mixed number or a decimal, and needn't be in lowest terms. So 2/4, 1/2 and 0.5 are the same answer.
 - Anything else is handed back, and doesn't count. So is a division that's just copied out, as 56/8 for 56 ÷ 8. Where only a missing top number was asked for, so is any fraction, right or wrong, and any number that's worth the same as the problem's fraction.
 - Reloading doesn't change her problem. But a screen that has been open since before she left a skill can't answer its problem, even once she's back. That answer doesn't count, and she's shown the problem again.
-- A pupil's latest 200 answers in each class are kept, and older ones stay in her totals. An answer to a problem from before her oldest kept one is refused, whether or not she has 200 yet. She's told that it's too old, and that it still counts if she answered it before.
+- Only a pupil's latest 200 answers in each class are kept, but older ones stay in her totals. A problem from before her oldest kept answer is too old to answer even if she has fewer than 200, and she's told that it still counts if she answered it before.
 - The overview, the Assignments tab and a teacher's list of classes read each pupil's latest answer, so a bad mark on that one makes them an error too.
 
 ### Detours, trouble and mastery
