@@ -42,7 +42,9 @@ fn rooted_at(pupils: [Summary], skill: SkillId) -> List<Summary> {
 }
 
 // The names go two to a row.
-fn node_height(name_count: Int) -> Int { overview_node_height + name_row_height * name_count.ceil_div(2) }
+fn node_height(name_count: Int) -> Int {
+  overview_node_height + name_row_height * name_count.ceil_div(2)
+}
 
 view SkillNode(skill: Skill, overview: Overview) {
   live troubled = rooted_at(overview.pupils, skill.id)
